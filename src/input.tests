@@ -1,0 +1,72 @@
+import ./gradebook { Mark, Sitting }
+
+const sample_key = "question,answer\nq1,A\nq2,b\nq3,Co\n"
+
+fn sittings(text: Str, unshown: Unshown = Unshown {}) -> List<Sitting> {
+  read_responses(text, read_key(sample_key, unshown), unshown).book.sittings
+}
+
+fn marks(rows: Str, unshown: Unshown = Unshown {}) -> List<Mark> {
+  sittings("student,question,answer\n{rows}", unshown)[0].marks
+}
+
+fn outcomes(rows: Str, unshown: Unshown = Unshown {}) -> List<Bool> {
+  marks(rows, unshown).map(mark => mark.is_right)
+}
+
+test "a question with no row gets no mark" {
+  expect marks("ann,q2,C") == [Mark { question: 1, answer: "C", is_right: false }]
+}
+
+test "a blank answer is only wrong on request" {
+  expect outcomes("ann,q1,A\nann,q2, ") == [true]
+  expect outcomes("ann,q1,A\nann,q2, ", Unshown { blank_is_wrong: true }) == [true, false]
+}
+
+test "a marker stands for a question that wasn't shown" {
+  unshown = Unshown { blank_is_wrong: true, markers: ["NA", "x"] }
+  expect outcomes("ann,q1,NA\nann,q2,\nann,q3,x", unshown) == [false]
+  expect read_key("question,answer\nq1,NA", unshown) fails Problem {
+    message: "line 2: the answer NA also marks a question that wasn't shown",
+  }
+}
+
+test "case only matters in an answer of more than one letter" {
+  expect outcomes("ann,q1, a\nann,q2,B\nann,q3,CO") == [true, true, false]
+}
+
+test "a spreadsheet's export is read by its column names" {
+  found = sittings("\u{feff}Answer;Time; Question ;Student\r\n\"Co\";9:00;q3;ann\r\n")
+  expect found.map(sitting => (sitting.student, sitting.right_count())) == [("ann", 1)]
+}
+
+test "each version that a student takes is a sitting of its own" {
+  found = sittings("student,version,question,answer\nann,X,q1,A\nann,Y,q1,B\nann,X,q2,B")
+  expect found.map(sitting => (sitting.version, sitting.right_count())) == [("X", 2), ("Y", 0)]
+}
+
+fn responses_problem(text: Str) -> Text {
+  _ = sittings(text) catch problem { return problem.message }
+  "none"
+}
+
+test responses_problem {
+  "student,question\nann,q1"                    => "the header has no \"answer\" column"
+  "student,question,answer\n"                   => "there are no answers to count"
+  "student,question,answer\nann,q1,"            => "there are no answers to count"
+  "student,question,answer\n,q1,A"              => "line 2: the student is empty"
+  "student,question,answer\nann,q9,A"           => "line 2: question q9 isn't in the key"
+  "student,question,answer\nann,q1,A\nann,q1,B" => "line 3: student ann has already answered question q1"
+  "student,question,answer\nann,q1"             => "line 2: a row has a different number of cells than the header"
+}
+
+fn key_problem(text: Str) -> Text {
+  _ = read_key(text, Unshown {}) catch problem { return problem.message }
+  "none"
+}
+
+test key_problem {
+  ""                            => "the header has no \"question\" column"
+  "question,answer\nq1,"        => "line 2: the answer is empty"
+  "question,answer\nq1,A\nq1,A" => "line 3: question q1 is in the key twice"
+}

@@ -1,0 +1,70 @@
+// calibrate RESPONSES KEY
+//
+// Reads the two files and prints the results. No other module uses a port.
+import cli
+import io
+import system
+import ./input
+
+// No run can change the key, or any other file.
+claim never uses files except [files.read]
+
+// Estimates question difficulty and student ability together, and flags suspect answer keys.
+data Options {
+  responses: cli.FileOrDash,  // CSV with the columns student, question, answer and maybe version
+  key: cli.File,              // CSV with the columns question and answer
+  blank_is_wrong: Bool,       // count an empty answer as shown and skipped
+  not_shown: List<Text>,      // an answer, such as NA, that means the question wasn't shown
+}
+
+Options is cli.Cli {
+  responses as "RESPONSES", key as "KEY", not_shown as "--not-shown MARKER"
+}
+
+data Failure { exit_code: u8, message: Text }
+
+fn read_text(path: system.Path?, name: Str) -> Text {
+  bytes = io.reader_or_stdin(path).read_all() catch e {
+    fail Failure { exit_code: 2, message: "{e}" }
+  }
+
+  bytes.into_text() else fail bad_input(name, "this isn't UTF-8 text")
+}
+
+fn bad_input(name: Str, message: Str) -> Failure {
+  Failure { exit_code: 1, message: "{name}: {message}" }
+}
+
+fn load(options: Options) -> input.Responses {
+  unshown = input.Unshown { blank_is_wrong: options.blank_is_wrong, markers: options.not_shown }
+  key_text = read_text(options.key.path(), options.key.text())
+  key = input.read_key(key_text, unshown) catch problem {
+    fail bad_input(options.key.text(), problem.message)
+  }
+
+  responses_text = read_text(options.responses.path(), options.responses.text())
+  input.read_responses(responses_text, key, unshown) catch problem {
+    fail bad_input(options.responses.text(), problem.message)
+  }
+}
+
+fn print(text: Str) {
+  io.with_stdout(add => add(text)) catch e {
+    fail Failure { exit_code: 3, message: "the output is incomplete: {e}" }
+  }
+}
+
+fn run(options: Options) {
+  for sitting in load(options).book.sittings {
+    print("{sitting.student} {sitting.right_count()}/{sitting.marks.size}\n")
+  }
+}
+
+fn main() -> u8 {
+  options = cli.read<Options>("calibrate") catch e { return cli.report(e) }
+  run(options) catch failure {
+    return io.report(failure.exit_code, "calibrate: {system.unquoted_line(failure.message)}")
+  }
+
+  0
+}

@@ -5,6 +5,7 @@ import cli
 import io
 import system
 import ./input
+import ./scales
 
 // No run can change the key, or any other file.
 claim never uses files except [files.read]
@@ -55,8 +56,10 @@ fn print(text: Str) {
 }
 
 fn run(options: Options) {
-  for sitting in load(options).book.sittings {
-    print("{sitting.student} {sitting.right_count()}/{sitting.marks.size}\n")
+  for index, scale in scales.split(load(options).book) {
+    for sitting in scale.sittings {
+      print("{index + 1} {sitting.student} {sitting.right_count()}/{sitting.marks.size}\n")
+    }
   }
 }
 

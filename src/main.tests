@@ -15,8 +15,8 @@ fn with_tool(scene: fn()) {
 
 test "prints each student's score" with scenarios {
   with_tool(() => {
-    expect run_command("responses key") == CommandResult { stdout: "ann 2/2\nbo 0/1\n" }
-    expect run_command("responses key --blank-is-wrong").stdout == "ann 2/2\nbo 0/2\n"
+    expect run_command("responses key") == CommandResult { stdout: "1 ann 2/2\n1 bo 0/1\n" }
+    expect run_command("responses key --blank-is-wrong").stdout == "1 ann 2/2\n1 bo 0/2\n"
     expect run_command("- key --not-shown x", input: "{sample_responses}ann,q3,x")
       == run_command("responses key")
   })

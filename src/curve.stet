@@ -1,0 +1,27 @@
+// The two-parameter logistic model of one question.
+
+// The log odds of a right answer are `sharpness * ability + intercept`. That's the same as
+// `sharpness * (ability - difficulty)`, but it also works for a question with no sharpness.
+pub data Curve { sharpness: F64, intercept: F64 }
+
+// Below this, the difficulty would be a ratio whose divisor is mostly noise.
+const least_sharpness_for_difficulty = 0.1
+
+pub fn Curve.log_odds(self, ability: F64) -> F64 { @sharpness * ability + @intercept }
+
+// The chance that a student of this ability gives the key's answer.
+pub fn Curve.chance(self, ability: F64) -> F64 { 1.0 / (1.0 + (-@log_odds(ability)).exp()) }
+
+// The ability at which the chance is a half. It's none if the curve is nearly flat, or falls.
+pub fn Curve.difficulty(self) -> F64? {
+  if @sharpness < least_sharpness_for_difficulty { return none }
+  -@intercept / @sharpness
+}
+
+test "a student whose ability equals the difficulty has an even chance" {
+  curve = Curve { sharpness: 2.0, intercept: -3.0 }
+  expect curve.difficulty() == 1.5 and curve.chance(1.5) == 0.5
+  expect curve.chance(-1000.0) == 0.0 and curve.chance(1000.0) == 1.0
+}
+
+expect Curve { sharpness: -1.0, intercept: 1.0 }.difficulty() is none

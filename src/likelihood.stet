@@ -1,0 +1,126 @@
+// The likelihood of the marks, with each student's unknown ability integrated out on a grid.
+import math
+import ./curve { Curve }
+import ./gradebook { Sitting }
+import ./optimize { Curvature }
+
+const grid_reach = 5.5  // In standard deviations, on each side of the mean.
+const widest_grid_step = 0.25
+
+// A long quiz pins an ability down to about 1 / sqrt(length), and the grid has to resolve that.
+fn grid_for(longest_sitting: Int) -> List<F64> {
+  step = min(widest_grid_step, 1.2 / F64(longest_sitting).sqrt())
+  per_side = (grid_reach / step).ceil().to_int() else panic("the step is positive")
+  List.filled_by(2 * per_side + 1, i => F64(i - per_side) * step)
+}
+
+pub data Outcome { question: Size, is_right: Bool }
+
+// Sittings that are worked out together, so that they share each outcome's logarithms.
+pub type Batch {
+  pub readonly outcomes: List<Outcome>,
+  sittings: List<List<Size>>,  // Each mark is a position in `outcomes`.
+  grid: List<F64>,
+  log_weights: List<F64>,  // The share of a normal population at each point of the grid.
+}
+
+pub fn Batch.of(sittings: [Sitting]) -> Batch {
+  var positions = Map<Outcome, Size>(), encoded = List<List<Size>>(), longest = 1
+  for sitting in sittings {
+    var row = List<Size>()
+    for mark in sitting.marks {
+      outcome = Outcome { question: mark.question, is_right: mark.is_right }
+      unused = positions.size
+      row.push(positions.get_or_insert(outcome, unused))
+    }
+
+    longest = max(longest, row.size)
+    encoded.push(row)
+  }
+
+  grid = grid_for(longest)
+  log_total = math.sum_of(grid, z => (-0.5 * z * z).exp()).ln()
+  log_weights = grid.map(z => -0.5 * z * z - log_total)
+  Batch { outcomes: positions.keys(), sittings: encoded, grid, log_weights }
+}
+
+// The gradient and curvature for one pair of parameters.
+pub data Derivatives {
+  first: F64 = 0.0,
+  second: F64 = 0.0,
+  curvature: Curvature = Curvature { first: 0.0, cross: 0.0, second: 0.0 },
+}
+
+// Adds the answers at one point of the grid. `residual` and `variance` are the gradient and
+// curvature for their log odds, which the two parameters move at the given rates.
+fn Derivatives.add_answers(edit self, residual: F64, variance: F64, rates: (F64, F64)) {
+  @first += residual * rates.0
+  @second += residual * rates.1
+  @curvature.first += variance * rates.0 * rates.0
+  @curvature.cross += variance * rates.0 * rates.1
+  @curvature.second += variance * rates.1 * rates.1
+}
+
+pub fn Derivatives.add(edit self, other: Derivatives) {
+  @first += other.first
+  @second += other.second
+  @curvature.first += other.curvature.first
+  @curvature.cross += other.curvature.cross
+  @curvature.second += other.curvature.second
+}
+
+// `by_outcome` is for the sharpness and intercept of each outcome's question.
+pub data Likelihood { log_value: F64, by_outcome: List<Derivatives> }
+
+// The logarithm of the chance that has these log odds, in a form that can't overflow.
+fn log_chance(log_odds: F64) -> F64 { min(log_odds, 0.0) - (-log_odds.abs()).exp().log1p() }
+
+fn add_to(edit totals: [F64], values: [F64]) {
+  require totals.size == values.size
+
+  for i, edit total in totals { total += values[i] }
+}
+
+// Turns logarithms into shares that add up to 1, and returns the logarithm of their old total.
+fn normalize(edit logs: [F64]) -> F64 {
+  peak = logs.max() else panic("a grid isn't empty")
+  for edit entry in logs { entry = (entry - peak).exp() }
+  total = math.sum(logs)
+  for edit entry in logs { entry /= total }
+  peak + total.ln()
+}
+
+// The gradient is exact. The curvature is what it would be if the abilities were known, as in the
+// EM algorithm, which overstates it but is always positive.
+pub fn Batch.likelihood(self, curves: [Curve]) -> Likelihood {
+  abilities = @grid
+  log_chances = @outcomes.map(outcome => {
+    sign = if outcome.is_right { 1.0 } else { -1.0 }
+    abilities.map(ability => log_chance(sign * curves[outcome.question].log_odds(ability)))
+  })
+
+  // How many students are expected at each point of the grid, among those with each outcome.
+  var students = List.filled(@outcomes.size, List.filled(@grid.size, 0.0)), log_value = 0.0
+  for sitting in @sittings {
+    var posterior = copy @log_weights
+    for outcome in sitting { add_to(edit posterior, log_chances[outcome]) }
+    log_value += normalize(edit posterior)
+    for outcome in sitting { add_to(edit students[outcome], posterior) }
+  }
+
+  var by_outcome = List<Derivatives>()
+  for position, outcome in @outcomes {
+    curve = curves[outcome.question]
+    score = if outcome.is_right { 1.0 } else { 0.0 }
+    var for_question = Derivatives {}
+    for point, count in students[position] {
+      chance = curve.chance(abilities[point])
+      (residual, variance) = (count * (score - chance), count * chance * (1.0 - chance))
+      for_question.add_answers(residual, variance, (abilities[point], 1.0))
+    }
+
+    by_outcome.push(for_question)
+  }
+
+  Likelihood { log_value, by_outcome }
+}

@@ -18,6 +18,20 @@ pub fn Curve.difficulty(self) -> F64? {
   -@intercept / @sharpness
 }
 
+// How much an answer counts toward an ability. A falling curve gets no weight, because it would
+// penalize the key's answer, and that would amount to changing the key.
+pub fn Curve.weight(self) -> F64 {
+  claim result >= 0.0
+
+  if @sharpness > 0.0 { @sharpness } else { 0.0 }
+}
+
+// How much an answer adds to the precision of an estimate near this ability.
+pub fn Curve.information(self, ability: F64) -> F64 {
+  chance = @chance(ability)
+  @weight() * @weight() * chance * (1.0 - chance)
+}
+
 test "a student whose ability equals the difficulty has an even chance" {
   curve = Curve { sharpness: 2.0, intercept: -3.0 }
   expect curve.difficulty() == 1.5 and curve.chance(1.5) == 0.5

@@ -63,19 +63,10 @@ fn Model.log_posterior(self, point: [F64]) -> Evaluation {
 
 // Starts each question at a typical sharpness, and at the odds with which it was answered right.
 fn starting_point(scale: Scale) -> List<F64> {
-  var right = List.filled(scale.questions.size, 0.5), wrong = List.filled(scale.questions.size, 0.5)
-  for sitting in scale.sittings {
-    for mark in sitting.marks {
-      if mark.is_right { right[mark.question] += 1.0 } else { wrong[mark.question] += 1.0 }
-    }
-  }
-
-  var point = List<F64>()
-  for i in 0..scale.questions.size {
-    point.extend([sharpness_prior.mean, (right[i] / wrong[i]).ln()])
-  }
-
-  point
+  scale.tallies().flat_map(tally => {
+    odds = (F64(tally.right) + 0.5) / (F64(tally.wrong) + 0.5)
+    [sharpness_prior.mean, odds.ln()]
+  })
 }
 
 pub fn fit(scale: Scale) -> Fit {

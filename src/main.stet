@@ -4,8 +4,9 @@
 import cli
 import io
 import system
+import ./calibration
 import ./input
-import ./scales
+import ./report
 
 // No run can change the key, or any other file.
 claim never uses files except [files.read]
@@ -55,13 +56,7 @@ fn print(text: Str) {
   }
 }
 
-fn run(options: Options) {
-  for index, scale in scales.split(load(options).book) {
-    for sitting in scale.sittings {
-      print("{index + 1} {sitting.student} {sitting.right_count()}/{sitting.marks.size}\n")
-    }
-  }
-}
+fn run(options: Options) { print(report.text(calibration.calibrate(load(options)))) }
 
 fn main() -> u8 {
   options = cli.read<Options>("calibrate") catch e { return cli.report(e) }

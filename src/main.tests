@@ -13,12 +13,32 @@ fn with_tool(scene: fn()) {
   )
 }
 
-test "prints each student's score" with scenarios {
+// True if a line of the report begins with these words, however they're spaced.
+fn has_row(report: Str, start: Str) -> Bool {
+  report.lines().any(line => "{line.words().list().join(" ")} ".starts_with("{start} "))
+}
+
+test "only the questions that were shown are counted" with scenarios {
   with_tool(() => {
-    expect run_command("responses key") == CommandResult { stdout: "1 ann 2/2\n1 bo 0/1\n" }
-    expect run_command("responses key --blank-is-wrong").stdout == "1 ann 2/2\n1 bo 0/2\n"
+    expect has_row(run_command("responses key").stdout, "bo 0 1")
+    expect has_row(run_command("responses key --blank-is-wrong").stdout, "bo 0 2")
     expect run_command("- key --not-shown x", input: "{sample_responses}ann,q3,x")
-      == run_command("responses key")
+      == run_command("- key", input: "{sample_responses}ann,q3,")
+  })
+}
+
+test "versions with no shared questions are reported apart" with scenarios {
+  with_tool(() => {
+    rows = "student,version,question,answer\nann,X,q1,A\nbo,Y,q2,C\ncy,Y,q2,\n"
+    [summary, first, second] = run_command("- key", input: rows).stdout
+        .split_text("\nSCALE ")
+        .list()
+      else panic("there should be two scales")
+    expect summary.contains("No chain of shared questions links all the students")
+    expect summary.contains("Students with no answers to count, and so no estimate: cy.")
+    expect summary.contains("Questions in the key that nobody answered: q3.")
+    expect has_row(first, "ann X 1 1") and not first.contains("bo ")
+    expect has_row(second, "bo Y 0 1") and not second.contains("ann ")
   })
 }
 

@@ -5,6 +5,23 @@ import ./gradebook { Gradebook, Mark, Question, Sitting }
 // Sittings that are linked by a chain of shared questions, and the questions that they answered.
 pub data Scale { questions: List<Question>, sittings: List<Sitting> }
 
+pub data Tally { right: Int = 0, wrong: Int = 0 }
+
+pub fn Tally.shown(self) -> Int { @right + @wrong }
+
+// Counts the marks of each question.
+pub fn Scale.tallies(self) -> List<Tally> {
+  var tallies = List.filled(@questions.size, Tally {})
+  for sitting in @sittings {
+    for mark in sitting.marks {
+      edit tally = tallies[mark.question]
+      if mark.is_right { tally.right += 1 } else { tally.wrong += 1 }
+    }
+  }
+
+  tallies
+}
+
 spec fn has_answered(sitting: Sitting, question: Int) -> Bool {
   any mark in sitting.marks { mark.question == question }
 }

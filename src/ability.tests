@@ -1,0 +1,62 @@
+import ./fit
+import ./synthetic { even_pool, one_version }
+
+fn marks_of(outcomes: [Bool]) -> List<Mark> {
+  List.filled_by(outcomes.size, question => Mark {
+    question,
+    answer: "",
+    is_right: outcomes[question],
+  })
+}
+
+test "one right and one wrong answer to like questions balance at zero" {
+  found = estimate(marks_of([true, false]), [Curve { sharpness: 2.0, intercept: 0.0 }; 2])
+  expect found.ability == 0.0
+  expect (found.error - 1.0 / F64(3).sqrt()).abs() < 1e-12
+  expect (found.high() - 1.1316).abs() < 1e-4 and found.low() == -found.high()
+}
+
+test "perfect and zero scores are finite, and mirror each other" {
+  length = each(1, 10, 2000)
+  curves = List.filled(length, Curve { sharpness: 1.5, intercept: 0.0 })
+  perfect = estimate(marks_of(List.filled(length, true)), curves)
+  zero = estimate(marks_of(List.filled(length, false)), curves)
+  expect 0.4 < perfect.ability < 5.0 and perfect.error > 0.3
+  expect (perfect.ability + zero.ability).abs() < 1e-9
+}
+
+// The sharpness runs from -12.8 to 12.7, and the intercept from -32 to 31.75.
+data Answered { sharpness: i8, intercept: i8, is_right: Bool }
+
+fn Answered.curve(self) -> Curve {
+  Curve { sharpness: F64(@sharpness) / 10.0, intercept: F64(@intercept) / 4.0 }
+}
+
+test "giving the key's answer never lowers an estimate" (answers: List<Answered>) {
+  curves = answers.map(answered => answered.curve())
+  marks = marks_of(answers.map(answered => answered.is_right))
+  for i in 0..marks.size {
+    var corrected = copy marks
+    corrected[i].is_right = true
+    expect estimate(corrected, curves).ability >= estimate(marks, curves).ability
+  }
+}
+
+test "a question that wasn't shown has no effect" (answers: List<Answered>, unshown: Answered) {
+  curves = answers.map(answered => answered.curve())
+  marks = marks_of(answers.map(answered => answered.is_right))
+  expect estimate(marks, curves + [unshown.curve()]) == estimate(marks, curves)
+}
+
+test "the error bars hold the true ability for about 95% of students" {
+  class = one_version(even_pool(20, -2.0, 2.0), 2000)
+  scale = class.scale()
+  curves = fit.fit(scale).curves
+  var covered = 0
+  for i, sitting in scale.sittings {
+    found = estimate(sitting.marks, curves)
+    if found.low() <= class.abilities[i] <= found.high() { covered += 1 }
+  }
+
+  expect 1860 <= covered <= 1940
+}

@@ -1,0 +1,53 @@
+// Runs each stage of the analysis on each scale, and keeps the results together.
+import parallel
+import ./ability { Estimate }
+import ./fit { Fit }
+import ./gradebook { Gradebook }
+import ./input { Responses }
+import ./scales { Scale }
+
+// `estimates` has one for each of the scale's sittings.
+pub data CalibratedScale { scale: Scale, fit: Fit, estimates: List<Estimate> }
+
+pub data Calibration {
+  scales: List<CalibratedScale>,
+  unshown_rows: Int,
+  unrated_students: List<Text>,
+  unanswered_questions: List<Text>,
+}
+
+pub fn calibrate_scale(take scale: Scale) -> CalibratedScale {
+  fitted = fit.fit(scale)
+  estimates =
+    parallel.map(scale.sittings, sitting => ability.estimate(sitting.marks, fitted.curves))
+  CalibratedScale { scale, fit: fitted, estimates }
+}
+
+fn unrated_students(book: Gradebook) -> List<Text> {
+  var everyone = Set<Text>(), rated = Set<Text>()
+  for sitting in book.sittings {
+    everyone.add(sitting.student)
+    if not sitting.marks.is_empty() { rated.add(sitting.student) }
+  }
+
+  everyone.difference(rated).keys()
+}
+
+fn unanswered_questions(book: Gradebook, linked: [Scale]) -> List<Text> {
+  answered = Set.of(linked.flat_map(scale => scale.questions.map(question => question.name)))
+  book.questions.map(question => question.name).filter(name => not answered.has(name))
+}
+
+pub fn calibrate(responses: Responses) -> Calibration {
+  linked = scales.split(responses.book)
+  unanswered = unanswered_questions(responses.book, linked)
+  var calibrated = List<CalibratedScale>()
+  for scale in take linked { calibrated.push(calibrate_scale(scale)) }
+
+  Calibration {
+    scales: calibrated,
+    unshown_rows: responses.unshown_rows,
+    unrated_students: unrated_students(responses.book),
+    unanswered_questions: unanswered,
+  }
+}

@@ -1,0 +1,60 @@
+// Lays out one scale's results as rows of text.
+import ./calibration { CalibratedScale }
+
+pub data Column { name: Text, is_number: Bool }
+pub data Table { columns: List<Column>, rows: List<List<Text>> }
+
+// Each argument is a list of names with spaces between them.
+fn columns(labels: Str, numbers: Str) -> List<Column> {
+  labels.words().map(name => Column { name, is_number: false })
+    + numbers.words().map(name => Column { name, is_number: true })
+}
+
+pub fn decimal(number: F64) -> Text {
+  text = number.to_fixed(2)
+  if text == "-0.00" { "0.00" } else { text }
+}
+
+fn decimal_or_blank(number: F64?) -> Text { number.map(value => decimal(value)) else "" }
+
+pub fn abilities(calibrated: CalibratedScale) -> Table {
+  var rows = List<List<Text>>()
+  for i, sitting in calibrated.scale.sittings {
+    estimate = calibrated.estimates[i]
+    rows.push([
+      sitting.student,
+      sitting.version,
+      "{sitting.right_count()}",
+      "{sitting.marks.size}",
+      decimal(estimate.ability),
+      decimal(estimate.error),
+      decimal(estimate.low()),
+      decimal(estimate.high()),
+    ])
+  }
+
+  Table { columns: columns("student version", "right shown ability error low high"), rows }
+}
+
+pub fn questions(calibrated: CalibratedScale) -> Table {
+  var rows = List<List<Text>>()
+  tallies = calibrated.scale.tallies()
+  for i, question in calibrated.scale.questions {
+    curve = calibrated.fit.curves[i]
+    rows.push([
+      question.name,
+      question.key,
+      "{tallies[i].right}",
+      "{tallies[i].shown()}",
+      decimal_or_blank(curve.difficulty()),
+      decimal(curve.sharpness),
+    ])
+  }
+
+  Table { columns: columns("question key", "right shown difficulty sharpness"), rows }
+}
+
+test decimal {
+  -0.004 => "0.00"
+  -1.256 => "-1.26"
+}

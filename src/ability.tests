@@ -1,4 +1,5 @@
 import ./fit
+import ./populations
 import ./synthetic { even_pool, one_version }
 
 fn marks_of(outcomes: [Bool]) -> List<Mark> {
@@ -51,7 +52,7 @@ test "a question that wasn't shown has no effect" (answers: List<Answered>, unsh
 test "the error bars hold the true ability for about 95% of students" {
   class = one_version(even_pool(20, -2.0, 2.0), 2000)
   scale = class.scale()
-  curves = fit.fit(scale).curves
+  curves = fit.fit(scale, populations.of(scale)).curves
   var covered = 0
   for i, sitting in scale.sittings {
     found = estimate(sitting.marks, curves)

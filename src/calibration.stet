@@ -4,10 +4,16 @@ import ./ability { Estimate }
 import ./fit { Fit }
 import ./gradebook { Gradebook }
 import ./input { Responses }
+import ./populations { Population }
 import ./scales { Scale }
 
 // `estimates` has one for each of the scale's sittings.
-pub data CalibratedScale { scale: Scale, fit: Fit, estimates: List<Estimate> }
+pub data CalibratedScale {
+  scale: Scale,
+  populations: List<Population>,
+  fit: Fit,
+  estimates: List<Estimate>,
+}
 
 pub data Calibration {
   scales: List<CalibratedScale>,
@@ -17,10 +23,11 @@ pub data Calibration {
 }
 
 pub fn calibrate_scale(take scale: Scale) -> CalibratedScale {
-  fitted = fit.fit(scale)
+  groups = populations.of(scale)
+  fitted = fit.fit(scale, groups)
   estimates =
     parallel.map(scale.sittings, sitting => ability.estimate(sitting.marks, fitted.curves))
-  CalibratedScale { scale, fit: fitted, estimates }
+  CalibratedScale { scale, populations: groups, fit: fitted, estimates }
 }
 
 fn unrated_students(book: Gradebook) -> List<Text> {

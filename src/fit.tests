@@ -1,10 +1,15 @@
 import ./synthetic { Class, TrueQuestion, even_pool, one_version, root_mean_square }
 
+fn fit_class(class: Class) -> Fit {
+  scale = class.scale()
+  fit(scale, populations.of(scale))
+}
+
 fn difficulty(curve: Curve) -> F64 { curve.difficulty() else panic("the question is flat") }
 
 test "recovers the questions that the answers were simulated from" {
   pool = even_pool(16, -1.5, 1.5)
-  found = fit(one_version(pool, 6000).scale())
+  found = fit_class(one_version(pool, 6000))
   expect found.has_converged
 
   difficulty_errors = List.filled_by(16, i => difficulty(found.curves[i]) - pool[i].difficulty)
@@ -19,7 +24,7 @@ test "a question that everyone or nobody gets right has a finite curve" {
   var pool = even_pool(6, -1.0, 1.0)
   pool[0].wrong = "A"
   pool[1].right = "B"
-  found = fit(one_version(pool, 200).scale())
+  found = fit_class(one_version(pool, 200))
   expect found.has_converged
   expect 4.0 < found.curves[0].intercept < 10.0 and -10.0 < found.curves[1].intercept < -4.0
 }
@@ -27,23 +32,47 @@ test "a question that everyone or nobody gets right has a finite curve" {
 test "a question with the wrong key has a negative sharpness" {
   pool = even_pool(8, -1.0, 1.0)
     + [TrueQuestion { sharpness: 1.5, difficulty: 0.0, right: "B", wrong: "ACD" }]
-  expect fit(one_version(pool, 300).scale()).curves[8].sharpness < 0.0
+  expect fit_class(one_version(pool, 300)).curves[8].sharpness < 0.0
 }
 
-// The model written from its definition, with a fine grid and no logarithms until the end.
+test "tells a stronger group from an easier version" {
+  var class = Class.new(even_pool(24, -2.0, 2.0))
+  class.sit("easy", 2000, 0, 14, mean: -0.75)
+  class.sit("hard", 2000, 10, 24, mean: 0.75)
+  found = fit_class(class)
+  expect found.has_converged
+
+  // All the students together have a spread of 1.25, which becomes the unit.
+  expect (found.abilities[0].mean + 0.6).abs() < 0.04
+    and (found.abilities[1].mean - 0.6).abs() < 0.04
+  expect found.abilities.all(normal => (normal.spread - 0.8).abs() < 0.06)
+  truth = even_pool(24, -1.6, 1.6)
+  expect root_mean_square(
+    List.filled_by(24, i => difficulty(found.curves[i]) - truth[i].difficulty)
+  ) < 0.08
+}
+
+// The model written from its definition, with a fine grid and no logarithms until the end. If
+// there's a version Y, it's the second population.
 fn plain_log_posterior(scale: Scale, point: [F64]) -> F64 {
   var total = 0.0
   for i in 0..scale.questions.size {
     total -= ((point[2 * i] - 1.0) / 0.75).powi(2) / 2.0 + (point[2 * i + 1] / 3.0).powi(2) / 2.0
   }
 
+  for_y = point[2 * scale.questions.size..]
+  if for_y is [mean, log_spread] {
+    total -= mean.powi(2) / 2.0 + (log_spread / 0.25).powi(2) / 2.0
+  }
+
   for sitting in scale.sittings {
     var chance = 0.0
     for step in -400..=400 {
       z = F64(step) / 50.0
+      ability = if sitting.version == "Y" { for_y[0] + for_y[1].exp() * z } else { z }
       var product = (-z * z / 2.0).exp() / 2.5066282746310002 / 50.0
       for mark in sitting.marks {
-        odds = (point[2 * mark.question] * z + point[2 * mark.question + 1]).exp()
+        odds = (point[2 * mark.question] * ability + point[2 * mark.question + 1]).exp()
         product *= (if mark.is_right { odds } else { 1.0 }) / (1.0 + odds)
       }
 
@@ -61,8 +90,8 @@ test "the value and the gradient match the model's definition" {
   class.sit("X", 12, 0, 3)
   class.sit("Y", 10, 2, 5)
   scale = class.scale()
-  point = List.filled_by(starting_point(scale).size, i => 0.3 * F64(i % 7) - 0.5)
-  found = Model.of(scale).log_posterior(point)
+  point = List.filled_by(12, i => 0.3 * F64(i % 7) - 0.5)
+  found = Model.of(scale, populations.of(scale)).log_posterior(point)
   expect (found.value - plain_log_posterior(scale, point)).abs() < 1e-4
 
   for i in 0..point.size {
@@ -77,6 +106,8 @@ test "the value and the gradient match the model's definition" {
 test "the grid is fine enough for a long quiz" {
   scale = one_version(even_pool(400, -1.0, 1.0), 3).scale()
   point = List.filled_by(800, i => if i % 2 == 0 { 1.5 } else { 0.0 })
-  expect (Model.of(scale).log_posterior(point).value - plain_log_posterior(scale, point)).abs()
-    < 1e-4
+  expect (
+    Model.of(scale, populations.of(scale)).log_posterior(point).value
+      - plain_log_posterior(scale, point)
+  ).abs() < 1e-4
 }

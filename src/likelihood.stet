@@ -4,6 +4,16 @@ import ./curve { Curve }
 import ./gradebook { Sitting }
 import ./optimize { Curvature }
 
+pub data Normal { mean: F64, spread: F64 }
+
+pub fn Normal.precision(self) -> F64 { 1.0 / (@spread * @spread) }
+
+// Leaves out the term that doesn't depend on `x`.
+pub fn Normal.log_density(self, x: F64) -> F64 { -0.5 * (x - @mean).powi(2) * @precision() }
+
+// The derivative of `log_density`.
+pub fn Normal.gradient(self, x: F64) -> F64 { (@mean - x) * @precision() }
+
 const grid_reach = 5.5  // In standard deviations, on each side of the mean.
 const widest_grid_step = 0.25
 
@@ -16,7 +26,7 @@ fn grid_for(longest_sitting: Int) -> List<F64> {
 
 pub data Outcome { question: Size, is_right: Bool }
 
-// Sittings that are worked out together, so that they share each outcome's logarithms.
+// Sittings from one population, which share the work of finding each outcome's chances.
 pub type Batch {
   pub readonly outcomes: List<Outcome>,
   sittings: List<List<Size>>,  // Each mark is a position in `outcomes`.
@@ -24,11 +34,12 @@ pub type Batch {
   log_weights: List<F64>,  // The share of a normal population at each point of the grid.
 }
 
-pub fn Batch.of(sittings: [Sitting]) -> Batch {
+// `members` are positions in `sittings`.
+pub fn Batch.of(sittings: [Sitting], members: [Size]) -> Batch {
   var positions = Map<Outcome, Size>(), encoded = List<List<Size>>(), longest = 1
-  for sitting in sittings {
+  for member in members {
     var row = List<Size>()
-    for mark in sitting.marks {
+    for mark in sittings[member].marks {
       outcome = Outcome { question: mark.question, is_right: mark.is_right }
       unused = positions.size
       row.push(positions.get_or_insert(outcome, unused))
@@ -69,8 +80,9 @@ pub fn Derivatives.add(edit self, other: Derivatives) {
   @curvature.second += other.curvature.second
 }
 
-// `by_outcome` is for the sharpness and intercept of each outcome's question.
-pub data Likelihood { log_value: F64, by_outcome: List<Derivatives> }
+// `by_outcome` is for the sharpness and intercept of each outcome's question, and `for_population`
+// is for the population's mean and the logarithm of its spread.
+pub data Likelihood { log_value: F64, by_outcome: List<Derivatives>, for_population: Derivatives }
 
 // The logarithm of the chance that has these log odds, in a form that can't overflow.
 fn log_chance(log_odds: F64) -> F64 { min(log_odds, 0.0) - (-log_odds.abs()).exp().log1p() }
@@ -92,8 +104,8 @@ fn normalize(edit logs: [F64]) -> F64 {
 
 // The gradient is exact. The curvature is what it would be if the abilities were known, as in the
 // EM algorithm, which overstates it but is always positive.
-pub fn Batch.likelihood(self, curves: [Curve]) -> Likelihood {
-  abilities = @grid
+pub fn Batch.likelihood(self, curves: [Curve], population: Normal) -> Likelihood {
+  abilities = @grid.map(z => population.mean + population.spread * z)
   log_chances = @outcomes.map(outcome => {
     sign = if outcome.is_right { 1.0 } else { -1.0 }
     abilities.map(ability => log_chance(sign * curves[outcome.question].log_odds(ability)))
@@ -108,7 +120,7 @@ pub fn Batch.likelihood(self, curves: [Curve]) -> Likelihood {
     for outcome in sitting { add_to(edit students[outcome], posterior) }
   }
 
-  var by_outcome = List<Derivatives>()
+  var by_outcome = List<Derivatives>(), for_population = Derivatives {}
   for position, outcome in @outcomes {
     curve = curves[outcome.question]
     score = if outcome.is_right { 1.0 } else { 0.0 }
@@ -117,10 +129,12 @@ pub fn Batch.likelihood(self, curves: [Curve]) -> Likelihood {
       chance = curve.chance(abilities[point])
       (residual, variance) = (count * (score - chance), count * chance * (1.0 - chance))
       for_question.add_answers(residual, variance, (abilities[point], 1.0))
+      rates = (curve.sharpness, curve.sharpness * (abilities[point] - population.mean))
+      for_population.add_answers(residual, variance, rates)
     }
 
     by_outcome.push(for_question)
   }
 
-  Likelihood { log_value, by_outcome }
+  Likelihood { log_value, by_outcome, for_population }
 }

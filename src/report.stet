@@ -86,6 +86,10 @@ fn scale_text(number: Int, calibrated: CalibratedScale) -> Text {
   questions = calibrated.scale.questions.size.with_noun("question", "questions")
   var text =
     section("SCALE {number}: {students}, {questions}", warning_lines(scale_warnings(calibrated)))
+  if calibrated.populations.size > 1 {
+    text += section("Versions, and their students' abilities", aligned(tables.versions(calibrated)))
+  }
+
   text += section("Questions", aligned(tables.questions(calibrated)))
   text += section(
     "Abilities (low to high is a 95% interval)",

@@ -54,6 +54,21 @@ pub fn questions(calibrated: CalibratedScale) -> Table {
   Table { columns: columns("question key", "right shown difficulty sharpness"), rows }
 }
 
+pub fn versions(calibrated: CalibratedScale) -> Table {
+  var rows = List<List<Text>>()
+  for i, population in calibrated.populations {
+    normal = calibrated.fit.abilities[i]
+    rows.push([
+      population.name(),
+      "{population.members.size}",
+      decimal(normal.mean),
+      decimal(normal.spread),
+    ])
+  }
+
+  Table { columns: columns("version", "students mean spread"), rows }
+}
+
 test decimal {
   -0.004 => "0.00"
   -1.256 => "-1.26"

@@ -4,15 +4,28 @@ import ./ability { Estimate }
 import ./fit { Fit }
 import ./gradebook { Gradebook }
 import ./input { Responses }
+import ./links
 import ./populations { Population }
 import ./scales { Scale }
 
-// `estimates` has one for each of the scale's sittings.
 pub data CalibratedScale {
   scale: Scale,
   populations: List<Population>,
   fit: Fit,
-  estimates: List<Estimate>,
+  estimates: List<Estimate>,  // One for each sitting.
+  link_errors: List<F64>,     // One for each population.
+}
+
+// A link with a larger standard error than this could move a version's students noticeably.
+const weak_link_error = 0.25
+
+pub fn CalibratedScale.weakly_linked(self) -> List<Text> {
+  var names = List<Text>()
+  for i, population in @populations {
+    if @link_errors[i] > weak_link_error { names.push(population.name()) }
+  }
+
+  names
 }
 
 pub data Calibration {
@@ -27,7 +40,8 @@ pub fn calibrate_scale(take scale: Scale) -> CalibratedScale {
   fitted = fit.fit(scale, groups)
   estimates =
     parallel.map(scale.sittings, sitting => ability.estimate(sitting.marks, fitted.curves))
-  CalibratedScale { scale, populations: groups, fit: fitted, estimates }
+  link_errors = links.errors(scale, groups, fitted.curves, estimates)
+  CalibratedScale { scale, populations: groups, fit: fitted, estimates, link_errors }
 }
 
 fn unrated_students(book: Gradebook) -> List<Text> {

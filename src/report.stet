@@ -45,6 +45,15 @@ fn scale_warnings(calibrated: CalibratedScale) -> List<Text> {
     warnings.push("The fit didn't converge, so these numbers are unreliable.")
   }
 
+  weak = calibrated.weakly_linked()
+  if not weak.is_empty() {
+    reference = name_list([calibrated.populations[0].name()])
+    warnings.push(
+      "Versions that are only weakly linked to {reference}: {name_list(weak)}. Compare their "
+        + "students with others cautiously, or add more shared questions."
+    )
+  }
+
   thin = calibrated.scale.tallies().count(tally => tally.shown() < enough_answers)
   if thin > 0 {
     warnings.push(

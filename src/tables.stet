@@ -63,10 +63,11 @@ pub fn versions(calibrated: CalibratedScale) -> Table {
       "{population.members.size}",
       decimal(normal.mean),
       decimal(normal.spread),
+      decimal(calibrated.link_errors[i]),
     ])
   }
 
-  Table { columns: columns("version", "students mean spread"), rows }
+  Table { columns: columns("version", "students mean spread link_error"), rows }
 }
 
 test decimal {

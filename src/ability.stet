@@ -45,3 +45,9 @@ pub fn estimate(marks: [Mark], curves: [Curve]) -> Estimate {
   information = math.sum_of(marks, mark => curves[mark.question].information(low))
   Estimate { ability: low, error: standard_error(information) }
 }
+
+// The ability that the student's other marks point to, by one Newton step from the full estimate.
+pub fn Estimate.without(self, mark: Mark, curve: Curve) -> F64 {
+  precision = 1.0 / (@error * @error) - curve.information(@ability)
+  @ability - pull(mark, curve, @ability) / precision
+}

@@ -61,3 +61,16 @@ test "the error bars hold the true ability for about 95% of students" {
 
   expect 1860 <= covered <= 1940
 }
+
+test "leaving a mark out is close to estimating without it" {
+  curves =
+    List.filled_by(10, i => Curve { sharpness: 1.0 + 0.1 * F64(i), intercept: F64(i % 5 - 2) })
+  for pattern in 0..1024 by 7 {
+    marks = marks_of(List.filled_by(10, i => ((pattern >> i) & 1) == 1))
+    whole = estimate(marks, curves)
+    for i, mark in marks {
+      exact = estimate(marks[..i] + marks[i + 1..], curves)
+      expect (whole.without(mark, curves[i]) - exact.ability).abs() < 0.1
+    }
+  }
+}

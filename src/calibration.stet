@@ -1,6 +1,7 @@
 // Runs each stage of the analysis on each scale, and keeps the results together.
 import parallel
 import ./ability { Estimate }
+import ./choices { Choices }
 import ./fit { Fit }
 import ./gradebook { Gradebook }
 import ./input { Responses }
@@ -14,6 +15,7 @@ pub data CalibratedScale {
   fit: Fit,
   estimates: List<Estimate>,  // One for each sitting.
   link_errors: List<F64>,     // One for each population.
+  choices: List<Choices>,     // One for each question.
 }
 
 // A link with a larger standard error than this could move a version's students noticeably.
@@ -41,7 +43,8 @@ pub fn calibrate_scale(take scale: Scale) -> CalibratedScale {
   estimates =
     parallel.map(scale.sittings, sitting => ability.estimate(sitting.marks, fitted.curves))
   link_errors = links.errors(scale, groups, fitted.curves, estimates)
-  CalibratedScale { scale, populations: groups, fit: fitted, estimates, link_errors }
+  made = choices.by_question(scale, fitted.curves, estimates)
+  CalibratedScale { scale, populations: groups, fit: fitted, estimates, link_errors, choices: made }
 }
 
 fn unrated_students(book: Gradebook) -> List<Text> {

@@ -8,6 +8,7 @@ import ./input { Responses }
 import ./links
 import ./populations { Population }
 import ./scales { Scale }
+import ./suspects { Suspicion }
 
 pub data CalibratedScale {
   scale: Scale,
@@ -28,6 +29,19 @@ pub fn CalibratedScale.weakly_linked(self) -> List<Text> {
   }
 
   names
+}
+
+// Returns each suspect question's position and what's wrong with it, the most telling first.
+pub fn CalibratedScale.suspects(self) -> List<(Size, Suspicion)> {
+  var found = List<(Size, Suspicion)>()
+  for question, made in @choices {
+    if suspects.review(made, @fit.curves[question]) is some(suspicion) {
+      found.push((question, suspicion))
+    }
+  }
+
+  found.sort_by(((_, suspicion)) => Int(suspicion.concern))
+  found
 }
 
 pub data Calibration {

@@ -1,0 +1,111 @@
+// Decides which questions someone should look at. It only reads the results, and regrades nothing.
+import ./choices { Choices, Option }
+import ./curve { Curve }
+
+// From the most telling to the least.
+pub table Concern  | label: Str {
+  wrong_key        | "likely wrong key"
+  key_never_chosen | "key never chosen"
+  second_answer    | "possible second answer"
+  backwards        | "backwards"
+  flat             | "flat"
+}
+
+// `rival` is the wrong option that raised the concern, if one did.
+pub data Suspicion { concern: Concern, rival: Option? = none }
+
+const least_choosers = 5  // Fewer students than this show nothing about an option.
+const least_answers_to_expect_key = 20
+const least_sound_sharpness = 0.3
+
+// A gap counts as clear at this many standard errors. A possible second answer needs a firmer one,
+// since popularity among strong students doesn't back it up.
+const clear_gap = 2.0
+const firm_gap = 3.0
+
+// Students who are no further than this below the key's choosers are about as able.
+const close_in_ability = 0.25
+
+// By how many standard errors `one`'s students are abler than `other`'s.
+fn gap(one: Option, other: Option, spread: F64) -> F64? {
+  if spread == 0.0 { return none }
+  difference = (try one.mean_ability()) - (try other.mean_ability())
+  difference / (spread * (1.0 / F64(one.count) + 1.0 / F64(other.count)).sqrt())
+}
+
+fn is_clearly_abler(one: Option, other: Option, spread: F64) -> Bool {
+  gap(one, other, spread) is some(errors) and errors >= clear_gap
+}
+
+// When an easy question has the wrong key, too few students match it for their ability to say much.
+// A hard question with a tempting wrong option looks alike, except that the key's few are abler.
+fn overwhelms_key(option: Option, choices: Choices) -> Bool {
+  4 * option.strong_count >= 3 * choices.everyone.strong_count
+    and option.strong_count >= 5 * choices.key.strong_count
+    and not is_clearly_abler(choices.key, option, choices.spread)
+}
+
+fn looks_like_key(option: Option, choices: Choices) -> Bool {
+  option.strong_count >= least_choosers
+    and option.strong_count > choices.key.strong_count
+    and (is_clearly_abler(option, choices.key, choices.spread) or overwhelms_key(option, choices))
+}
+
+// True if a fifth of the strong students chose it, and its choosers are abler than everyone else,
+// and about as able as the key's.
+fn looks_right_too(option: Option, choices: Choices) -> Bool {
+  others = Option {
+    answer: "",
+    count: choices.everyone.count - option.count,
+    total_ability: choices.everyone.total_ability - option.total_ability,
+  }
+
+  (some(mean), some(key_mean)) =
+    (option.mean_ability(), choices.key.mean_ability()) else return false
+  option.strong_count >= least_choosers
+    and 5 * option.strong_count >= choices.everyone.strong_count
+    and mean >= key_mean - close_in_ability
+    and gap(option, others, choices.spread) is some(errors)
+    and errors >= firm_gap
+}
+
+// If nearly everyone was right, or wrong, one stray answer can flatten the curve.
+fn looks_flat(choices: Choices, curve: Curve) -> Bool {
+  curve.sharpness < least_sound_sharpness
+    and min(choices.key.count, choices.everyone.count - choices.key.count) >= least_choosers
+}
+
+// Returns the most telling concern about a question, or none if it looks sound.
+pub fn review(choices: Choices, curve: Curve) -> Suspicion? {
+  // No question loses its weight in the estimates without being flagged.
+  claim if curve.weight() == 0.0 { result is not none }
+
+  // A skipped question is wrong, but no key could be blank.
+  rivals = choices.wrong
+    .filter(option => not option.answer.is_empty())
+    .sorted_by(option => -option.strong_count)
+  if rivals.first_where(option => looks_like_key(option, choices)) is some(rival) {
+    return Suspicion { concern: :wrong_key, rival }
+  }
+
+  if choices.key.count == 0 and choices.everyone.count >= least_answers_to_expect_key {
+    return Suspicion { concern: :key_never_chosen }
+  }
+
+  if rivals.first_where(option => looks_right_too(option, choices)) is some(rival) {
+    return Suspicion { concern: :second_answer, rival }
+  }
+
+  if curve.weight() == 0.0 { return Suspicion { concern: :backwards } }
+  if looks_flat(choices, curve) { Suspicion { concern: :flat } } else { none }
+}
+
+// True if a wrong option is more popular than the key on most questions. If most of a key is wrong,
+// the fit takes the weak students for the strong ones, so no single question stands out.
+pub fn is_key_mostly_outvoted(questions: [Choices]) -> Bool {
+  outvoted = questions.count(choices => choices.wrong.any(option => {
+    not option.answer.is_empty() and option.count > choices.key.count
+  }))
+
+  2 * outvoted > questions.size
+}

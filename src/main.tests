@@ -1,5 +1,5 @@
 // These tests run the real main on a simulated machine.
-import server/scenarios { CommandResult, run_command, start_command, write_file }
+import server/scenarios { CommandResult, read_file, run_command, start_command, write_file }
 
 const sample_key = "question,answer\nq1,A\nq2,B\nq3,C\n"
 const sample_responses = "student,question,answer\nann,q1,A\nann,q2,B\nbo,q2,C\nbo,q3,\n"
@@ -39,6 +39,51 @@ test "versions with no shared questions are reported apart" with scenarios {
     expect summary.contains("Questions in the key that nobody answered: q3.")
     expect has_row(first, "ann X 1 1") and not first.contains("bo ")
     expect has_row(second, "bo Y 0 1") and not second.contains("ann ")
+  })
+}
+
+// Student n gets the first n % 7 of q1 to q6 right. Those who get 3 or more also know that q7 is B.
+fn write_miskeyed_quiz() {
+  var key = "question,answer\n", responses = "student,question,answer\n"
+  for question in 1..=7 { key += "q{question},A\n" }
+  for student in 0..70 {
+    for question in 1..=6 {
+      responses += "s{student},q{question},{if question <= student % 7 { "A" } else { "C" }}\n"
+    }
+
+    responses += "s{student},q7,{if student % 7 >= 3 { "B" } else { "A" }}\n"
+  }
+
+  write_file("key", key)
+  write_file("responses", responses)
+}
+
+test "a wrong key is flagged, and still used for marking" with scenarios {
+  with_tool(() => {
+    write_miskeyed_quiz()
+    key = read_file("key")
+    report = run_command("responses key").stdout
+    expect has_row(report, "q7: likely wrong key. The key says A, but stronger students prefer B.")
+    expect has_row(report, "A key 30 43 0") and has_row(report, "B wrong 40 57 100")
+    expect has_row(report, "q7 A 30 70")
+    expect has_row(report, "s0 1 7") and has_row(report, "s6 6 7")
+    expect read_file("key") == key
+  })
+}
+
+test "control characters in the input never reach the terminal" with scenarios {
+  with_tool(() => {
+    write_miskeyed_quiz()
+    for name in ["key", "responses"] {
+      text = read_file(name) else panic("it was just written")
+      write_file(
+        name,
+        text.replace("q7", "q7\u{1b}").replace("B", "B\u{1b}").replace("s1", "s1\u{1b}"),
+      )
+    }
+
+    report = run_command("responses key").stdout
+    expect report.contains("likely wrong key") and not report.contains("\u{1b}")
   })
 }
 

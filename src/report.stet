@@ -3,6 +3,8 @@ import printf
 import unicode { Align }
 import unicode/wrapping
 import ./calibration { CalibratedScale, Calibration }
+import ./gradebook { Question }
+import ./suspects { Suspicion }
 import ./tables { Table }
 
 const page_width = 100
@@ -45,6 +47,13 @@ fn scale_warnings(calibrated: CalibratedScale) -> List<Text> {
     warnings.push("The fit didn't converge, so these numbers are unreliable.")
   }
 
+  if suspects.is_key_mostly_outvoted(calibrated.choices) {
+    warnings.push(
+      "On most questions a wrong option is more popular than the key. Check that the key is "
+        + "for this quiz and that its rows haven't slipped."
+    )
+  }
+
   weak = calibrated.weakly_linked()
   if not weak.is_empty() {
     reference = name_list([calibrated.populations[0].name()])
@@ -82,7 +91,7 @@ fn aligned(grid: Table) -> Text {
   used = List
     .filled_by(grid.columns.size, i => i)
     .filter(i => grid.rows.any(row => not row[i].is_empty()))
-  header = used.map(i => grid.columns[i].name.replace("_", " "))
+  header = used.map(i => grid.columns[i].name.replace("percent", "%").replace("_", " "))
   body = grid.rows.map(row => used.map(i => row[i]))
   alignments = used.map(i => if grid.columns[i].is_number { Align.right } else { Align.left })
   unicode.format_table([header] + body, alignments)
@@ -90,11 +99,47 @@ fn aligned(grid: Table) -> Text {
 
 fn section(heading: Str, body: Str) -> Text { "\n{heading}\n{body}" }
 
+fn explanation(suspicion: Suspicion, key: Str) -> Text {
+  rival = suspicion.rival?.answer else ""
+  match suspicion.concern {
+    :wrong_key => "The key says {key}, but stronger students prefer {rival}."
+    :key_never_chosen => "The key says {key}, which nobody chose."
+    :second_answer =>
+      "Students who chose {rival} are about as strong as those who chose the key, {key}."
+    :backwards => "Stronger students are less likely to choose the key, {key}."
+    :flat => "Stronger students are hardly more likely to choose the key, {key}."
+  }
+}
+
+fn indented(lines: Str) -> Text { lines.lines().map(line => "    {line}\n").join("") }
+
+fn suspect_summary(question: Question, suspicion: Suspicion, has_weight: Bool) -> Text {
+  var summary = "{question.name}: {suspicion.concern.label}. {explanation(suspicion, question.key)}"
+  if not has_weight { summary += " It has no weight in the abilities." }
+  paragraph("  ", printf.replace_control_chars(summary))
+}
+
+fn suspects_text(calibrated: CalibratedScale) -> Text {
+  found = calibrated.suspects()
+  if found.is_empty() { return "None found.\n" }
+
+  var text =
+    "The key hasn't been changed. \"Strong\" is the top third, judged by the other questions.\n"
+  for (i, suspicion) in found {
+    has_weight = calibrated.fit.curves[i].weight() > 0.0
+    text += "\n{suspect_summary(calibrated.scale.questions[i], suspicion, has_weight)}"
+    text += indented(aligned(tables.options_of(calibrated.choices[i])))
+  }
+
+  text
+}
+
 fn scale_text(number: Int, calibrated: CalibratedScale) -> Text {
   students = calibrated.scale.sittings.size.with_noun("student", "students")
   questions = calibrated.scale.questions.size.with_noun("question", "questions")
   var text =
     section("SCALE {number}: {students}, {questions}", warning_lines(scale_warnings(calibrated)))
+  text += section("Suspect questions", suspects_text(calibrated))
   if calibrated.populations.size > 1 {
     text += section("Versions, and their students' abilities", aligned(tables.versions(calibrated)))
   }

@@ -1,5 +1,6 @@
 // Lays out one scale's results as rows of text.
 import ./calibration { CalibratedScale }
+import ./choices { Choices, Option }
 
 pub data Column { name: Text, is_number: Bool }
 pub data Table { columns: List<Column>, rows: List<List<Text>> }
@@ -68,6 +69,27 @@ pub fn versions(calibrated: CalibratedScale) -> Table {
   }
 
   Table { columns: columns("version", "students mean spread link_error"), rows }
+}
+
+fn percent(part: Int, whole: Int) -> Text { (100.0 * F64(part) / F64(whole)).to_fixed(0) }
+
+fn option_row(option: Option, role: Str, choices: Choices) -> List<Text> {
+  [
+    if option.answer.is_empty() { "(blank)" } else { option.answer },
+    role,
+    "{option.count}",
+    percent(option.count, choices.everyone.count),
+    percent(option.strong_count, choices.everyone.strong_count),
+    decimal_or_blank(option.mean_ability()),
+  ]
+}
+
+pub fn options_of(choices: Choices) -> Table {
+  Table {
+    columns: columns("option role", "chosen percent_of_all percent_of_strong mean_ability"),
+    rows: [option_row(choices.key, "key", choices)]
+      + choices.wrong.map(option => option_row(option, "wrong", choices)),
+  }
 }
 
 test decimal {

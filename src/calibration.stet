@@ -2,6 +2,7 @@
 import parallel
 import ./ability { Estimate }
 import ./choices { Choices }
+import ./coverage { Level }
 import ./fit { Fit }
 import ./gradebook { Gradebook }
 import ./input { Responses }
@@ -42,6 +43,10 @@ pub fn CalibratedScale.suspects(self) -> List<(Size, Suspicion)> {
 
   found.sort_by(((_, suspicion)) => Int(suspicion.concern))
   found
+}
+
+pub fn CalibratedScale.levels(self, max_error: F64) -> List<Level> {
+  coverage.levels(@scale, @fit.curves, max_error)
 }
 
 pub data Calibration {

@@ -17,7 +17,11 @@ data Options {
   key: cli.File,              // CSV with the columns question and answer
   blank_is_wrong: Bool,       // count an empty answer as shown and skipped
   not_shown: List<Text>,      // an answer, such as NA, that means the question wasn't shown
+  max_error: MaxError = 0.5,  // call an ability level poorly measured above this standard error
 }
+
+// A student who answered nothing would have an error of 1.
+type MaxError = F64 where 0.0 < it < 1.0, "must be between 0 and 1"
 
 Options is cli.Cli {
   responses as "RESPONSES", key as "KEY", not_shown as "--not-shown MARKER"
@@ -56,7 +60,9 @@ fn print(text: Str) {
   }
 }
 
-fn run(options: Options) { print(report.text(calibration.calibrate(load(options)))) }
+fn run(options: Options) {
+  print(report.text(calibration.calibrate(load(options)), options.max_error))
+}
 
 fn main() -> u8 {
   options = cli.read<Options>("calibrate") catch e { return cli.report(e) }

@@ -87,6 +87,21 @@ test "control characters in the input never reach the terminal" with scenarios {
   })
 }
 
+test "poorly measured levels are judged by --max-error" with scenarios {
+  with_tool(() => {
+    write_miskeyed_quiz()
+    expect has_row(
+      run_command("responses key --max-error 0.55").stdout,
+      "At -3.0 to -1.5 and 1.5 to 3.0, the pool needs more",
+    )
+    expect run_command("responses key") == run_command("responses key --max-error 0.5")
+    expect not run_command("responses key --max-error 0.999").stdout.contains("poor:")
+    for bad in ["0", "1", "nan"] {
+      expect run_command("responses key --max-error {bad}").exit_code == 2
+    }
+  })
+}
+
 test "reads the responses from standard input" with scenarios {
   with_tool(() => {
     expect run_command("- key", input: sample_responses) == run_command("responses key")

@@ -3,6 +3,7 @@ import printf
 import unicode { Align }
 import unicode/wrapping
 import ./calibration { CalibratedScale, Calibration }
+import ./coverage { Level, Verdict }
 import ./gradebook { Question }
 import ./suspects { Suspicion }
 import ./tables { Table }
@@ -134,12 +135,35 @@ fn suspects_text(calibrated: CalibratedScale) -> Text {
   text
 }
 
-fn scale_text(number: Int, calibrated: CalibratedScale) -> Text {
+fn gap_line(levels: [Level], verdict: Verdict, remedy: Str) -> Text {
+  spans = coverage.spans(levels, verdict).map(((low, high)) => {
+    if low == high { low.to_fixed(1) } else { "{low.to_fixed(1)} to {high.to_fixed(1)}" }
+  })
+
+  if spans.is_empty() { "" } else { paragraph("", "At {spans.join(" and ")}, {remedy}.") }
+}
+
+fn levels_text(levels: [Level]) -> Text {
+  gaps = gap_line(levels, :pool_gap, "the pool needs more questions of about that difficulty")
+    + gap_line(
+      levels,
+      :quiz_gap,
+      "the pool would do, but the average quiz draws too little from it",
+    )
+  summary = if gaps.is_empty() { "None found.\n" } else { gaps }
+  "{summary}\n{indented(aligned(tables.levels(levels)))}"
+}
+
+fn scale_text(number: Int, calibrated: CalibratedScale, max_error: F64) -> Text {
   students = calibrated.scale.sittings.size.with_noun("student", "students")
   questions = calibrated.scale.questions.size.with_noun("question", "questions")
   var text =
     section("SCALE {number}: {students}, {questions}", warning_lines(scale_warnings(calibrated)))
   text += section("Suspect questions", suspects_text(calibrated))
+  text += section(
+    "Poorly measured ability levels (error above {max_error})",
+    levels_text(calibrated.levels(max_error)),
+  )
   if calibrated.populations.size > 1 {
     text += section("Versions, and their students' abilities", aligned(tables.versions(calibrated)))
   }
@@ -152,9 +176,9 @@ fn scale_text(number: Int, calibrated: CalibratedScale) -> Text {
   text
 }
 
-pub fn text(results: Calibration) -> Text {
+pub fn text(results: Calibration, max_error: F64) -> Text {
   var whole = "Ability and difficulty are in standard deviations from a scale's average student.\n"
   whole += warning_lines(overall_warnings(results))
-  for i, calibrated in results.scales { whole += scale_text(i + 1, calibrated) }
+  for i, calibrated in results.scales { whole += scale_text(i + 1, calibrated, max_error) }
   whole
 }

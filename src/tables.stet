@@ -1,6 +1,7 @@
 // Lays out one scale's results as rows of text.
 import ./calibration { CalibratedScale }
 import ./choices { Choices, Option }
+import ./coverage { Level }
 
 pub data Column { name: Text, is_number: Bool }
 pub data Table { columns: List<Column>, rows: List<List<Text>> }
@@ -89,6 +90,18 @@ pub fn options_of(choices: Choices) -> Table {
     columns: columns("option role", "chosen percent_of_all percent_of_strong mean_ability"),
     rows: [option_row(choices.key, "key", choices)]
       + choices.wrong.map(option => option_row(option, "wrong", choices)),
+  }
+}
+
+pub fn levels(measured: [Level]) -> Table {
+  Table {
+    columns: columns("", "ability quiz_error pool_error") + columns("measured", ""),
+    rows: measured.map(level => [
+      decimal(level.ability),
+      decimal(level.quiz_error),
+      decimal(level.pool_error),
+      level.verdict.label,
+    ]),
   }
 }
 

@@ -5,6 +5,7 @@ import cli
 import io
 import system
 import ./calibration
+import ./export
 import ./input
 import ./report
 
@@ -15,6 +16,7 @@ claim never uses files except [files.read]
 data Options {
   responses: cli.FileOrDash,  // CSV with the columns student, question, answer and maybe version
   key: cli.File,              // CSV with the columns question and answer
+  csv: export.Contents?,      // print just one table, as CSV
   blank_is_wrong: Bool,       // count an empty answer as shown and skipped
   not_shown: List<Text>,      // an answer, such as NA, that means the question wasn't shown
   max_error: MaxError = 0.5,  // call an ability level poorly measured above this standard error
@@ -24,7 +26,7 @@ data Options {
 type MaxError = F64 where 0.0 < it < 1.0, "must be between 0 and 1"
 
 Options is cli.Cli {
-  responses as "RESPONSES", key as "KEY", not_shown as "--not-shown MARKER"
+  responses as "RESPONSES", key as "KEY", csv as "--csv", not_shown as "--not-shown MARKER"
 }
 
 data Failure { exit_code: u8, message: Text }
@@ -61,7 +63,12 @@ fn print(text: Str) {
 }
 
 fn run(options: Options) {
-  print(report.text(calibration.calibrate(load(options)), options.max_error))
+  results = calibration.calibrate(load(options))
+  contents = options.csv else return print(report.text(results, options.max_error))
+
+  notes = report.notes(results)
+  if not notes.is_empty() { io.print_error(notes.trim_end()) }
+  print(export.text(contents, results, options.max_error))
 }
 
 fn main() -> u8 {

@@ -1,4 +1,5 @@
 // These tests run the real main on a simulated machine.
+import csv
 import server/scenarios { CommandResult, read_file, run_command, start_command, write_file }
 
 const sample_key = "question,answer\nq1,A\nq2,B\nq3,C\n"
@@ -98,6 +99,35 @@ test "poorly measured levels are judged by --max-error" with scenarios {
     expect not run_command("responses key --max-error 0.999").stdout.contains("poor:")
     for bad in ["0", "1", "nan"] {
       expect run_command("responses key --max-error {bad}").exit_code == 2
+    }
+  })
+}
+
+test "a table is printed as CSV, and the notes go to standard error" with scenarios {
+  with_tool(() => {
+    rows = "student,question,answer\n\"Lee, Ann\",q1,A\n-x7,q2,=1+1\n"
+    printed = run_command("- key --csv abilities", input: rows)
+    [header, first, second] = printed.stdout.lines() else panic("there should be two rows")
+    expect header == "scale,student,version,right,shown,ability,error,low,high"
+    expect first.starts_with("1,\"Lee, Ann\",,1,1,0.")
+    expect second.starts_with("2,-x7,,0,1,-0.")
+    expect printed.stderr.starts_with("Note: No chain of shared questions")
+    expect run_command("- key --csv options", input: rows).stdout.contains("'=1+1")
+  })
+}
+
+test "each table can be exported" with scenarios {
+  with_tool(() => {
+    write_miskeyed_quiz()
+    for (name, row) in [
+      ("questions", "1,q7,A,30,70,,-"),
+      ("suspects", "1,q7,A,likely wrong key,B,-"),
+      ("options", "1,q7,B,wrong,40,57,100,"),
+      ("levels", "1,-3.00,"),
+      ("versions", "1,(unnamed),70,0.00,1.00,0.00"),
+    ] {
+      printed = csv.rows(run_command("responses key --csv {name}").stdout, ',')
+      expect printed.any(cells => cells.join(",").starts_with(row))
     }
   })
 }

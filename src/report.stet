@@ -87,6 +87,16 @@ fn warning_lines(warnings: [Text]) -> Text {
   warnings.map(warning => paragraph("Note: ", warning)).join("")
 }
 
+// The report's notes by themselves, for a reader who only asked for a table.
+pub fn notes(results: Calibration) -> Text {
+  var warnings = overall_warnings(results)
+  for i, calibrated in results.scales {
+    for warning in scale_warnings(calibrated) { warnings.push("(scale {i + 1}) {warning}") }
+  }
+
+  warning_lines(warnings)
+}
+
 // Leaves out any column that's empty in every row.
 fn aligned(grid: Table) -> Text {
   used = List

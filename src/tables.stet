@@ -85,12 +85,41 @@ fn option_row(option: Option, role: Str, choices: Choices) -> List<Text> {
   ]
 }
 
+fn option_columns() -> List<Column> {
+  columns("option role", "chosen percent_of_all percent_of_strong mean_ability")
+}
+
 pub fn options_of(choices: Choices) -> Table {
   Table {
-    columns: columns("option role", "chosen percent_of_all percent_of_strong mean_ability"),
+    columns: option_columns(),
     rows: [option_row(choices.key, "key", choices)]
       + choices.wrong.map(option => option_row(option, "wrong", choices)),
   }
+}
+
+pub fn options(calibrated: CalibratedScale) -> Table {
+  var rows = List<List<Text>>()
+  for i, question in calibrated.scale.questions {
+    for row in options_of(calibrated.choices[i]).rows { rows.push([question.name] + row) }
+  }
+
+  Table { columns: columns("question", "") + option_columns(), rows }
+}
+
+pub fn suspects(calibrated: CalibratedScale) -> Table {
+  var rows = List<List<Text>>()
+  for (i, suspicion) in calibrated.suspects() {
+    question = calibrated.scale.questions[i]
+    rows.push([
+      question.name,
+      question.key,
+      suspicion.concern.label,
+      suspicion.rival?.answer else "",
+      decimal(calibrated.fit.curves[i].sharpness),
+    ])
+  }
+
+  Table { columns: columns("question key concern rival", "sharpness"), rows }
 }
 
 pub fn levels(measured: [Level]) -> Table {

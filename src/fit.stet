@@ -22,9 +22,13 @@ const intercept_prior = Normal { mean: 0.0, spread: 3.0 }
 const mean_prior = Normal { mean: 0.0, spread: 1.0 }
 const log_spread_prior = Normal { mean: 0.0, spread: 0.25 }
 
-// The parameters are each question's sharpness and intercept, and then each population's mean and
-// the logarithm of its spread. The first population has none, since it fixes the origin and unit.
-type Model { question_count: Size, batches: List<(Size, Batch)> }  // With each one's population.
+// The parameters come in pairs: each question's sharpness and intercept, and then each population's
+// mean and the logarithm of its spread.
+type Model {
+  question_count: Size,
+  shares: List<F64>,             // Each population's share of the students.
+  batches: List<(Size, Batch)>,  // With each one's population.
+}
 
 fn Model.of(scale: Scale, groups: [Population]) -> Model {
   var batches = List<(Size, Batch)>()
@@ -34,7 +38,8 @@ fn Model.of(scale: Scale, groups: [Population]) -> Model {
     }
   }
 
-  Model { question_count: scale.questions.size, batches }
+  shares = groups.map(group => F64(group.members.size) / F64(scale.sittings.size))
+  Model { question_count: scale.questions.size, shares, batches }
 }
 
 fn Model.curves(self, point: [F64]) -> List<Curve> {
@@ -44,13 +49,38 @@ fn Model.curves(self, point: [F64]) -> List<Curve> {
   })
 }
 
-fn Model.pair_of(self, population: Size) -> Int? {
-  if population == 0 { none } else { @question_count + population - 1 }
+fn Model.pair_of(self, population: Int) -> Int { @question_count + population }
+
+fn Model.abilities(self, point: [F64], population: Int) -> Normal {
+  pair = @pair_of(population)
+  Normal { mean: point[2 * pair], spread: point[2 * pair + 1].exp() }
 }
 
-fn Model.abilities(self, point: [F64], population: Size) -> Normal {
-  pair = @pair_of(population) else return Normal { mean: 0.0, spread: 1.0 }
-  Normal { mean: point[2 * pair], spread: point[2 * pair + 1].exp() }
+// Fixes the origin and unit, by making each of the populations' parameters average zero. Holding
+// one population still instead would let the questions' priors stretch all the others against it.
+fn Model.centered(self, point: [F64]) -> List<F64> {
+  var centered = copy point
+  for side in 0..2 {
+    places = @population_places(side)
+    average = math.sum_of_pairs(@shares, places, (share, at) => share * point[at])
+    for at in places { centered[at] -= average }
+  }
+
+  centered
+}
+
+// Turns a gradient for a centered point into one for the point that it came from.
+fn Model.uncenter_gradient(self, edit gradient: [F64]) {
+  for side in 0..2 {
+    places = @population_places(side)
+    total = math.sum_of(places, at => gradient[at])
+    for population, at in places { gradient[at] -= @shares[population] * total }
+  }
+}
+
+// Where the first or the second parameter of each population is.
+fn Model.population_places(self, side: Int) -> List<Int> {
+  List.filled_by(@shares.size, population => 2 * @pair_of(population) + side)
 }
 
 fn Model.priors(self, pair: Int) -> (Normal, Normal) {
@@ -61,7 +91,8 @@ fn Model.priors(self, pair: Int) -> (Normal, Normal) {
   }
 }
 
-fn Model.log_posterior(self, point: [F64]) -> Evaluation {
+fn Model.log_posterior(self, uncentered: [F64]) -> Evaluation {
+  point = @centered(uncentered)
   var value = 0.0, pairs = List<Derivatives>()
   for pair in 0..point.size / 2 {
     (first, second) = @priors(pair)
@@ -79,31 +110,27 @@ fn Model.log_posterior(self, point: [F64]) -> Evaluation {
   for i, (population, batch) in @batches {
     value += likelihoods[i].log_value
     for j, outcome in batch.outcomes { pairs[outcome.question].add(likelihoods[i].by_outcome[j]) }
-    if @pair_of(population) is some(pair) { pairs[pair].add(likelihoods[i].for_population) }
+    pairs[@pair_of(population)].add(likelihoods[i].for_population)
   }
 
-  Evaluation {
-    value,
-    gradient: pairs.flat_map(pair => [pair.first, pair.second]),
-    curvatures: pairs.map(pair => pair.curvature),
-  }
+  var gradient = pairs.flat_map(pair => [pair.first, pair.second])
+  @uncenter_gradient(edit gradient)
+  Evaluation { value, gradient, curvatures: pairs.map(pair => pair.curvature) }
 }
 
 // Starts each question at a typical sharpness and at the odds with which it was answered right, and
-// each population like the first.
+// the populations all alike.
 fn starting_point(scale: Scale, groups: [Population]) -> List<F64> {
   for_questions = scale.tallies().flat_map(tally => {
     odds = (F64(tally.right) + 0.5) / (F64(tally.wrong) + 0.5)
     [sharpness_prior.mean, odds.ln()]
   })
 
-  for_questions + List.filled(2 * (groups.size - 1), 0.0)
+  for_questions + List.filled(2 * groups.size, 0.0)
 }
 
 // The mean and the spread of all the populations' students together.
-fn combined(abilities: [Normal], groups: [Population]) -> Normal {
-  students = F64(groups.sum(group => group.members.size))
-  shares = groups.map(group => F64(group.members.size) / students)
+fn combined(abilities: [Normal], shares: [F64]) -> Normal {
   mean = math.sum_of_pairs(shares, abilities, (share, normal) => share * normal.mean)
   variance = math.sum_of_pairs(
     shares,
@@ -119,12 +146,13 @@ pub fn fit(scale: Scale, groups: [Population]) -> Fit {
   model = Model.of(scale, groups)
   start = starting_point(scale, groups)
   best = optimize.maximize(start, max_steps, point => model.log_posterior(point))
-  abilities = List.filled_by(groups.size, population => model.abilities(best.point, population))
+  point = model.centered(best.point)
+  abilities = List.filled_by(groups.size, population => model.abilities(point, population))
 
-  // Changes the origin and unit from the first population's to those of all the students.
-  overall = combined(abilities, groups)
+  // The unit so far is the spread within a population. This changes it to that of all students.
+  overall = combined(abilities, model.shares)
   Fit {
-    curves: model.curves(best.point).map(curve => Curve {
+    curves: model.curves(point).map(curve => Curve {
       sharpness: curve.sharpness * overall.spread,
       intercept: curve.log_odds(overall.mean),
     }),

@@ -52,24 +52,41 @@ test "tells a stronger group from an easier version" {
   ) < 0.08
 }
 
-// The model written from its definition, with a fine grid and no logarithms until the end. If
-// there's a version Y, it's the second population.
+test "the largest version isn't squeezed by the priors of a large pool" {
+  var class = Class.new(even_pool(120, -1.5, 1.5))
+  class.sit("X", 151, 0, 65)
+  class.sit("Y", 150, 55, 120)
+  found = fit_class(class)
+  true_ratio = root_mean_square(class.abilities[151..]) / root_mean_square(class.abilities[..151])
+  expect (found.abilities[1].spread / found.abilities[0].spread - true_ratio).abs() < 0.1
+}
+
+// The model written from its definition, with a fine grid and no logarithms until the end. The
+// sittings are of version X, and maybe of Y, which has to be the smaller.
 fn plain_log_posterior(scale: Scale, point: [F64]) -> F64 {
   var total = 0.0
   for i in 0..scale.questions.size {
     total -= ((point[2 * i] - 1.0) / 0.75).powi(2) / 2.0 + (point[2 * i + 1] / 3.0).powi(2) / 2.0
   }
 
-  for_y = point[2 * scale.questions.size..]
-  if for_y is [mean, log_spread] {
-    total -= mean.powi(2) / 2.0 + (log_spread / 0.25).powi(2) / 2.0
+  share_of_y =
+    F64(scale.sittings.count(sitting => sitting.version == "Y")) / F64(scale.sittings.size)
+  var mean_gap = 0.0, log_spread_gap = 0.0
+  if point[2 * scale.questions.size..] is [x_mean, x_log_spread, y_mean, y_log_spread] {
+    mean_gap = y_mean - x_mean
+    log_spread_gap = y_log_spread - x_log_spread
+  }
+
+  for part in [-share_of_y, 1.0 - share_of_y] {
+    total -= (part * mean_gap).powi(2) / 2.0 + (part * log_spread_gap / 0.25).powi(2) / 2.0
   }
 
   for sitting in scale.sittings {
+    part = if sitting.version == "Y" { 1.0 - share_of_y } else { -share_of_y }
     var chance = 0.0
     for step in -400..=400 {
       z = F64(step) / 50.0
-      ability = if sitting.version == "Y" { for_y[0] + for_y[1].exp() * z } else { z }
+      ability = part * mean_gap + (part * log_spread_gap).exp() * z
       var product = (-z * z / 2.0).exp() / 2.5066282746310002 / 50.0
       for mark in sitting.marks {
         odds = (point[2 * mark.question] * ability + point[2 * mark.question + 1]).exp()
@@ -90,7 +107,7 @@ test "the value and the gradient match the model's definition" {
   class.sit("X", 12, 0, 3)
   class.sit("Y", 10, 2, 5)
   scale = class.scale()
-  point = List.filled_by(12, i => 0.3 * F64(i % 7) - 0.5)
+  point = List.filled_by(14, i => 0.3 * F64(i % 7) - 0.5)
   found = Model.of(scale, populations.of(scale)).log_posterior(point)
   expect (found.value - plain_log_posterior(scale, point)).abs() < 1e-4
 
@@ -105,7 +122,7 @@ test "the value and the gradient match the model's definition" {
 
 test "the grid is fine enough for a long quiz" {
   scale = one_version(even_pool(400, -1.0, 1.0), 3).scale()
-  point = List.filled_by(800, i => if i % 2 == 0 { 1.5 } else { 0.0 })
+  point = List.filled_by(802, i => if i % 2 == 0 { 1.5 } else { 0.0 })
   expect (
     Model.of(scale, populations.of(scale)).log_posterior(point).value
       - plain_log_posterior(scale, point)

@@ -1,4 +1,6 @@
-import ./synthetic { Class, even_pool, mean }
+import ./gradebook { Response }
+import ./report
+import ./synthetic { Class, even_pool, mean, one_version }
 
 test "students aren't rated lower for getting the harder version" {
   var class = Class.new(even_pool(50, -2.0, 2.0))
@@ -22,4 +24,57 @@ test "a link is weak if everyone gets its only question right" {
   class.sit("Y", 200, 7, 15)
   expect calibrate_scale(class.scale()).weakly_linked().join(" ")
     == if is_trivial { "Y" } else { "" }
+}
+
+type Answer = unshown | a | b | c
+type Copies = Int where 1 <= it <= 40
+
+// Students who all gave the same answers to a pool of four questions.
+data Clique { is_version_x: Bool, copies: Copies, answers: [Answer; 4] }
+type Cliques = List<Clique> where it.size <= 8
+
+test "any class converges to finite numbers" (cliques: Cliques) {
+  key: Map<Text, Text> = Map.of_pairs(List.filled_by(4, i => ("q{i}", "a")))
+  var book = Gradebook.new(key)
+  for i, clique in cliques {
+    version = if clique.is_version_x { "X" } else { "Y" }
+    for twin in 0..clique.copies {
+      for question, answer in clique.answers {
+        if answer == :unshown { continue }
+        book.record(Response {
+          student: "{i}.{twin}",
+          version,
+          question: "q{question}",
+          answer: answer.name,
+        })
+      }
+    }
+  }
+
+  results = calibrate(Responses { book, unshown_rows: 0 })
+  expect results.scales.all(calibrated => calibrated.fit.has_converged)
+  text = report.text(results, 0.5).lower_ascii()
+  expect not text.contains("nan") and not text.contains("inf")
+}
+
+test "perfect and zero scores are finite, and bracket everyone else" {
+  var book = one_version(even_pool(10, -1.0, 1.0), 100).book
+  for i in 0..10 {
+    book.record(Response { student: "zero", version: "", question: "q{i}", answer: "B" })
+    book.record(Response { student: "perfect", version: "", question: "q{i}", answer: "A" })
+  }
+
+  estimates = calibrate(Responses { book, unshown_rows: 0 }).scales[0].estimates
+  (zero, perfect) = (estimates[100].ability, estimates[101].ability)
+  expect -3.0 < zero and perfect < 3.0
+  expect estimates.all(estimate => zero <= estimate.ability <= perfect)
+}
+
+test "students on another scale change nothing" {
+  var class = Class.new(even_pool(12, -1.0, 1.0))
+  class.sit("X", 60, 0, 6)
+  alone = calibrate(Responses { book: class.book, unshown_rows: 0 }).scales
+  class.sit("Y", 50, 6, 12, mean: 2.0)
+  together = calibrate(Responses { book: class.book, unshown_rows: 0 }).scales
+  expect together.size == 2 and together[0] == alone[0]
 }

@@ -29,6 +29,14 @@ fn pull(mark: Mark, curve: Curve, ability: F64) -> F64 {
   curve.weight() * (score - curve.chance(ability))
 }
 
+fn total_pull(marks: [Mark], curves: [Curve], ability: F64) -> F64 {
+  math.sum_of(marks, mark => pull(mark, curves[mark.question], ability))
+}
+
+fn total_information(marks: [Mark], curves: [Curve], ability: F64) -> F64 {
+  math.sum_of(marks, mark => curves[mark.question].information(ability))
+}
+
 pub fn estimate(marks: [Mark], curves: [Curve]) -> Estimate {
   claim result.ability.is_finite()
 
@@ -38,16 +46,35 @@ pub fn estimate(marks: [Mark], curves: [Curve]) -> Estimate {
     invariant low.abs() <= search_reach and high.abs() <= search_reach
 
     middle = (low + high) / 2.0
-    total_pull = math.sum_of(marks, mark => pull(mark, curves[mark.question], middle))
-    if total_pull >= middle { low = middle } else { high = middle }
+    if total_pull(marks, curves, middle) >= middle { low = middle } else { high = middle }
   }
 
-  information = math.sum_of(marks, mark => curves[mark.question].information(low))
-  Estimate { ability: low, error: standard_error(information) }
+  Estimate { ability: low, error: standard_error(total_information(marks, curves, low)) }
 }
 
-// The ability that the student's other marks point to, by one Newton step from the full estimate.
-pub fn Estimate.without(self, mark: Mark, curve: Curve) -> F64 {
-  precision = 1.0 / (@error * @error) - curve.information(@ability)
-  @ability - pull(mark, curve, @ability) / precision
+// Two results of `Estimate.without` that are closer than this may really be the same.
+pub const resolution = 0.01
+
+// Newton's method leaves an error of about the square of its last step.
+const settled_step = 0.03
+const max_newton_steps = 6
+
+// The ability that all but one of the student's marks point to. Estimating afresh for each mark
+// would be slow, so this starts from the full estimate, which on a long quiz is one step away.
+pub fn Estimate.without(self, left_out: Size, marks: [Mark], curves: [Curve]) -> F64 {
+  mark = marks[left_out]
+  curve = curves[mark.question]
+  var step = -pull(mark, curve, @ability) / (1.0 / (@error * @error) - curve.information(@ability))
+  var ability = @ability + step
+  for _ in 0..max_newton_steps {
+    if step.abs() <= settled_step { return ability }
+
+    other_pull = total_pull(marks, curves, ability) - pull(mark, curve, ability)
+    other_information = total_information(marks, curves, ability) - curve.information(ability)
+    step = (other_pull - ability) / (1.0 + other_information)
+    ability += step
+  }
+
+  // Very sharp questions can make the steps overshoot.
+  estimate(marks[..left_out] + marks[left_out + 1..], curves).ability
 }

@@ -68,9 +68,18 @@ test "leaving a mark out is close to estimating without it" {
   for pattern in 0..1024 by 7 {
     marks = marks_of(List.filled_by(10, i => ((pattern >> i) & 1) == 1))
     whole = estimate(marks, curves)
-    for i, mark in marks {
+    for i in 0..marks.size {
       exact = estimate(marks[..i] + marks[i + 1..], curves)
-      expect (whole.without(mark, curves[i]) - exact.ability).abs() < 0.1
+      expect (whole.without(i, marks, curves) - exact.ability).abs() < resolution / 2.0
     }
+  }
+}
+
+test "leaving a mark out also works for extreme questions" (answers: List<Answered>) {
+  curves = answers.map(answered => answered.curve())
+  marks = marks_of(answers.map(answered => answered.is_right))
+  for i in 0..marks.size {
+    exact = estimate(marks[..i] + marks[i + 1..], curves)
+    expect (estimate(marks, curves).without(i, marks, curves) - exact.ability).abs() < resolution
   }
 }

@@ -1,6 +1,7 @@
 // Works out who chose each option of each question.
 import math
-import ./ability { Estimate }
+import parallel
+import ./ability { Estimate, resolution }
 import ./curve { Curve }
 import ./scales { Scale }
 
@@ -32,7 +33,7 @@ pub fn Choices.of(key: Str, made: [Choice]) -> Choices {
 
   // Students who tie with the weakest of the strongest third are all counted as strong.
   abilities = made.map(choice => choice.ability).sorted_by(ability => ability)
-  least_strong = abilities[abilities.size * 2 / 3]
+  least_strong = abilities[abilities.size * 2 / 3] - resolution
 
   var keyed = Option { answer: key }, wrong = Map<Text, Option>(), everyone = Option { answer: "" }
   for choice in made {
@@ -59,17 +60,15 @@ pub fn Choices.of(key: Str, made: [Choice]) -> Choices {
 
 // Returns the choices for each of the scale's questions.
 pub fn by_question(scale: Scale, curves: [Curve], estimates: [Estimate]) -> List<Choices> {
+  elsewhere = parallel.filled_by(scale.sittings.size, i => {
+    marks = scale.sittings[i].marks
+    List.filled_by(marks.size, left_out => estimates[i].without(left_out, marks, curves))
+  })
+
   var made = List.filled_by(curves.size, _ => List<Choice>())
   for i, sitting in scale.sittings {
-    for mark in sitting.marks {
-      // With no other questions, the estimate would be zero apart from its rounding.
-      elsewhere = if sitting.marks.size == 1 {
-        0.0
-      } else {
-        estimates[i].without(mark, curves[mark.question])
-      }
-
-      made[mark.question].push(Choice { answer: mark.answer, ability: elsewhere })
+    for j, mark in sitting.marks {
+      made[mark.question].push(Choice { answer: mark.answer, ability: elsewhere[i][j] })
     }
   }
 

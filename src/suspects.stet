@@ -1,4 +1,5 @@
 // Decides which questions someone should look at. It only reads the results, and regrades nothing.
+import ./ability { resolution }
 import ./choices { Choices, Option }
 import ./curve { Curve }
 
@@ -26,10 +27,11 @@ const firm_gap = 3.0
 // Students who are no further than this below the key's choosers are about as able.
 const close_in_ability = 0.25
 
-// By how many standard errors `one`'s students are abler than `other`'s.
+// By how many standard errors `one`'s students are abler than `other`'s. It's none if either has
+// no students.
 fn gap(one: Option, other: Option, spread: F64) -> F64? {
-  if spread == 0.0 { return none }
   difference = (try one.mean_ability()) - (try other.mean_ability())
+  if difference.abs() < resolution { return 0.0 }
   difference / (spread * (1.0 / F64(one.count) + 1.0 / F64(other.count)).sqrt())
 }
 

@@ -90,3 +90,12 @@ test "a key that's wrong throughout is noticed" {
   choices = calibration.calibrate_scale(one_version(pool, 200).scale()).choices
   expect is_key_mostly_outvoted(choices) == is_shifted
 }
+
+test "students who tie on the other questions aren't ranked by their answer to this one" {
+  var pool = even_pool(each(2, 5, 12), -1.0, 1.0)
+  for edit question in pool { question.wrong = "A" }
+  pool[0] = TrueQuestion { sharpness: 1.5, difficulty: each(-1.0, 0.0, 1.0), wrong: "B" }
+  calibrated = calibration.calibrate_scale(one_version(pool, 200).scale())
+  expect calibrated.choices[0].everyone.strong_count == 200
+  expect calibrated.suspects().all(((_, suspicion)) => suspicion.rival is none)
+}

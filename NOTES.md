@@ -20,3 +20,24 @@ The spec leaves these open. Each says what the program does today.
 4. A suspect key is flagged, and never changed. Answers are marked by the key as it was given.
 5. Giving the key's answer never lowers my estimate, for the same fitted questions.
 6. I'm not rated lower because my version was harder.
+
+## Other rules
+- Spaces around a cell are ignored, and so is the case of a column's name. Semicolons, tabs or bars
+  can separate the cells.
+- A one-letter answer matches in either case. Longer answers, names and markers have to match exactly.
+- An answer to a question that isn't in the key is refused, and so is a question that's in it twice.
+- Only counted answers link students. A version's name doesn't, so one version can be on two scales.
+- Scales are numbered from the largest. Students keep the file's order, and questions the key's.
+- A student who takes two versions counts as two in the totals.
+- Versions with fewer than 10 students are fitted as one population, with no link error between them.
+- The same answers earn the same estimate in any version of a scale.
+- A question with a sharpness below 0.1 has no difficulty.
+- A suspect question keeps its weight, unless its sharpness is zero or less.
+- A question gets only its most telling concern. A likely wrong key or a second answer needs 5 strong
+  students behind it, and an unchosen key needs 20 answers. Flat means a sharpness below 0.3, with at
+  least 5 right and 5 wrong answers.
+- A note warns of a link error above 0.25, of questions with fewer than 50 answers, of a fit that
+  didn't converge, and of a key that's outvoted on most questions.
+- Ability levels are checked from -3 to 3, in steps of 0.5.
+- In the `suspects` and `options` exports, a cell that a spreadsheet would run as a formula gets a
+  leading `'`. The other exports keep ids exact.

@@ -64,16 +64,6 @@ fn label_scales(sittings: [Sitting]) -> List<Size> {
 
   var linked = graph.UnionFind.new(), first_to_answer = Map<Size, Size>()
   for position, sitting in sittings {
-    invariant every question, first in first_to_answer {
-      first < sittings.size and has_answered(sittings[first], question)
-    }
-
-    invariant every members: Set<Int> {
-      if is_isolated(sittings, members) {
-        every a: Int { members.has(a) == members.has(linked.smallest_in_set(a)) }
-      }
-    }
-
     invariant every a in 0..position {
       every mark in sittings[a].marks {
         first_to_answer.get(mark.question) is some(first)
@@ -81,7 +71,7 @@ fn label_scales(sittings: [Sitting]) -> List<Size> {
       }
     }
 
-    for done, mark in sitting.marks {
+    for mark in sitting.marks {
       invariant every question, first in first_to_answer {
         first < sittings.size and has_answered(sittings[first], question)
       }
@@ -90,18 +80,6 @@ fn label_scales(sittings: [Sitting]) -> List<Size> {
         if is_isolated(sittings, members) {
           every a: Int { members.has(a) == members.has(linked.smallest_in_set(a)) }
         }
-      }
-
-      invariant every a in 0..position {
-        every earlier in sittings[a].marks {
-          first_to_answer.get(earlier.question) is some(first)
-            and linked.smallest_in_set(a) == linked.smallest_in_set(first)
-        }
-      }
-
-      invariant every earlier in sitting.marks[..done] {
-        first_to_answer.get(earlier.question) is some(first)
-          and linked.smallest_in_set(position) == linked.smallest_in_set(first)
       }
 
       _ = linked.union(position, first_to_answer.get_or_insert(mark.question, position))

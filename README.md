@@ -52,8 +52,8 @@ was lost. Suspect questions don't change the exit code.
 - **Difficulty** is the ability at which half the students are right, and **sharpness** is how fast
   that changes: the chance is `1 / (1 + exp(-sharpness * (ability - difficulty)))`.
 - **Suspect questions** have a likely wrong key, a key that nobody chose or a possible second answer,
-  or are backwards or flat. It takes about 100 answers to find most wrong keys, so "None found" says
-  little about a small class.
+  or are backwards or flat. In simulations it named 9 in 10 wrong keys from 100 answers, and 6 in 10
+  from 25, so "None found" says less about a small class.
 - **Poorly measured levels** are `poor: pool` if even the whole pool would leave too large an error,
   and `poor: quiz` if only a quiz with an average share of each question would.
 - **Link error** is roughly how far a version could be off from the largest one.
@@ -63,7 +63,8 @@ Proved:
 - Recording a response adds one mark, for the student and question that it names and no others. A
   mark is right exactly when its answer equals the key's, and recording never changes the key.
 - No run changes a file, so the key's file is never changed.
-- Students get the same scale label exactly when a chain of shared questions joins them.
+- Two sittings (each is one student's answers to one version) get the same scale label exactly when
+  a chain of shared questions joins them.
 - An ability estimate is finite, whatever the score.
 - No question has a negative weight, and any with no weight is judged suspect.
 
@@ -71,7 +72,7 @@ Checked on every call: each standard error is above 0 and at most 1.
 
 Only tested:
 - Reading the CSV, which includes leaving out blank and marked rows, and printing the results.
-- Dividing the students by their labels, against a plain search, and that the later stages use only
+- Dividing the sittings by their labels, against a plain search, and that the later stages use only
   the marks on their own scale.
 - That the key's answer never lowers an estimate, on generated questions.
 - The fit, against the model's definition and simulated classes: it recovers the questions, doesn't

@@ -13,6 +13,10 @@ pub data Sitting { student: Text, version: Text, marks: List<Mark> = [] }
 
 pub fn Sitting.right_count(self) -> Int { @marks.count(mark => mark.is_right) }
 
+pub spec fn has_answered(sitting: Sitting, question: Int) -> Bool {
+  any mark in sitting.marks { mark.question == question }
+}
+
 pub type Refusal = not_in_key | answered_twice
 
 pub type Gradebook {
@@ -30,6 +34,25 @@ pub type Gradebook {
       and @sittings[position].student == name.0
       and @sittings[position].version == name.1
   }
+  // No question or sitting is listed twice, since each can be found by its name.
+  claim every position, question in @questions {
+    @question_positions.get(question.name) == position
+  }
+  claim every position, sitting in @sittings {
+    @sitting_positions.get((sitting.student, sitting.version)) == position
+  }
+  claim every pair in @answered {
+    pair.0 < @sittings.size and has_answered(@sittings[pair.0], pair.1)
+  }
+  claim every position, sitting in @sittings {
+    every mark in sitting.marks { @answered.has((position, mark.question)) }
+  }
+  // No sitting has two marks for one question.
+  claim every sitting in @sittings {
+    every i in 0..sitting.marks.size {
+      every j in 0..i { sitting.marks[i].question != sitting.marks[j].question }
+    }
+  }
   // Every answer is marked by the key.
   claim every sitting in @sittings {
     every mark in sitting.marks {
@@ -44,6 +67,7 @@ pub type Gradebook {
 pub fn Gradebook.new(key: Map<Text, Text>) -> Gradebook {
   claim result.sittings.is_empty()
   claim every question in result.questions { key.get(question.name) == question.key }
+  claim result.questions.map(question => question.name) == key.keys()
 
   var questions = List<Question>(), question_positions = Map<Text, Size>()
   for name, answer in key {
@@ -72,17 +96,60 @@ spec fn marks_at(sittings: [Sitting], position: Int) -> [Mark] {
   if 0 <= position < sittings.size { sittings[position].marks } else { [] }
 }
 
+pub spec fn Gradebook.is_in_key(self, name: Str) -> Bool {
+  any question in @questions { question.name == name }
+}
+
+// True if this mark of this sitting is for the response's student, version and question.
+pub spec fn Gradebook.is_mark_for(self, sitting: Sitting, mark: Mark, response: Response) -> Bool {
+  sitting.student == response.student
+    and sitting.version == response.version
+    and mark.question < @questions.size
+    and @questions[mark.question].name == response.question
+}
+
+pub spec fn Gradebook.has_mark_for(self, response: Response) -> Bool {
+  any sitting in @sittings {
+    any mark in sitting.marks { @is_mark_for(sitting, mark, response) }
+  }
+}
+
+// True if the response has a mark, with its answer.
+pub spec fn Gradebook.has_recorded(self, response: Response) -> Bool {
+  any sitting in @sittings {
+    any mark in sitting.marks {
+      @is_mark_for(sitting, mark, response) and mark.answer == response.answer
+    }
+  }
+}
+
 pub fn Gradebook.record(edit self, response: Response) {
+  // A first answer to a question in the key is always accepted, and nothing else is.
+  claim if not @is_in_key(response.question) {
+    fails :not_in_key
+  } else if (old self).has_mark_for(response) {
+    fails :answered_twice
+  } else {
+    succeeds and @has_recorded(response)
+  }
+
+  claim if fails { @sittings == old @sittings }
+
+  // Every earlier mark is kept, by the same student in the same version.
+  claim every position, before in old @sittings {
+    position < @sittings.size
+      and @sittings[position].student == before.student
+      and @sittings[position].version == before.version
+      and before.marks.is_prefix_of(@sittings[position].marks)
+  }
+
   // A response adds one mark, and no student gets a mark for a question that it doesn't name.
   claim @sittings.sum(sitting => sitting.marks.size)
     == (old @sittings).sum(sitting => sitting.marks.size) + if succeeds { 1 } else { 0 }
   claim every position, sitting in @sittings {
     every mark in sitting.marks {
       marks_at(old @sittings, position).has(mark)
-        or (sitting.student == response.student
-          and sitting.version == response.version
-          and @questions[mark.question].name == response.question
-          and mark.answer == response.answer)
+        or (@is_mark_for(sitting, mark, response) and mark.answer == response.answer)
     }
   }
 

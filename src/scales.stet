@@ -1,6 +1,6 @@
 // Splits a gradebook into the parts that can each be put on one scale.
 import graph
-import ./gradebook { Gradebook, Mark, Question, Sitting }
+import ./gradebook { Gradebook, Mark, Question, Sitting, has_answered }
 
 // Sittings that are linked by a chain of shared questions, and the questions that they answered.
 pub data Scale { questions: List<Question>, sittings: List<Sitting> }
@@ -20,10 +20,6 @@ pub fn Scale.tallies(self) -> List<Tally> {
   }
 
   tallies
-}
-
-spec fn has_answered(sitting: Sitting, question: Int) -> Bool {
-  any mark in sitting.marks { mark.question == question }
 }
 
 // True if no question was answered both by one of `members` and by a sitting outside them. Two

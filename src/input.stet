@@ -1,9 +1,6 @@
 // Reads the answer key and the responses from CSV.
-import csv
-import unicode
 import ./gradebook { Gradebook, Response }
-
-pub data Problem { message: Text }
+import ./sheet { Problem, Sheet }
 
 // Says which rows of the responses stand for a question that wasn't shown.
 pub data Unshown { blank_is_wrong: Bool = false, markers: List<Text> = [] }
@@ -15,55 +12,22 @@ fn Unshown.includes(self, answer: Str) -> Bool {
 // A single letter is an option's label, in either case. Longer answers keep their case, since
 // "Co" and "CO" may be different options.
 fn normalize(answer: Str) -> Text {
-  trimmed = unicode.trim(answer)
-  if trimmed.size == 1 { trimmed.upper_ascii() } else { trimmed }
-}
-
-fn problem_at(reader: csv.Reader, message: Str) -> Problem {
-  Problem { message: "line {reader.line}: {message}" }
-}
-
-// Calls `handle` on each row below the header, which has to have these columns.
-fn each_row(text: Str, columns: [Str], handle: fn(csv.Reader) fails Problem) {
-  {
-    var reader = csv.named_reader(text, csv.guess_separator(text))
-    reader.rename_columns(name => unicode.trim(name).lower_ascii())
-    if columns.first_where(column => not reader.names.any(name => name == column)) is some(column) {
-      fail Problem { message: "the header has no \"{column}\" column" }
-    }
-
-    while reader.next() { handle(reader) }
-  } catch csv.ParseError(e) {
-    fail Problem { message: "line {e.line}: {e.kind.message()}" }
-  }
-}
-
-fn cell(reader: csv.Reader, column: Str) -> Str {
-  reader.get(column) else panic("the header was checked for this column")
-}
-
-fn filled_cell(reader: csv.Reader, column: Str) -> Str {
-  value = unicode.trim(cell(reader, column))
-  if value.is_empty() { fail problem_at(reader, "the {column} is empty") }
-  value
+  if answer.size == 1 { answer.upper_ascii() } else { answer }
 }
 
 // Returns the right answer for each question's name.
 pub fn read_key(text: Str, unshown: Unshown) -> Map<Text, Text> {
-  var key = Map<Text, Text>()
-  each_row(text, ["question", "answer"], reader => {
-    question = filled_cell(reader, "question")
-    answer = filled_cell(reader, "answer")
-    if key.has(question) {
-      fail problem_at(reader, "question {question} is in the key twice")
-    }
-
+  var rows = Sheet.open(text, ["question", "answer"]), key = Map<Text, Text>()
+  while rows.next() {
+    question = rows.filled_cell("question")
+    answer = rows.filled_cell("answer")
+    if key.has(question) { fail rows.problem("question {question} is in the key twice") }
     if unshown.includes(answer) {
-      fail problem_at(reader, "the answer {answer} also marks a question that wasn't shown")
+      fail rows.problem("the answer {answer} also marks a question that wasn't shown")
     }
 
     key[question] = normalize(answer)
-  })
+  }
 
   key
 }
@@ -72,25 +36,26 @@ pub fn read_key(text: Str, unshown: Unshown) -> Map<Text, Text> {
 pub data Responses { book: Gradebook, unshown_rows: Int }
 
 pub fn read_responses(text: Str, key: Map<Text, Text>, unshown: Unshown) -> Responses {
+  var rows = Sheet.open(text, ["student", "question", "answer"])
   var book = Gradebook.new(key), unshown_rows = 0
-  each_row(text, ["student", "question", "answer"], reader => {
-    student: Text = filled_cell(reader, "student")
-    version: Text = unicode.trim(reader.get("version") else "")
-    question = filled_cell(reader, "question")
-    answer = unicode.trim(cell(reader, "answer"))
+  while rows.next() {
+    student: Text = rows.filled_cell("student")
+    version: Text = rows.cell("version")
+    question = rows.filled_cell("question")
+    answer = rows.cell("answer")
     if unshown.includes(answer) {
       _ = book.enroll(student, version)  // The report names a student who has no other rows.
       unshown_rows += 1
-      return
+      continue
     }
 
     book.record(Response { student, version, question, answer: normalize(answer) }) catch refusal {
-      fail problem_at(reader, match refusal {
+      fail rows.problem(match refusal {
         :not_in_key => "question {question} isn't in the key"
         :answered_twice => "student {student} has already answered question {question}"
       })
     }
-  })
+  }
 
   if book.sittings.all(sitting => sitting.marks.is_empty()) {
     fail Problem { message: "there are no answers to count" }

@@ -1,6 +1,6 @@
 // Reads the answer key and the responses from CSV.
-import ./gradebook { Gradebook, Response }
-import ./sheet { Problem, Sheet }
+import ./gradebook { Gradebook, Mark, Question, Response, Sitting }
+import ./sheet { Problem, Row, Sheet, rows_of }
 
 // Says which rows of the responses stand for a question that wasn't shown.
 pub data Unshown { blank_is_wrong: Bool = false, markers: List<Text> = [] }
@@ -17,8 +17,20 @@ fn normalize(answer: Str) -> Text {
 
 // Returns the right answer for each question's name.
 pub fn read_key(text: Str, unshown: Unshown) -> Map<Text, Text> {
+  // The key is the file's, with nothing added, changed or left out.
+  claim if succeeds {
+    result.size == rows_of(text).size and every i, entry in result.entry_list() {
+      is_entry_of(rows_of(text)[i], entry.key, entry.value)
+    }
+  }
+
   var rows = Sheet.open(text, ["question", "answer"]), key = Map<Text, Text>()
   while rows.next() {
+    invariant key.size <= rows_of(text).size and rows.rows_left() == rows_of(text)[key.size..]
+    invariant every i, entry in key.entry_list() {
+      is_entry_of(rows_of(text)[i], entry.key, entry.value)
+    }
+
     question = rows.filled_cell("question")
     answer = rows.filled_cell("answer")
     if key.has(question) { fail rows.problem("question {question} is in the key twice") }
@@ -36,9 +48,43 @@ pub fn read_key(text: Str, unshown: Unshown) -> Map<Text, Text> {
 pub data Responses { book: Gradebook, unshown_rows: Int }
 
 pub fn read_responses(text: Str, key: Map<Text, Text>, unshown: Unshown) -> Responses {
+  // A question that wasn't shown is never counted, and one that was always is.
+  claim if succeeds { marks_only_shown(result.book, rows_of(text), unshown) }
+  claim if succeeds { marks_all_shown(result.book, rows_of(text), unshown) }
+  claim if succeeds {
+    result.unshown_rows == rows_of(text).count(row => not was_shown(row, unshown))
+  }
+
+  // The marks are by the key as it was given.
+  claim if succeeds {
+    every question in result.book.questions { key.get(question.name) == question.key }
+  }
+
+  // A file is only refused for its CSV, for a mistake in a row, or for having nothing to count.
+  claim if fails {
+    Sheet.open failed Problem
+      or Sheet.next failed Problem
+      or (any i in 0..rows_of(text).size { is_mistake(rows_of(text), i, key, unshown) })
+      or every row in rows_of(text) { not was_shown(row, unshown) }
+  }
+
   var rows = Sheet.open(text, ["student", "question", "answer"])
   var book = Gradebook.new(key), unshown_rows = 0
+  spec var done: List<Row> = []
   while rows.next() {
+    invariant done + rows.rows_left() == rows_of(text)
+    invariant marks_only_shown(book, done, unshown)
+    invariant marks_all_shown(book, done, unshown)
+    invariant unshown_rows == done.count(row => not was_shown(row, unshown))
+    invariant every question in book.questions { key.get(question.name) == question.key }
+    invariant every question, _ in key { book.is_in_key(question) }
+
+    spec row = rows.row()
+    spec is_refused = is_mistake(rows_of(text), done.size, key, unshown)
+    prove rows_of(text).get(done.size) == row and rows_of(text)[..done.size] == done
+    prove if row.cell("student") == "" or row.cell("question") == "" { is_refused }
+    spec done = done + [row]
+
     student: Text = rows.filled_cell("student")
     version: Text = rows.cell("version")
     question = rows.filled_cell("question")
@@ -50,6 +96,7 @@ pub fn read_responses(text: Str, key: Map<Text, Text>, unshown: Unshown) -> Resp
     }
 
     book.record(Response { student, version, question, answer: normalize(answer) }) catch refusal {
+      prove is_refused by { cases refusal }
       fail rows.problem(match refusal {
         :not_in_key => "question {question} isn't in the key"
         :answered_twice => "student {student} has already answered question {question}"
@@ -62,4 +109,72 @@ pub fn read_responses(text: Str, key: Map<Text, Text>, unshown: Unshown) -> Resp
   }
 
   Responses { book, unshown_rows }
+}
+
+// The rest says what the rows of a file mean, for the claims above.
+
+spec fn answer_in(row: Row) -> [u8] {
+  if row.cell("answer") is [letter] { [letter.upper_ascii()] } else { row.cell("answer") }
+}
+
+spec fn is_entry_of(row: Row, question: Str, answer: Str) -> Bool {
+  question == row.cell("question") and answer == answer_in(row)
+}
+
+spec fn was_shown(row: Row, unshown: Unshown) -> Bool {
+  if row.cell("answer") == "" {
+    unshown.blank_is_wrong
+  } else {
+    every marker in unshown.markers { row.cell("answer") != marker }
+  }
+}
+
+// True if this mark of this sitting has the row's student, version, question and answer.
+spec fn is_mark_of(row: Row, questions: [Question], sitting: Sitting, mark: Mark) -> Bool {
+  sitting.student == row.cell("student")
+    and sitting.version == row.cell("version")
+    and mark.question < questions.size
+    and questions[mark.question].name == row.cell("question")
+    and mark.answer == answer_in(row)
+}
+
+// True if every mark comes from a row whose question was shown.
+spec fn marks_only_shown(book: Gradebook, rows: [Row], unshown: Unshown) -> Bool {
+  every sitting in book.sittings {
+    every mark in sitting.marks {
+      any row in rows {
+        was_shown(row, unshown) and is_mark_of(row, book.questions, sitting, mark)
+      }
+    }
+  }
+}
+
+// True if every row whose question was shown has a mark.
+spec fn marks_all_shown(book: Gradebook, rows: [Row], unshown: Unshown) -> Bool {
+  every row in rows {
+    if was_shown(row, unshown) {
+      any sitting in book.sittings {
+        any mark in sitting.marks { is_mark_of(row, book.questions, sitting, mark) }
+      }
+    }
+  }
+}
+
+spec fn is_repeat(row: Row, earlier: Row) -> Bool {
+  row.cell("student") == earlier.cell("student")
+    and row.cell("version") == earlier.cell("version")
+    and row.cell("question") == earlier.cell("question")
+}
+
+// True if the row at `position` has to be refused.
+spec fn is_mistake(rows: [Row], position: Int, key: Map<Text, Text>, unshown: Unshown) -> Bool {
+  row = rows.get(position) else return false
+  is_in_key = any question, _ in key { question == row.cell("question") }
+  was_answered = any earlier in rows[..position] {
+    was_shown(earlier, unshown) and is_repeat(row, earlier)
+  }
+
+  row.cell("student") == ""
+    or row.cell("question") == ""
+    or (was_shown(row, unshown) and (was_answered or not is_in_key))
 }

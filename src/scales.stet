@@ -3,7 +3,19 @@ import graph
 import ./gradebook { Gradebook, Mark, Question, Sitting, has_answered }
 
 // Sittings that are linked by a chain of shared questions, and the questions that they answered.
-pub data Scale { questions: List<Question>, sittings: List<Sitting> }
+// Only this module can make or change one, so no later stage can join two or alter a key in one.
+pub type Scale { pub readonly questions: List<Question>, pub readonly sittings: List<Sitting> }
+  // Every answer is still marked by its question's key.
+  claim every sitting in @sittings {
+    every mark in sitting.marks {
+      mark.question < @questions.size
+        and mark.is_right == (mark.answer == @questions[mark.question].key)
+    }
+  }
+  // A shared question is listed once, so all its answers go to one curve.
+  claim every i in 0..@questions.size {
+    every j in 0..i { @questions[i].name != @questions[j].name }
+  }
 
 pub data Tally { right: Int = 0, wrong: Int = 0 }
 
@@ -85,38 +97,169 @@ fn label_scales(sittings: [Sitting]) -> List<Size> {
   linked.labels(sittings.size)
 }
 
+// True if `placed`, whose marks refer to `questions`, says just what `original` does in the book.
+spec fn is_same_sitting(
+  placed: Sitting,
+  questions: [Question],
+  original: Sitting,
+  book: Gradebook,
+) -> Bool {
+  placed.student == original.student
+    and placed.version == original.version
+    and placed.marks.size == original.marks.size
+    and every i, mark in placed.marks {
+      mark.answer == original.marks[i].answer
+        and mark.is_right == original.marks[i].is_right
+        and mark.question < questions.size
+        and original.marks[i].question < book.questions.size
+        and questions[mark.question] == book.questions[original.marks[i].question]
+    }
+}
+
+// Gives each mark its question's new position.
+fn renumber(take sitting: Sitting, positions: Map<Size, Size>) -> Sitting {
+  claim result.student == (old sitting).student and result.version == (old sitting).version
+  claim result.marks.size == (old sitting).marks.size
+  claim every i, mark in (old sitting).marks {
+    positions.get(mark.question) is some(question) and result.marks[i] == Mark { ..mark, question }
+  }
+
+  for edit mark in sitting.marks {
+    mark.question = positions.get(mark.question) else panic("every answered question has one")
+  }
+
+  sitting
+}
+
 // Keeps the questions that these sittings answered, in the key's order, and renumbers the marks.
-fn Scale.of(pool: [Question], take sittings: List<Sitting>) -> Scale {
+fn Scale.of(book: Gradebook, members: [Size]) -> Scale {
+  claim result.sittings.size == members.size
+  claim every i, member in members {
+    member < book.sittings.size
+      and is_same_sitting(result.sittings[i], result.questions, book.sittings[member], book)
+  }
+
   var answered = Set<Size>()
-  for sitting in sittings {
-    for mark in sitting.marks { answered.add(mark.question) }
+  for member in members {
+    for mark in book.sittings[member].marks { answered.add(mark.question) }
   }
 
-  var questions = List<Question>(), renumbered = Map<Size, Size>()
-  for question in answered.keys().sorted() {
-    renumbered[question] = questions.size
-    questions.push(pool[question])
+  kept = answered.keys().sorted()
+  var questions = List<Question>(), positions = Map<Size, Size>()
+  for position, question in kept {
+    invariant questions.size == position
+    invariant every i in 0..position {
+      kept[i] < book.questions.size and questions[i] == book.questions[kept[i]]
+    }
+
+    invariant every before, after in positions { after < position and kept[after] == before }
+
+    positions[question] = position
+    questions.push(book.questions[question])
   }
 
-  for edit sitting in sittings {
-    for edit mark in sitting.marks {
-      mark.question = renumbered.get(mark.question) else panic("it was numbered above")
+  sittings = members.map(member => renumber(book.sittings[member], positions))
+  Scale { questions, sittings }
+}
+
+// Returns the positions of each scale's sittings, largest scale first.
+fn group_by_label(sittings: [Sitting], labels: [Size]) -> List<List<Size>> {
+  require labels.size == sittings.size
+
+  claim every group in result {
+    not group.is_empty() and every i, a in group {
+      a < sittings.size and not sittings[a].marks.is_empty() and every j in 0..i { group[j] < a }
     }
   }
 
-  Scale { questions, sittings }
+  claim every a, sitting in sittings {
+    sitting.marks.is_empty() or any group in result { group.has(a) }
+  }
+
+  claim every i, one in result {
+    every j, other in result {
+      every a in one {
+        every b in other { (labels[a] == labels[b]) == (i == j) }
+      }
+    }
+  }
+
+  var groups = Map<Size, List<Size>>()
+  for position, sitting in sittings {
+    invariant every label, group in groups {
+      not group.is_empty() and every i, a in group {
+        a < position
+          and labels[a] == label
+          and not sittings[a].marks.is_empty()
+          and every j in 0..i { group[j] < a }
+      }
+    }
+
+    invariant every a in 0..position {
+      sittings[a].marks.is_empty() or (groups.get(labels[a]) is some(group) and group.has(a))
+    }
+
+    if not sitting.marks.is_empty() { groups.get_or_insert(labels[position], []).push(position) }
+  }
+
+  groups.values().sorted_by(group => -group.size)
+}
+
+// A student and a version name just one sitting of a gradebook.
+spec fn is_on(scale: Scale, sitting: Sitting) -> Bool {
+  any placed in scale.sittings {
+    placed.student == sitting.student and placed.version == sitting.version
+  }
 }
 
 // Returns the scales, largest first. A sitting with no marks is on none of them.
 pub fn split(book: Gradebook) -> List<Scale> {
-  labels = label_scales(book.sittings)
-  var members = Map<Size, List<Sitting>>()
-  for position, sitting in book.sittings {
-    if not sitting.marks.is_empty() { members.get_or_insert(labels[position], []).push(sitting) }
+  // Sittings with no chain of shared questions are never on one scale.
+  claim every members: Set<Int> {
+    if is_isolated(book.sittings, members) {
+      every scale in result {
+        every a, one in book.sittings {
+          every b, other in book.sittings {
+            if is_on(scale, one) and is_on(scale, other) { members.has(a) == members.has(b) }
+          }
+        }
+      }
+    }
   }
 
-  var scales = List<Scale>()
-  for _, sittings in take members { scales.push(Scale.of(book.questions, sittings)) }
-  scales.sort_by(scale => -scale.sittings.size)
-  scales
+  // Sittings that share a question are never on different ones.
+  claim every i, first in result {
+    every j, second in result {
+      every one in book.sittings {
+        every other in book.sittings {
+          if is_on(first, one)
+              and is_on(second, other)
+              and any mark in one.marks { has_answered(other, mark.question) } {
+            i == j
+          }
+        }
+      }
+    }
+  }
+
+  // Each sitting with marks is on a scale, and each mark keeps its question, key and answer.
+  claim every original in book.sittings {
+    original.marks.is_empty() or any scale in result {
+      any placed in scale.sittings { is_same_sitting(placed, scale.questions, original, book) }
+    }
+  }
+
+  // Nothing else is on a scale, and nobody is on one twice.
+  claim every scale in result {
+    every i, placed in scale.sittings {
+      (any original in book.sittings { is_same_sitting(placed, scale.questions, original, book) })
+        and not placed.marks.is_empty()
+        and every j in 0..i {
+          scale.sittings[j].student != placed.student or scale.sittings[j].version != placed.version
+        }
+    }
+  }
+
+  groups = group_by_label(book.sittings, label_scales(book.sittings))
+  groups.map(group => Scale.of(book, group))
 }

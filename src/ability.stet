@@ -3,7 +3,8 @@
 // The estimate is the most probable ability under a standard normal prior, which is what keeps a
 // perfect or zero score finite. Everyone gets the same prior, so the same answers earn the same
 // estimate whichever version they came from.
-import math
+part proofs/ability
+
 import ./curve { Curve }
 import ./gradebook { Mark }
 
@@ -11,9 +12,12 @@ pub type StandardError = F64 where 0.0 < it <= 1.0
 
 pub data Estimate { ability: F64, error: StandardError }
 
-// The search covers this many standard deviations on each side, to a precision of about 1e-10.
-const search_reach = 64.0
-const halvings = 40
+// The search covers this many standard deviations on each side, in ticks of about 1e-10.
+const search_reach = 64
+const ticks_per_unit = 1 << 33
+const last_tick = search_reach * ticks_per_unit
+
+fn ability_at(tick: Int) -> F64 { F64(tick) / F64(ticks_per_unit) }
 
 const errors_in_95_percent = 1.96
 
@@ -29,27 +33,80 @@ fn pull(mark: Mark, curve: Curve, ability: F64) -> F64 {
   curve.weight() * (score - curve.chance(ability))
 }
 
-fn total_pull(marks: [Mark], curves: [Curve], ability: F64) -> F64 {
-  math.sum_of(marks, mark => pull(mark, curves[mark.question], ability))
+inline fn total_pull(marks: [Mark], curves: [Curve], ability: F64) -> F64 {
+  marks.sum(mark => pull(mark, curves[mark.question], ability))
 }
 
-fn total_information(marks: [Mark], curves: [Curve], ability: F64) -> F64 {
-  math.sum_of(marks, mark => curves[mark.question].information(ability))
+inline fn total_information(marks: [Mark], curves: [Curve], ability: F64) -> F64 {
+  marks.sum(mark => curves[mark.question].information(ability))
+}
+
+// The slope of the marks' log likelihood, from the model's definition. The prior's is `-ability`,
+// so the most probable ability is the one that equals this.
+spec fn slope(marks: [Mark], curves: [Curve], ability: F64) -> F64 {
+  marks.sum(mark => slope_of(mark, curves, ability))
+}
+
+spec fn slope_of(mark: Mark, curves: [Curve], ability: F64) -> F64 {
+  curve = curves.get(mark.question) else return 0.0
+  curve.weight() * ((if mark.is_right { 1.0 } else { 0.0 }) - curve.chance(ability))
+}
+
+// True if the most probable ability is at least this one.
+fn is_still_rising(marks: [Mark], curves: [Curve], ability: F64) -> Bool {
+  require marks.all(mark => mark.question < curves.size)
+  claim result == (slope(marks, curves, ability) >= ability)
+
+  total_pull(marks, curves, ability) >= ability
+}
+
+fn error_at(marks: [Mark], curves: [Curve], ability: F64) -> StandardError {
+  proved require has_curves(marks, curves), ability.abs() <= F64(search_reach)
+  claim never panics
+
+  prove every mark in marks { 0.0 <= curves[mark.question].information(ability) <= 1e13 }
+  information = total_information(marks, curves, ability)
+  prove 0.0 <= information <= 1e40
+  standard_error(information)
 }
 
 pub fn estimate(marks: [Mark], curves: [Curve]) -> Estimate {
-  claim result.ability.is_finite()
+  require marks.all(mark => mark.question < curves.size and curves[mark.question].is_in_range())
 
-  // The marks' pull falls as the ability rises, so it balances the prior's at just one point.
-  var low = -search_reach, high = search_reach
-  for _ in 0..halvings {
-    invariant low.abs() <= search_reach and high.abs() <= search_reach
+  // Whatever the score, there's a finite estimate and error bar.
+  claim never panics
+  claim terminates
+  claim result.ability.is_finite() and result.low().is_finite() and result.high().is_finite()
 
-    middle = (low + high) / 2.0
-    if total_pull(marks, curves, middle) >= middle { low = middle } else { high = middle }
+  // The estimate is where the probability stops rising, to within a tick. It's only at an end of
+  // the search if the probability is still rising toward that end.
+  claim any tick in -last_tick..last_tick {
+    result.ability == ability_at(tick)
+      and (tick == -last_tick or slope(marks, curves, ability_at(tick)) >= ability_at(tick))
+      and (tick + 1 == last_tick
+        or slope(marks, curves, ability_at(tick + 1)) < ability_at(tick + 1))
   }
 
-  Estimate { ability: low, error: standard_error(total_information(marks, curves, low)) }
+  // A perfect score is never below average, and a zero score is never above it.
+  claim if every mark in marks { mark.is_right } { result.ability >= 0.0 }
+  claim if every mark in marks { not mark.is_right } { result.ability <= 0.0 }
+
+  // The marks' pull falls as the ability rises, so it balances the prior's at just one point.
+  var low = -last_tick, high = last_tick
+  while high - low > 1 {
+    invariant -last_tick <= low < high <= last_tick
+    invariant low == -last_tick or slope(marks, curves, ability_at(low)) >= ability_at(low)
+    invariant high == last_tick or slope(marks, curves, ability_at(high)) < ability_at(high)
+
+    middle = (low + high) / 2
+    proof slope_bounds(marks, curves, ability_at(middle))
+    if is_still_rising(marks, curves, ability_at(middle)) { low = middle } else { high = middle }
+  }
+
+  ability = ability_at(low)
+  proof slope_bounds(marks, curves, ability)
+  proof slope_bounds(marks, curves, ability_at(high))
+  Estimate { ability, error: error_at(marks, curves, ability) }
 }
 
 // Two results of `Estimate.without` that are closer than this may really be the same.

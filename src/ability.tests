@@ -26,11 +26,43 @@ test "perfect and zero scores are finite, and mirror each other" {
   expect (perfect.ability + zero.ability).abs() < 1e-9
 }
 
+test "an estimate isn't held back by the search, even on absurd questions" {
+  difficulty = each(10.0, 30.0, 55.0)
+  curves = List.filled(100, Curve { sharpness: 2.0, intercept: -2.0 * difficulty })
+  perfect = estimate(marks_of(List.filled(100, true)), curves)
+  expect difficulty < perfect.ability < difficulty + 2.0
+}
+
 // The sharpness runs from -12.8 to 12.7, and the intercept from -32 to 31.75.
 data Answered { sharpness: i8, intercept: i8, is_right: Bool }
 
 fn Answered.curve(self) -> Curve {
   Curve { sharpness: F64(@sharpness) / 10.0, intercept: F64(@intercept) / 4.0 }
+}
+
+// The logarithm of the prior times the marks' chances. It shares no code with `estimate`.
+fn plain_log_posterior(answers: [Answered], ability: F64) -> F64 {
+  var total = -ability * ability / 2.0
+  for answered in answers.filter(answered => answered.sharpness > 0) {
+    log_odds = F64(answered.sharpness) / 10.0 * ability + F64(answered.intercept) / 4.0
+    against = if answered.is_right { -log_odds } else { log_odds }
+    total -= max(against, 0.0) + (1.0 + (-against.abs()).exp()).ln()
+  }
+
+  total
+}
+
+test "the estimate and its error match the model's definition" (answers: List<Answered>) {
+  curves = answers.map(answered => answered.curve())
+  found = estimate(marks_of(answers.map(answered => answered.is_right)), curves)
+  step = 1e-3
+  peak = plain_log_posterior(answers, found.ability)
+  below = plain_log_posterior(answers, found.ability - step)
+  above = plain_log_posterior(answers, found.ability + step)
+  expect below < peak and above < peak
+
+  curvature = (2.0 * peak - below - above) / (step * step)
+  expect (found.error * curvature.sqrt() - 1.0).abs() < 1e-3
 }
 
 test "giving the key's answer never lowers an estimate" (answers: List<Answered>) {

@@ -7,10 +7,24 @@ pub data Curve { sharpness: F64, intercept: F64 }
 // Below this, the difficulty would be a ratio whose divisor is mostly noise.
 const least_sharpness_for_difficulty = 0.1
 
+// The fit's priors keep a curve's numbers far below this, so only a fit that broke down passes it.
+const largest_parameter = 1e6
+
+pub fn Curve.is_in_range(self) -> Bool {
+  @sharpness.abs() <= largest_parameter and @intercept.abs() <= largest_parameter
+}
+
 pub fn Curve.log_odds(self, ability: F64) -> F64 { @sharpness * ability + @intercept }
 
 // The chance that a student of this ability gives the key's answer.
-pub fn Curve.chance(self, ability: F64) -> F64 { 1.0 / (1.0 + (-@log_odds(ability)).exp()) }
+pub fn Curve.chance(self, ability: F64) -> F64 {
+  claim @log_odds(ability).is_nan() or 0.0 <= result <= 1.0
+
+  // Odds of zero would give 1 anyway. The test is for the prover, which can't see inside `exp`.
+  log_odds = @log_odds(ability)
+  odds_against = (-log_odds).exp()
+  if odds_against > 0.0 or log_odds.is_nan() { 1.0 / (1.0 + odds_against) } else { 1.0 }
+}
 
 // The ability at which the chance is a half. It's none if the curve is nearly flat, or falls.
 pub fn Curve.difficulty(self) -> F64? {
@@ -22,6 +36,7 @@ pub fn Curve.difficulty(self) -> F64? {
 // penalize the key's answer, and that would amount to changing the key.
 pub fn Curve.weight(self) -> F64 {
   claim result >= 0.0
+  claim if @sharpness > 0.0 { result == @sharpness }
 
   if @sharpness > 0.0 { @sharpness } else { 0.0 }
 }

@@ -91,12 +91,16 @@ pub fn estimate(marks: [Mark], curves: [Curve]) -> Estimate {
   claim if every mark in marks { mark.is_right } { result.ability >= 0.0 }
   claim if every mark in marks { not mark.is_right } { result.ability <= 0.0 }
 
+  // This is what lets `right_answers_never_lower_it` compare two estimates.
+  claim result.ability == ability_at(bisect(marks, curves, -last_tick, last_tick))
+
   // The marks' pull falls as the ability rises, so it balances the prior's at just one point.
   var low = -last_tick, high = last_tick
   while high - low > 1 {
     invariant -last_tick <= low < high <= last_tick
     invariant low == -last_tick or slope(marks, curves, ability_at(low)) >= ability_at(low)
     invariant high == last_tick or slope(marks, curves, ability_at(high)) < ability_at(high)
+    invariant bisect(marks, curves, low, high) == bisect(marks, curves, -last_tick, last_tick)
 
     middle = (low + high) / 2
     proof slope_bounds(marks, curves, ability_at(middle))
@@ -107,6 +111,25 @@ pub fn estimate(marks: [Mark], curves: [Curve]) -> Estimate {
   proof slope_bounds(marks, curves, ability)
   proof slope_bounds(marks, curves, ability_at(high))
   Estimate { ability, error: error_at(marks, curves, ability) }
+}
+
+// True if both are for the same questions, and `better` has every right answer that `worse` has.
+spec fn is_no_worse(better: [Mark], worse: [Mark]) -> Bool {
+  better.size == worse.size and every i, mark in worse {
+    better[i].question == mark.question and (better[i].is_right or not mark.is_right)
+  }
+}
+
+// Giving the key's answer never lowers an estimate, even on a backwards question.
+pub proof fn right_answers_never_lower_it(better: [Mark], worse: [Mark], curves: [Curve]) {
+  require is_no_worse(better, worse), has_curves(worse, curves)
+  claim estimate(better, curves).ability >= estimate(worse, curves).ability
+
+  bisect_is_monotonic(better, worse, curves, -last_tick, last_tick)
+  ticks_are_in_order(
+    bisect(better, curves, -last_tick, last_tick),
+    bisect(worse, curves, -last_tick, last_tick),
+  )
 }
 
 // Two results of `Estimate.without` that are closer than this may really be the same.

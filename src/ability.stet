@@ -41,6 +41,12 @@ inline fn total_information(marks: [Mark], curves: [Curve], ability: F64) -> F64
   marks.sum(mark => curves[mark.question].information(ability))
 }
 
+pub spec fn has_curves(marks: [Mark], curves: [Curve]) -> Bool {
+  every mark in marks {
+    mark.question < curves.size and curves[mark.question].is_in_range()
+  }
+}
+
 // The slope of the marks' log likelihood, from the model's definition. The prior's is `-ability`,
 // so the most probable ability is the one that equals this.
 spec fn slope(marks: [Mark], curves: [Curve], ability: F64) -> F64 {

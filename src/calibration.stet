@@ -34,6 +34,14 @@ pub fn CalibratedScale.weakly_linked(self) -> List<Text> {
 
 // Returns each suspect question's position and what's wrong with it, the most telling first.
 pub fn CalibratedScale.suspects(self) -> List<(Size, Suspicion)> {
+  // No question loses its weight in the estimates without being listed.
+  claim every question in 0..@choices.size {
+    question < @fit.curves.size
+      and if @fit.curves[question].weight() == 0.0 {
+        any entry in result { entry.0 == question }
+      }
+  }
+
   var found = List<(Size, Suspicion)>()
   for question, made in @choices {
     if suspects.review(made, @fit.curves[question]) is some(suspicion) {
@@ -56,7 +64,22 @@ pub data Calibration {
   unanswered_questions: List<Text>,
 }
 
+// True if each sitting's estimate comes from its own marks and the scale's curves, and so owes
+// nothing to a question that it wasn't shown, or to the name of its version.
+spec fn CalibratedScale.is_rated_by_own_marks(self) -> Bool {
+  @estimates.size == @scale.sittings.size and every i, sitting in @scale.sittings {
+    ability.has_curves(sitting.marks, @fit.curves)
+      and identical(@estimates[i], ability.estimate(sitting.marks, @fit.curves))
+  }
+}
+
 pub fn calibrate_scale(take scale: Scale) -> CalibratedScale {
+  // Its keys and marks are unchanged, whatever is found to be suspect.
+  claim result.scale == old scale
+  claim result.is_rated_by_own_marks()
+  claim result.choices.size == result.fit.curves.size
+    and result.choices.size == (old scale).questions.size
+
   groups = populations.of(scale)
   fitted = fit.fit(scale, groups)
   estimates =
@@ -82,6 +105,10 @@ fn unanswered_questions(book: Gradebook, linked: [Scale]) -> List<Text> {
 }
 
 pub fn calibrate(responses: Responses) -> Calibration {
+  // The results are on just the scales that `split` made.
+  claim result.scales.map(calibrated => calibrated.scale) == scales.split(responses.book)
+  claim every calibrated in result.scales { calibrated.is_rated_by_own_marks() }
+
   linked = scales.split(responses.book)
   unanswered = unanswered_questions(responses.book, linked)
   var calibrated = List<CalibratedScale>()

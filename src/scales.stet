@@ -21,8 +21,19 @@ pub data Tally { right: Int = 0, wrong: Int = 0 }
 
 pub fn Tally.shown(self) -> Int { @right + @wrong }
 
+spec fn count_marks(marks: [Mark], question: Int, is_right: Bool) -> Int {
+  marks.count(mark => mark.question == question and mark.is_right == is_right)
+}
+
 // Counts the marks of each question.
 pub fn Scale.tallies(self) -> List<Tally> {
+  // A question is only wrong for those who have a wrong mark for it.
+  claim result.size == @questions.size
+  claim every question, tally in result {
+    tally.right == @sittings.sum(sitting => count_marks(sitting.marks, question, true))
+      and tally.wrong == @sittings.sum(sitting => count_marks(sitting.marks, question, false))
+  }
+
   var tallies = List.filled(@questions.size, Tally {})
   for sitting in @sittings {
     for mark in sitting.marks {

@@ -1,12 +1,6 @@
 // Lemmas for the claims on `estimate`.
 part of ability
 
-spec fn has_curves(marks: [Mark], curves: [Curve]) -> Bool {
-  every mark in marks {
-    mark.question < curves.size and curves[mark.question].is_in_range()
-  }
-}
-
 proof fn slope_of_bounds(mark: Mark, curves: [Curve], ability: F64) {
   require mark.question < curves.size and curves[mark.question].is_in_range()
   require ability.abs() <= F64(search_reach)

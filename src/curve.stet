@@ -54,3 +54,5 @@ test "a student whose ability equals the difficulty has an even chance" {
 }
 
 expect Curve { sharpness: -1.0, intercept: 1.0 }.difficulty() is none
+expect Curve { sharpness: 0.099, intercept: 1.0 }.difficulty() is none
+expect Curve { sharpness: 0.1, intercept: 1.0 }.difficulty() == -10.0

@@ -82,6 +82,24 @@ pub fn review(choices: Choices, curve: Curve) -> Suspicion? {
   // No question loses its weight in the estimates without being flagged.
   claim if curve.weight() == 0.0 { result is not none }
 
+  // These have NOTES.md's numbers, and not the constants, so that they notice a change to those.
+  spec is_unchosen = choices.key.count == 0 and choices.everyone.count >= 20
+  spec is_flat = curve.sharpness < 0.3
+    and choices.key.count >= 5
+    and choices.everyone.count - choices.key.count >= 5
+  claim if is_unchosen or is_flat { result is not none }
+  claim if result is some(found) {
+    match found.concern {
+      :wrong_key | :second_answer => found.rival is some(rival)
+        and rival.strong_count >= 5
+        and rival.answer != ""
+        and any option in choices.wrong { identical(option, rival) }
+      :key_never_chosen => is_unchosen
+      :backwards => not (curve.sharpness > 0.0)
+      :flat => is_flat and curve.sharpness > 0.0
+    }
+  }
+
   // A skipped question is wrong, but no key could be blank.
   rivals = choices.wrong
     .filter(option => not option.answer.is_empty())

@@ -99,3 +99,101 @@ test "students who tie on the other questions aren't ranked by their answer to t
   expect calibrated.choices[0].everyone.strong_count == 200
   expect calibrated.suspects().all(((_, suspicion)) => suspicion.rival is none)
 }
+
+// The rest try each threshold from both sides, on choices that are written out by hand.
+
+fn chosen(answer: Str, count: Int, strong_count: Int = 0, mean: F64 = 0.0) -> Option {
+  Option { answer, count, strong_count, total_ability: mean * F64(count) }
+}
+
+// The first option is the key.
+fn choices_of(options: [Option]) -> Choices {
+  everyone = Option {
+    answer: "",
+    count: options.sum(option => option.count),
+    strong_count: options.sum(option => option.strong_count),
+    total_ability: options.sum(option => option.total_ability),
+  }
+
+  Choices { key: options[0], wrong: options[1..], everyone, spread: 1.0 }
+}
+
+fn concern(options: [Option], sharpness: F64 = 1.0) -> Text {
+  found = review(choices_of(options), Curve { sharpness, intercept: 0.0 }) else return "sound"
+  "{found.concern.name} {found.rival?.answer else ""}".trim()
+}
+
+test "an unchosen key needs 20 answers" {
+  expect concern([chosen("A", 0), chosen("B", 19)]) == "sound"
+  expect concern([chosen("A", 0), chosen("B", 20)]) == "key_never_chosen"
+  expect concern([chosen("A", 1), chosen("B", 20)]) == "sound"
+}
+
+test "flat means a sharpness below 0.3, with 5 right and 5 wrong answers" {
+  expect concern([chosen("A", 5), chosen("B", 5)], sharpness: 0.299) == "flat"
+  expect concern([chosen("A", 5), chosen("B", 5)], sharpness: 0.3) == "sound"
+  expect concern([chosen("A", 4), chosen("B", 50)], sharpness: 0.1) == "sound"
+  expect concern([chosen("A", 50), chosen("B", 4)], sharpness: 0.1) == "sound"
+}
+
+test "backwards means a sharpness of zero or less, however few the answers" {
+  expect concern([chosen("A", 1)], sharpness: each(0.0, -2.0)) == "backwards"
+  expect concern([chosen("A", 1)], sharpness: 0.001) == "sound"
+}
+
+test "a likely wrong key needs 5 strong students, and more than the key has" {
+  expect concern([chosen("A", 20, 0, -1.0), chosen("B", 20, 4, 1.0)]) == "sound"
+  expect concern([chosen("A", 20, 0, -1.0), chosen("B", 20, 5, 1.0)]) == "wrong_key B"
+  expect concern([chosen("A", 20, 5, -1.0), chosen("B", 20, 5, 1.0)]) == "second_answer B"
+}
+
+test "its choosers have to be abler than the key's by 2 standard errors" {
+  // With 50 students on each side, the standard error is 0.2.
+  expect concern([chosen("A", 50, 10), chosen("B", 50, 11, 0.39)]) == "sound"
+  expect concern([chosen("A", 50, 10), chosen("B", 50, 11, 0.41)]) == "wrong_key B"
+}
+
+test "or it needs 3 in 4 of the strong students, and 5 times the key's" {
+  expect concern([chosen("A", 50, 6), chosen("B", 50, 30), chosen("C", 50, 4)]) == "wrong_key B"
+  expect concern([chosen("A", 50, 6), chosen("B", 50, 30), chosen("C", 50, 5)]) == "sound"
+  expect concern([chosen("A", 50, 6), chosen("B", 50, 29)]) == "sound"
+  expect concern([chosen("A", 50, 6, 0.41), chosen("B", 50, 30)]) == "sound"
+}
+
+test "the rival is the option that the most strong students chose" {
+  expect concern([chosen("A", 20, 0, -2.0), chosen("B", 20, 6, 1.0), chosen("C", 20, 7, 1.0)])
+    == "wrong_key C"
+}
+
+test "a second answer needs 5 strong students, who are a fifth of them all" {
+  weak = chosen("C", 100, 0, -1.0)
+  expect concern([chosen("A", 50, 5, 1.0), chosen("B", 50, 4, 1.0), weak]) == "sound"
+  expect concern([chosen("A", 50, 20, 1.0), chosen("B", 50, 5, 1.0), weak]) == "second_answer B"
+  expect concern([chosen("A", 50, 21, 1.0), chosen("B", 50, 5, 1.0), weak]) == "sound"
+}
+
+test "its choosers have to be about as able as the key's, and clearly abler than the rest" {
+  (key, weak) = (chosen("A", 50, 20, 1.0), chosen("C", 50, 0, -1.0))
+  expect concern([key, chosen("B", 100, 10, 0.76), weak]) == "second_answer B"
+  expect concern([key, chosen("B", 100, 10, 0.74), weak]) == "sound"
+
+  // With 50 students on each side, 3 standard errors are 0.6.
+  rest = [chosen("A", 25, 20, 0.5), chosen("C", 25, 0, -0.5)]
+  expect concern(rest + [chosen("B", 50, 10, 0.61)]) == "second_answer B"
+  expect concern(rest + [chosen("B", 50, 10, 0.59)]) == "sound"
+}
+
+test "a question gets only its most telling concern" {
+  expect concern([chosen("A", 0), chosen("B", 30, 10)], sharpness: -1.0) == "wrong_key B"
+  expect concern([chosen("A", 0), chosen("B", 30)], sharpness: -1.0) == "key_never_chosen"
+  expect concern([chosen("A", 20, 5, -1.0), chosen("B", 20, 5, 1.0)], sharpness: -1.0)
+    == "second_answer B"
+  expect concern([chosen("A", 5), chosen("B", 5)], sharpness: -1.0) == "backwards"
+}
+
+test "a key has to be outvoted on more than half the questions, and not by a tie or by blanks" {
+  outvoted = choices_of([chosen("A", 5), chosen("B", 6)])
+  upheld = choices_of([chosen("A", 5), each(chosen("B", 5), chosen("", 6))])
+  expect not is_key_mostly_outvoted([outvoted, upheld])
+  expect is_key_mostly_outvoted([outvoted, upheld, outvoted])
+}

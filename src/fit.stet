@@ -12,7 +12,7 @@ import ./scales { Scale }
 // Taken together, the students' abilities have a mean of 0 and a standard deviation of 1.
 pub data Fit { curves: List<Curve>, abilities: List<Normal>, has_converged: Bool }
 
-const max_steps = 1000
+const usual_max_steps = 1000
 const batch_size = 4096
 
 // The priors keep a question finite even if everyone, or nobody, got it right. They let a sharpness
@@ -140,7 +140,7 @@ fn combined(abilities: [Normal], shares: [F64]) -> Normal {
   Normal { mean, spread: variance.sqrt() }
 }
 
-pub fn fit(scale: Scale, groups: [Population]) -> Fit {
+pub fn fit(scale: Scale, groups: [Population], max_steps: Int = usual_max_steps) -> Fit {
   require not groups.is_empty()
 
   model = Model.of(scale, groups)

@@ -20,6 +20,11 @@ test "recovers the questions that the answers were simulated from" {
   expect root_mean_square(sharpness_errors) < 0.08
 }
 
+test "a fit that runs out of steps says so" {
+  scale = one_version(even_pool(6, -1.0, 1.0), 200).scale()
+  expect not fit(scale, populations.of(scale), max_steps: 2).has_converged
+}
+
 test "a question that everyone or nobody gets right has a finite curve" {
   var pool = even_pool(6, -1.0, 1.0)
   pool[0].wrong = "A"

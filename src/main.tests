@@ -72,6 +72,27 @@ test "a wrong key is flagged, and still used for marking" with scenarios {
   })
 }
 
+test "a weak link and a slipped key are noted, in the report and beside an export" with scenarios {
+  with_tool(() => {
+    // The versions share only q3, which everyone gets right, and most students answer B to the
+    // rest.
+    var rows = "student,version,question,answer\n"
+    for student in 0..30 {
+      (version, question) = if student < 20 { ("X", "q1") } else { ("Y", "q2") }
+      answer = if student % 3 == 0 { "A" } else { "B" }
+      rows += "s{student},{version},{question},{answer}\ns{student},{version},q3,A\n"
+    }
+
+    write_file("key", "question,answer\nq1,A\nq2,A\nq3,A\n")
+    printed = each(
+      run_command("- key", input: rows).stdout,
+      run_command("- key --csv versions", input: rows).stderr,
+    )
+    expect printed.contains("Versions that are only weakly linked to X: Y.")
+    expect printed.contains("On most questions a wrong option is more popular than the key.")
+  })
+}
+
 test "control characters in the input never reach the terminal" with scenarios {
   with_tool(() => {
     write_miskeyed_quiz()

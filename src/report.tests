@@ -1,4 +1,6 @@
 import ./calibration
+import ./choices
+import ./handmade
 import ./input { Responses }
 import ./synthetic { Class, even_pool }
 
@@ -77,4 +79,34 @@ test "a note is given for the scale that it's about" {
   expect unwrapped(notes(results)).ends_with(
     "compared. Note: (scale 2) The fit didn't converge, so these numbers are unreliable."
   )
+}
+
+const handmade_report: [u8] = embed "golden/report.txt"
+
+expect text(handmade.results(), 0.7) == handmade_report.utf8_lossy()
+
+test "each concern is explained" {
+  rival = choices.Option { answer: "B" }
+  (suspicion, summary) = each(
+    (
+      Suspicion { concern: :key_never_chosen },
+      "key never chosen. The key says A, which nobody chose.",
+    ),
+    (
+      Suspicion { concern: :second_answer, rival },
+      "possible second answer. Students who chose B are about as strong as those who chose the key, A.",
+    ),
+    (
+      Suspicion { concern: :backwards },
+      "backwards. Stronger students are less likely to choose the key, A.",
+    ),
+  )
+  expect unwrapped(suspect_summary(Question { name: "q1", key: "A" }, suspicion, true))
+    == "q1: {summary}"
+}
+
+test "a report with nothing to flag says so" {
+  report = text(sound_results(), 0.999)
+  expect report.contains("Suspect questions\nNone found.\n")
+  expect report.contains("(error above 0.999)\nNone found.\n")
 }

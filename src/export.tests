@@ -1,0 +1,65 @@
+import ./handmade
+
+fn exported(contents: Contents) -> Text { text(contents, handmade.results(), 0.7).trim_end() }
+
+expect exported(:abilities) == """
+  scale,student,version,right,shown,ability,error,low,high
+  1,ann,X,2,3,1.00,0.50,0.02,1.98
+  1,-bo,Y,0,2,-2.00,0.25,-2.49,-1.51
+  1,cy,X,1,1,0.10,1.00,-1.86,2.06
+  """
+
+expect exported(:questions) == """
+  scale,question,key,right,shown,difficulty,sharpness
+  1,q1,A,2,3,-1.50,0.20
+  1,q2,B,0,2,,-0.70
+  1,q3,C,1,1,0.50,4.00
+  """
+
+expect exported(:versions) == """
+  scale,version,students,mean,spread,link_error
+  1,X,2,0.31,0.92,0.00
+  1,Y,1,-0.62,1.13,0.17
+  """
+
+// In the next two, the csv library quotes each row that has a cell which begins as a formula does.
+expect exported(:suspects) == """
+  scale,question,key,concern,rival,sharpness
+  "1","q2","B","likely wrong key","'=1","-0.70"
+  1,q1,A,flat,,0.20
+  """
+
+expect exported(:options) == """
+  scale,question,option,role,chosen,percent_of_all,percent_of_strong,mean_ability
+  1,q1,A,key,15,75,100,0.40
+  1,q1,B,wrong,5,25,0,0.20
+  "1","q2","B","key","6","30","0","-1.00"
+  "1","q2","(blank)","wrong","2","10","0","-0.50"
+  "1","q2","'=1","wrong","12","60","100","1.50"
+  1,q3,C,key,3,100,100,0.70
+  """
+
+// These were worked out apart from the program. Everyone saw q1, and one student in three saw q3.
+expect exported(:levels) == """
+  scale,ability,quiz_error,pool_error,measured
+  1,-3.00,1.00,1.00,poor: pool
+  1,-2.50,1.00,1.00,poor: pool
+  1,-2.00,0.99,0.99,poor: pool
+  1,-1.50,0.99,0.99,poor: pool
+  1,-1.00,0.99,0.98,poor: pool
+  1,-0.50,0.95,0.88,poor: pool
+  1,0.00,0.80,0.61,poor: quiz
+  1,0.50,0.65,0.45,ok
+  1,1.00,0.80,0.61,poor: quiz
+  1,1.50,0.95,0.88,poor: pool
+  1,2.00,0.99,0.98,poor: pool
+  1,2.50,0.99,0.99,poor: pool
+  1,3.00,1.00,1.00,poor: pool
+  """
+
+test "each scale's rows have its number, under one header" {
+  var results = handmade.results()
+  results.scales.push(results.scales[0])
+  expect text(:versions, results, 0.5).lines().map(line => line[..3]).join(" ")
+    == "sca 1,X 1,Y 2,X 2,Y"
+}

@@ -31,6 +31,23 @@ test "a marker stands for a question that wasn't shown" {
   }
 }
 
+test "markers and names have to match exactly" {
+  expect outcomes("ann,q1,na\nann,q2,X", Unshown { markers: ["NA", "x"] }) == [false, false]
+  expect sittings("student,version,question,answer\nann,x,q1,A\nAnn,x,q1,A\nann,X,q1,A").size == 3
+}
+
+test "cells can be separated in four ways, and have any spaces around them" {
+  separator = each(",", ";", "\t", "|")
+  text = "student,version,question,answer\n ann , X , q3\u{a0},\u{a0}Co \nann,X,q1,\u{a0}"
+  mark = Mark { question: 2, answer: "Co", is_right: true }
+  expect sittings(text.replace(",", separator))
+    == [Sitting { student: "ann", version: "X", marks: [mark] }]
+}
+
+test "a row that wasn't shown is neither a repeat nor checked against the key" {
+  expect outcomes("ann,q1,\nann,q1,A\nann,q1,\nann,q9,") == [true]
+}
+
 test "case only matters in an answer of more than one letter" {
   expect outcomes("ann,q1, a\nann,q2,B\nann,q3,CO") == [true, true, false]
 }
@@ -55,6 +72,7 @@ test responses_problem {
   "student,question,answer\n"                   => "there are no answers to count"
   "student,question,answer\nann,q1,"            => "there are no answers to count"
   "student,question,answer\n,q1,A"              => "line 2: the student is empty"
+  "student,question,answer\nann,,"              => "line 2: the question is empty"
   "student,question,answer\nann,q9,A"           => "line 2: question q9 isn't in the key"
   "student,question,answer\nann,q1,A\nann,q1,B" => "line 3: student ann has already answered question q1"
   "student,question,answer\nann,q1"             => "line 2: a row has a different number of cells than the header"
@@ -67,6 +85,8 @@ fn key_problem(text: Str) -> Text {
 
 test key_problem {
   ""                            => "the header has no \"question\" column"
+  "question,answer\n,A"         => "line 2: the question is empty"
+  "question,answer,Answer"      => "line 1: two columns have the same name"
   "question,answer\nq1,"        => "line 2: the answer is empty"
   "question,answer\nq1,A\nq1,A" => "line 3: question q1 is in the key twice"
 }

@@ -28,6 +28,22 @@ test "only the questions that were shown are counted" with scenarios {
   })
 }
 
+test "every marker is left out, and the rows are counted in a note" with scenarios {
+  with_tool(() => {
+    rows = "student,question,answer\nann,q1,A\nann,q2,NA\nann,q3,?\n"
+    report = run_command("- key --not-shown NA --not-shown ?", input: rows).stdout
+    expect has_row(report, "ann 1 1")
+    expect report.contains("Note: Rows left out as blank or not shown: 2.\n")
+  })
+}
+
+test "a student with answers in one version isn't listed as having none" with scenarios {
+  with_tool(() => {
+    rows = "student,version,question,answer\nann,X,q1,\nann,Y,q1,A\nbo,X,q1,\n"
+    expect run_command("- key", input: rows).stdout.contains("and so no estimate: bo.\n")
+  })
+}
+
 test "versions with no shared questions are reported apart" with scenarios {
   with_tool(() => {
     rows = "student,version,question,answer\nann,X,q1,A\nbo,Y,q2,C\ncy,Y,q2,\n"
@@ -38,6 +54,8 @@ test "versions with no shared questions are reported apart" with scenarios {
     expect summary.contains("No chain of shared questions links all the students")
     expect summary.contains("Students with no answers to count, and so no estimate: cy.")
     expect summary.contains("Questions in the key that nobody answered: q3.")
+    expect first.starts_with("1: 1 student, 1 question\n") and second.starts_with("2: ")
+    expect not first.contains("Versions")
     expect has_row(first, "ann X 1 1") and not first.contains("bo ")
     expect has_row(second, "bo Y 0 1") and not second.contains("ann ")
   })
@@ -109,6 +127,14 @@ test "control characters in the input never reach the terminal" with scenarios {
   })
 }
 
+test "nor do those in a name that a note lists" with scenarios {
+  with_tool(() => {
+    rows = "{sample_responses}cy\u{1b},q1,\n"
+    report = run_command("- key", input: rows).stdout
+    expect report.contains("no estimate: cy") and not report.contains("\u{1b}")
+  })
+}
+
 test "poorly measured levels are judged by --max-error" with scenarios {
   with_tool(() => {
     write_miskeyed_quiz()
@@ -118,6 +144,8 @@ test "poorly measured levels are judged by --max-error" with scenarios {
     )
     expect run_command("responses key") == run_command("responses key --max-error 0.5")
     expect not run_command("responses key --max-error 0.999").stdout.contains("poor:")
+    expect run_command("responses key --csv levels").stdout.contains("poor:")
+    expect not run_command("responses key --csv levels --max-error 0.999").stdout.contains("poor:")
     for bad in ["0", "1", "nan"] {
       expect run_command("responses key --max-error {bad}").exit_code == 2
     }
@@ -165,6 +193,11 @@ test "a mistake in a file is reported with its name" with scenarios {
     expect run_command("responses short") == CommandResult {
       exit_code: 1,
       stderr: "calibrate: responses: line 3: question q2 isn't in the key\n",
+    }
+
+    expect run_command("responses key --not-shown B") == CommandResult {
+      exit_code: 1,
+      stderr: "calibrate: key: line 3: the answer B also marks a question that wasn't shown\n",
     }
 
     write_file("binary", [u8(0xff)])

@@ -22,4 +22,12 @@ code=0
 [ "$code" = 2 ]
 grep -q 'no such file or folder' errors
 
+# Not every system has this device, which is always out of space.
+if [ -w /dev/full ]; then
+  code=0
+  "$PROGRAM" responses.csv key.csv > /dev/full 2> errors || code=$?
+  [ "$code" = 3 ]
+  grep -q 'the output is incomplete' errors
+fi
+
 "$PROGRAM" --help | grep -q usage

@@ -22,8 +22,8 @@ The spec leaves these open. Each says what the program does today.
 6. I'm not rated lower because my version was harder.
 
 ## Other rules
-- Spaces around a cell are ignored, and so is the case of a column's name. Semicolons, tabs or bars
-  can separate the cells.
+- Spaces around a cell or a marker are ignored, and so is the case of a column's name. Semicolons,
+  tabs or bars can separate the cells.
 - A one-letter answer matches in either case. Longer answers, names and markers have to match exactly.
 - An answer to a question that isn't in the key is refused, and so is a question that's in it twice.
 - Only counted answers link students. A version's name doesn't, so one version can be on two scales.

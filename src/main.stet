@@ -4,6 +4,7 @@
 import cli
 import io
 import system
+import unicode
 import ./calibration
 import ./export
 import ./input
@@ -44,7 +45,9 @@ fn bad_input(name: Str, message: Str) -> Failure {
 }
 
 fn load(options: Options) -> input.Responses {
-  unshown = input.Unshown { blank_is_wrong: options.blank_is_wrong, markers: options.not_shown }
+  // Cells are trimmed, so a marker with spaces around it would never match.
+  markers: List<Text> = options.not_shown.map(marker => unicode.trim(marker))
+  unshown = input.Unshown { blank_is_wrong: options.blank_is_wrong, markers }
   key_text = read_text(options.key.path(), options.key.text())
   key = input.read_key(key_text, unshown) catch problem {
     fail bad_input(options.key.text(), problem.message)

@@ -37,6 +37,13 @@ test "every marker is left out, and the rows are counted in a note" with scenari
   })
 }
 
+test "a marker is left out even if it's given with the spaces that the file has" with scenarios {
+  with_tool(() => {
+    rows = "student, question, answer\nann, q1, A\nann, q2, NA\n"
+    expect has_row(run_command("- key --not-shown ' NA'", input: rows).stdout, "ann 1 1")
+  })
+}
+
 test "a student with answers in one version isn't listed as having none" with scenarios {
   with_tool(() => {
     rows = "student,version,question,answer\nann,X,q1,\nann,Y,q1,A\nbo,X,q1,\n"

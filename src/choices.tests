@@ -17,3 +17,9 @@ test "the key is listed even if nobody chose it, and ties are all strong" {
   expect found.key == Option { answer: "A" } and found.key.mean_ability() is none
   expect found.everyone.strong_count == 3
 }
+
+test "the strongest third is counted, and a near tie with it isn't a tie" {
+  (count, strong_count) = each((30, 10), (31, 11), (2, 1))
+  found = choices_of(List.filled_by(count, i => ("A", 0.02 * F64(i))))
+  expect found.everyone.strong_count == strong_count
+}

@@ -25,3 +25,9 @@ test "a short quiz is told apart from a thin pool" {
   expect (middle.quiz_error - 1.0 / F64(3).sqrt()).abs() < 1e-12
   expect middle.ability == 0.0 and middle.verdict == :quiz_gap
 }
+
+test verdict {
+  0.5, 0.5, 0.5     => :sound
+  0.501, 0.5, 0.5   => :quiz_gap
+  0.501, 0.501, 0.5 => :pool_gap
+}

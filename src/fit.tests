@@ -133,3 +133,14 @@ test "the grid is fine enough for a long quiz" {
       - plain_log_posterior(scale, point)
   ).abs() < 1e-4
 }
+
+test "every student is counted, in a class of more than one batch" {
+  // These students all get both questions right, so each adds the same amount.
+  pool = List.filled(2, TrueQuestion { sharpness: 1.0, difficulty: 0.0, wrong: "A" })
+  values = [1, 2, 2 * batch_size + 1].map(students => {
+    scale = one_version(pool, students).scale()
+    Model.of(scale, populations.of(scale)).log_posterior(List.filled(6, 0.5)).value
+  })
+
+  expect ((values[2] - values[0]) / (values[1] - values[0]) - F64(2 * batch_size)).abs() < 1e-3
+}

@@ -1,3 +1,5 @@
+import ./synthetic { Class, even_pool }
+
 // A question on which two populations each have this much information.
 fn shared_by(one: Size, other: Size, amount: F64) -> Map<Size, F64> {
   Map.of_pairs([(one, amount), (other, amount)])
@@ -19,4 +21,19 @@ test "errors add up along a chain" {
 
 test "a question that isn't shared makes no link" {
   expect variances([Map.of_pairs([(Size(1), 500.0)])], 2) == "0.000 100.000"
+}
+
+test "a link's error comes from each version's own answers to the shared question" {
+  var class = Class.new(even_pool(3, 0.0, 0.0))
+  class.sit("X", 50, 0, 2)
+  class.sit("Y", 20, 1, 3)
+  scale = class.scale()
+  curves = List.filled(3, Curve { sharpness: 2.0, intercept: 0.0 })
+
+  // X's students have an even chance, which gives each an information of 1. Y's have odds of 3 to
+  // 1, which gives 0.75.
+  estimates = List.filled(50, Estimate { ability: 0.0, error: 1.0 })
+    + List.filled(20, Estimate { ability: F64(3).ln() / 2.0, error: 1.0 })
+  found = errors(scale, populations.of(scale), curves, estimates)
+  expect found[0] == 0.0 and (found[1] - F64(1.0 / 50.0 + 1.0 / 15.0).sqrt()).abs() < 1e-3
 }

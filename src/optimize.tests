@@ -45,3 +45,13 @@ test "backs away from where the function isn't defined" {
 
   expect found.has_converged and (found.point[0] - 0.01).abs() < 1e-5
 }
+
+test "says when no step would climb" {
+  found = maximize([1.0, 2.0], 100, _ => Evaluation {
+    value: 0.0,
+    gradient: [1.0, 0.0],
+    curvatures: [unit],
+  })
+
+  expect found == Maximum { point: [1.0, 2.0], has_converged: false }
+}

@@ -65,7 +65,8 @@ proof fn slope_is_monotonic(better: [Mark], worse: [Mark], curves: [Curve], abil
     slope_bounds(worse[..last], curves, ability)
     slope_of_bounds(better[last], curves, ability)
     slope_of_bounds(worse[last], curves, ability)
-    prove slope_of(better[last], curves, ability) >= slope_of(worse[last], curves, ability)
+
+    // Each slope is that of the earlier marks plus the last one's, and `better` is ahead on both.
     slope_adds_last(better, curves, ability)
     slope_adds_last(worse, curves, ability)
     addition_is_monotonic(

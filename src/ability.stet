@@ -12,10 +12,11 @@ pub type StandardError = F64 where 0.0 < it <= 1.0
 
 pub data Estimate { ability: F64, error: StandardError }
 
-// The search covers this many standard deviations on each side, in ticks of about 1e-10.
-const search_reach = 64
+// The search counts in ticks of about 1e-10, and this limit on its reach keeps that count within an
+// Int. It would take tens of millions of questions in one sitting to pass it.
 const ticks_per_unit = 1 << 33
-const last_tick = search_reach * ticks_per_unit
+const max_reach = 200_000_000
+const max_tick = max_reach * ticks_per_unit
 
 fn ability_at(tick: Int) -> F64 { F64(tick) / F64(ticks_per_unit) }
 
@@ -41,10 +42,37 @@ inline fn total_information(marks: [Mark], curves: [Curve], ability: F64) -> F64
   marks.sum(mark => curves[mark.question].information(ability))
 }
 
-pub spec fn has_curves(marks: [Mark], curves: [Curve]) -> Bool {
+spec fn has_curves(marks: [Mark], curves: [Curve]) -> Bool {
   every mark in marks {
     mark.question < curves.size and curves[mark.question].is_in_range()
   }
+}
+
+// Only a fit that broke down could make this false.
+pub spec fn can_estimate(marks: [Mark], curves: [Curve]) -> Bool {
+  has_curves(marks, curves) and total_bound(marks, curves) < max_reach
+}
+
+// No mark pulls harder than its weight, so the estimate is closer than this to zero. It's none if
+// the curves are out of range.
+fn search_reach(marks: [Mark], curves: [Curve]) -> Int? {
+  claim never panics
+  claim terminates
+  claim (result is not none) == can_estimate(marks, curves)
+  claim if result is some(reach) { reach == 1 + total_bound(marks, curves) }
+
+  var reach = 1
+  for done, mark in marks {
+    invariant has_curves(marks[..done], curves)
+    invariant reach == 1 + total_bound(marks[..done], curves) and reach <= max_reach
+
+    curve = try curves.get(mark.question)
+    reach += curve.weight_bound()
+    prove total_bound(marks, curves) == reach - 1 + total_bound(marks[done + 1..], curves)
+    if not curve.is_in_range() or reach > max_reach { return none }
+  }
+
+  reach
 }
 
 // The slope of the marks' log likelihood, from the model's definition. The prior's is `-ability`,
@@ -67,7 +95,7 @@ fn is_still_rising(marks: [Mark], curves: [Curve], ability: F64) -> Bool {
 }
 
 fn error_at(marks: [Mark], curves: [Curve], ability: F64) -> StandardError {
-  proved require has_curves(marks, curves), ability.abs() <= F64(search_reach)
+  proved require has_curves(marks, curves), ability.abs() <= F64(max_reach)
   claim never panics
 
   prove every mark in marks { 0.0 <= curves[mark.question].information(ability) <= 1e13 }
@@ -77,20 +105,18 @@ fn error_at(marks: [Mark], curves: [Curve], ability: F64) -> StandardError {
 }
 
 pub fn estimate(marks: [Mark], curves: [Curve]) -> Estimate {
-  require marks.all(mark => mark.question < curves.size and curves[mark.question].is_in_range())
+  require search_reach(marks, curves) is not none
 
   // Whatever the score, there's a finite estimate and error bar.
   claim never panics
   claim terminates
   claim result.ability.is_finite() and result.low().is_finite() and result.high().is_finite()
 
-  // The estimate is where the probability stops rising, to within a tick. It's only at an end of
-  // the search if the probability is still rising toward that end.
-  claim any tick in -last_tick..last_tick {
+  // The estimate is where the probability stops rising, to within a tick.
+  claim any tick in -max_tick..max_tick {
     result.ability == ability_at(tick)
-      and (tick == -last_tick or slope(marks, curves, ability_at(tick)) >= ability_at(tick))
-      and (tick + 1 == last_tick
-        or slope(marks, curves, ability_at(tick + 1)) < ability_at(tick + 1))
+      and slope(marks, curves, ability_at(tick)) >= ability_at(tick)
+      and slope(marks, curves, ability_at(tick + 1)) < ability_at(tick + 1)
   }
 
   // A perfect score is never below average, and a zero score is never above it.
@@ -98,15 +124,18 @@ pub fn estimate(marks: [Mark], curves: [Curve]) -> Estimate {
   claim if every mark in marks { not mark.is_right } { result.ability <= 0.0 }
 
   // This is what lets `right_answers_never_lower_it` compare two estimates.
-  claim result.ability == ability_at(bisect(marks, curves, -last_tick, last_tick))
+  claim result.ability == ability_at(search(marks, curves))
 
   // The marks' pull falls as the ability rises, so it balances the prior's at just one point.
-  var low = -last_tick, high = last_tick
+  reach = (search_reach(marks, curves) else panic("that's required above")) * ticks_per_unit
+  proof slope_bounds(marks, curves, ability_at(-reach))
+  proof slope_bounds(marks, curves, ability_at(reach))
+  var low = -reach, high = reach
   while high - low > 1 {
-    invariant -last_tick <= low < high <= last_tick
-    invariant low == -last_tick or slope(marks, curves, ability_at(low)) >= ability_at(low)
-    invariant high == last_tick or slope(marks, curves, ability_at(high)) < ability_at(high)
-    invariant bisect(marks, curves, low, high) == bisect(marks, curves, -last_tick, last_tick)
+    invariant -max_tick <= low < high <= max_tick
+    invariant slope(marks, curves, ability_at(low)) >= ability_at(low)
+    invariant slope(marks, curves, ability_at(high)) < ability_at(high)
+    invariant bisect(marks, curves, low, high) == search(marks, curves)
 
     middle = (low + high) / 2
     proof slope_bounds(marks, curves, ability_at(middle))
@@ -116,6 +145,7 @@ pub fn estimate(marks: [Mark], curves: [Curve]) -> Estimate {
   ability = ability_at(low)
   proof slope_bounds(marks, curves, ability)
   proof slope_bounds(marks, curves, ability_at(high))
+  prove if high <= 0 { ability_at(high) <= 0.0 } else { ability >= 0.0 }
   Estimate { ability, error: error_at(marks, curves, ability) }
 }
 
@@ -128,14 +158,13 @@ spec fn is_no_worse(better: [Mark], worse: [Mark]) -> Bool {
 
 // Giving the key's answer never lowers an estimate, even on a backwards question.
 pub proof fn right_answers_never_lower_it(better: [Mark], worse: [Mark], curves: [Curve]) {
-  require is_no_worse(better, worse), has_curves(worse, curves)
+  require is_no_worse(better, worse), can_estimate(worse, curves)
   claim estimate(better, curves).ability >= estimate(worse, curves).ability
 
-  bisect_is_monotonic(better, worse, curves, -last_tick, last_tick)
-  ticks_are_in_order(
-    bisect(better, curves, -last_tick, last_tick),
-    bisect(worse, curves, -last_tick, last_tick),
-  )
+  bounds_are_the_same(better, worse, curves)
+  reach = (1 + total_bound(worse, curves)) * ticks_per_unit
+  bisect_is_monotonic(better, worse, curves, -reach, reach)
+  ticks_are_in_order(search(better, curves), search(worse, curves))
 }
 
 // Two results of `Estimate.without` that are closer than this may really be the same.

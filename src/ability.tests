@@ -27,7 +27,7 @@ test "perfect and zero scores are finite, and mirror each other" {
 }
 
 test "an estimate isn't held back by the search, even on absurd questions" {
-  difficulty = each(10.0, 30.0, 55.0)
+  difficulty = each(10.0, 30.0, 55.0, 70.0)
   curves = List.filled(100, Curve { sharpness: 2.0, intercept: -2.0 * difficulty })
   perfect = estimate(marks_of(List.filled(100, true)), curves)
   expect difficulty < perfect.ability < difficulty + 2.0
@@ -63,6 +63,15 @@ test "the estimate and its error match the model's definition" (answers: List<An
 
   curvature = (2.0 * peak - below - above) / (step * step)
   expect (found.error * curvature.sqrt() - 1.0).abs() < 1e-3
+}
+
+test "an estimate below -64 isn't cut off there" {
+  answers = [Answered { sharpness: 2, intercept: 57, is_right: false }]
+    + List.filled(248, Answered { sharpness: 3, intercept: 84, is_right: false })
+  found = estimate(marks_of(List.filled(249, false)), answers.map(answered => answered.curve()))
+  peak = plain_log_posterior(answers, found.ability)
+  expect found.ability < -64.0
+  expect plain_log_posterior(answers, found.ability + each(-1e-3, 1e-3)) < peak
 }
 
 test "giving the key's answer never lowers an estimate" (answers: List<Answered>) {

@@ -68,7 +68,7 @@ pub data Calibration {
 // nothing to a question that it wasn't shown, or to the name of its version.
 spec fn CalibratedScale.is_rated_by_own_marks(self) -> Bool {
   @estimates.size == @scale.sittings.size and every i, sitting in @scale.sittings {
-    ability.has_curves(sitting.marks, @fit.curves)
+    ability.can_estimate(sitting.marks, @fit.curves)
       and identical(@estimates[i], ability.estimate(sitting.marks, @fit.curves))
   }
 }

@@ -41,6 +41,14 @@ pub fn Curve.weight(self) -> F64 {
   if @sharpness > 0.0 { @sharpness } else { 0.0 }
 }
 
+// A whole number that's clearly above the weight, for a curve that's in range.
+pub fn Curve.weight_bound(self) -> Int {
+  claim 0 < result <= 2_000_000
+  claim if @is_in_range() { F64(result) >= @weight() + 0.5 }
+
+  @weight().to_int_clamped(0, 1_000_000) + 2
+}
+
 // How much an answer adds to the precision of an estimate near this ability.
 pub fn Curve.information(self, ability: F64) -> F64 {
   chance = @chance(ability)

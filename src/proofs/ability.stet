@@ -1,32 +1,73 @@
 // Lemmas for the claims on `estimate`.
 part of ability
 
-proof fn slope_of_bounds(mark: Mark, curves: [Curve], ability: F64) {
-  require mark.question < curves.size and curves[mark.question].is_in_range()
-  require ability.abs() <= F64(search_reach)
-
-  spec added = slope_of(mark, curves, ability)
-  claim if mark.is_right { 0.0 <= added <= 2e6 } else { -2e6 <= added <= 0.0 }
+spec fn bound_of(mark: Mark, curves: [Curve]) -> Int {
+  curve = curves.get(mark.question) else return 0
+  curve.weight_bound()
 }
 
-// However many marks there are, their sum can't overflow, since it stops growing once a mark is
-// less than its rounding.
-proof fn slope_bounds(marks: [Mark], curves: [Curve], ability: F64) {
-  require has_curves(marks, curves), ability.abs() <= F64(search_reach)
+spec fn total_bound(marks: [Mark], curves: [Curve]) -> Int {
+  claim result >= 0
 
-  claim slope(marks, curves, ability).abs() <= 1e30
+  marks.sum(mark => bound_of(mark, curves))
+}
+
+proof fn slope_of_bounds(mark: Mark, curves: [Curve], ability: F64) {
+  require mark.question < curves.size and curves[mark.question].is_in_range()
+  require ability.abs() <= F64(max_reach)
+
+  spec added = slope_of(mark, curves, ability)
+  claim if mark.is_right { added >= 0.0 } else { added <= 0.0 }
+  claim 0 < bound_of(mark, curves) <= 2_000_000
+    and added.abs() <= F64(bound_of(mark, curves)) - 0.25
+}
+
+// The room that each mark's bound leaves is far more than the sum's rounding.
+proof fn addition_keeps_bound(total: F64, limit: Int, added: F64, bound: Int) {
+  require 0 <= limit <= max_reach, 0 <= bound <= max_reach
+  require total.abs() <= F64(limit), added.abs() <= F64(bound) - 0.25
+  claim (total + added).abs() <= F64(limit + bound)
+}
+
+proof fn slope_bounds(marks: [Mark], curves: [Curve], ability: F64) {
+  require can_estimate(marks, curves), ability.abs() <= F64(max_reach)
+
+  claim slope(marks, curves, ability).abs() <= F64(total_bound(marks, curves))
   claim if every mark in marks { mark.is_right } { slope(marks, curves, ability) >= 0.0 }
   claim if every mark in marks { not mark.is_right } { slope(marks, curves, ability) <= 0.0 }
 
   if marks.last() is some(last) {
-    slope_bounds(marks[..marks.size - 1], curves, ability)
+    earlier = marks[..marks.size - 1]
     slope_of_bounds(last, curves, ability)
+    slope_bounds(earlier, curves, ability)
+    slope_adds_last(marks, curves, ability)
+    addition_keeps_bound(
+      slope(earlier, curves, ability),
+      total_bound(earlier, curves),
+      slope_of(last, curves, ability),
+      bound_of(last, curves),
+    )
   }
+}
+
+proof fn bounds_are_the_same(better: [Mark], worse: [Mark], curves: [Curve]) {
+  require is_no_worse(better, worse)
+  claim total_bound(better, curves) == total_bound(worse, curves)
+
+  if not worse.is_empty() {
+    bounds_are_the_same(better[..worse.size - 1], worse[..worse.size - 1], curves)
+  }
+}
+
+// The tick that `estimate` finds.
+spec fn search(marks: [Mark], curves: [Curve]) -> Int {
+  reach = min(1 + total_bound(marks, curves), max_reach) * ticks_per_unit
+  bisect(marks, curves, -reach, reach)
 }
 
 // The tick at which the search ends, from these bounds.
 spec fn bisect(marks: [Mark], curves: [Curve], low: Int, high: Int) -> Int {
-  require -last_tick <= low < high <= last_tick
+  require -max_tick <= low < high <= max_tick
   claim low <= result < high
   decreases high - low
 
@@ -55,11 +96,12 @@ proof fn slope_adds_last(marks: [Mark], curves: [Curve], ability: F64) {
 }
 
 proof fn slope_is_monotonic(better: [Mark], worse: [Mark], curves: [Curve], ability: F64) {
-  require is_no_worse(better, worse), has_curves(worse, curves), ability.abs() <= F64(search_reach)
+  require is_no_worse(better, worse), can_estimate(worse, curves), ability.abs() <= F64(max_reach)
   claim slope(better, curves, ability) >= slope(worse, curves, ability)
 
   if not worse.is_empty() {
     last = worse.size - 1
+    bounds_are_the_same(better[..last], worse[..last], curves)
     slope_is_monotonic(better[..last], worse[..last], curves, ability)
     slope_bounds(better[..last], curves, ability)
     slope_bounds(worse[..last], curves, ability)
@@ -82,8 +124,8 @@ proof fn slope_is_monotonic(better: [Mark], worse: [Mark], curves: [Curve], abil
 // goes up.
 proof fn bisect_is_monotonic(better: [Mark], worse: [Mark], curves: [Curve], low: Int, high: Int) {
   require is_no_worse(better, worse),
-    has_curves(worse, curves),
-    -last_tick <= low < high <= last_tick
+    can_estimate(worse, curves),
+    -max_tick <= low < high <= max_tick
   claim bisect(better, curves, low, high) >= bisect(worse, curves, low, high)
   decreases high - low
 
@@ -96,6 +138,6 @@ proof fn bisect_is_monotonic(better: [Mark], worse: [Mark], curves: [Curve], low
 }
 
 proof fn ticks_are_in_order(higher: Int, lower: Int) {
-  require -last_tick <= lower <= higher <= last_tick
+  require -max_tick <= lower <= higher <= max_tick
   claim ability_at(higher) >= ability_at(lower)
 }

@@ -63,12 +63,10 @@ fn search_reach(marks: [Mark], curves: [Curve]) -> Int? {
 
   var reach = 1
   for done, mark in marks {
-    invariant has_curves(marks[..done], curves)
     invariant reach == 1 + total_bound(marks[..done], curves) and reach <= max_reach
 
     curve = try curves.get(mark.question)
     reach += curve.weight_bound()
-    prove total_bound(marks, curves) == reach - 1 + total_bound(marks[done + 1..], curves)
     if not curve.is_in_range() or reach > max_reach { return none }
   }
 

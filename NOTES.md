@@ -26,6 +26,7 @@ The spec leaves these open. Each says what the program does today.
   tabs or bars can separate the cells.
 - A one-letter answer matches in either case. Longer answers, names and markers have to match exactly.
 - An answer to a question that isn't in the key is refused, and so is a question that's in it twice.
+- A row that's left out as blank or not shown isn't a repeat, and its question needn't be in the key.
 - Only counted answers link students. A version's name doesn't, so one version can be on two scales.
 - Scales are numbered from the largest. Students keep the file's order, and questions the key's.
 - A student who takes two versions counts as two in the totals.

@@ -59,23 +59,45 @@ was lost. Suspect questions don't change the exit code.
 - **Link error** is roughly how far a version could be off from the largest one.
 
 ## What's proved and what's tested
-Proved:
-- Recording a response adds one mark, for the student and question that it names and no others. A
-  mark is right exactly when its answer equals the key's, and recording never changes the key.
-- No run changes a file, so the key's file is never changed.
-- Two sittings (each is one student's answers to one version) get the same scale label exactly when
-  a chain of shared questions joins them.
-- An ability estimate is finite, whatever the score.
-- No question has a negative weight, and any with no weight is judged suspect.
+A *sitting* is one student's answers to one version. The proofs take the claims of Stet's libraries
+as given, including how CSV is split into cells.
 
-Checked on every call: each standard error is above 0 and at most 1.
+Proved:
+- **Only shown questions count.** Each mark comes from a row of the responses with that student,
+  version, question and answer, and which wasn't left out as blank or by a marker. Each such row has
+  one mark, and the counts of right and wrong answers to a question are those of its marks.
+- **Valid responses are accepted.** Once their CSV and header have been read, they're refused only
+  for a row with no student or question, an answer that's repeated or isn't in the key, or having
+  nothing to count. That good CSV and headers are read, and that a good key is, is only tested.
+- **The key is never changed.** It's read as the file has it, apart from spaces and the case of a
+  single letter. A mark is right exactly when its answer equals that key's, and it still has its own
+  question and key in the results. No run changes a file.
+- **Only linked sittings share a scale.** In the results, two sittings with marks are on one scale
+  exactly when a chain of shared questions joins them. Each is on just one, with all its marks.
+- **An estimate comes from the sitting's own marks** and its scale's fitted questions, and nothing
+  else. For any fitted questions that pass the check below:
+  - The estimate and its error bar are finite, whatever the score.
+  - The estimate is where the ability's probability stops rising, to about 1e-10, so it can't be
+    stuck at a bound. This takes the formula for the chance of a right answer as it's written, and
+    that formula and the error bar's size are only tested.
+  - A perfect score is never below 0, and a zero score never above it.
+  - Giving the key's answer never lowers the estimate.
+- **Suspects.** No question has a negative weight, and any with no weight is in the list of suspects.
+  Given who chose each option, a question is always judged suspect if it meets NOTES.md's terms for
+  an unchosen key or for flat, and is never called either otherwise. A likely wrong key or a second
+  answer always has 5 strong students behind it. The rest of those two rules is only tested.
+
+Checked on every call, so that the program stops if it's false:
+- Each fitted sharpness and intercept is a number within a million of 0, and a sitting's weights
+  add up to less than about 200 million. That the fit always gives such numbers is only tested.
+- Each standard error in the table of levels is above 0 and at most 1.
 
 Only tested:
-- Reading the CSV, which includes leaving out blank and marked rows, and printing the results.
-- Dividing the sittings by their labels, against a plain search, and that the later stages use only
-  the marks on their own scale.
-- That the key's answer never lowers an estimate, on generated questions.
+- Passing the options and the files to the readers, and the messages and exit codes.
+- Printing. Every cell of the report and of each export is compared with made-up results, and each
+  note is tried with and without its cause.
 - The fit, against the model's definition and simulated classes: it recovers the questions, doesn't
   penalize a harder version, and gives intervals that hold about 95% of true abilities in a large
   class. It hasn't been compared with other software or tried on real data.
-- Which questions and levels are flagged, and the link errors.
+- Who chose each option, and their abilities on the other questions.
+- Which levels are flagged, the link errors, and the order of the scales and the rows.

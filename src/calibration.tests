@@ -1,6 +1,6 @@
 import ./gradebook { Response }
 import ./report
-import ./synthetic { Class, even_pool, mean, one_version }
+import ./synthetic { Class, even_pool, mean, one_version, spread }
 
 test "students aren't rated lower for getting the harder version" {
   var class = Class.new(even_pool(50, -2.0, 2.0))
@@ -77,4 +77,10 @@ test "students on another scale change nothing" {
   class.sit("Y", 50, 6, 12, mean: 2.0)
   together = calibrate(Responses { book: class.book, unshown_rows: 0 }).scales
   expect together.size == 2 and together[0] == alone[0]
+}
+
+test "a small class's average student is at 0 on a long, easy quiz, and its spread is 1" {
+  class = one_version(even_pool(100, -2.5, -0.5), 30)
+  found = calibrate_scale(class.scale()).estimates.map(estimate => estimate.ability)
+  expect mean(found).abs() < 0.15 and (spread(found) - 1.0).abs() < 0.15
 }

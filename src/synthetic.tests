@@ -59,3 +59,8 @@ pub fn one_version(take pool: List<TrueQuestion>, students: Int, seed: Int = 1) 
 pub fn mean(values: [F64]) -> F64 { values.sum() / F64(values.size) }
 
 pub fn root_mean_square(values: [F64]) -> F64 { mean(values.map(value => value * value)).sqrt() }
+
+pub fn spread(values: [F64]) -> F64 {
+  center = mean(values)
+  root_mean_square(values.map(value => value - center))
+}

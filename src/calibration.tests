@@ -1,6 +1,6 @@
 import ./gradebook { Response }
 import ./report
-import ./synthetic { Class, even_pool, mean, one_version, spread }
+import ./synthetic { Class, even_pool, mean, one_version, root_mean_square, spread }
 
 test "students aren't rated lower for getting the harder version" {
   var class = Class.new(even_pool(50, -2.0, 2.0))
@@ -83,4 +83,31 @@ test "a small class's average student is at 0 on a long, easy quiz, and its spre
   class = one_version(even_pool(100, -2.5, -0.5), 30)
   found = calibrate_scale(class.scale()).estimates.map(estimate => estimate.ability)
   expect mean(found).abs() < 0.15 and (spread(found) - 1.0).abs() < 0.15
+}
+
+test "abilities are in the class's own standard deviations, whatever its size and its questions" {
+  (students, pool_size, quiz_length) =
+    each((30, 100, 100), (200, 200, 200), (300, 600, 30), (1000, 300, 30))
+  (difficulty, factor) = (each(-1.5, 1.5), each(0.6, 1.3))
+  var pool = even_pool(pool_size, difficulty - 1.5, difficulty + 1.5)
+  for edit question in pool { question.sharpness *= factor }
+  var class = Class.new(pool)
+  class.sit("", students, 0, pool_size, quiz_length: quiz_length)
+  estimates = calibrate_scale(class.scale()).estimates
+
+  // The true abilities vary by the estimates' spread and their errors together.
+  found = estimates.map(estimate => estimate.ability)
+  unit = spread(found).hypot(root_mean_square(estimates.map(estimate => estimate.error)))
+  expect mean(found).abs() < 0.15 and (unit - 1.0).abs() < 0.15
+
+  // With fewer answers to a question, a note says that the error bars are too narrow.
+  if students * quiz_length < 50 * pool_size { return }
+
+  (center, true_unit) = (mean(class.abilities), spread(class.abilities))
+  misses = List.filled_by(students, i => {
+    ((class.abilities[i] - center) / true_unit - found[i]) / estimates[i].error
+  })
+
+  // Taking the fitted questions as exact leaves up to 1.07, and sampling adds about 0.05.
+  expect root_mean_square(misses) < 1.25
 }

@@ -27,19 +27,35 @@ pub fn Class.new(take pool: List<TrueQuestion>, seed: Int = 1) -> Class {
   Class { pool, rng: random.new(seed), book: Gradebook.new(key) }
 }
 
-// Adds students who each answer the questions from `first` up to `end`.
-pub fn Class.sit(edit self, version: Text, count: Int, first: Size, end: Size, mean: F64 = 0.0) {
+fn Class.add_student(edit self, version: Text, questions: [Int], mean: F64) {
+  student = "s{@abilities.size}"
+  ability = mean + @rng.normal()
+  @abilities.push(ability)
+  for i in questions {
+    asked = @pool[i]
+    knows = @rng.chance(1.0 / (1.0 + (asked.sharpness * (asked.difficulty - ability)).exp()))
+    options = if knows { asked.right[..] } else { asked.wrong[..] }
+    answer = "{Char(options[@rng.below(options.size)])}"
+    @book.record(Response { student, version, question: "q{i}", answer })
+  }
+}
+
+// Adds students who each answer the questions from `first` up to `end`, or if there are more than
+// `quiz_length` of those, a random draw of that many.
+pub fn Class.sit(
+  edit self,
+  version: Text,
+  count: Int,
+  first: Size,
+  end: Size,
+  mean: F64 = 0.0,
+  quiz_length: Size? = none,
+) {
+  var questions = List.filled_by(end - first, i => first + i)
+  length = quiz_length else questions.size
   for _ in 0..count {
-    student = "s{@abilities.size}"
-    ability = mean + @rng.normal()
-    @abilities.push(ability)
-    for i in first..end {
-      asked = @pool[i]
-      knows = @rng.chance(1.0 / (1.0 + (asked.sharpness * (asked.difficulty - ability)).exp()))
-      options = if knows { asked.right[..] } else { asked.wrong[..] }
-      answer = "{Char(options[@rng.below(options.size)])}"
-      @book.record(Response { student, version, question: "q{i}", answer })
-    }
+    if length < questions.size { @rng.shuffle(edit questions) }
+    @add_student(version, questions.first_items(length), mean)
   }
 }
 

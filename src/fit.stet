@@ -129,15 +129,31 @@ fn starting_point(scale: Scale, groups: [Population]) -> List<F64> {
   for_questions + List.filled(2 * groups.size, 0.0)
 }
 
-// The mean and the spread of all the populations' students together.
-fn combined(abilities: [Normal], shares: [F64]) -> Normal {
-  mean = math.sum_of_pairs(shares, abilities, (share, normal) => share * normal.mean)
-  variance = math.sum_of_pairs(
-    shares,
-    abilities,
-    (share, normal) => share * (normal.spread.powi(2) + (normal.mean - mean).powi(2)),
+// The mean and the spread of several groups together. Each comes with its number of students.
+fn combined(groups: [(Int, Normal)]) -> Normal {
+  total = F64(groups.sum(((count, _)) => count))
+  mean = math.sum_of(groups, ((count, normal)) => F64(count) * normal.mean) / total
+  squares = math.sum_of(
+    groups,
+    ((count, normal)) => F64(count) * (normal.spread.powi(2) + (normal.mean - mean).powi(2)),
   )
-  Normal { mean, spread: variance.sqrt() }
+  Normal { mean, spread: (squares / total).sqrt() }
+}
+
+// The mean and the spread of each population's actual students. They can be well away from the
+// population's parameters when the questions, and so their priors, outnumber the students.
+fn Model.students(self, point: [F64]) -> List<Normal> {
+  curves = @curves(point)
+  by_batch = parallel.map(
+    @batches,
+    ((population, batch)) => batch.students(curves, @abilities(point, population)),
+  )
+
+  // The parameters count as one more student, so that even a class of one has a spread.
+  var parts: List<List<(Int, Normal)>> =
+    List.filled_by(@shares.size, i => [(1, @abilities(point, i))])
+  for i, (population, batch) in @batches { parts[population].push((batch.size(), by_batch[i])) }
+  parts.map(part => combined(part))
 }
 
 pub fn fit(scale: Scale, groups: [Population], max_steps: Int = usual_max_steps) -> Fit {
@@ -147,10 +163,10 @@ pub fn fit(scale: Scale, groups: [Population], max_steps: Int = usual_max_steps)
   start = starting_point(scale, groups)
   best = optimize.maximize(start, max_steps, point => model.log_posterior(point))
   point = model.centered(best.point)
-  abilities = List.filled_by(groups.size, population => model.abilities(point, population))
+  abilities = model.students(point)
 
-  // The unit so far is the spread within a population. This changes it to that of all students.
-  overall = combined(abilities, model.shares)
+  // This moves the origin to the mean of all the students, and makes their spread the unit.
+  overall = combined(List.filled_by(groups.size, i => (groups[i].members.size, abilities[i])))
   Fit {
     curves: model.curves(point).map(curve => Curve {
       sharpness: curve.sharpness * overall.spread,

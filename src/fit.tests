@@ -144,3 +144,9 @@ test "every student is counted, in a class of more than one batch" {
 
   expect ((values[2] - values[0]) / (values[1] - values[0]) - F64(2 * batch_size)).abs() < 1e-3
 }
+
+test "a class of one, or of students who all answer alike, still has a unit" {
+  pool = List.filled(each(1, 2000), TrueQuestion { sharpness: 1.0, difficulty: 0.0, wrong: "A" })
+  found = fit_class(one_version(pool, each(1, 30)))
+  expect found.curves.all(curve => 0.05 < curve.sharpness < 3.0)
+}

@@ -55,6 +55,8 @@ pub fn Batch.of(sittings: [Sitting], members: [Size]) -> Batch {
   Batch { outcomes: positions.keys(), sittings: encoded, grid, log_weights }
 }
 
+pub fn Batch.size(self) -> Int { @sittings.size }
+
 // The gradient and curvature for one pair of parameters.
 pub data Derivatives {
   first: F64 = 0.0,
@@ -102,21 +104,52 @@ fn normalize(edit logs: [F64]) -> F64 {
   peak + total.ln()
 }
 
-// The gradient is exact. The curvature is what it would be if the abilities were known, as in the
-// EM algorithm, which overstates it but is always positive.
-pub fn Batch.likelihood(self, curves: [Curve], population: Normal) -> Likelihood {
-  abilities = @grid.map(z => population.mean + population.spread * z)
-  log_chances = @outcomes.map(outcome => {
+// The ability at each point of the grid.
+fn Batch.abilities(self, population: Normal) -> List<F64> {
+  @grid.map(z => population.mean + population.spread * z)
+}
+
+// For each outcome, the logarithm of its chance at each of these abilities.
+fn Batch.log_chances(self, curves: [Curve], abilities: [F64]) -> List<List<F64>> {
+  @outcomes.map(outcome => {
     sign = if outcome.is_right { 1.0 } else { -1.0 }
     abilities.map(ability => log_chance(sign * curves[outcome.question].log_odds(ability)))
   })
+}
+
+// Returns the chance that a sitting's student is at each point of the grid, and the logarithm of
+// the sitting's likelihood.
+fn Batch.posterior(self, sitting: [Size], log_chances: [List<F64>]) -> (List<F64>, F64) {
+  var posterior = copy @log_weights
+  for outcome in sitting { add_to(edit posterior, log_chances[outcome]) }
+  log_likelihood = normalize(edit posterior)
+  (posterior, log_likelihood)
+}
+
+// Returns the mean and the spread of the abilities that the sittings' marks point to.
+pub fn Batch.students(self, curves: [Curve], population: Normal) -> Normal {
+  abilities = @abilities(population)
+  log_chances = @log_chances(curves, abilities)
+  var shares = List.filled(@grid.size, 0.0)
+  for sitting in @sittings { add_to(edit shares, @posterior(sitting, log_chances).0) }
+  for edit share in shares { share /= F64(@sittings.size) }
+
+  mean = math.dot(shares, abilities)
+  variance = math.dot(shares, abilities.map(ability => (ability - mean).powi(2)))
+  Normal { mean, spread: variance.sqrt() }
+}
+
+// The gradient is exact. The curvature is what it would be if the abilities were known, as in the
+// EM algorithm, which overstates it but is always positive.
+pub fn Batch.likelihood(self, curves: [Curve], population: Normal) -> Likelihood {
+  abilities = @abilities(population)
+  log_chances = @log_chances(curves, abilities)
 
   // How many students are expected at each point of the grid, among those with each outcome.
   var students = List.filled(@outcomes.size, List.filled(@grid.size, 0.0)), log_value = 0.0
   for sitting in @sittings {
-    var posterior = copy @log_weights
-    for outcome in sitting { add_to(edit posterior, log_chances[outcome]) }
-    log_value += normalize(edit posterior)
+    (posterior, log_likelihood) = @posterior(sitting, log_chances)
+    log_value += log_likelihood
     for outcome in sitting { add_to(edit students[outcome], posterior) }
   }
 

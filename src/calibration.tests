@@ -15,6 +15,17 @@ test "students aren't rated lower for getting the harder version" {
   expect (mean(errors[..1000]) - mean(errors[1000..])).abs() < 0.1
 }
 
+test "nor when each version draws its quizzes from a large pool" {
+  pool = even_pool(400, -1.5, -0.5) + even_pool(20, -0.5, 0.5) + even_pool(400, 0.5, 1.5)
+  var class = Class.new(pool)
+  class.sit("easy", 500, 0, 420, quiz_length: 30)
+  class.sit("hard", 500, 400, 820, quiz_length: 30)
+  calibrated = calibrate_scale(class.scale())
+
+  errors = List.filled_by(1000, i => calibrated.estimates[i].ability - class.abilities[i])
+  expect (mean(errors[..500]) - mean(errors[500..])).abs() < 0.25
+}
+
 test "a link is weak if everyone gets its only question right" {
   var pool = even_pool(15, -1.0, 1.0)
   is_trivial = each(false, true)

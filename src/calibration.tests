@@ -26,6 +26,51 @@ test "nor when each version draws its quizzes from a large pool" {
   expect (mean(errors[..500]) - mean(errors[500..])).abs() < 0.25
 }
 
+test "the gap between two versions is their students', whatever their own questions are like" {
+  (own_count, students) = each((20, 200), (100, 50), (300, 300))
+  (difficulty, true_gap) = (each(-1.5, 0.0, 1.5), each(0.0, 1.0))
+  pool = even_pool(own_count, -difficulty - 0.5, -difficulty + 0.5)
+    + even_pool(10, -0.5, 0.5)
+    + even_pool(own_count, difficulty - 0.5, difficulty + 0.5)
+  var class = Class.new(pool)
+  class.sit("X", students, 0, own_count + 10, mean: -true_gap / 2.0, quiz_length: 40)
+  class.sit("Y", students, own_count, pool.size, mean: true_gap / 2.0, quiz_length: 40)
+  calibrated = calibrate_scale(class.scale())
+
+  expected = (mean(class.abilities[students..]) - mean(class.abilities[..students]))
+    / spread(class.abilities)
+  found = calibrated.fit.abilities[1].mean - calibrated.fit.abilities[0].mean
+  expect (found - expected).abs() < 2.5 * calibrated.link_errors[1]
+}
+
+test "a version's students aren't spread out or bunched up by the sharpness of its own questions" {
+  var pool = even_pool(210, -1.0, 1.0)
+  factor = each(0.5, 2.0)
+  for edit question in pool[110..] { question.sharpness *= factor }
+  var class = Class.new(pool)
+  class.sit("X", 200, 0, 110)
+  class.sit("Y", 200, 100, 210)
+  found = calibrate_scale(class.scale()).estimates.map(estimate => estimate.ability)
+
+  true_ratio = spread(class.abilities[200..]) / spread(class.abilities[..200])
+  expect 0.8 < spread(found[200..]) / spread(found[..200]) / true_ratio < 1.25
+}
+
+test "a harder version costs nothing on average, even in a small class that doesn't name it" {
+  pool = even_pool(40, -2.0, -1.0) + even_pool(5, -0.5, 0.5) + even_pool(40, 1.0, 2.0)
+  (easy, hard) = each(("easy", "hard"), ("", ""))
+  costs = List.filled_by(40, seed => {
+    var class = Class.new(pool, seed)
+    class.sit(easy, 30, 0, 45)
+    class.sit(hard, 30, 40, 85)
+    estimates = calibrate_scale(class.scale()).estimates
+    errors = List.filled_by(60, i => estimates[i].ability - class.abilities[i])
+    mean(errors[..30]) - mean(errors[30..])
+  })
+
+  expect mean(costs).abs() < 0.1
+}
+
 test "a link is weak if everyone gets its only question right" {
   var pool = even_pool(15, -1.0, 1.0)
   is_trivial = each(false, true)

@@ -4,7 +4,7 @@ import math
 import parallel
 import ./curve { Curve }
 import ./likelihood { Batch, Derivatives, Normal }
-import ./optimize { Curvature, Evaluation }
+import ./optimize { Evaluation }
 import ./populations { Population }
 import ./scales { Scale }
 
@@ -16,16 +16,39 @@ const usual_max_steps = 1000
 const batch_size = 4096
 
 // The priors keep a question finite even if everyone, or nobody, got it right. They let a sharpness
-// go below zero, since that's how a wrong key shows.
+// go below zero, since that's how a wrong key shows. `Model.add_question_prior` applies them.
 const sharpness_prior = Normal { mean: 1.0, spread: 0.75 }
-const intercept_prior = Normal { mean: 0.0, spread: 3.0 }
+const log_odds_spread = 3.0
 const mean_prior = Normal { mean: 0.0, spread: 1.0 }
 const log_spread_prior = Normal { mean: 0.0, spread: 0.25 }
+
+// The students who answered one question. `log_odds` is that of their being right, and `shares` has
+// each population's share of them.
+data Audience { log_odds: F64, shares: Map<Size, F64> }
+
+fn audiences_of(scale: Scale, groups: [Population]) -> List<Audience> {
+  tallies = scale.tallies()
+  var audiences = tallies.map(tally => {
+    odds = (F64(tally.right) + 0.5) / (F64(tally.wrong) + 0.5)
+    Audience { log_odds: odds.ln(), shares: Map() }
+  })
+
+  for population, group in groups {
+    for member in group.members {
+      for mark in scale.sittings[member].marks {
+        share = 1.0 / F64(tallies[mark.question].shown())
+        audiences[mark.question].shares.get_or_insert(population, 0.0) += share
+      }
+    }
+  }
+
+  audiences
+}
 
 // The parameters come in pairs: each question's sharpness and intercept, and then each population's
 // mean and the logarithm of its spread.
 type Model {
-  question_count: Size,
+  audiences: List<Audience>,     // One for each question.
   shares: List<F64>,             // Each population's share of the students.
   batches: List<(Size, Batch)>,  // With each one's population.
 }
@@ -39,25 +62,26 @@ fn Model.of(scale: Scale, groups: [Population]) -> Model {
   }
 
   shares = groups.map(group => F64(group.members.size) / F64(scale.sittings.size))
-  Model { question_count: scale.questions.size, shares, batches }
+  Model { audiences: audiences_of(scale, groups), shares, batches }
+}
+
+fn curve_in(point: [F64], question: Int) -> Curve {
+  Curve { sharpness: point[2 * question], intercept: point[2 * question + 1] }
 }
 
 fn Model.curves(self, point: [F64]) -> List<Curve> {
-  List.filled_by(@question_count, i => Curve {
-    sharpness: point[2 * i],
-    intercept: point[2 * i + 1],
-  })
+  List.filled_by(@audiences.size, question => curve_in(point, question))
 }
 
-fn Model.pair_of(self, population: Int) -> Int { @question_count + population }
+fn Model.pair_of(self, population: Int) -> Int { @audiences.size + population }
 
 fn Model.abilities(self, point: [F64], population: Int) -> Normal {
   pair = @pair_of(population)
   Normal { mean: point[2 * pair], spread: point[2 * pair + 1].exp() }
 }
 
-// Fixes the origin and unit, by making each of the populations' parameters average zero. Holding
-// one population still instead would let the questions' priors stretch all the others against it.
+// Fixes the origin and unit, by making each of the populations' parameters average zero, so that
+// their priors draw them toward each other and not toward any one of them.
 fn Model.centered(self, point: [F64]) -> List<F64> {
   var centered = copy point
   for side in 0..2 {
@@ -83,23 +107,43 @@ fn Model.population_places(self, side: Int) -> List<Int> {
   List.filled_by(@shares.size, population => 2 * @pair_of(population) + side)
 }
 
-fn Model.priors(self, pair: Int) -> (Normal, Normal) {
-  if pair < @question_count {
-    (sharpness_prior, intercept_prior)
-  } else {
-    (mean_prior, log_spread_prior)
+// Returns the log density of a question's priors, and adds its derivatives to `pairs`.
+//
+// They're in terms of the question's own audience: its sharpness in units of their spread, and its
+// log odds at their mean. So they're the same wherever a version lies on the scale, and only shared
+// questions can place it. Priors on the common scale would say that the versions are alike, and in
+// a large pool they would outweigh the link.
+fn Model.add_question_prior(self, question: Size, point: [F64], edit pairs: [Derivatives]) -> F64 {
+  audience = @audiences[question]
+  var mean = 0.0, log_spread = 0.0
+  for population, share in audience.shares {
+    mean += share * point[2 * @pair_of(population)]
+    log_spread += share * point[2 * @pair_of(population) + 1]
   }
+
+  (curve, spread) = (curve_in(point, question), log_spread.exp())
+  (sharpness, log_odds) = (curve.sharpness * spread, curve.log_odds(mean))
+  log_odds_prior = Normal { mean: audience.log_odds, spread: log_odds_spread }
+  pairs[question].add_prior(sharpness_prior, sharpness, (spread, 0.0))
+  pairs[question].add_prior(log_odds_prior, log_odds, (mean, 1.0))
+  for population, share in audience.shares {
+    edit pair = pairs[@pair_of(population)]
+    pair.add_prior(sharpness_prior, sharpness, (0.0, share * sharpness))
+    pair.add_prior(log_odds_prior, log_odds, (share * curve.sharpness, 0.0))
+  }
+
+  sharpness_prior.log_density(sharpness) + log_odds_prior.log_density(log_odds)
 }
 
 fn Model.log_posterior(self, uncentered: [F64]) -> Evaluation {
   point = @centered(uncentered)
-  var value = 0.0, pairs = List<Derivatives>()
-  for pair in 0..point.size / 2 {
-    (first, second) = @priors(pair)
-    (x, y) = (point[2 * pair], point[2 * pair + 1])
-    value += first.log_density(x) + second.log_density(y)
-    curvature = Curvature { first: first.precision(), cross: 0.0, second: second.precision() }
-    pairs.push(Derivatives { first: first.gradient(x), second: second.gradient(y), curvature })
+  var value = 0.0, pairs = List.filled(point.size / 2, Derivatives {})
+  for question in 0..@audiences.size { value += @add_question_prior(question, point, edit pairs) }
+  for pair in @audiences.size..pairs.size {
+    (mean, log_spread) = (point[2 * pair], point[2 * pair + 1])
+    value += mean_prior.log_density(mean) + log_spread_prior.log_density(log_spread)
+    pairs[pair].add_prior(mean_prior, mean, (1.0, 0.0))
+    pairs[pair].add_prior(log_spread_prior, log_spread, (0.0, 1.0))
   }
 
   curves = @curves(point)
@@ -120,13 +164,9 @@ fn Model.log_posterior(self, uncentered: [F64]) -> Evaluation {
 
 // Starts each question at a typical sharpness and at the odds with which it was answered right, and
 // the populations all alike.
-fn starting_point(scale: Scale, groups: [Population]) -> List<F64> {
-  for_questions = scale.tallies().flat_map(tally => {
-    odds = (F64(tally.right) + 0.5) / (F64(tally.wrong) + 0.5)
-    [sharpness_prior.mean, odds.ln()]
-  })
-
-  for_questions + List.filled(2 * groups.size, 0.0)
+fn Model.starting_point(self) -> List<F64> {
+  @audiences.flat_map(audience => [sharpness_prior.mean, audience.log_odds])
+    + List.filled(2 * @shares.size, 0.0)
 }
 
 // The mean and the spread of several groups together. Each comes with its number of students.
@@ -160,7 +200,7 @@ pub fn fit(scale: Scale, groups: [Population], max_steps: Int = usual_max_steps)
   require not groups.is_empty()
 
   model = Model.of(scale, groups)
-  start = starting_point(scale, groups)
+  start = model.starting_point()
   best = optimize.maximize(start, max_steps, point => model.log_posterior(point))
   point = model.centered(best.point)
   abilities = model.students(point)

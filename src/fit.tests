@@ -1,4 +1,4 @@
-import ./synthetic { Class, TrueQuestion, even_pool, one_version, root_mean_square }
+import ./synthetic { Class, TrueQuestion, even_pool, mean, one_version, root_mean_square, spread }
 
 fn fit_class(class: Class) -> Fit {
   scale = class.scale()
@@ -58,22 +58,23 @@ test "tells a stronger group from an easier version" {
 }
 
 test "the largest version isn't squeezed by the priors of a large pool" {
-  var class = Class.new(even_pool(120, -1.5, 1.5))
-  class.sit("X", 151, 0, 65)
-  class.sit("Y", 150, 55, 120)
-  found = fit_class(class)
-  true_ratio = root_mean_square(class.abilities[151..]) / root_mean_square(class.abilities[..151])
-  expect (found.abilities[1].spread / found.abilities[0].spread - true_ratio).abs() < 0.1
+  // The 10 shared questions leave an error of about 0.08 in any one class.
+  errors = List.filled_by(20, seed => {
+    var class = Class.new(even_pool(120, -1.5, 1.5), seed)
+    class.sit("X", 151, 0, 65)
+    class.sit("Y", 150, 55, 120)
+    found = fit_class(class)
+    true_ratio = spread(class.abilities[151..]) / spread(class.abilities[..151])
+    found.abilities[1].spread / found.abilities[0].spread - true_ratio
+  })
+
+  expect mean(errors).abs() < 0.05
 }
 
 // The model written from its definition, with a fine grid and no logarithms until the end. The
 // sittings are of version X, and maybe of Y, which has to be the smaller.
 fn plain_log_posterior(scale: Scale, point: [F64]) -> F64 {
   var total = 0.0
-  for i in 0..scale.questions.size {
-    total -= ((point[2 * i] - 1.0) / 0.75).powi(2) / 2.0 + (point[2 * i + 1] / 3.0).powi(2) / 2.0
-  }
-
   share_of_y =
     F64(scale.sittings.count(sitting => sitting.version == "Y")) / F64(scale.sittings.size)
   var mean_gap = 0.0, log_spread_gap = 0.0
@@ -84,6 +85,18 @@ fn plain_log_posterior(scale: Scale, point: [F64]) -> F64 {
 
   for part in [-share_of_y, 1.0 - share_of_y] {
     total -= (part * mean_gap).powi(2) / 2.0 + (part * log_spread_gap / 0.25).powi(2) / 2.0
+  }
+
+  for i, tally in scale.tallies() {
+    from_y = scale.sittings.count(sitting => {
+      sitting.version == "Y" and sitting.marks.any(mark => mark.question == i)
+    })
+
+    part = F64(from_y) / F64(tally.shown()) - share_of_y
+    sharpness = point[2 * i] * (part * log_spread_gap).exp()
+    log_odds = point[2 * i] * part * mean_gap + point[2 * i + 1]
+    observed = F64(2 * tally.right + 1).ln() - F64(2 * tally.wrong + 1).ln()
+    total -= ((sharpness - 1.0) / 0.75).powi(2) / 2.0 + ((log_odds - observed) / 3.0).powi(2) / 2.0
   }
 
   for sitting in scale.sittings {
@@ -139,7 +152,11 @@ test "every student is counted, in a class of more than one batch" {
   pool = List.filled(2, TrueQuestion { sharpness: 1.0, difficulty: 0.0, wrong: "A" })
   values = [1, 2, 2 * batch_size + 1].map(students => {
     scale = one_version(pool, students).scale()
-    Model.of(scale, populations.of(scale)).log_posterior(List.filled(6, 0.5)).value
+    var model = Model.of(scale, populations.of(scale))
+
+    // This holds the priors still.
+    for edit audience in model.audiences { audience.log_odds = 0.0 }
+    model.log_posterior(List.filled(6, 0.5)).value
   })
 
   expect ((values[2] - values[0]) / (values[1] - values[0]) - F64(2 * batch_size)).abs() < 1e-3

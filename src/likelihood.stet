@@ -64,14 +64,19 @@ pub data Derivatives {
   curvature: Curvature = Curvature { first: 0.0, cross: 0.0, second: 0.0 },
 }
 
-// Adds the answers at one point of the grid. `residual` and `variance` are the gradient and
-// curvature for their log odds, which the two parameters move at the given rates.
-fn Derivatives.add_answers(edit self, residual: F64, variance: F64, rates: (F64, F64)) {
-  @first += residual * rates.0
-  @second += residual * rates.1
-  @curvature.first += variance * rates.0 * rates.0
-  @curvature.cross += variance * rates.0 * rates.1
-  @curvature.second += variance * rates.1 * rates.1
+// Adds a term that has this gradient and curvature for some quantity, such as an answer's log odds,
+// which the two parameters move at the given rates.
+fn Derivatives.add_term(edit self, gradient: F64, curvature: F64, rates: (F64, F64)) {
+  @first += gradient * rates.0
+  @second += gradient * rates.1
+  @curvature.first += curvature * rates.0 * rates.0
+  @curvature.cross += curvature * rates.0 * rates.1
+  @curvature.second += curvature * rates.1 * rates.1
+}
+
+// Adds a prior on a quantity whose value is `x`.
+pub fn Derivatives.add_prior(edit self, prior: Normal, x: F64, rates: (F64, F64)) {
+  @add_term(prior.gradient(x), prior.precision(), rates)
 }
 
 pub fn Derivatives.add(edit self, other: Derivatives) {
@@ -161,9 +166,9 @@ pub fn Batch.likelihood(self, curves: [Curve], population: Normal) -> Likelihood
     for point, count in students[position] {
       chance = curve.chance(abilities[point])
       (residual, variance) = (count * (score - chance), count * chance * (1.0 - chance))
-      for_question.add_answers(residual, variance, (abilities[point], 1.0))
+      for_question.add_term(residual, variance, (abilities[point], 1.0))
       rates = (curve.sharpness, curve.sharpness * (abilities[point] - population.mean))
-      for_population.add_answers(residual, variance, rates)
+      for_population.add_term(residual, variance, rates)
     }
 
     by_outcome.push(for_question)

@@ -146,8 +146,8 @@ test "poorly measured levels are judged by --max-error" with scenarios {
   with_tool(() => {
     write_miskeyed_quiz()
     expect has_row(
-      run_command("responses key --max-error 0.55").stdout,
-      "At -3.0 to -1.5 and 1.5 to 3.0, the pool needs more",
+      run_command("responses key --max-error 0.6").stdout,
+      "At -3.0 to -2.0 and 2.0 to 3.0, the pool needs more",
     )
     expect run_command("responses key") == run_command("responses key --max-error 0.5")
     expect not run_command("responses key --max-error 0.999").stdout.contains("poor:")

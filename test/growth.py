@@ -1,0 +1,38 @@
+#!/usr/bin/env python3
+"""Runs the built program, $PROGRAM, on files that are large in one way, with a limit on its time.
+
+Each takes a few seconds. Work that grew much faster than the file would take many minutes.
+"""
+import os
+import random
+import subprocess
+
+rng = random.Random(1)
+
+
+def check(name, question_count, sittings, options=3):
+    """`sittings` has a version and a list of questions for each student."""
+    print(name, flush=True)
+    with open("key.csv", "w") as key:
+        key.write("question,answer\n")
+        key.writelines(f"{q},A\n" for q in range(question_count))
+
+    with open("responses.csv", "w") as responses:
+        responses.write("student,version,question,answer\n")
+        for student, (version, questions) in enumerate(sittings):
+            ability = rng.gauss(0, 1)
+            for q in questions:
+                answer = "A" if rng.gauss(0, 1) < ability else rng.randrange(options)
+                responses.write(f"{student},{version},{q},{answer}\n")
+
+    command = [os.environ["PROGRAM"], "responses.csv", "key.csv"]
+    report = subprocess.run(command, capture_output=True, text=True, check=True, timeout=60).stdout
+    assert "didn't converge" not in report
+    assert f"\n{len(sittings) - 1} " in report
+
+
+def versions_of_ten(quizzes):
+    return [(version, quiz) for version, quiz in enumerate(quizzes) for _ in range(10)]
+
+
+check("many versions", 50, versions_of_ten(rng.sample(range(50), 10) for _ in range(6000)))

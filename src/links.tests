@@ -37,3 +37,57 @@ test "a link's error comes from each version's own answers to the shared questio
   found = errors(scale, populations.of(scale), curves, estimates)
   expect found[0] == 0.0 and (found[1] - F64(1.0 / 50.0 + 1.0 / 15.0).sqrt()).abs() < 1e-3
 }
+
+// Each row is a question. An odd number gives a population its information, and an even one none.
+type Rows = List<[u8; 6]> where it.size <= 9
+
+// Finds the resistance from a population to the first, by removing every other point of the circuit
+// in turn and joining its neighbors. The points are the populations and then the questions.
+fn plain_variance(information: [Map<Size, F64>], population_count: Size, population: Size) -> F64 {
+  size = population_count + information.size
+  var wires = List.filled(size, List.filled(size, 0.0))
+  for one in 1..population_count {
+    wires[0][one] = 0.01
+    wires[one][0] = 0.01
+  }
+
+  for question, by_population in information {
+    for one, amount in by_population {
+      wires[population_count + question][one] = amount
+      wires[one][population_count + question] = amount
+    }
+  }
+
+  for removed in 1..size {
+    if removed == population { continue }
+    star = replace(edit wires[removed], List.filled(size, 0.0))
+    total = star.sum()
+    for one in 0..size {
+      wires[one][removed] = 0.0
+      for other in 0..size {
+        if one != other and total > 0.0 { wires[one][other] += star[one] * star[other] / total }
+      }
+    }
+  }
+
+  1.0 / wires[0][population]
+}
+
+test "each error is that of the whole circuit, with few questions or with many" (rows: Rows) {
+  population_count = each(1, 2, 4, 6)
+  information = rows.map(row => {
+    var by_population = Map<Size, F64>()
+    for one in 0..population_count {
+      if row[one] % 2 == 1 { by_population[one] = 10.0 * F64(row[one]) }
+    }
+
+    by_population
+  })
+
+  found = errors_from(information, population_count)
+  expect found.size == population_count and found[0] == 0.0
+  for one in 1..population_count {
+    expected = plain_variance(information, population_count, one).sqrt()
+    expect (found[one] / expected - 1.0).abs() < 1e-6
+  }
+}

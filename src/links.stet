@@ -47,24 +47,63 @@ fn invert(edit matrix: [List<F64>]) {
   }
 }
 
-fn errors_from(information: [Map<Size, F64>], population_count: Size) -> List<F64> {
-  // The precision of the populations' offsets, given that each question's difficulty is unknown.
-  var precision = List.filled(population_count, List.filled(population_count, 0.0))
-  for by_population in information {
-    total = by_population.values().sum()
-    for one, amount in by_population {
-      precision[one][one] += amount
-      for other, other_amount in by_population {
-        precision[one][other] -= amount * other_amount / total
+// The populations or the questions. Each one's `links` have the information that joins it to each
+// member of the other side, and `totals` has all the information that it carries.
+data Side { links: List<Map<Size, F64>>, totals: List<F64> }
+
+// The covariance of one side's offsets, given that the other side's are unknown.
+fn Side.covariance(self, other_side: Side) -> List<List<F64>> {
+  var matrix = List.filled(@totals.size, List.filled(@totals.size, 0.0))
+  for one, total in @totals { matrix[one][one] = total }
+  for i, links in other_side.links {
+    for one, amount in links {
+      for other, other_amount in links {
+        matrix[one][other] -= amount * other_amount / other_side.totals[i]
       }
     }
   }
 
-  // The first population's offset is zero by definition.
-  var others = precision[1..].map(row => copy row[1..])
-  for i, edit row in others { row[i] += least_information }
-  invert(edit others)
-  List.filled_by(population_count, i => if i == 0 { 0.0 } else { others[i - 1][i - 1].sqrt() })
+  invert(edit matrix)
+  matrix
+}
+
+fn errors_from(information: [Map<Size, F64>], population_count: Size) -> List<F64> {
+  shared = information.filter(links => links.size > 1)
+  questions = Side { links: shared, totals: shared.map(links => links.values().sum()) }
+  var populations = Side {
+    links: List.filled(population_count, Map<Size, F64>()),
+    totals: List.filled(population_count, least_information),
+  }
+
+  for question, links in questions.links {
+    for population, amount in links {
+      populations.links[population][question] = amount
+      populations.totals[population] += amount
+    }
+  }
+
+  // The first population's offset is exactly zero, by definition.
+  populations.totals[0] = F64.infinity()
+
+  // Inverting takes time in the cube of a side's size, so this inverts the smaller side.
+  if population_count <= questions.totals.size {
+    covariance = populations.covariance(questions)
+    return List.filled_by(population_count, i => covariance[i][i].sqrt())
+  }
+
+  // An offset is then a weighted average of its questions', plus an error of its own.
+  covariance = questions.covariance(populations)
+  List.filled_by(population_count, i => {
+    total = populations.totals[i]
+    var variance = 1.0 / total
+    for one, amount in populations.links[i] {
+      for other, other_amount in populations.links[i] {
+        variance += amount / total * other_amount / total * covariance[one][other]
+      }
+    }
+
+    variance.sqrt()
+  })
 }
 
 // Returns roughly the standard error of each population's offset from the first. It takes the

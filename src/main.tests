@@ -44,6 +44,14 @@ test "a marker is left out even if it's given with the spaces that the file has"
   })
 }
 
+test "a marker of just a space is left out, even with --blank-is-wrong" with scenarios {
+  with_tool(() => {
+    rows = "student,question,answer\nann,q1,A\nann,q2, \n"
+    report = run_command("- key --not-shown ' ' --blank-is-wrong", input: rows).stdout
+    expect has_row(report, "ann 1 1")
+  })
+}
+
 test "a student with answers in one version isn't listed as having none" with scenarios {
   with_tool(() => {
     rows = "student,version,question,answer\nann,X,q1,\nann,Y,q1,A\nbo,X,q1,\n"

@@ -122,11 +122,8 @@ spec fn is_entry_of(row: Row, question: Str, answer: Str) -> Bool {
 }
 
 spec fn was_shown(row: Row, unshown: Unshown) -> Bool {
-  if row.cell("answer") == "" {
-    unshown.blank_is_wrong
-  } else {
-    every marker in unshown.markers { row.cell("answer") != marker }
-  }
+  (row.cell("answer") != "" or unshown.blank_is_wrong)
+    and every marker in unshown.markers { row.cell("answer") != marker }
 }
 
 // True if this mark of this sitting has the row's student, version, question and answer.

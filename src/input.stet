@@ -6,7 +6,7 @@ import ./sheet { Problem, Row, Sheet, rows_of }
 pub data Unshown { blank_is_wrong: Bool = false, markers: List<Text> = [] }
 
 fn Unshown.includes(self, answer: Str) -> Bool {
-  if answer.is_empty() { not @blank_is_wrong } else { @markers.any(marker => marker == answer) }
+  (answer.is_empty() and not @blank_is_wrong) or @markers.any(marker => marker == answer)
 }
 
 // A single letter is an option's label, in either case. Longer answers keep their case, since

@@ -31,6 +31,13 @@ test "a marker stands for a question that wasn't shown" {
   }
 }
 
+test "a marker can't be the other case of a key's letter" {
+  (answer, marker) = each(("n", "N"), ("N", "n"))
+  expect read_key("question,answer\nq1,{answer}", Unshown { markers: [marker] }) fails Problem {
+    message: "line 2: the answer {answer} also marks a question that wasn't shown",
+  }
+}
+
 test "markers and names have to match exactly" {
   expect outcomes("ann,q1,na\nann,q2,X", Unshown { markers: ["NA", "x"] }) == [false, false]
   expect sittings("student,version,question,answer\nann,x,q1,A\nAnn,x,q1,A\nann,X,q1,A").size == 3

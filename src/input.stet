@@ -24,12 +24,19 @@ pub fn read_key(text: Str, unshown: Unshown) -> Map<Text, Text> {
     }
   }
 
+  // A right answer is never left out as not shown.
+  claim if succeeds {
+    every entry in result.entry_list() { is_always_counted(entry.value, unshown) }
+  }
+
   var rows = Sheet.open(text, ["question", "answer"]), key = Map<Text, Text>()
   while rows.next() {
     invariant key.size <= rows_of(text).size and rows.rows_left() == rows_of(text)[key.size..]
     invariant every i, entry in key.entry_list() {
       is_entry_of(rows_of(text)[i], entry.key, entry.value)
     }
+
+    invariant every entry in key.entry_list() { is_always_counted(entry.value, unshown) }
 
     question = rows.filled_cell("question")
     answer = rows.filled_cell("answer")
@@ -124,6 +131,12 @@ spec fn is_entry_of(row: Row, question: Str, answer: Str) -> Bool {
 spec fn was_shown(row: Row, unshown: Unshown) -> Bool {
   (row.cell("answer") != "" or unshown.blank_is_wrong)
     and every marker in unshown.markers { row.cell("answer") != marker }
+}
+
+spec fn is_always_counted(answer: Str, unshown: Unshown) -> Bool {
+  every row: Row {
+    if answer_in(row) == answer { was_shown(row, unshown) }
+  }
 }
 
 // True if this mark of this sitting has the row's student, version, question and answer.

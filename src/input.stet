@@ -41,7 +41,7 @@ pub fn read_key(text: Str, unshown: Unshown) -> Map<Text, Text> {
     question = rows.filled_cell("question")
     answer = rows.filled_cell("answer")
     if key.has(question) { fail rows.problem("question {question} is in the key twice") }
-    if unshown.includes(answer) {
+    if unshown.markers.any(marker => normalize(marker) == normalize(answer)) {
       fail rows.problem("the answer {answer} also marks a question that wasn't shown")
     }
 

@@ -42,6 +42,12 @@ pub fn CalibratedScale.suspects(self) -> List<(Size, Suspicion)> {
       }
   }
 
+  // The list has just the questions that are judged suspect.
+  claim every question, made in @choices {
+    (suspects.review(made, @fit.curves[question]) is not none)
+      == any entry in result { entry.0 == question }
+  }
+
   var found = List<(Size, Suspicion)>()
   for question, made in @choices {
     if suspects.review(made, @fit.curves[question]) is some(suspicion) {

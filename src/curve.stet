@@ -36,7 +36,7 @@ pub fn Curve.difficulty(self) -> F64? {
 // penalize the key's answer, and that would amount to changing the key.
 pub fn Curve.weight(self) -> F64 {
   claim result >= 0.0
-  claim if @sharpness > 0.0 { result == @sharpness }
+  claim if @sharpness > 0.0 { result == @sharpness } else { result == 0.0 }
 
   if @sharpness > 0.0 { @sharpness } else { 0.0 }
 }

@@ -29,6 +29,13 @@ pub fn read_key(text: Str, unshown: Unshown) -> Map<Text, Text> {
     every entry in result.entry_list() { is_always_counted(entry.value, unshown) }
   }
 
+  // A key is only refused for its CSV, or for a mistake in a row.
+  claim if fails {
+    Sheet.open failed Problem
+      or Sheet.next failed Problem
+      or any i in 0..rows_of(text).size { is_key_mistake(rows_of(text), i, unshown) }
+  }
+
   var rows = Sheet.open(text, ["question", "answer"]), key = Map<Text, Text>()
   while rows.next() {
     invariant key.size <= rows_of(text).size and rows.rows_left() == rows_of(text)[key.size..]
@@ -37,6 +44,11 @@ pub fn read_key(text: Str, unshown: Unshown) -> Map<Text, Text> {
     }
 
     invariant every entry in key.entry_list() { is_always_counted(entry.value, unshown) }
+
+    spec row = rows.row()
+    spec is_refused = is_key_mistake(rows_of(text), key.size, unshown)
+    prove rows_of(text).get(key.size) == row
+    prove if row.cell("question") == "" or row.cell("answer") == "" { is_refused }
 
     question = rows.filled_cell("question")
     answer = rows.filled_cell("answer")
@@ -120,12 +132,23 @@ pub fn read_responses(text: Str, key: Map<Text, Text>, unshown: Unshown) -> Resp
 
 // The rest says what the rows of a file mean, for the claims above.
 
-spec fn answer_in(row: Row) -> [u8] {
-  if row.cell("answer") is [letter] { [letter.upper_ascii()] } else { row.cell("answer") }
+spec fn as_answer(cell: [u8]) -> [u8] {
+  if cell is [letter] { [letter.upper_ascii()] } else { cell }
 }
+
+spec fn answer_in(row: Row) -> [u8] { as_answer(row.cell("answer")) }
 
 spec fn is_entry_of(row: Row, question: Str, answer: Str) -> Bool {
   question == row.cell("question") and answer == answer_in(row)
+}
+
+// True if the key's row at `position` has to be refused.
+spec fn is_key_mistake(rows: [Row], position: Int, unshown: Unshown) -> Bool {
+  row = rows.get(position) else return false
+  row.cell("question") == ""
+    or row.cell("answer") == ""
+    or (any i in 0..position { rows[i].cell("question") == row.cell("question") })
+    or any marker in unshown.markers { as_answer(marker) == answer_in(row) }
 }
 
 spec fn was_shown(row: Row, unshown: Unshown) -> Bool {

@@ -167,3 +167,11 @@ test "abilities are in the class's own standard deviations, whatever its size an
   // Taking the fitted questions as exact leaves up to 1.07, and sampling adds about 0.05.
   expect root_mean_square(misses) < 1.25
 }
+
+test "each student counts once toward the average, in a small version or a last batch" {
+  var class = Class.new(even_pool(20, -2.0, 3.0))
+  class.sit("X", 4096, 0, 20)
+  class.sit(each("X", "Y"), 200, 0, 20, mean: 2.0)
+  expect mean(calibrate_scale(class.scale()).estimates.map(estimate => estimate.ability)).abs()
+    < 0.05
+}

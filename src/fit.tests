@@ -163,7 +163,9 @@ test "every student is counted, in a class of more than one batch" {
 }
 
 test "a class of one, or of students who all answer alike, still has a unit" {
-  pool = List.filled(each(1, 2000), TrueQuestion { sharpness: 1.0, difficulty: 0.0, wrong: "A" })
+  always_right = TrueQuestion { sharpness: 1.0, difficulty: 0.0, wrong: "A" }
+  other = each(always_right, TrueQuestion { ..always_right, right: "B", wrong: "B" })
+  pool = List.filled_by(each(1, 2000), i => if i % 2 == 0 { always_right } else { other })
   found = fit_class(one_version(pool, each(1, 30)))
-  expect found.curves.all(curve => 0.05 < curve.sharpness < 3.0)
+  expect found.curves.all(curve => 0.2 < curve.sharpness < 3.0)
 }

@@ -12,6 +12,23 @@ The spec leaves these open. Each says what the program does today.
 - **What does a question count for when stronger students do worse on it?** The model would lower
   the estimate of whoever gave the key's answer, which in effect changes the key. So it's still
   marked by the key, but it has no weight in the ability estimates.
+- **Should `NA` or `NULL` mean "not shown" without `--not-shown`?** Today it's a wrong answer, since
+  it could be a real option. If the flag is forgotten, unshown questions count as wrong and link
+  every version. The report then looks odd, but nothing names the cause. It could warn, or refuse.
+- **Should versions with fewer than 10 students be compared at all?** They're fitted as one
+  population, with no link error or warning between them. With 9 students and 45 questions each, 5
+  of them shared, a much harder version costs about 0.25, which bends rule 6, and half of a real gap
+  between the groups is lost. They could get a warning, or a population each.
+- **Should the `version` column be required?** It isn't. Without it, about 0.7 of a real gap of 0.9
+  between two groups is lost in a large pool, and one student who took two unrelated versions puts
+  them on one scale with no warning.
+- **Should a question with no weight link two versions?** It does, since it's shared. If it's the
+  only link, their gap can be far off, and a note calls the link weak.
+- **Should each version's key be checked as a whole?** Only a scale's is. If one version's own
+  true-or-false keys are all reversed, its students can be ranked upside down with nothing flagged.
+  A note for each version would catch most of that, but would also fire on versions that are hard.
+- **When does the case of a one-letter answer matter?** Never for A to Z, so `m` passes for `M`. It
+  always does for other letters, so `б` doesn't pass for `Б`, nor `σ` for `Σ`. It could be an option.
 
 ## Rules that must always hold
 1. A question that I wasn't shown is never counted as wrong.
@@ -24,13 +41,15 @@ The spec leaves these open. Each says what the program does today.
 ## Other rules
 - Spaces around a cell or a marker are ignored, and so is the case of a column's name. Semicolons,
   tabs or bars can separate the cells.
-- A one-letter answer matches in either case. Longer answers, names and markers have to match exactly.
+- An answer of one letter from A to Z matches in either case. Other answers, names and markers have to
+  match exactly. A key is refused if a marker would count as one of its answers.
+- A blank marker leaves out every blank answer, even with `--blank-is-wrong`.
 - An answer to a question that isn't in the key is refused, and so is a question that's in it twice.
 - A row that's left out as blank or not shown isn't a repeat, and its question needn't be in the key.
 - Only counted answers link students. A version's name doesn't, so one version can be on two scales.
 - Scales are numbered from the largest. Students keep the file's order, and questions the key's.
 - A student who takes two versions counts as two in the totals.
-- Versions with fewer than 10 students are fitted as one population, with no link error between them.
+- Only shared questions place a named version on the scale. Its own aren't assumed to be like others'.
 - The same answers earn the same estimate in any version of a scale.
 - A question with a sharpness below 0.1 has no difficulty.
 - A suspect question keeps its weight, unless its sharpness is zero or less.

@@ -14,17 +14,17 @@ The example is a simulated class in which q07 has the wrong key. Its report incl
     q07: likely wrong key. The key says D, but stronger students prefer C. It has no weight in the
     abilities.
       option  role   chosen  % of all  % of strong  mean ability
-      D       key        14        18           15         -0.35
+      D       key        14        18           15         -0.36
       A       wrong       8        10            0         -0.65
-      B       wrong       4         5            0         -0.89
-      C       wrong      54        68           85         -0.02
+      B       wrong       4         5            0         -0.88
+      C       wrong      54        68           85         -0.03
 
 If you agree, correct the key and run it again. Ten million responses take about 15 seconds on four
 cores, and 2 GB.
 
 ## Input
-Both files are CSV with a header. Other columns are ignored, and `-` reads the responses from
-standard input.
+Both files are CSV with a header. Other columns are ignored, but no two may have the same name. `-`
+reads the responses from standard input.
 
 | File | Columns | Rows |
 |-|-|-|
@@ -42,8 +42,9 @@ takes everyone for one population, and understates the gap between the groups.
 | `--not-shown MARKER` | Doesn't count rows with this answer. Use it if your export has `NA` or the like for an unshown question |
 | `--max-error N` | Calls an ability level poorly measured if its standard error is above N (0.5 by default) |
 
-It exits with 1 for a mistake in a file, 2 for a bad option or an unreadable file, and 3 if output
-was lost. Suspect questions don't change the exit code.
+It exits with 1 for a mistake in a file, 2 for a bad option or an unreadable file, 3 if standard
+output couldn't be written, and 141 if its reader closed the pipe. Suspect questions don't change the
+exit code.
 
 ## Reading the report
 - **Ability** is in standard deviations from the scale's average student. It's the most probable
@@ -53,7 +54,8 @@ was lost. Suspect questions don't change the exit code.
   that changes: the chance is `1 / (1 + exp(-sharpness * (ability - difficulty)))`.
 - **Suspect questions** have a likely wrong key, a key that nobody chose or a possible second answer,
   or are backwards or flat. In simulations it named 9 in 10 wrong keys from 100 answers, and 6 in 10
-  from 25, so "None found" says less about a small class.
+  from 25, so "None found" says less about a small class. If most of a version's key is wrong, it may
+  rank that version's students upside down, and flag the sound questions or none.
 - **Poorly measured levels** are `poor: pool` if even the whole pool would leave too large an error,
   and `poor: quiz` if only a quiz with an average share of each question would.
 - **Link error** is roughly how far a version could be off from the largest one.
@@ -65,10 +67,12 @@ as given, including how CSV is split into cells.
 Proved:
 - **Only shown questions count.** Each mark comes from a row of the responses with that student,
   version, question and answer, and which wasn't left out as blank or by a marker. Each such row has
-  one mark, and the counts of right and wrong answers to a question are those of its marks.
-- **Valid responses are accepted.** Once their CSV and header have been read, they're refused only
+  one mark, and the counts of right and wrong answers to a question are those of its marks. A right
+  answer is never left out as not shown.
+- **Valid files are accepted.** Once the CSV and header have been read, responses are refused only
   for a row with no student or question, an answer that's repeated or isn't in the key, or having
-  nothing to count. That good CSV and headers are read, and that a good key is, is only tested.
+  nothing to count. A key is refused only for an empty cell, a repeated question or an answer that
+  matches a marker. That good CSV and headers are read is only tested.
 - **The key is never changed.** It's read as the file has it, apart from spaces and the case of a
   single letter. A mark is right exactly when its answer equals that key's, and it still has its own
   question and key in the results. No run changes a file.
@@ -82,9 +86,10 @@ Proved:
     that formula and the error bar's size are only tested.
   - A perfect score is never below 0, and a zero score never above it.
   - Giving the key's answer never lowers the estimate.
-- **Suspects.** No question has a negative weight, and any with no weight is in the list of suspects.
-  Given who chose each option, a question is always judged suspect if it meets NOTES.md's terms for
-  an unchosen key or for flat, and is never called either otherwise. A likely wrong key or a second
+- **Suspects.** A question's weight is its sharpness, or zero if that's negative. The list of
+  suspects has just the questions that are judged suspect, which include any with no weight. Given
+  who chose each option, a question is always judged suspect if it meets NOTES.md's terms for an
+  unchosen key or for flat, and is never called either otherwise. A likely wrong key or a second
   answer always has 5 strong students behind it. The rest of those two rules is only tested.
 
 Checked on every call, so that the program stops if it's false:
@@ -96,8 +101,11 @@ Only tested:
 - Passing the options and the files to the readers, and the messages and exit codes.
 - Printing. Every cell of the report and of each export is compared with made-up results, and each
   note is tried with and without its cause.
-- The fit, against the model's definition and simulated classes: it recovers the questions, doesn't
-  penalize a harder version, and gives intervals that hold about 95% of true abilities in a large
-  class. It hasn't been compared with other software or tried on real data.
+- The fit, against the model's definition and simulated classes: it recovers the questions, puts the
+  average student at 0 with a spread of 1, and gives intervals that hold about 95% of true abilities
+  in a large class. With 30 or more students to a version, it doesn't penalize a harder one. It
+  hasn't been compared with other software or tried on real data.
 - Who chose each option, and their abilities on the other questions.
 - Which levels are flagged, the link errors, and the order of the scales and the rows.
+- That very large files finish in time. Thousands of versions that also share thousands of questions
+  still take minutes.

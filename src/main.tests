@@ -52,6 +52,34 @@ test "a marker of just a space is left out, even with --blank-is-wrong" with sce
   })
 }
 
+// Two unrelated versions, exported with NA for each question that wasn't shown.
+fn write_versions_with_markers() {
+  write_file("key", "question,answer\nq1,A\nq2,B\nq3,C\nq4,D\n")
+  var rows = "student,version,question,answer\n"
+  for (sitting, answers) in [
+    ("ann,x", "A B NA NA"),
+    ("bob,x", "A C NA NA"),
+    ("cy,x", "B C NA NA"),
+    ("di,y", "NA NA C D"),
+    ("ed,y", "NA NA A D"),
+  ] {
+    for i, answer in answers.words().list() { rows += "{sitting},q{i + 1},{answer}\n" }
+  }
+
+  write_file("responses", rows)
+}
+
+test "a forgotten marker is refused at its first row" with scenarios {
+  with_tool(() => {
+    write_versions_with_markers()
+    expect run_command(each("responses key", "responses key --csv abilities")) == CommandResult {
+      exit_code: 1,
+      stderr: "calibrate: responses: line 4: the answer NA may mean that the question wasn't "
+        + "shown. Use --not-shown to leave it out, or --real-answer to mark it\n",
+    }
+  })
+}
+
 test "a student with answers in one version isn't listed as having none" with scenarios {
   with_tool(() => {
     rows = "student,version,question,answer\nann,X,q1,\nann,Y,q1,A\nbo,X,q1,\n"

@@ -3,7 +3,11 @@ import ./gradebook { Gradebook, Mark, Question, Response, Sitting }
 import ./sheet { Problem, Row, Sheet, rows_of }
 
 // Says which rows of the responses stand for a question that wasn't shown.
-pub data Unshown { blank_is_wrong: Bool = false, markers: List<Text> = [] }
+pub data Unshown {
+  blank_is_wrong: Bool = false,
+  markers: List<Text> = [],
+  real_answers: List<Text> = [],  // These are answers, even if they look like markers.
+}
 
 fn Unshown.includes(self, answer: Str) -> Bool {
   (answer.is_empty() and not @blank_is_wrong) or @markers.any(marker => marker == answer)
@@ -74,6 +78,9 @@ pub fn read_responses(text: Str, key: Map<Text, Text>, unshown: Unshown) -> Resp
     result.unshown_rows == rows_of(text).count(row => not was_shown(row, unshown))
   }
 
+  // An NA or the like never counts against anyone, unless it was said to be a real answer.
+  claim if succeeds { blames_no_missing_value(result.book, unshown) }
+
   // The marks are by the key as it was given.
   claim if succeeds {
     every question in result.book.questions { key.get(question.name) == question.key }
@@ -94,6 +101,7 @@ pub fn read_responses(text: Str, key: Map<Text, Text>, unshown: Unshown) -> Resp
     invariant done + rows.rows_left() == rows_of(text)
     invariant marks_only_shown(book, done, unshown)
     invariant marks_all_shown(book, done, unshown)
+    invariant blames_no_missing_value(book, unshown)
     invariant unshown_rows == done.count(row => not was_shown(row, unshown))
     invariant every question in book.questions { key.get(question.name) == question.key }
     invariant every question, _ in key { book.is_in_key(question) }
@@ -188,6 +196,24 @@ spec fn marks_all_shown(book: Gradebook, rows: [Row], unshown: Unshown) -> Bool 
     if was_shown(row, unshown) {
       any sitting in book.sittings {
         any mark in sitting.marks { is_mark_of(row, book.questions, sitting, mark) }
+      }
+    }
+  }
+}
+
+spec fn is_missing_value(answer: [u8]) -> Bool {
+  answer.equals_no_case_ascii("NA")
+    or answer.equals_no_case_ascii("N/A")
+    or answer.equals_no_case_ascii("#N/A")
+    or answer.equals_no_case_ascii("NULL")
+    or answer.equals_no_case_ascii("NaN")
+}
+
+spec fn blames_no_missing_value(book: Gradebook, unshown: Unshown) -> Bool {
+  every sitting in book.sittings {
+    every mark in sitting.marks {
+      if is_missing_value(mark.answer) and not mark.is_right {
+        any real in unshown.real_answers { real == mark.answer }
       }
     }
   }

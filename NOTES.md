@@ -12,9 +12,6 @@ The spec leaves these open. Each says what the program does today.
 - **What does a question count for when stronger students do worse on it?** The model would lower
   the estimate of whoever gave the key's answer, which in effect changes the key. So it's still
   marked by the key, but it has no weight in the ability estimates.
-- **Should `NA` or `NULL` mean "not shown" without `--not-shown`?** Today it's a wrong answer, since
-  it could be a real option. If the flag is forgotten, unshown questions count as wrong and link
-  every version. The report then looks odd, but nothing names the cause. It could warn, or refuse.
 - **Should versions with fewer than 10 students be compared at all?** They're fitted as one
   population, with no link error or warning between them. With 9 students and 45 questions each, 5
   of them shared, a much harder version costs about 0.25, which bends rule 6, and half of a real gap
@@ -37,13 +34,16 @@ The spec leaves these open. Each says what the program does today.
 4. A suspect key is flagged, and never changed. Answers are marked by the key as it was given.
 5. Giving the key's answer never lowers my estimate, for the same fitted questions.
 6. I'm not rated lower because my version was harder.
+7. An `NA` or the like never counts against me unless the person running it said that it's a real
+   answer.
 
 ## Other rules
-- Spaces around a cell or a marker are ignored, and so is the case of a column's name. Semicolons,
-  tabs or bars can separate the cells.
+- Spaces around a cell, a marker or a real answer are ignored, and so is the case of a column's
+  name. Semicolons, tabs or bars can separate the cells.
 - An answer of one letter from A to Z matches in either case. Other answers, names and markers have to
   match exactly. A key is refused if a marker would count as one of its answers.
 - A blank marker leaves out every blank answer, even with `--blank-is-wrong`.
+- An answer that `--not-shown` and `--real-answer` both name is left out.
 - An answer to a question that isn't in the key is refused, and so is a question that's in it twice.
 - A row that's left out as blank or not shown isn't a repeat, and its question needn't be in the key.
 - Only counted answers link students. A version's name doesn't, so one version can be on two scales.

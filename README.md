@@ -35,11 +35,17 @@ A shared question has to have the same name and option labels in every version, 
 of options first. Name the versions if they went to different kinds of student. Otherwise the fit
 takes everyone for one population, and understates the gap between the groups.
 
+Exports often have `NA` or the like for a question that wasn't shown. So the responses are refused at
+the first `NA`, `N/A`, `#N/A`, `NULL` or `NaN`, in any case, unless it's exactly its own question's
+key, a `--not-shown` marker or a `--real-answer`. Other markers, such as `-`, can't be recognized,
+and count as wrong answers unless you give them to `--not-shown`.
+
 | Option | What it does |
 |-|-|
 | `--csv TABLE` | Prints just `abilities`, `questions`, `suspects`, `options`, `levels` or `versions`, as CSV. The notes go to standard error |
 | `--blank-is-wrong` | Counts an empty answer as shown and skipped. By default it isn't counted |
 | `--not-shown MARKER` | Doesn't count rows with this answer. Use it if your export has `NA` or the like for an unshown question |
+| `--real-answer ANSWER` | Marks this answer like any other, though it looks like a marker. It can be repeated, as `--not-shown` can |
 | `--max-error N` | Calls an ability level poorly measured if its standard error is above N (0.5 by default) |
 
 It exits with 1 for a mistake in a file, 2 for a bad option or an unreadable file, 3 if standard
@@ -69,10 +75,13 @@ Proved:
   version, question and answer, and which wasn't left out as blank or by a marker. Each such row has
   one mark, and the counts of right and wrong answers to a question are those of its marks. A right
   answer is never left out as not shown.
+- **An `NA` or the like is never marked wrong** unless it was given as a real answer. That covers
+  the five spellings above, in any case.
 - **Valid files are accepted.** Once the CSV and header have been read, responses are refused only
-  for a row with no student or question, an answer that's repeated or isn't in the key, or having
-  nothing to count. A key is refused only for an empty cell, a repeated question or an answer that
-  matches a marker. That good CSV and headers are read is only tested.
+  for a row with no student or question, an answer that's repeated or isn't in the key, an `NA` or
+  the like that's neither the key nor named by an option, or having nothing to count. A key is
+  refused only for an empty cell, a repeated question or an answer that matches a marker. That good
+  CSV and headers are read is only tested.
 - **The key is never changed.** It's read as the file has it, apart from spaces and the case of a
   single letter. A mark is right exactly when its answer equals that key's, and it still has its own
   question and key in the results. No run changes a file.

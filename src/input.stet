@@ -13,6 +13,14 @@ fn Unshown.includes(self, answer: Str) -> Bool {
   (answer.is_empty() and not @blank_is_wrong) or @markers.any(marker => marker == answer)
 }
 
+// Exports write these for a value that's missing, but each could also be a question's option.
+const missing_values: List<Text> = ["NA", "N/A", "#N/A", "NULL", "NaN"]
+
+fn Unshown.may_be_forgotten_marker(self, answer: Str) -> Bool {
+  missing_values.any(value => answer.equals_no_case_ascii(value))
+    and not @real_answers.any(real => real == answer)
+}
+
 // A single letter is an option's label, in either case. Longer answers keep their case, since
 // "Co" and "CO" may be different options.
 fn normalize(answer: Str) -> Text {
@@ -120,6 +128,14 @@ pub fn read_responses(text: Str, key: Map<Text, Text>, unshown: Unshown) -> Resp
       _ = book.enroll(student, version)  // The report names a student who has no other rows.
       unshown_rows += 1
       continue
+    }
+
+    if unshown.may_be_forgotten_marker(answer) and key.get(question) != answer {
+      prove is_refused
+      fail rows.problem(
+        "the answer {answer} may mean that the question wasn't shown. Use --not-shown to leave it "
+          + "out, or --real-answer to mark it"
+      )
     }
 
     book.record(Response { student, version, question, answer: normalize(answer) }) catch refusal {
@@ -233,7 +249,13 @@ spec fn is_mistake(rows: [Row], position: Int, key: Map<Text, Text>, unshown: Un
     was_shown(earlier, unshown) and is_repeat(row, earlier)
   }
 
+  is_unexplained = is_missing_value(row.cell("answer"))
+    and (every real in unshown.real_answers { real != row.cell("answer") })
+    and not any question, answer in key {
+      question == row.cell("question") and answer == row.cell("answer")
+    }
+
   row.cell("student") == ""
     or row.cell("question") == ""
-    or (was_shown(row, unshown) and (was_answered or not is_in_key))
+    or (was_shown(row, unshown) and (was_answered or not is_in_key or is_unexplained))
 }

@@ -39,8 +39,46 @@ test "a marker can't be the other case of a key's letter" {
 }
 
 test "markers and names have to match exactly" {
-  expect outcomes("ann,q1,na\nann,q2,X", Unshown { markers: ["NA", "x"] }) == [false, false]
+  unshown = Unshown { markers: ["NA", "x"], real_answers: ["na"] }
+  expect outcomes("ann,q1,na\nann,q2,X", unshown) == [false, false]
   expect sittings("student,version,question,answer\nann,x,q1,A\nAnn,x,q1,A\nann,X,q1,A").size == 3
+}
+
+fn forgotten_marker(line: Int, answer: Str) -> Problem {
+  Problem {
+    message: "line {line}: the answer {answer} may mean that the question wasn't shown. Use "
+      + "--not-shown to leave it out, or --real-answer to mark it",
+  }
+}
+
+fn refusal(rows: Str, unshown: Unshown = Unshown {}, key: Str = sample_key) -> Problem? {
+  text = "student,question,answer\n{rows}"
+  _ = read_responses(text, read_key(key, unshown), unshown) catch problem { return problem }
+  none
+}
+
+test "a missing value in any mix of cases is refused, until an option says what it is" {
+  answer = each("NA", "na", "Na", "N/A", "n/A", "#N/A", "#n/a", "NULL", "nUlL", "NaN", "NAN", "nan")
+  rows = "ann,q1,A\nann,q2, {answer} \nann,q3,{answer}"
+  expect refusal(rows) == forgotten_marker(3, answer)
+  expect outcomes(rows, Unshown { markers: [answer] }) == [true]
+  expect outcomes(rows, Unshown { real_answers: [answer] }) == [true, false, false]
+  expect outcomes(rows, Unshown { markers: [answer], real_answers: [answer] }) == [true]
+}
+
+test "an option only explains a missing value that it matches exactly" {
+  unshown = each(Unshown { markers: ["NA", "N/A"] }, Unshown { real_answers: ["NA", "N/A"] })
+  expect refusal("ann,q1,NA\nann,q2,n/a", unshown) == forgotten_marker(3, "n/a")
+}
+
+test "a key only explains a missing value that it matches exactly, in its own question" {
+  key = "question,answer\nq1,NaN\nq2,A"
+  (question, answer) = each(("q1", "nan"), ("q2", "NaN"), ("q9", "NaN"))
+  expect refusal("ann,q1,NaN\nbo,{question},{answer}", key: key) == forgotten_marker(3, answer)
+}
+
+test "an answer that only resembles a missing value is marked" {
+  expect outcomes("ann,q1,{each("-", "N", "NAB", "N.A.", "#NA", "N A", "none")}") == [false]
 }
 
 test "cells can be separated in four ways, and have any spaces around them" {

@@ -20,6 +20,7 @@ data Options {
   csv: export.Contents?,      // print just one table, as CSV
   blank_is_wrong: Bool,       // count an empty answer as shown and skipped
   not_shown: List<Text>,      // an answer, such as NA, that means the question wasn't shown
+  real_answer: List<Text>,    // an answer, such as NA, that's to be marked like any other
   max_error: MaxError = 0.5,  // call an ability level poorly measured above this standard error
 }
 
@@ -27,7 +28,11 @@ data Options {
 type MaxError = F64 where 0.0 < it < 1.0, "must be between 0 and 1"
 
 Options is cli.Cli {
-  responses as "RESPONSES", key as "KEY", csv as "--csv", not_shown as "--not-shown MARKER"
+  responses as "RESPONSES",
+  key as "KEY",
+  csv as "--csv",
+  not_shown as "--not-shown MARKER",
+  real_answer as "--real-answer ANSWER"
 }
 
 data Failure { exit_code: u8, message: Text }
@@ -44,10 +49,16 @@ fn bad_input(name: Str, message: Str) -> Failure {
   Failure { exit_code: 1, message: "{name}: {message}" }
 }
 
+// Cells are trimmed, so an answer with spaces around it would never match.
+fn trimmed(answers: [Text]) -> List<Text> { answers.map(answer => unicode.trim(answer)) }
+
 fn load(options: Options) -> input.Responses {
-  // Cells are trimmed, so a marker with spaces around it would never match.
-  markers: List<Text> = options.not_shown.map(marker => unicode.trim(marker))
-  unshown = input.Unshown { blank_is_wrong: options.blank_is_wrong, markers }
+  unshown = input.Unshown {
+    blank_is_wrong: options.blank_is_wrong,
+    markers: trimmed(options.not_shown),
+    real_answers: trimmed(options.real_answer),
+  }
+
   key_text = read_text(options.key.path(), options.key.text())
   key = input.read_key(key_text, unshown) catch problem {
     fail bad_input(options.key.text(), problem.message)

@@ -80,6 +80,54 @@ test "a forgotten marker is refused at its first row" with scenarios {
   })
 }
 
+test "an answer that both options name is left out" with scenarios {
+  with_tool(() => {
+    write_versions_with_markers()
+    printed = run_command("responses key --not-shown NA --real-answer NA --csv abilities")
+    expect printed.exit_code == 0
+      and printed.stdout.lines() == [
+        "scale,student,version,right,shown,ability,error,low,high",
+        "1,ann,x,2,2,0.73,0.83,-0.89,2.35",
+        "1,bob,x,1,2,0.00,0.81,-1.59,1.59",
+        "1,cy,x,0,2,-0.73,0.83,-2.35,0.89",
+        "2,di,y,2,2,0.42,0.89,-1.32,2.17",
+        "2,ed,y,1,2,-0.34,0.88,-2.07,1.38",
+      ]
+  })
+}
+
+test "a real answer has to be named in the case that the file has" with scenarios {
+  with_tool(() => {
+    write_versions_with_markers()
+    rows = (read_file("responses") else panic("it was just written")).replace(
+      "ed,y,q2,NA",
+      "ed,y,q2,n/a",
+    )
+    command = "- key --not-shown NA --real-answer N/A"
+    refused = run_command(command, input: rows)
+    expect refused.exit_code == 1 and refused.stdout == ""
+    expect refused.stderr.contains("line 19: the answer n/a may mean")
+    expect has_row(run_command("{command} --real-answer n/a", input: rows).stdout, "ed y 1 3")
+  })
+}
+
+test "a missing value is marked if it's the key or a real answer" with scenarios {
+  with_tool(() => {
+    write_file("key", "question,answer\nq1,NaN\nq2,A\n")
+    rows = "student,version,question,answer\nann,x,q1,NaN\nann,x,q2,A\nbob,x,q1,NaN\n"
+      + "bob,x,q2,null\ncy,x,q1,0\ncy,x,q2,null\ndi,x,q1,NaN\ndi,x,q2,A\n"
+    printed = run_command("- key --real-answer ' null ' --csv abilities", input: rows)
+    expect printed.exit_code == 0
+      and printed.stdout.lines() == [
+        "scale,student,version,right,shown,ability,error,low,high",
+        "1,ann,x,2,2,0.55,0.83,-1.08,2.18",
+        "1,bob,x,1,2,-0.21,0.80,-1.77,1.35",
+        "1,cy,x,0,2,-0.93,0.80,-2.49,0.63",
+        "1,di,x,2,2,0.55,0.83,-1.08,2.18",
+      ]
+  })
+}
+
 test "a student with answers in one version isn't listed as having none" with scenarios {
   with_tool(() => {
     rows = "student,version,question,answer\nann,X,q1,\nann,Y,q1,A\nbo,X,q1,\n"

@@ -52,21 +52,26 @@ test "a marker of just a space is left out, even with --blank-is-wrong" with sce
   })
 }
 
+// Each entry has a student and a version, and their answers to q1, q2 and so on.
+fn write_responses(sittings: [(Str, Str)]) {
+  var rows = "student,version,question,answer\n"
+  for (sitting, answers) in sittings {
+    for i, answer in answers.words().list() { rows += "{sitting},q{i + 1},{answer}\n" }
+  }
+
+  write_file("responses", rows)
+}
+
 // Two unrelated versions, exported with NA for each question that wasn't shown.
 fn write_versions_with_markers() {
   write_file("key", "question,answer\nq1,A\nq2,B\nq3,C\nq4,D\n")
-  var rows = "student,version,question,answer\n"
-  for (sitting, answers) in [
+  write_responses([
     ("ann,x", "A B NA NA"),
     ("bob,x", "A C NA NA"),
     ("cy,x", "B C NA NA"),
     ("di,y", "NA NA C D"),
     ("ed,y", "NA NA A D"),
-  ] {
-    for i, answer in answers.words().list() { rows += "{sitting},q{i + 1},{answer}\n" }
-  }
-
-  write_file("responses", rows)
+  ])
 }
 
 test "a forgotten marker is refused at its first row" with scenarios {
@@ -125,6 +130,28 @@ test "a missing value is marked if it's the key or a real answer" with scenarios
         "1,cy,x,0,2,-0.93,0.80,-2.49,0.63",
         "1,di,x,2,2,0.55,0.83,-1.08,2.18",
       ]
+  })
+}
+
+test "a one-letter answer is matched and printed as its capital, in any alphabet" with scenarios {
+  with_tool(() => {
+    write_file("key", "question,answer\nq1,б\nq2,É\nq3,ß\nq4,да\n")
+    write_responses([
+      ("ann,x", "Б é ß да"),
+      ("bob,x", "б É ß ДА"),
+      ("cy,x", "б а SS да"),
+      ("di,x", "в А SS нет"),
+    ])
+    printed = run_command("responses key --csv questions")
+    expect printed.exit_code == 0
+      and printed.stdout.lines() == [
+        "scale,question,key,right,shown,difficulty,sharpness",
+        "1,q1,Б,3,4,-1.03,1.32",
+        "1,q2,É,2,4,0.01,1.34",
+        "1,q3,ß,2,4,0.01,1.34",
+        "1,q4,да,2,4,0.01,0.99",
+      ]
+    expect run_command("responses key --csv options").stdout.contains("1,q2,А,wrong,2,")
   })
 }
 

@@ -1,4 +1,5 @@
 // Reads the answer key and the responses from CSV.
+import unicode
 import ./gradebook { Gradebook, Mark, Question, Response, Sitting }
 import ./sheet { Problem, Row, Sheet, rows_of }
 
@@ -157,7 +158,10 @@ pub fn read_responses(text: Str, key: Map<Text, Text>, unshown: Unshown) -> Resp
 // The rest says what the rows of a file mean, for the claims above.
 
 spec fn as_answer(cell: [u8]) -> [u8] {
-  if cell is [letter] { [letter.upper_ascii()] } else { cell }
+  [code] = utf8_chars(cell) else return cell
+  number = u32.of(code) else return cell
+  letter = Char.of(number) else return cell
+  "{unicode.upper_char(letter)}"
 }
 
 spec fn answer_in(row: Row) -> [u8] { as_answer(row.cell("answer")) }

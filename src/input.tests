@@ -97,6 +97,22 @@ test "case only matters in an answer of more than one letter" {
   expect outcomes("ann,q1, a\nann,q2,B\nann,q3,CO") == [true, true, false]
 }
 
+// True if a student who gives this answer is right, by this key.
+fn passes_for(answer: Str, keyed: Str) -> Bool {
+  key = read_key("question,answer\nq1,{keyed}", Unshown {})
+  book = read_responses("student,question,answer\nann,q1,{answer}", key, Unshown {}).book
+  book.sittings[0].marks[0].is_right
+}
+
+test "every small letter in Unicode passes for its capital, and the capital for it" {
+  for code in 0..=0x10_ffff {
+    small = Char.of(u32(code)) else continue
+    capital = unicode.upper_char(small)
+    if capital == small { continue }
+    expect passes_for("{small}", "{capital}") and passes_for("{capital}", "{small}")
+  }
+}
+
 test "a spreadsheet's export is read by its column names" {
   found = sittings("\u{feff}Answer;Time; Question ;Student\r\n\"Co\";9:00;q3;ann\r\n")
   expect found.map(sitting => (sitting.student, sitting.right_count())) == [("ann", 1)]

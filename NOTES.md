@@ -24,8 +24,6 @@ The spec leaves these open. Each says what the program does today.
 - **Should each version's key be checked as a whole?** Only a scale's is. If one version's own
   true-or-false keys are all reversed, its students can be ranked upside down with nothing flagged.
   A note for each version would catch most of that, but would also fire on versions that are hard.
-- **When does the case of a one-letter answer matter?** Never for A to Z, so `m` passes for `M`. It
-  always does for other letters, so `б` doesn't pass for `Б`, nor `σ` for `Σ`. It could be an option.
 
 ## Rules that must always hold
 1. A question that I wasn't shown is never counted as wrong.
@@ -40,8 +38,10 @@ The spec leaves these open. Each says what the program does today.
 ## Other rules
 - Spaces around a cell, a marker or a real answer are ignored, and so is the case of a column's
   name. Semicolons, tabs or bars can separate the cells.
-- An answer of one letter from A to Z matches in either case. Other answers, names and markers have to
-  match exactly. A key is refused if a marker would count as one of its answers.
+- An answer of one Unicode character is matched and printed as its capital, if it has a
+  one-character capital, so `ß` stays `ß`. A letter with a separate combining accent is two
+  characters. Other answers, names, markers and real answers have to match exactly.
+- A key is refused if a marker would count as one of its answers.
 - A blank marker leaves out every blank answer, even with `--blank-is-wrong`.
 - An answer that `--not-shown` and `--real-answer` both name is left out.
 - An answer to a question that isn't in the key is refused, and so is a question that's in it twice.

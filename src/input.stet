@@ -25,7 +25,11 @@ fn Unshown.may_be_forgotten_marker(self, answer: Str) -> Bool {
 // A single letter is an option's label, in either case. Longer answers keep their case, since
 // "Co" and "CO" may be different options.
 fn normalize(answer: Str) -> Text {
-  if answer.size == 1 { answer.upper_ascii() } else { answer }
+  claim result == as_answer(answer)
+
+  var rest = answer
+  letter = rest.next_char() else return answer
+  if rest.is_empty() { "{unicode.upper_char(letter)}" } else { answer }
 }
 
 // Returns the right answer for each question's name.

@@ -32,15 +32,15 @@ test "a marker stands for a question that wasn't shown" {
 }
 
 test "a marker can't be the other case of a key's letter" {
-  (answer, marker) = each(("n", "N"), ("N", "n"))
+  (answer, marker) = each(("n", "N"), ("N", "n"), ("б", "Б"), ("Б", "б"), ("σ", "ς"))
   expect read_key("question,answer\nq1,{answer}", Unshown { markers: [marker] }) fails Problem {
     message: "line 2: the answer {answer} also marks a question that wasn't shown",
   }
 }
 
 test "markers and names have to match exactly" {
-  unshown = Unshown { markers: ["NA", "x"], real_answers: ["na"] }
-  expect outcomes("ann,q1,na\nann,q2,X", unshown) == [false, false]
+  unshown = Unshown { markers: ["NA", "x", "ж"], real_answers: ["na"] }
+  expect outcomes("ann,q1,na\nann,q2,X\nann,q3,Ж", unshown) == [false, false, false]
   expect sittings("student,version,question,answer\nann,x,q1,A\nAnn,x,q1,A\nann,X,q1,A").size == 3
 }
 
@@ -95,6 +95,16 @@ test "a row that wasn't shown is neither a repeat nor checked against the key" {
 
 test "case only matters in an answer of more than one letter" {
   expect outcomes("ann,q1, a\nann,q2,B\nann,q3,CO") == [true, true, false]
+}
+
+test normalize {
+  ""         => ""
+  "ı"        => "I"
+  "𐐨"        => "𐐀"
+  "ß"        => "ß"
+  "7"        => "7"
+  "да"       => "да"
+  "e\u{301}" => "e\u{301}"
 }
 
 // True if a student who gives this answer is right, by this key.

@@ -151,7 +151,8 @@ test "a one-letter answer is matched and printed as its capital, in any alphabet
         "1,q3,ß,2,4,0.01,1.34",
         "1,q4,да,2,4,0.01,0.99",
       ]
-    expect run_command("responses key --csv options").stdout.contains("1,q2,А,wrong,2,")
+    options = csv.rows(run_command("responses key --csv options").stdout, ',')
+    expect options.any(cells => cells.join(",").starts_with("1,q2,А,wrong,2,"))
   })
 }
 

@@ -4,7 +4,7 @@ import ./calibration { CalibratedScale, Calibration }
 import ./choices { Choice, Choices }
 import ./curve { Curve }
 import ./fit { Fit }
-import ./input { Unshown }
+import ./input { Notation }
 import ./likelihood { Normal }
 import ./populations { Population }
 import ./scales
@@ -29,8 +29,8 @@ fn choices_of(keyed: Str, groups: [(Str, Size, F64)]) -> Choices {
 }
 
 pub fn results() -> Calibration {
-  unshown = Unshown { blank_is_wrong: true }
-  book = input.read_responses(responses, input.read_key(key, unshown), unshown).book
+  notation = Notation { blank_is_wrong: true }
+  book = input.read_responses(responses, input.read_key(key, notation), notation).book
   calibrated = CalibratedScale {
     scale: scales.split(book)[0],
     populations: [

@@ -3,21 +3,21 @@ import unicode
 import ./gradebook { Gradebook, Mark, Question, Response, Sitting }
 import ./sheet { Problem, Row, Sheet, rows_of }
 
-// Says which rows of the responses stand for a question that wasn't shown.
-pub data Unshown {
+// Says how the files write an answer, and how they write a question that wasn't shown.
+pub data Notation {
   blank_is_wrong: Bool = false,
   markers: List<Text> = [],
   real_answers: List<Text> = [],  // These are answers, even if they look like markers.
 }
 
-fn Unshown.includes(self, answer: Str) -> Bool {
+fn Notation.is_unshown(self, answer: Str) -> Bool {
   (answer.is_empty() and not @blank_is_wrong) or @markers.any(marker => marker == answer)
 }
 
 // Exports write these for a value that's missing, but each could also be a question's option.
 const missing_values: List<Text> = ["NA", "N/A", "#N/A", "NULL", "NaN"]
 
-fn Unshown.may_be_forgotten_marker(self, answer: Str) -> Bool {
+fn Notation.may_be_forgotten_marker(self, answer: Str) -> Bool {
   missing_values.any(value => answer.equals_no_case_ascii(value))
     and not @real_answers.any(real => real == answer)
 }
@@ -33,7 +33,7 @@ fn normalize(answer: Str) -> Text {
 }
 
 // Returns the right answer for each question's name.
-pub fn read_key(text: Str, unshown: Unshown) -> Map<Text, Text> {
+pub fn read_key(text: Str, notation: Notation) -> Map<Text, Text> {
   // The key is the file's, with nothing added, changed or left out.
   claim if succeeds {
     result.size == rows_of(text).size and every i, entry in result.entry_list() {
@@ -43,14 +43,14 @@ pub fn read_key(text: Str, unshown: Unshown) -> Map<Text, Text> {
 
   // A right answer is never left out as not shown.
   claim if succeeds {
-    every entry in result.entry_list() { is_always_counted(entry.value, unshown) }
+    every entry in result.entry_list() { is_always_counted(entry.value, notation) }
   }
 
   // A key is only refused for its CSV, or for a mistake in a row.
   claim if fails {
     Sheet.open failed Problem
       or Sheet.next failed Problem
-      or any i in 0..rows_of(text).size { is_key_mistake(rows_of(text), i, unshown) }
+      or any i in 0..rows_of(text).size { is_key_mistake(rows_of(text), i, notation) }
   }
 
   var rows = Sheet.open(text, ["question", "answer"]), key = Map<Text, Text>()
@@ -60,17 +60,17 @@ pub fn read_key(text: Str, unshown: Unshown) -> Map<Text, Text> {
       is_entry_of(rows_of(text)[i], entry.key, entry.value)
     }
 
-    invariant every entry in key.entry_list() { is_always_counted(entry.value, unshown) }
+    invariant every entry in key.entry_list() { is_always_counted(entry.value, notation) }
 
     spec row = rows.row()
-    spec is_refused = is_key_mistake(rows_of(text), key.size, unshown)
+    spec is_refused = is_key_mistake(rows_of(text), key.size, notation)
     prove rows_of(text).get(key.size) == row
     prove if row.cell("question") == "" or row.cell("answer") == "" { is_refused }
 
     question = rows.filled_cell("question")
     answer = rows.filled_cell("answer")
     if key.has(question) { fail rows.problem("question {question} is in the key twice") }
-    if unshown.markers.any(marker => normalize(marker) == normalize(answer)) {
+    if notation.markers.any(marker => normalize(marker) == normalize(answer)) {
       fail rows.problem("the answer {answer} also marks a question that wasn't shown")
     }
 
@@ -83,16 +83,16 @@ pub fn read_key(text: Str, unshown: Unshown) -> Map<Text, Text> {
 // `unshown_rows` counts the rows that weren't marked.
 pub data Responses { book: Gradebook, unshown_rows: Int }
 
-pub fn read_responses(text: Str, key: Map<Text, Text>, unshown: Unshown) -> Responses {
+pub fn read_responses(text: Str, key: Map<Text, Text>, notation: Notation) -> Responses {
   // A question that wasn't shown is never counted, and one that was always is.
-  claim if succeeds { marks_only_shown(result.book, rows_of(text), unshown) }
-  claim if succeeds { marks_all_shown(result.book, rows_of(text), unshown) }
+  claim if succeeds { marks_only_shown(result.book, rows_of(text), notation) }
+  claim if succeeds { marks_all_shown(result.book, rows_of(text), notation) }
   claim if succeeds {
-    result.unshown_rows == rows_of(text).count(row => not was_shown(row, unshown))
+    result.unshown_rows == rows_of(text).count(row => not was_shown(row, notation))
   }
 
   // An NA or the like never counts against anyone, unless it was said to be a real answer.
-  claim if succeeds { blames_no_missing_value(result.book, unshown) }
+  claim if succeeds { blames_no_missing_value(result.book, notation) }
 
   // The marks are by the key as it was given.
   claim if succeeds {
@@ -103,8 +103,8 @@ pub fn read_responses(text: Str, key: Map<Text, Text>, unshown: Unshown) -> Resp
   claim if fails {
     Sheet.open failed Problem
       or Sheet.next failed Problem
-      or (any i in 0..rows_of(text).size { is_mistake(rows_of(text), i, key, unshown) })
-      or every row in rows_of(text) { not was_shown(row, unshown) }
+      or (any i in 0..rows_of(text).size { is_mistake(rows_of(text), i, key, notation) })
+      or every row in rows_of(text) { not was_shown(row, notation) }
   }
 
   var rows = Sheet.open(text, ["student", "question", "answer"])
@@ -112,15 +112,15 @@ pub fn read_responses(text: Str, key: Map<Text, Text>, unshown: Unshown) -> Resp
   spec var done: List<Row> = []
   while rows.next() {
     invariant done + rows.rows_left() == rows_of(text)
-    invariant marks_only_shown(book, done, unshown)
-    invariant marks_all_shown(book, done, unshown)
-    invariant blames_no_missing_value(book, unshown)
-    invariant unshown_rows == done.count(row => not was_shown(row, unshown))
+    invariant marks_only_shown(book, done, notation)
+    invariant marks_all_shown(book, done, notation)
+    invariant blames_no_missing_value(book, notation)
+    invariant unshown_rows == done.count(row => not was_shown(row, notation))
     invariant every question in book.questions { key.get(question.name) == question.key }
     invariant every question, _ in key { book.is_in_key(question) }
 
     spec row = rows.row()
-    spec is_refused = is_mistake(rows_of(text), done.size, key, unshown)
+    spec is_refused = is_mistake(rows_of(text), done.size, key, notation)
     prove rows_of(text).get(done.size) == row and rows_of(text)[..done.size] == done
     prove if row.cell("student") == "" or row.cell("question") == "" { is_refused }
     spec done = done + [row]
@@ -129,13 +129,13 @@ pub fn read_responses(text: Str, key: Map<Text, Text>, unshown: Unshown) -> Resp
     version: Text = rows.cell("version")
     question = rows.filled_cell("question")
     answer = rows.cell("answer")
-    if unshown.includes(answer) {
+    if notation.is_unshown(answer) {
       _ = book.enroll(student, version)  // The report names a student who has no other rows.
       unshown_rows += 1
       continue
     }
 
-    if unshown.may_be_forgotten_marker(answer) and key.get(question) != answer {
+    if notation.may_be_forgotten_marker(answer) and key.get(question) != answer {
       prove is_refused
       fail rows.problem(
         "the answer {answer} may mean that the question wasn't shown. Use --not-shown to leave it "
@@ -175,22 +175,22 @@ spec fn is_entry_of(row: Row, question: Str, answer: Str) -> Bool {
 }
 
 // True if the key's row at `position` has to be refused.
-spec fn is_key_mistake(rows: [Row], position: Int, unshown: Unshown) -> Bool {
+spec fn is_key_mistake(rows: [Row], position: Int, notation: Notation) -> Bool {
   row = rows.get(position) else return false
   row.cell("question") == ""
     or row.cell("answer") == ""
     or (any i in 0..position { rows[i].cell("question") == row.cell("question") })
-    or any marker in unshown.markers { as_answer(marker) == answer_in(row) }
+    or any marker in notation.markers { as_answer(marker) == answer_in(row) }
 }
 
-spec fn was_shown(row: Row, unshown: Unshown) -> Bool {
-  (row.cell("answer") != "" or unshown.blank_is_wrong)
-    and every marker in unshown.markers { row.cell("answer") != marker }
+spec fn was_shown(row: Row, notation: Notation) -> Bool {
+  (row.cell("answer") != "" or notation.blank_is_wrong)
+    and every marker in notation.markers { row.cell("answer") != marker }
 }
 
-spec fn is_always_counted(answer: Str, unshown: Unshown) -> Bool {
+spec fn is_always_counted(answer: Str, notation: Notation) -> Bool {
   every row: Row {
-    if answer_in(row) == answer { was_shown(row, unshown) }
+    if answer_in(row) == answer { was_shown(row, notation) }
   }
 }
 
@@ -204,20 +204,20 @@ spec fn is_mark_of(row: Row, questions: [Question], sitting: Sitting, mark: Mark
 }
 
 // True if every mark comes from a row whose question was shown.
-spec fn marks_only_shown(book: Gradebook, rows: [Row], unshown: Unshown) -> Bool {
+spec fn marks_only_shown(book: Gradebook, rows: [Row], notation: Notation) -> Bool {
   every sitting in book.sittings {
     every mark in sitting.marks {
       any row in rows {
-        was_shown(row, unshown) and is_mark_of(row, book.questions, sitting, mark)
+        was_shown(row, notation) and is_mark_of(row, book.questions, sitting, mark)
       }
     }
   }
 }
 
 // True if every row whose question was shown has a mark.
-spec fn marks_all_shown(book: Gradebook, rows: [Row], unshown: Unshown) -> Bool {
+spec fn marks_all_shown(book: Gradebook, rows: [Row], notation: Notation) -> Bool {
   every row in rows {
-    if was_shown(row, unshown) {
+    if was_shown(row, notation) {
       any sitting in book.sittings {
         any mark in sitting.marks { is_mark_of(row, book.questions, sitting, mark) }
       }
@@ -233,11 +233,11 @@ spec fn is_missing_value(answer: [u8]) -> Bool {
     or answer.equals_no_case_ascii("NaN")
 }
 
-spec fn blames_no_missing_value(book: Gradebook, unshown: Unshown) -> Bool {
+spec fn blames_no_missing_value(book: Gradebook, notation: Notation) -> Bool {
   every sitting in book.sittings {
     every mark in sitting.marks {
       if is_missing_value(mark.answer) and not mark.is_right {
-        any real in unshown.real_answers { real == mark.answer }
+        any real in notation.real_answers { real == mark.answer }
       }
     }
   }
@@ -250,20 +250,20 @@ spec fn is_repeat(row: Row, earlier: Row) -> Bool {
 }
 
 // True if the row at `position` has to be refused.
-spec fn is_mistake(rows: [Row], position: Int, key: Map<Text, Text>, unshown: Unshown) -> Bool {
+spec fn is_mistake(rows: [Row], position: Int, key: Map<Text, Text>, notation: Notation) -> Bool {
   row = rows.get(position) else return false
   is_in_key = any question, _ in key { question == row.cell("question") }
   was_answered = any earlier in rows[..position] {
-    was_shown(earlier, unshown) and is_repeat(row, earlier)
+    was_shown(earlier, notation) and is_repeat(row, earlier)
   }
 
   is_unexplained = is_missing_value(row.cell("answer"))
-    and (every real in unshown.real_answers { real != row.cell("answer") })
+    and (every real in notation.real_answers { real != row.cell("answer") })
     and not any question, answer in key {
       question == row.cell("question") and answer == row.cell("answer")
     }
 
   row.cell("student") == ""
     or row.cell("question") == ""
-    or (was_shown(row, unshown) and (was_answered or not is_in_key or is_unexplained))
+    or (was_shown(row, notation) and (was_answered or not is_in_key or is_unexplained))
 }

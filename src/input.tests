@@ -2,16 +2,16 @@ import ./gradebook { Mark, Sitting }
 
 const sample_key = "question,answer\nq1,A\nq2,b\nq3,Co\n"
 
-fn sittings(text: Str, unshown: Unshown = Unshown {}) -> List<Sitting> {
-  read_responses(text, read_key(sample_key, unshown), unshown).book.sittings
+fn sittings(text: Str, notation: Notation = Notation {}) -> List<Sitting> {
+  read_responses(text, read_key(sample_key, notation), notation).book.sittings
 }
 
-fn marks(rows: Str, unshown: Unshown = Unshown {}) -> List<Mark> {
-  sittings("student,question,answer\n{rows}", unshown)[0].marks
+fn marks(rows: Str, notation: Notation = Notation {}) -> List<Mark> {
+  sittings("student,question,answer\n{rows}", notation)[0].marks
 }
 
-fn outcomes(rows: Str, unshown: Unshown = Unshown {}) -> List<Bool> {
-  marks(rows, unshown).map(mark => mark.is_right)
+fn outcomes(rows: Str, notation: Notation = Notation {}) -> List<Bool> {
+  marks(rows, notation).map(mark => mark.is_right)
 }
 
 test "a question with no row gets no mark" {
@@ -20,27 +20,27 @@ test "a question with no row gets no mark" {
 
 test "a blank answer is only wrong on request" {
   expect outcomes("ann,q1,A\nann,q2, ") == [true]
-  expect outcomes("ann,q1,A\nann,q2, ", Unshown { blank_is_wrong: true }) == [true, false]
+  expect outcomes("ann,q1,A\nann,q2, ", Notation { blank_is_wrong: true }) == [true, false]
 }
 
 test "a marker stands for a question that wasn't shown" {
-  unshown = Unshown { blank_is_wrong: true, markers: ["NA", "x"] }
-  expect outcomes("ann,q1,NA\nann,q2,\nann,q3,x", unshown) == [false]
-  expect read_key("question,answer\nq1,NA", unshown) fails Problem {
+  notation = Notation { blank_is_wrong: true, markers: ["NA", "x"] }
+  expect outcomes("ann,q1,NA\nann,q2,\nann,q3,x", notation) == [false]
+  expect read_key("question,answer\nq1,NA", notation) fails Problem {
     message: "line 2: the answer NA also marks a question that wasn't shown",
   }
 }
 
 test "a marker can't be the other case of a key's letter" {
   (answer, marker) = each(("n", "N"), ("N", "n"), ("б", "Б"), ("Б", "б"), ("σ", "ς"))
-  expect read_key("question,answer\nq1,{answer}", Unshown { markers: [marker] }) fails Problem {
+  expect read_key("question,answer\nq1,{answer}", Notation { markers: [marker] }) fails Problem {
     message: "line 2: the answer {answer} also marks a question that wasn't shown",
   }
 }
 
 test "markers and names have to match exactly" {
-  unshown = Unshown { markers: ["NA", "x", "ж"], real_answers: ["na"] }
-  expect outcomes("ann,q1,na\nann,q2,X\nann,q3,Ж", unshown) == [false, false, false]
+  notation = Notation { markers: ["NA", "x", "ж"], real_answers: ["na"] }
+  expect outcomes("ann,q1,na\nann,q2,X\nann,q3,Ж", notation) == [false, false, false]
   expect sittings("student,version,question,answer\nann,x,q1,A\nAnn,x,q1,A\nann,X,q1,A").size == 3
 }
 
@@ -51,9 +51,9 @@ fn forgotten_marker(line: Int, answer: Str) -> Problem {
   }
 }
 
-fn refusal(rows: Str, unshown: Unshown = Unshown {}, key: Str = sample_key) -> Problem? {
+fn refusal(rows: Str, notation: Notation = Notation {}, key: Str = sample_key) -> Problem? {
   text = "student,question,answer\n{rows}"
-  _ = read_responses(text, read_key(key, unshown), unshown) catch problem { return problem }
+  _ = read_responses(text, read_key(key, notation), notation) catch problem { return problem }
   none
 }
 
@@ -61,14 +61,14 @@ test "a missing value in any mix of cases is refused, until an option says what 
   answer = each("NA", "na", "Na", "N/A", "n/A", "#N/A", "#n/a", "NULL", "nUlL", "NaN", "NAN", "nan")
   rows = "ann,q1,A\nann,q2, {answer} \nann,q3,{answer}"
   expect refusal(rows) == forgotten_marker(3, answer)
-  expect outcomes(rows, Unshown { markers: [answer] }) == [true]
-  expect outcomes(rows, Unshown { real_answers: [answer] }) == [true, false, false]
-  expect outcomes(rows, Unshown { markers: [answer], real_answers: [answer] }) == [true]
+  expect outcomes(rows, Notation { markers: [answer] }) == [true]
+  expect outcomes(rows, Notation { real_answers: [answer] }) == [true, false, false]
+  expect outcomes(rows, Notation { markers: [answer], real_answers: [answer] }) == [true]
 }
 
 test "an option only explains a missing value that it matches exactly" {
-  unshown = each(Unshown { markers: ["NA", "N/A"] }, Unshown { real_answers: ["NA", "N/A"] })
-  expect refusal("ann,q1,NA\nann,q2,n/a", unshown) == forgotten_marker(3, "n/a")
+  notation = each(Notation { markers: ["NA", "N/A"] }, Notation { real_answers: ["NA", "N/A"] })
+  expect refusal("ann,q1,NA\nann,q2,n/a", notation) == forgotten_marker(3, "n/a")
 }
 
 test "a key only explains a missing value that it matches exactly, in its own question" {
@@ -109,8 +109,8 @@ test normalize {
 
 // True if a student who gives this answer is right, by this key.
 fn passes_for(answer: Str, keyed: Str) -> Bool {
-  key = read_key("question,answer\nq1,{keyed}", Unshown {})
-  book = read_responses("student,question,answer\nann,q1,{answer}", key, Unshown {}).book
+  key = read_key("question,answer\nq1,{keyed}", Notation {})
+  book = read_responses("student,question,answer\nann,q1,{answer}", key, Notation {}).book
   book.sittings[0].marks[0].is_right
 }
 
@@ -150,7 +150,7 @@ test responses_problem {
 }
 
 fn key_problem(text: Str) -> Text {
-  _ = read_key(text, Unshown {}) catch problem { return problem.message }
+  _ = read_key(text, Notation {}) catch problem { return problem.message }
   "none"
 }
 

@@ -53,19 +53,19 @@ fn bad_input(name: Str, message: Str) -> Failure {
 fn trimmed(answers: [Text]) -> List<Text> { answers.map(answer => unicode.trim(answer)) }
 
 fn load(options: Options) -> input.Responses {
-  unshown = input.Unshown {
+  notation = input.Notation {
     blank_is_wrong: options.blank_is_wrong,
     markers: trimmed(options.not_shown),
     real_answers: trimmed(options.real_answer),
   }
 
   key_text = read_text(options.key.path(), options.key.text())
-  key = input.read_key(key_text, unshown) catch problem {
+  key = input.read_key(key_text, notation) catch problem {
     fail bad_input(options.key.text(), problem.message)
   }
 
   responses_text = read_text(options.responses.path(), options.responses.text())
-  input.read_responses(responses_text, key, unshown) catch problem {
+  input.read_responses(responses_text, key, notation) catch problem {
     fail bad_input(options.responses.text(), problem.message)
   }
 }

@@ -34,13 +34,15 @@ The spec leaves these open. Each says what the program does today.
 6. I'm not rated lower because my version was harder.
 7. An `NA` or the like never counts against me unless the person running it said that it's a real
    answer.
+8. A right answer is never left out as not shown, with or without `--exact-case`.
 
 ## Other rules
 - Spaces around a cell, a marker or a real answer are ignored, and so is the case of a column's
   name. Semicolons, tabs or bars can separate the cells.
-- An answer of one Unicode character is matched and printed as its capital, if it has a
-  one-character capital, so `ß` stays `ß`. A letter with a separate combining accent is two
-  characters. Other answers, names, markers and real answers have to match exactly.
+- Without `--exact-case`, an answer of one Unicode character is matched and printed as its capital,
+  if it has a one-character capital, so `ß` stays `ß`. A letter with a separate combining accent is
+  two characters. Other answers, names, markers and real answers have to match exactly.
+- `--exact-case` doesn't change which answers look like `NA`.
 - A key is refused if a marker would count as one of its answers.
 - A blank marker leaves out every blank answer, even with `--blank-is-wrong`.
 - An answer that `--not-shown` and `--real-answer` both name is left out.

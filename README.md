@@ -46,6 +46,7 @@ and count as wrong answers unless you give them to `--not-shown`.
 | `--blank-is-wrong` | Counts an empty answer as shown and skipped. By default it isn't counted |
 | `--not-shown MARKER` | Doesn't count rows with this answer. Use it if your export has `NA` or the like for an unshown question |
 | `--real-answer ANSWER` | Marks this answer like any other, though it looks like a marker. It can be repeated, as `--not-shown` can |
+| `--exact-case` | Matches and prints answers and keys as written, for options such as `g` and `G`. By default a one-letter answer in any alphabet is read as its capital |
 | `--max-error N` | Calls an ability level poorly measured if its standard error is above N (0.5 by default) |
 
 It exits with 1 for a mistake in a file, 2 for a bad option or an unreadable file, 3 if standard
@@ -68,13 +69,13 @@ exit code.
 
 ## What's proved and what's tested
 A *sitting* is one student's answers to one version. The proofs take the claims of Stet's libraries
-as given, including how CSV is split into cells.
+as given, including how CSV is split into cells and what each letter's capital is.
 
 Proved:
 - **Only shown questions count.** Each mark comes from a row of the responses with that student,
   version, question and answer, and which wasn't left out as blank or by a marker. Each such row has
   one mark, and the counts of right and wrong answers to a question are those of its marks. A right
-  answer is never left out as not shown.
+  answer is never left out as not shown, with or without `--exact-case`.
 - **An `NA` or the like is never marked wrong** unless it was given as a real answer. That covers
   the five spellings above, in any case.
 - **Valid files are accepted.** Once the CSV and header have been read, responses are refused only
@@ -82,9 +83,10 @@ Proved:
   the like that's neither the key nor named by an option, or having nothing to count. A key is
   refused only for an empty cell, a repeated question or an answer that matches a marker. That good
   CSV and headers are read is only tested.
-- **The key is never changed.** It's read as the file has it, apart from spaces and the case of a
-  single letter. A mark is right exactly when its answer equals that key's, and it still has its own
-  question and key in the results. No run changes a file.
+- **The key is never changed.** It's read as the file has it, apart from spaces and, without
+  `--exact-case`, the case of a single letter. Answers are read in the same way. A mark is right
+  exactly when its answer equals that key's, and it still has its own question and key in the
+  results. No run changes a file.
 - **Only linked sittings share a scale.** In the results, two sittings with marks are on one scale
   exactly when a chain of shared questions joins them. Each is on just one, with all its marks.
 - **An estimate comes from the sitting's own marks** and its scale's fitted questions, and nothing

@@ -8,6 +8,7 @@ pub data Notation {
   blank_is_wrong: Bool = false,
   markers: List<Text> = [],
   real_answers: List<Text> = [],  // These are answers, even if they look like markers.
+  exact_case: Bool = false,
 }
 
 fn Notation.is_unshown(self, answer: Str) -> Bool {
@@ -22,10 +23,12 @@ fn Notation.may_be_forgotten_marker(self, answer: Str) -> Bool {
     and not @real_answers.any(real => real == answer)
 }
 
-// A single letter is an option's label, in either case. Longer answers keep their case, since
-// "Co" and "CO" may be different options.
-fn normalize(answer: Str) -> Text {
-  claim result == as_answer(answer)
+// A single letter is usually an option's label, in either case. Longer answers keep their case,
+// since "Co" and "CO" may be different options.
+fn Notation.normalize(self, answer: Str) -> Text {
+  claim result == as_answer(answer, self)
+
+  if @exact_case { return answer }
 
   var rest = answer
   letter = rest.next_char() else return answer
@@ -37,7 +40,7 @@ pub fn read_key(text: Str, notation: Notation) -> Map<Text, Text> {
   // The key is the file's, with nothing added, changed or left out.
   claim if succeeds {
     result.size == rows_of(text).size and every i, entry in result.entry_list() {
-      is_entry_of(rows_of(text)[i], entry.key, entry.value)
+      is_entry_of(rows_of(text)[i], entry.key, entry.value, notation)
     }
   }
 
@@ -57,7 +60,7 @@ pub fn read_key(text: Str, notation: Notation) -> Map<Text, Text> {
   while rows.next() {
     invariant key.size <= rows_of(text).size and rows.rows_left() == rows_of(text)[key.size..]
     invariant every i, entry in key.entry_list() {
-      is_entry_of(rows_of(text)[i], entry.key, entry.value)
+      is_entry_of(rows_of(text)[i], entry.key, entry.value, notation)
     }
 
     invariant every entry in key.entry_list() { is_always_counted(entry.value, notation) }
@@ -70,11 +73,12 @@ pub fn read_key(text: Str, notation: Notation) -> Map<Text, Text> {
     question = rows.filled_cell("question")
     answer = rows.filled_cell("answer")
     if key.has(question) { fail rows.problem("question {question} is in the key twice") }
-    if notation.markers.any(marker => normalize(marker) == normalize(answer)) {
+    keyed = notation.normalize(answer)
+    if notation.markers.any(marker => notation.normalize(marker) == keyed) {
       fail rows.problem("the answer {answer} also marks a question that wasn't shown")
     }
 
-    key[question] = normalize(answer)
+    key[question] = keyed
   }
 
   key
@@ -143,7 +147,8 @@ pub fn read_responses(text: Str, key: Map<Text, Text>, notation: Notation) -> Re
       )
     }
 
-    book.record(Response { student, version, question, answer: normalize(answer) }) catch refusal {
+    response = Response { student, version, question, answer: notation.normalize(answer) }
+    book.record(response) catch refusal {
       prove is_refused by { cases refusal }
       fail rows.problem(match refusal {
         :not_in_key => "question {question} isn't in the key"
@@ -161,17 +166,18 @@ pub fn read_responses(text: Str, key: Map<Text, Text>, notation: Notation) -> Re
 
 // The rest says what the rows of a file mean, for the claims above.
 
-spec fn as_answer(cell: [u8]) -> [u8] {
+spec fn as_answer(cell: [u8], notation: Notation) -> [u8] {
+  if notation.exact_case { return cell }
   [code] = utf8_chars(cell) else return cell
   number = u32.of(code) else return cell
   letter = Char.of(number) else return cell
   "{unicode.upper_char(letter)}"
 }
 
-spec fn answer_in(row: Row) -> [u8] { as_answer(row.cell("answer")) }
+spec fn answer_in(row: Row, notation: Notation) -> [u8] { as_answer(row.cell("answer"), notation) }
 
-spec fn is_entry_of(row: Row, question: Str, answer: Str) -> Bool {
-  question == row.cell("question") and answer == answer_in(row)
+spec fn is_entry_of(row: Row, question: Str, answer: Str, notation: Notation) -> Bool {
+  question == row.cell("question") and answer == answer_in(row, notation)
 }
 
 // True if the key's row at `position` has to be refused.
@@ -180,7 +186,7 @@ spec fn is_key_mistake(rows: [Row], position: Int, notation: Notation) -> Bool {
   row.cell("question") == ""
     or row.cell("answer") == ""
     or (any i in 0..position { rows[i].cell("question") == row.cell("question") })
-    or any marker in notation.markers { as_answer(marker) == answer_in(row) }
+    or any marker in notation.markers { as_answer(marker, notation) == answer_in(row, notation) }
 }
 
 spec fn was_shown(row: Row, notation: Notation) -> Bool {
@@ -190,17 +196,23 @@ spec fn was_shown(row: Row, notation: Notation) -> Bool {
 
 spec fn is_always_counted(answer: Str, notation: Notation) -> Bool {
   every row: Row {
-    if answer_in(row) == answer { was_shown(row, notation) }
+    if answer_in(row, notation) == answer { was_shown(row, notation) }
   }
 }
 
 // True if this mark of this sitting has the row's student, version, question and answer.
-spec fn is_mark_of(row: Row, questions: [Question], sitting: Sitting, mark: Mark) -> Bool {
+spec fn is_mark_of(
+  row: Row,
+  questions: [Question],
+  sitting: Sitting,
+  mark: Mark,
+  notation: Notation,
+) -> Bool {
   sitting.student == row.cell("student")
     and sitting.version == row.cell("version")
     and mark.question < questions.size
     and questions[mark.question].name == row.cell("question")
-    and mark.answer == answer_in(row)
+    and mark.answer == answer_in(row, notation)
 }
 
 // True if every mark comes from a row whose question was shown.
@@ -208,7 +220,7 @@ spec fn marks_only_shown(book: Gradebook, rows: [Row], notation: Notation) -> Bo
   every sitting in book.sittings {
     every mark in sitting.marks {
       any row in rows {
-        was_shown(row, notation) and is_mark_of(row, book.questions, sitting, mark)
+        was_shown(row, notation) and is_mark_of(row, book.questions, sitting, mark, notation)
       }
     }
   }
@@ -219,7 +231,7 @@ spec fn marks_all_shown(book: Gradebook, rows: [Row], notation: Notation) -> Boo
   every row in rows {
     if was_shown(row, notation) {
       any sitting in book.sittings {
-        any mark in sitting.marks { is_mark_of(row, book.questions, sitting, mark) }
+        any mark in sitting.marks { is_mark_of(row, book.questions, sitting, mark, notation) }
       }
     }
   }

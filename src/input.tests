@@ -97,7 +97,9 @@ test "case only matters in an answer of more than one letter" {
   expect outcomes("ann,q1, a\nann,q2,B\nann,q3,CO") == [true, true, false]
 }
 
-test normalize {
+fn normalized(answer: Str) -> Text { Notation {}.normalize(answer) }
+
+test normalized {
   ""         => ""
   "ı"        => "I"
   "𐐨"        => "𐐀"
@@ -108,9 +110,9 @@ test normalize {
 }
 
 // True if a student who gives this answer is right, by this key.
-fn passes_for(answer: Str, keyed: Str) -> Bool {
-  key = read_key("question,answer\nq1,{keyed}", Notation {})
-  book = read_responses("student,question,answer\nann,q1,{answer}", key, Notation {}).book
+fn passes_for(answer: Str, keyed: Str, notation: Notation = Notation {}) -> Bool {
+  key = read_key("question,answer\nq1,{keyed}", notation)
+  book = read_responses("student,question,answer\nann,q1,{answer}", key, notation).book
   book.sittings[0].marks[0].is_right
 }
 
@@ -121,6 +123,23 @@ test "every small letter in Unicode passes for its capital, and the capital for 
     if capital == small { continue }
     expect passes_for("{small}", "{capital}") and passes_for("{capital}", "{small}")
   }
+}
+
+test "with exact case, a letter only passes for itself" {
+  (answer, keyed) = (each("g", "G", "ω", "Ω"), each("g", "G", "ω", "Ω"))
+  expect passes_for(answer, keyed, Notation { exact_case: true }) == (answer == keyed)
+}
+
+test "with exact case, a key is only refused for a marker that's written the same" {
+  notation = Notation { markers: ["n"], exact_case: true }
+  expect passes_for("N", "N", notation)
+  expect read_key("question,answer\nq1,n", notation) fails Problem {
+    message: "line 2: the answer n also marks a question that wasn't shown",
+  }
+}
+
+test "with exact case, a missing value is still refused in any case" {
+  expect refusal("ann,q1,na", Notation { exact_case: true }) == forgotten_marker(2, "na")
 }
 
 test "a spreadsheet's export is read by its column names" {

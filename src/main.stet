@@ -21,6 +21,7 @@ data Options {
   blank_is_wrong: Bool,       // count an empty answer as shown and skipped
   not_shown: List<Text>,      // an answer, such as NA, that means the question wasn't shown
   real_answer: List<Text>,    // an answer, such as NA, that's to be marked like any other
+  exact_case: Bool,           // tell a one-letter answer such as g from its capital
   max_error: MaxError = 0.5,  // call an ability level poorly measured above this standard error
 }
 
@@ -57,6 +58,7 @@ fn load(options: Options) -> input.Responses {
     blank_is_wrong: options.blank_is_wrong,
     markers: trimmed(options.not_shown),
     real_answers: trimmed(options.real_answer),
+    exact_case: options.exact_case,
   }
 
   key_text = read_text(options.key.path(), options.key.text())

@@ -156,6 +156,28 @@ test "a one-letter answer is matched and printed as its capital, in any alphabet
   })
 }
 
+test "with --exact-case, answers and keys are matched and printed as written" with scenarios {
+  with_tool(() => {
+    write_file("key", "question,answer\nq1,g\nq2,Ω\nq3,N\n")
+    write_responses([
+      ("ann,x", "g Ω N"),
+      ("bob,x", "g ω N"),
+      ("cy,x", "G ω n"),
+      ("di,x", "G Ω Y"),
+      ("ed,x", "g ω n"),
+    ])
+    printed = run_command("responses key --exact-case --not-shown n --csv questions")
+    expect printed.exit_code == 0
+      and printed.stdout.lines() == [
+        "scale,question,key,right,shown,difficulty,sharpness",
+        "1,q1,g,3,5,-0.44,1.12",
+        "1,q2,Ω,2,5,0.63,0.70",
+        "1,q3,N,2,3,-0.56,1.11",
+      ]
+    expect run_command("responses key --not-shown n").exit_code == 1
+  })
+}
+
 test "a student with answers in one version isn't listed as having none" with scenarios {
   with_tool(() => {
     rows = "student,version,question,answer\nann,X,q1,\nann,Y,q1,A\nbo,X,q1,\n"

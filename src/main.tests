@@ -252,6 +252,52 @@ test "a weak link and a slipped key are noted, in the report and beside an expor
   })
 }
 
+// Both versions' students answer alike, but the keys of b's own questions are reversed.
+fn write_quiz_with_reversed_version() {
+  write_file("key", "question,answer\ns1,T\na1,T\na2,F\na3,T\nb1,F\nb2,T\nb3,F\n")
+  patterns = "TTFT TTFT TTFT TTFT TTFF TTTT TFFT FTFF FTTF FFTF TTFT".words().list()
+  var rows = "student,version,question,answer\n"
+  for (version, students) in [("a", 11), ("b", 10)] {
+    for student, answers in patterns[..students] {
+      for i, answer in answers.char_list() {
+        question = if i == 0 { "s1" } else { "{version}{i}" }
+        rows += "{version}{(student + 1).zero_pad(2)},{version},{question},{answer}\n"
+      }
+    }
+  }
+
+  write_file("responses", rows)
+}
+
+test "a version whose own keys are reversed is named, and no number changes" with scenarios {
+  with_tool(() => {
+    write_quiz_with_reversed_version()
+    expect run_command("responses key --csv questions") == CommandResult {
+      exit_code: 0,
+      stdout: """
+        scale,question,key,right,shown,difficulty,sharpness
+        1,s1,T,15,21,-1.28,0.81
+        1,a1,T,9,11,-1.92,0.88
+        1,a2,F,8,11,-1.03,1.13
+        1,a3,T,7,11,-0.52,1.22
+        1,b1,F,2,10,1.33,1.12
+        1,b2,T,3,10,0.80,1.11
+        1,b3,F,4,10,0.43,0.87
+
+        """,
+      stderr: """
+        Note: (scale 1) Versions that are only weakly linked to a: b. Compare their students with others
+              cautiously, or add more shared questions.
+        Note: (scale 1) Questions with fewer than 50 answers: 7 of 7. Their numbers are rough, and the error
+              bars don't allow for that.
+        Note: (scale 1) Versions where a wrong option is more popular than the key on most questions: b.
+              Check their keys.
+
+        """,
+    }
+  })
+}
+
 test "control characters in the input never reach the terminal" with scenarios {
   with_tool(() => {
     write_miskeyed_quiz()

@@ -1,8 +1,10 @@
 import ./calibration
 import ./choices
+import ./gradebook { Gradebook, Response, Sitting }
 import ./handmade
 import ./input { Responses }
-import ./synthetic { Class, even_pool }
+import ./scales { Scale }
+import ./synthetic { Class, TrueQuestion, even_pool }
 
 // Versions X, Y and Z, which all ask the same easy questions. It has nothing to warn of.
 fn sound_results(students_in_z: Int = 50) -> Calibration {
@@ -52,6 +54,107 @@ test "a note warns of a key that's outvoted on most questions" {
     "On most questions a wrong option is more popular than the key. Check that the key is for "
       + "this quiz and that its rows haven't slipped.",
   )
+}
+
+const reversed_start =
+  "Versions where a wrong option is more popular than the key on most questions"
+
+test "a version is named when its own true-or-false keys are reversed, and not otherwise" {
+  (seed, is_reversed) = (each(0..10), each(false, true))
+  own = even_pool(15, -1.5, 0.0)
+  var pool =
+    (own + even_pool(5, -1.5, 0.0) + own).map(sound => TrueQuestion { ..sound, wrong: "B" })
+  if is_reversed {
+    for edit question in pool[20..] { swap(edit question.right, edit question.wrong) }
+  }
+
+  var class = Class.new(pool, seed)
+  class.sit("a", 60, 0, 20)
+  class.sit("b", 60, 15, 35)
+  found = notes(calibration.calibrate(Responses { book: class.book, unshown_rows: 0 }))
+  expect note_starting(reversed_start, found)
+    == if is_reversed { "{reversed_start}: b. Check their keys." } else { "" }
+}
+
+// The rest of the note that has these words, or nothing if there isn't one.
+fn note_starting(start: Str, printed: Str) -> Text {
+  (_, some(rest)) = unwrapped(printed).cut_text(start) else return ""
+  "{start}{rest.cut_text(" Note: ").0}"
+}
+
+table Answer | cell: Str? {
+  unshown    | none
+  key        | "A"
+  wrong      | "B"
+  also_wrong | "C"
+  blank      | ""
+}
+
+table Version | cell: Str | label: Str {
+  unnamed     | ""        | "(unnamed)"
+  x           | "X"       | "X"
+  y           | "Y"       | "Y"
+}
+
+// Students who all gave the same answers to a pool of four questions.
+data Clique { version: Version, copies: Copies, answers: [Answer; 4] }
+type Copies = Int where 1 <= it <= 12
+type Cliques = List<Clique> where it.size <= 10
+
+// The results for each of the class's scales, as if it were the only one.
+fn results_by_scale(cliques: Cliques) -> List<Calibration> {
+  var book = Gradebook.new(Map.of_pairs(List.filled_by(4, i => ("q{i}", "A"))))
+  for i, clique in cliques {
+    for twin in 0..clique.copies {
+      for question, answer in clique.answers {
+        book.record(Response {
+          student: "{i}.{twin}",
+          version: clique.version.cell,
+          question: "q{question}",
+          answer: answer.cell else continue,
+        })
+      }
+    }
+  }
+
+  results = calibration.calibrate(Responses { book, unshown_rows: 0 })
+  results.scales.map(calibrated => Calibration { ..results, scales: [calibrated] })
+}
+
+fn students_of(version: Version, scale: Scale) -> List<Sitting> {
+  scale.sittings.filter(sitting => sitting.version == version.cell)
+}
+
+// A slow model of the check of one version's key.
+fn fails_key_check(students: [Sitting]) -> Bool {
+  marks = students.flat_map(sitting => sitting.marks)
+  var answered = 0, outvoted = 0
+  for question in 0..4 {
+    given = marks.filter(mark => mark.question == question).map(mark => mark.answer)
+    for_key = given.count(answer => answer == "A")
+    if not given.is_empty() { answered += 1 }
+    if ["B", "C"].any(wrong => given.count(answer => answer == wrong) > for_key) { outvoted += 1 }
+  }
+
+  outvoted > answered - outvoted
+}
+
+test "just the versions whose own students outvote the key are named" (cliques: Cliques) {
+  for results in results_by_scale(cliques) {
+    scale = results.scales[0].scale
+    present = Version.all.filter(version => not students_of(version, scale).is_empty())
+    names = present
+      .filter(version => students_of(version, scale).size >= 10)
+      .filter(version => fails_key_check(students_of(version, scale)))
+      .sorted_by(version => -students_of(version, scale).size)
+      .map(version => version.label)
+    expect note_starting(reversed_start, notes(results))
+      == if present.size < 2 or names.is_empty() {
+        ""
+      } else {
+        "{reversed_start}: {names.join(", ")}. Check their keys."
+      }
+  }
 }
 
 test "a note counts the questions with fewer than 50 answers" {

@@ -21,9 +21,6 @@ The spec leaves these open. Each says what the program does today.
   them on one scale with no warning.
 - **Should a question with no weight link two versions?** It does, since it's shared. If it's the
   only link, their gap can be far off, and a note calls the link weak.
-- **Should each version's key be checked as a whole?** Only a scale's is. If one version's own
-  true-or-false keys are all reversed, its students can be ranked upside down with nothing flagged.
-  A note for each version would catch most of that, but would also fire on versions that are hard.
 
 ## Rules that must always hold
 1. A question that I wasn't shown is never counted as wrong.
@@ -60,6 +57,9 @@ The spec leaves these open. Each says what the program does today.
   least 5 right and 5 wrong answers.
 - A note warns of a link error above 0.25, of questions with fewer than 50 answers, of a fit that
   didn't converge, and of a key that's outvoted on most questions.
+- On a scale with several versions, a note names each one with 10 or more students there among whom
+  a wrong option, other than a blank, is more popular than the key on more than half of the
+  questions that they have a counted answer for. A very hard version may be named.
 - Ability levels are checked from -3 to 3, in steps of 0.5.
 - In the `suspects` and `options` exports, a cell that a spreadsheet would run as a formula gets a
   leading `'`. The other exports keep ids exact.

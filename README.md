@@ -62,7 +62,9 @@ exit code.
 - **Suspect questions** have a likely wrong key, a key that nobody chose or a possible second answer,
   or are backwards or flat. In simulations it named 9 in 10 wrong keys from 100 answers, and 6 in 10
   from 25, so "None found" says less about a small class. If most of a version's key is wrong, it may
-  rank that version's students upside down, and flag the sound questions or none.
+  rank that version's students upside down, and flag the sound questions or none. So a note names
+  each version of 10 or more students in which a wrong option is more popular than the key on most
+  questions. A very hard version may be named too.
 - **Poorly measured levels** are `poor: pool` if even the whole pool would leave too large an error,
   and `poor: quiz` if only a quiz with an average share of each question would.
 - **Link error** is roughly how far a version could be off from the largest one.
@@ -117,6 +119,7 @@ Only tested:
   in a large class. With 30 or more students to a version, it doesn't penalize a harder one. It
   hasn't been compared with other software or tried on real data.
 - Who chose each option, and their abilities on the other questions.
+- Which versions are named for their keys, against a slow model.
 - Which levels are flagged, the link errors, and the order of the scales and the rows.
 - That very large files finish in time. Thousands of versions that also share thousands of questions
   still take minutes.

@@ -17,6 +17,11 @@ pub fn Population.name(self) -> Text {
   }
 }
 
+// True unless it's the one that the small versions share.
+pub fn Population.is_large_version(self) -> Bool {
+  @versions.size == 1 and @members.size >= least_students
+}
+
 // Returns a population for each version, largest first, except that the small ones share one.
 pub fn of(scale: Scale) -> List<Population> {
   var by_version = Map<Text, List<Size>>()

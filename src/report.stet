@@ -73,6 +73,14 @@ fn scale_warnings(calibrated: CalibratedScale) -> List<Text> {
     )
   }
 
+  outvoted = calibrated.outvoted_versions()
+  if not outvoted.is_empty() {
+    warnings.push(
+      "Versions where a wrong option is more popular than the key on most questions: "
+        + "{name_list(outvoted)}. Check their keys."
+    )
+  }
+
   warnings
 }
 

@@ -76,6 +76,24 @@ test "a version is named when its own true-or-false keys are reversed, and not o
     == if is_reversed { "{reversed_start}: b. Check their keys." } else { "" }
 }
 
+test "versions of 10 or more are named as in their table, and small ones never are" {
+  var class = Class.new(List.filled(2, TrueQuestion {
+    sharpness: 1.0,
+    difficulty: 0.0,
+    right: "B",
+    wrong: "B",
+  }))
+
+  for (version, count) in [("Z\u{1b}", 10), ("", 10), ("small", 9), ("tiny", 8), ("Y", 12)] {
+    class.sit(version, count, 0, 2)
+  }
+
+  results = calibration.calibrate(Responses { book: class.book, unshown_rows: 0 })
+  expect note_starting(reversed_start, notes(results))
+    == "{reversed_start}: Y, (unnamed), {printf.replace_control_chars("Z\u{1b}")}. Check their keys."
+  expect notes(results).contains("On most questions a wrong option is more popular than the key.")
+}
+
 // The rest of the note that has these words, or nothing if there isn't one.
 fn note_starting(start: Str, printed: Str) -> Text {
   (_, some(rest)) = unwrapped(printed).cut_text(start) else return ""

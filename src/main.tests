@@ -298,6 +298,24 @@ test "a version whose own keys are reversed is named, and no number changes" wit
   })
 }
 
+test "small versions are compared with a warning, after the scale's other notes" with scenarios {
+  with_tool(() => {
+    rows = "student,version,question,answer\nann,x,q1,A\nann,x,q2,B\nbob,x,q1,A\nbob,x,q2,C\n"
+      + "cy,y,q2,B\ncy,y,q3,C\ndi,y,q2,A\ndi,y,q3,A\n"
+    printed = run_command("- key", input: rows)
+    expect printed.exit_code == 0
+      and printed.stdout.lines()[2..7] == [
+        "SCALE 1: 4 students, 3 questions",
+        "Note: Questions with fewer than 50 answers: 3 of 3. Their numbers are rough, and the error bars",
+        "      don't allow for that.",
+        "Note: Versions with fewer than 10 students: 2. They're fitted as one group, so compare cautiously.",
+        "",
+      ]
+    expect has_row(printed.stdout, "ann x 2 2 0.46 0.86 -1.23 2.15")
+    expect has_row(printed.stdout, "di y 0 2 -0.71 0.80 -2.28 0.85")
+  })
+}
+
 test "control characters in the input never reach the terminal" with scenarios {
   with_tool(() => {
     write_miskeyed_quiz()

@@ -175,6 +175,22 @@ test "just the versions whose own students outvote the key are named" (cliques: 
   }
 }
 
+const small_start = "Versions with fewer than 10 students"
+
+test "small versions are never compared without a note that counts them" (cliques: Cliques) {
+  for results in results_by_scale(cliques) {
+    small =
+      Version.all.count(version => 0 < students_of(version, results.scales[0].scale).size < 10)
+    expected = if small < 2 {
+      ""
+    } else {
+      "{small_start}: {small}. They're fitted as one group, so compare cautiously."
+    }
+
+    expect note_starting(small_start, notes(results)) == expected
+  }
+}
+
 test "a note counts the questions with fewer than 50 answers" {
   expect_only_note(
     sound_results(students_in_z: 49),

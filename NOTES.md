@@ -12,10 +12,6 @@ The spec leaves these open. Each says what the program does today.
 - **What does a question count for when stronger students do worse on it?** The model would lower
   the estimate of whoever gave the key's answer, which in effect changes the key. So it's still
   marked by the key, but it has no weight in the ability estimates.
-- **Should versions with fewer than 10 students be compared at all?** They're fitted as one
-  population, with no link error or warning between them. With 9 students and 45 questions each, 5
-  of them shared, a much harder version costs about 0.25, which bends rule 6, and half of a real gap
-  between the groups is lost. They could get a warning, or a population each.
 - **Should the `version` column be required?** It isn't. Without it, about 0.7 of a real gap of 0.9
   between two groups is lost in a large pool, and one student who took two unrelated versions puts
   them on one scale with no warning.
@@ -60,6 +56,9 @@ The spec leaves these open. Each says what the program does today.
 - On a scale with several versions, a note names each one with 10 or more students there among whom
   a wrong option, other than a blank, is more popular than the key on more than half of the
   questions that they have a counted answer for. A very hard version may be named.
+- Versions with fewer than 10 students on a scale are fitted as one group, where a much harder one
+  can cost its students about 0.25, which bends rule 6. If there are two or more, a note counts them.
+- Those two notes follow a scale's others, in that order.
 - Ability levels are checked from -3 to 3, in steps of 0.5.
 - In the `suspects` and `options` exports, a cell that a spreadsheet would run as a formula gets a
   leading `'`. The other exports keep ids exact.

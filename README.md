@@ -67,7 +67,9 @@ exit code.
   questions. A very hard version may be named too.
 - **Poorly measured levels** are `poor: pool` if even the whole pool would leave too large an error,
   and `poor: quiz` if only a quiz with an average share of each question would.
-- **Link error** is roughly how far a version could be off from the largest one.
+- **Link error** is roughly how far a version could be off from the largest one. Versions with
+  fewer than 10 students are fitted as one group, so no link error shows how far off they are from
+  each other, and a harder one can cost its students about 0.2. A note warns of that.
 
 ## What's proved and what's tested
 A *sitting* is one student's answers to one version. The proofs take the claims of Stet's libraries
@@ -119,7 +121,7 @@ Only tested:
   in a large class. With 30 or more students to a version, it doesn't penalize a harder one. It
   hasn't been compared with other software or tried on real data.
 - Who chose each option, and their abilities on the other questions.
-- Which versions are named for their keys, against a slow model.
+- Which versions are named for their keys or counted as small, against a slow model.
 - Which levels are flagged, the link errors, and the order of the scales and the rows.
 - That very large files finish in time. Thousands of versions that also share thousands of questions
   still take minutes.

@@ -4,7 +4,7 @@
 import ./scales { Scale }
 
 // A version with fewer students than this can't support a mean and a spread of its own.
-const least_students = 10
+pub const least_students = 10
 
 // `members` are positions in the scale's sittings.
 pub data Population { versions: List<Text>, members: List<Size> }

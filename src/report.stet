@@ -5,6 +5,7 @@ import unicode/wrapping
 import ./calibration { CalibratedScale, Calibration }
 import ./coverage { Level, Verdict }
 import ./gradebook { Question }
+import ./populations { least_students }
 import ./suspects { Suspicion }
 import ./tables { Table }
 
@@ -78,6 +79,13 @@ fn scale_warnings(calibrated: CalibratedScale) -> List<Text> {
     warnings.push(
       "Versions where a wrong option is more popular than the key on most questions: "
         + "{name_list(outvoted)}. Check their keys."
+    )
+  }
+
+  if calibrated.populations.first_where(group => group.versions.size > 1) is some(pooled) {
+    warnings.push(
+      "Versions with fewer than {least_students} students: {pooled.versions.size}. They're fitted "
+        + "as one group, so compare cautiously."
     )
   }
 

@@ -191,6 +191,16 @@ test "small versions are never compared without a note that counts them" (clique
   }
 }
 
+test "the notes about versions come last, with the keys first" {
+  var class = Class.new(even_pool(2, 8.0, 9.0))
+  for (version, count) in [("X", 10), ("Y", 9), ("Z", 9)] { class.sit(version, count, 0, 2) }
+  results = calibration.calibrate(Responses { book: class.book, unshown_rows: 0 })
+  expect unwrapped(text(results, 0.5)).contains(
+    "allow for that. Note: {reversed_start}: X. Check their keys. Note: {small_start}: 2. They're "
+      + "fitted as one group, so compare cautiously. Suspect questions"
+  )
+}
+
 test "a note counts the questions with fewer than 50 answers" {
   expect_only_note(
     sound_results(students_in_z: 49),

@@ -1,22 +1,7 @@
 # Notes
 
 ## Open questions
-The spec leaves these open. Each says what the program does today.
-
-- **Does an empty answer mean "skipped" or "not shown"?** Exports use it for both. It isn't counted,
-  so that a question that wasn't shown can't be marked wrong. `--blank-is-wrong` counts it.
-- **Does a student who takes two versions link them?** No, since the spec allows only shared
-  questions to. That student gets an estimate for each version.
-- **Which attempt counts when a student answers a question twice in one version?** Neither. The
-  file is refused.
-- **What does a question count for when stronger students do worse on it?** The model would lower
-  the estimate of whoever gave the key's answer, which in effect changes the key. So it's still
-  marked by the key, but it has no weight in the ability estimates.
-- **Should the `version` column be required?** It isn't. Without it, about 0.7 of a real gap of 0.9
-  between two groups is lost in a large pool, and one student who took two unrelated versions puts
-  them on one scale with no warning.
-- **Should a question with no weight link two versions?** It does, since it's shared. If it's the
-  only link, their gap can be far off, and a note calls the link weak.
+None.
 
 ## Rules that must always hold
 1. A question that I wasn't shown is never counted as wrong.
@@ -37,17 +22,22 @@ The spec leaves these open. Each says what the program does today.
   two characters. Other answers, names, markers and real answers have to match exactly.
 - `--exact-case` doesn't change which answers look like `NA`.
 - A key is refused if a marker would count as one of its answers.
+- A blank answer isn't counted, unless `--blank-is-wrong` is given.
 - A blank marker leaves out every blank answer, even with `--blank-is-wrong`.
 - An answer that `--not-shown` and `--real-answer` both name is left out.
 - An answer to a question that isn't in the key is refused, and so is a question that's in it twice.
+- A second attempt at a question, by one student in one version, is refused.
 - A row that's left out as blank or not shown isn't a repeat, and its question needn't be in the key.
 - Only counted answers link students. A version's name doesn't, so one version can be on two scales.
+- A shared student is no link. A student who takes two versions gets an estimate for each, and
+  counts as two in the totals.
+- The `version` column is optional. Without it, all of a student's rows are one version's.
 - Scales are numbered from the largest. Students keep the file's order, and questions the key's.
-- A student who takes two versions counts as two in the totals.
 - Only shared questions place a named version on the scale. Its own aren't assumed to be like others'.
 - The same answers earn the same estimate in any version of a scale.
 - A question with a sharpness below 0.1 has no difficulty.
-- A suspect question keeps its weight, unless its sharpness is zero or less.
+- A suspect question keeps its weight, unless it's backwards, with a sharpness of zero or less. Then
+  it has no weight in the abilities, but it's still marked by the key and still links versions.
 - A question gets only its most telling concern. A likely wrong key or a second answer needs 5 strong
   students behind it, and an unchosen key needs 20 answers. Flat means a sharpness below 0.3, with at
   least 5 right and 5 wrong answers.

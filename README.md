@@ -32,8 +32,12 @@ reads the responses from standard input.
 | key | `question`, `answer` | One for each question |
 
 A shared question has to have the same name and option labels in every version, so undo any shuffling
-of options first. Name the versions if they went to different kinds of student. Otherwise the fit
-takes everyone for one population, and understates the gap between the groups.
+of options first.
+
+Without a `version` column, the fit takes everyone for one population. If the versions went to
+different kinds of student, that understates the gap between them: in a large pool, about 0.7 of a
+real gap of 0.9 is lost. All of a student's rows are also taken for one quiz, so one student who took
+two unrelated versions puts them on one scale, with no warning.
 
 Exports often have `NA` or the like for a question that wasn't shown. So the responses are refused at
 the first `NA`, `N/A`, `#N/A`, `NULL` or `NaN`, in any case, unless it's exactly its own question's

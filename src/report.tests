@@ -175,6 +175,20 @@ test "just the versions whose own students outvote the key are named" (cliques: 
   }
 }
 
+test "it takes one wrong option to outvote a version's key, and not several together" {
+  (for_key, is_named) = each((4, true), (5, false))
+  groups: [(Version, Copies, Answer)] = [
+    (:x, for_key, :key),
+    (:x, 5, :wrong),
+    (:x, 5, :also_wrong),
+    (:y, 10, :key),
+  ]
+  cliques =
+    groups.map(((version, copies, answer)) => Clique { version, copies, answers: [answer; 4] })
+  expect note_starting(reversed_start, notes(results_by_scale(cliques)[0]))
+    == if is_named { "{reversed_start}: X. Check their keys." } else { "" }
+}
+
 const small_start = "Versions with fewer than 10 students"
 
 test "small versions are never compared without a note that counts them" (cliques: Cliques) {

@@ -40,9 +40,9 @@ real gap of 0.9 is lost. All of a student's rows are also taken for one quiz, so
 two unrelated versions puts them on one scale, with no warning.
 
 Exports often have `NA` or the like for a question that wasn't shown. So the responses are refused at
-the first `NA`, `N/A`, `#N/A`, `NULL` or `NaN`, in any case, unless it's exactly its own question's
-key, a `--not-shown` marker or a `--real-answer`. Other markers, such as `-`, can't be recognized,
-and count as wrong answers unless you give them to `--not-shown`.
+the first `NA`, `N/A`, `#N/A`, `NULL` or `NaN`, in any mix of cases, unless it's exactly its own
+question's key, a `--not-shown` marker or a `--real-answer`. Other markers, such as `-`, can't be
+recognized, and count as wrong answers unless you give them to `--not-shown`.
 
 | Option | What it does |
 |-|-|
@@ -66,14 +66,14 @@ exit code.
 - **Suspect questions** have a likely wrong key, a key that nobody chose or a possible second answer,
   or are backwards or flat. In simulations it named 9 in 10 wrong keys from 100 answers, and 6 in 10
   from 25, so "None found" says less about a small class. If most of a version's key is wrong, it may
-  rank that version's students upside down, and flag the sound questions or none. So a note names
-  each version of 10 or more students in which a wrong option is more popular than the key on most
-  questions. A very hard version may be named too.
+  rank that version's students upside down, and flag the sound questions or none. So on a scale
+  with several versions, a note names each one of 10 or more students in which a wrong option is more
+  popular than the key on most questions. A very hard version may be named too.
 - **Poorly measured levels** are `poor: pool` if even the whole pool would leave too large an error,
   and `poor: quiz` if only a quiz with an average share of each question would.
 - **Link error** is roughly how far a version could be off from the largest one. Versions with
   fewer than 10 students are fitted as one group, so no link error shows how far off they are from
-  each other, and a harder one can cost its students about 0.2. A note warns of that.
+  each other, and a harder one can cost its students about 0.2. A note warns if there are two or more.
 
 ## What's proved and what's tested
 A *sitting* is one student's answers to one version. The proofs take the claims of Stet's libraries
@@ -85,7 +85,7 @@ Proved:
   one mark, and the counts of right and wrong answers to a question are those of its marks. A right
   answer is never left out as not shown, with or without `--exact-case`.
 - **An `NA` or the like is never marked wrong** unless it was given as a real answer. That covers
-  the five spellings above, in any case.
+  the five spellings above, in any mix of cases.
 - **Valid files are accepted.** Once the CSV and header have been read, responses are refused only
   for a row with no student or question, an answer that's repeated or isn't in the key, an `NA` or
   the like that's neither the key nor named by an option, or having nothing to count. A key is

@@ -1,11 +1,15 @@
 # Notes
 
 ## Open questions
-None.
+- Should a bank keep how sure its numbers are? Its five columns don't, so the standard errors for
+  drift take them as exact, and a bank from a small class raises more false alarms in a large one.
+- Should a banked question be called flat or backwards by this term's answers? Today those two checks
+  use its banked sharpness, since it keeps its numbers.
 
 ## Rules that must always hold
 1. A question that I wasn't shown is never counted as wrong.
-2. Versions with no chain of shared questions are never put on one scale.
+2. Versions with no chain of shared questions are never put on one scale. The questions of one bank
+   scale count as chained together.
 3. I get a finite estimate and error bar, even with a perfect or a zero score.
 4. A suspect key is flagged, and never changed. Answers are marked by the key as it was given.
 5. Giving the key's answer never lowers my estimate, for the same fitted questions.
@@ -13,6 +17,9 @@ None.
 7. An `NA` or the like never counts against me unless the person running it said that it's a real
    answer.
 8. A right answer is never left out as not shown, with or without `--exact-case`.
+9. If I answered only banked questions, my estimate and error bar come from my answers and the bank
+   alone, whoever else is in the file.
+10. A banked question's scale, key and numbers never change, however many terms it's carried through.
 
 ## Other rules
 - Spaces around a cell, a marker or a real answer are ignored, and so is the case of a column's
@@ -32,7 +39,9 @@ None.
 - A shared student is no link. A student who takes two versions gets an estimate for each, and
   counts as two in the totals.
 - The `version` column is optional. Without it, all of a student's rows are one version's.
-- Scales are numbered from the largest. Students keep the file's order, and questions the key's.
+- A bank's scale keeps its number. The others are numbered after the bank's highest, from the largest.
+  Those with students are printed in order of number. Students keep the file's order, and questions
+  the key's.
 - Only shared questions place a named version on the scale. Its own aren't assumed to be like others'.
 - The same answers earn the same estimate in any version of a scale.
 - A question with a sharpness below 0.1 has no difficulty.
@@ -52,3 +61,24 @@ None.
 - Ability levels are checked from -3 to 3, in steps of 0.5.
 - In the `suspects` and `options` exports, a cell that a spreadsheet would run as a formula gets a
   leading `'`. The other exports keep ids exact.
+
+## The bank
+- `--csv bank` prints the given bank's rows first, in order, with their five cells as written, less
+  any spaces around them. Other columns are dropped.
+- Then, by scale and in the key's order, comes each other question that has 50 or more answers, isn't
+  suspect, and is within the limits before it's rounded to four decimals.
+- The limits are a difficulty from -20 to 20, and a sharpness from 0.1 to 20.
+- A bank is refused for an empty cell, a repeated question, a number outside the limits, a scale that
+  isn't a positive whole number in digits, or a key that differs from the key file's as an answer.
+- A header alone is an empty bank, which is the same as none. A banked question needn't be in the key.
+- Responses that chain two bank scales together are refused.
+- Students with a chain to a banked question are on its scale, which keeps its origin and unit. New
+  questions, and each version's mean and spread, are fitted around the banked questions' numbers.
+- With a bank that isn't empty, each scale's first note says whether it's the bank's.
+- On a bank's scale, the report always has the versions table, link errors measure from the bank, the
+  note on few answers counts only new questions, and the pool includes the scale's unanswered banked
+  questions that are in the key.
+- Drift is judged among a scale's banked questions with 50 or more answers, if there are at least
+  three. One whose difficulty has moved, less their median move, by more than both 0.5 and three
+  standard errors is easier or harder than banked. Those are the least telling concerns, in that
+  order, and the question keeps its numbers and its weight.

@@ -1,6 +1,7 @@
 // Runs each stage of the analysis on each scale, and keeps the results together.
 import parallel
 import ./ability { Estimate }
+import ./bank { Difficulty, Sharpness }
 import ./choices { Choices }
 import ./coverage { Level }
 import ./fit { Fit }
@@ -8,7 +9,7 @@ import ./gradebook { Gradebook }
 import ./input { Responses }
 import ./links
 import ./populations { Population }
-import ./scales { Scale }
+import ./scales { Scale, enough_answers }
 import ./suspects { Suspicion }
 
 pub data CalibratedScale {
@@ -68,6 +69,22 @@ pub fn CalibratedScale.suspects(self) -> List<(Size, Suspicion)> {
   }
 
   found.sort_by(((_, suspicion)) => Int(suspicion.concern))
+  found
+}
+
+// Returns the position and the numbers of each question that's ready to join the bank.
+pub fn CalibratedScale.bankable(self) -> List<(Size, Difficulty, Sharpness)> {
+  suspect = Set.of(@suspects().map(((question, _)) => question))
+  var found = List<(Size, Difficulty, Sharpness)>()
+  for question, tally in @scale.tallies() {
+    if tally.shown() < enough_answers or suspect.has(question) { continue }
+
+    curve = @fit.curves[question]
+    difficulty = Difficulty.of(curve.difficulty() else continue) else continue
+    sharpness = Sharpness.of(curve.sharpness) else continue
+    found.push((question, difficulty, sharpness))
+  }
+
   found
 }
 

@@ -10,6 +10,7 @@ pub table Contents | has_student_answers: Bool {
   options          | true
   levels           | false
   versions         | false
+  bank             | false
 }
 
 fn table_of(contents: Contents, calibrated: CalibratedScale, max_error: F64) -> Table {
@@ -20,6 +21,7 @@ fn table_of(contents: Contents, calibrated: CalibratedScale, max_error: F64) -> 
     :options => tables.options(calibrated)
     :levels => tables.levels(calibrated.levels(max_error))
     :versions => tables.versions(calibrated)
+    :bank => tables.bankable(calibrated)
   }
 }
 

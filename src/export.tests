@@ -1,4 +1,7 @@
+import ./curve { Curve }
 import ./handmade
+import ./input { Responses }
+import ./synthetic { TrueQuestion, one_version }
 
 fn exported(contents: Contents) -> Text { text(contents, handmade.results(), 0.7).trim_end() }
 
@@ -62,4 +65,23 @@ test "each scale's rows have its number, under one header" {
   results.scales.push(results.scales[0])
   expect text(:versions, results, 0.5).lines().map(line => line[..3]).join(" ")
     == "sca 1,X 1,Y 2,X 2,Y"
+}
+
+expect exported(:bank) == "scale,question,key,difficulty,sharpness"
+
+test "a question is only banked if its numbers are within the limits" {
+  (difficulty, sharpness, row) = each(
+    (20.0, 0.1, "1,q0,A,20.0000,0.1000"),
+    (-20.0, 20.0, "1,q0,A,-20.0000,20.0000"),
+    (20.001, 1.0, ""),
+    (-20.001, 1.0, ""),
+    (0.0, 0.099, ""),
+    (0.0, 20.001, ""),
+  )
+
+  // Everyone gets it right, so it's never called flat.
+  book = one_version([TrueQuestion { sharpness, difficulty, wrong: "A" }], 50).book
+  var results = calibration.calibrate(Responses { book, unshown_rows: 0 })
+  results.scales[0].fit.curves[0] = Curve { sharpness, intercept: -sharpness * difficulty }
+  expect text(:bank, results, 0.5).lines()[1..].join("\n") == row
 }

@@ -426,3 +426,45 @@ test "a reader that goes away ends the tool with 141" with scenarios {
     expect process.wait_for_exit(1m) == 141
   })
 }
+
+// Each entry has a question, and a letter for the answer of each student who was shown it.
+fn class_rows(version: Str, questions: [(Str, Text)]) -> Text {
+  var rows = ""
+  for (question, answers) in questions {
+    for student, answer in answers.char_list() {
+      rows += "s{student},{version},{question},{answer}\n"
+    }
+  }
+
+  rows
+}
+
+const responses_header = "student,version,question,answer\n"
+const bank_header = "scale,question,key,difficulty,sharpness\n"
+const first_term_key = "n1,A\nn2,B\nn3,A\nn4,D\nn5,A\nn6,B\n"
+
+// n3 has the wrong key, n5 has 50 answers, and n6 has 49.
+fn first_term_rows() -> Text {
+  class_rows("w", [
+    ("n1", "BAACAAAAADADCAAAAAAAAAAAAAAAAAAAADAABABBCAAAAAABAAADAAAAAAAA"),
+    ("n2", "CABDBBABCBCBCBBBABDDBBBADDDBBBABBBABDBABABCDABBABBAABCBBBBBB"),
+    ("n3", "BCCCCACCDCCADCCACCCBCCDCCBBCCCCCCCDCCCCCBCCDCCCCCBCDACCCDCBD"),
+    ("n4", "DABBDDDBDDDCCABCCDDABDADBBDDADCBCBDBBDDDDABBBDDDDDDCACBBADAC"),
+    ("n5", "ACCAAABAAAACDAACBAACAAAABCAAAADAAAAABBAAAAAAAAABAA"),
+    ("n6", "BDBBBCABCBBBCCBDCBBDCBBDDACBDACBCDAACBBBABABDBBBA"),
+  ])
+}
+
+fn first_term_bank(scale: Int) -> Text {
+  ["n1,A,-2.9076,0.5013", "n2,B,-0.2587,1.3578", "n4,D,0.4460,0.6651", "n5,A,-0.9304,1.3769"]
+    .map(row => "{scale},{row}\n")
+    .join("")
+}
+
+test "the sound questions with 50 or more answers are banked" with scenarios {
+  with_tool(() => {
+    write_file("key", "question,answer\n{first_term_key}")
+    printed = run_command("- key --csv bank", input: responses_header + first_term_rows())
+    expect printed.exit_code == 0 and printed.stdout == bank_header + first_term_bank(1)
+  })
+}

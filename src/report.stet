@@ -6,13 +6,11 @@ import ./calibration { CalibratedScale, Calibration }
 import ./coverage { Level, Verdict }
 import ./gradebook { Question }
 import ./populations { least_students }
+import ./scales { enough_answers }
 import ./suspects { Suspicion }
 import ./tables { Table }
 
 const page_width = 100
-
-// With fewer answers than this, a question's curve owes much to the priors.
-const enough_answers = 50
 
 fn name_list(names: [Text]) -> Text { printf.replace_control_chars(names.join(", ")) }
 

@@ -17,6 +17,9 @@ pub type Scale { pub readonly questions: List<Question>, pub readonly sittings: 
     every j in 0..i { @questions[i].name != @questions[j].name }
   }
 
+// With fewer answers than this, a question's curve owes much to the priors.
+pub const enough_answers = 50
+
 pub data Tally { right: Int = 0, wrong: Int = 0 }
 
 pub fn Tally.shown(self) -> Int { @right + @wrong }

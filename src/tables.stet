@@ -12,9 +12,11 @@ fn columns(labels: Str, numbers: Str) -> List<Column> {
     + numbers.words().map(name => Column { name, is_number: true })
 }
 
-pub fn decimal(number: F64) -> Text {
-  text = number.to_fixed(2)
-  if text == "-0.00" { "0.00" } else { text }
+const signed_zero = ascii_set("-0.")
+
+pub fn decimal(number: F64, places: Int = 2) -> Text {
+  text = number.to_fixed(places)
+  if text.trim_chars(signed_zero).is_empty() { text.trim_prefix("-") } else { text }
 }
 
 fn decimal_or_blank(number: F64?) -> Text { number.map(value => decimal(value)) else "" }
@@ -54,6 +56,17 @@ pub fn questions(calibrated: CalibratedScale) -> Table {
   }
 
   Table { columns: columns("question key", "right shown difficulty sharpness"), rows }
+}
+
+// The rows that this scale adds to the bank.
+pub fn bankable(calibrated: CalibratedScale) -> Table {
+  var rows = List<List<Text>>()
+  for (i, difficulty, sharpness) in calibrated.bankable() {
+    question = calibrated.scale.questions[i]
+    rows.push([question.name, question.key, decimal(difficulty, 4), decimal(sharpness, 4)])
+  }
+
+  Table { columns: columns("question key", "difficulty sharpness"), rows }
 }
 
 pub fn versions(calibrated: CalibratedScale) -> Table {
@@ -135,6 +148,8 @@ pub fn levels(measured: [Level]) -> Table {
 }
 
 test decimal {
-  -0.004 => "0.00"
-  -1.256 => "-1.26"
+  -0.004      => "0.00"
+  -1.256      => "-1.26"
+  -0.00004, 4 => "0.0000"
+  -0.004, 4   => "-0.0040"
 }

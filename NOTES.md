@@ -69,7 +69,8 @@
   suspect, and is within the limits before it's rounded to four decimals.
 - The limits are a difficulty from -20 to 20, and a sharpness from 0.1 to 20.
 - A bank is refused for an empty cell, a repeated question, a number outside the limits, a scale that
-  isn't a positive whole number in digits, or a key that differs from the key file's as an answer.
+  isn't a positive whole number, or a key that differs from the key file's as an answer.
+- A scale's number is written without a decimal point, and has to be below 2^63.
 - A header alone is an empty bank, which is the same as none. A banked question needn't be in the key.
 - Responses that chain two bank scales together are refused.
 - Students with a chain to a banked question are on its scale, which keeps its origin and unit. New

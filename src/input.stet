@@ -25,7 +25,7 @@ fn Notation.may_be_forgotten_marker(self, answer: Str) -> Bool {
 
 // A single letter is usually an option's label, in either case. Longer answers keep their case,
 // since "Co" and "CO" may be different options.
-fn Notation.normalize(self, answer: Str) -> Text {
+pub fn Notation.normalize(self, answer: Str) -> Text {
   claim result == as_answer(answer, self)
 
   if @exact_case { return answer }
@@ -166,7 +166,7 @@ pub fn read_responses(text: Str, key: Map<Text, Text>, notation: Notation) -> Re
 
 // The rest says what the rows of a file mean, for the claims above.
 
-spec fn as_answer(cell: [u8], notation: Notation) -> [u8] {
+pub spec fn as_answer(cell: [u8], notation: Notation) -> [u8] {
   if notation.exact_case { return cell }
   [code] = utf8_chars(cell) else return cell
   number = u32.of(code) else return cell

@@ -26,6 +26,8 @@ pub type Bank { pub readonly entries: Map<Text, Entry> }
 
 pub fn Bank.empty() -> Bank { Bank { entries: Map() } }
 
+pub fn Bank.scale_of(self, question: Str) -> ScaleNumber? { @entries.get(question)?.scale }
+
 fn read_entry(rows: Sheet, question: Str) -> Entry {
   if columns.first_where(column => rows.cell(column).is_empty()) is some(column) {
     fail rows.problem("the {column} of question {question} is empty")

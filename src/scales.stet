@@ -1,6 +1,7 @@
 // Splits a gradebook into the parts that can each be put on one scale.
 import graph
-import ./gradebook { Gradebook, Mark, Question, Sitting, has_answered }
+import ./bank { Bank, ScaleNumber }
+import ./gradebook { Gradebook, Mark, Question, Sitting }
 
 // Sittings that are linked by a chain of shared questions, and the questions that they answered.
 // Only this module can make or change one, so no later stage can join two or alter a key in one.
@@ -48,25 +49,56 @@ pub fn Scale.tallies(self) -> List<Tally> {
   tallies
 }
 
-// True if no question was answered both by one of `members` and by a sitting outside them. Two
-// sittings have no chain of shared questions exactly when such a set holds just one of them.
-spec fn is_isolated(sittings: [Sitting], members: Set<Int>) -> Bool {
+// What two sittings can share. All the questions of one bank scale count as one.
+type Link = question(Size) | bank_scale(ScaleNumber)
+
+// Returns the link that each question makes.
+fn links_of(questions: [Question], bank: Bank) -> List<Link> {
+  claim result.size == questions.size
+  claim every i, one in questions {
+    every j, other in questions {
+      (result[i] == result[j])
+        == (i == j
+          or (bank.scale_of(one.name) is some(scale) and bank.scale_of(other.name) == scale))
+    }
+  }
+
+  List.filled_by(questions.size, i => {
+    if bank.scale_of(questions[i].name) is some(scale) {
+      Link.bank_scale(scale)
+    } else {
+      Link.question(i)
+    }
+  })
+}
+
+spec fn has_link(sitting: Sitting, link: Link, links: [Link]) -> Bool {
+  any mark in sitting.marks { links.get(mark.question) == link }
+}
+
+spec fn shares_link(one: Sitting, other: Sitting, links: [Link]) -> Bool {
+  any mark in one.marks {
+    links.get(mark.question) is some(link) and has_link(other, link, links)
+  }
+}
+
+// True if none of `members` shares a link with a sitting outside them. Two sittings have no chain
+// of shared questions exactly when such a set holds just one of them.
+spec fn is_isolated(sittings: [Sitting], links: [Link], members: Set<Int>) -> Bool {
   every a in 0..sittings.size {
     every b in 0..sittings.size {
-      every mark in sittings[a].marks {
-        if has_answered(sittings[b], mark.question) { members.has(a) == members.has(b) }
-      }
+      if shares_link(sittings[a], sittings[b], links) { members.has(a) == members.has(b) }
     }
   }
 }
 
 // Returns a label for each sitting, which says what scale it's on.
-fn label_scales(sittings: [Sitting]) -> List<Size> {
+fn label_scales(sittings: [Sitting], links: [Link]) -> List<Size> {
   claim result.size == sittings.size
 
   // Sittings with no chain of shared questions never have the same label.
   claim every members: Set<Int> {
-    if is_isolated(sittings, members) {
+    if is_isolated(sittings, links, members) {
       every a in 0..sittings.size {
         every b in 0..sittings.size {
           if result[a] == result[b] { members.has(a) == members.has(b) }
@@ -75,36 +107,35 @@ fn label_scales(sittings: [Sitting]) -> List<Size> {
     }
   }
 
-  // Sittings that share a question always do.
+  // Sittings that share a link always do.
   claim every a in 0..sittings.size {
     every b in 0..sittings.size {
-      every mark in sittings[a].marks {
-        if has_answered(sittings[b], mark.question) { result[a] == result[b] }
-      }
+      if shares_link(sittings[a], sittings[b], links) { result[a] == result[b] }
     }
   }
 
-  var linked = graph.UnionFind.new(), first_to_answer = Map<Size, Size>()
+  var linked = graph.UnionFind.new(), first_to_answer = Map<Link, Size>()
   for position, sitting in sittings {
     invariant every a in 0..position {
       every mark in sittings[a].marks {
-        first_to_answer.get(mark.question) is some(first)
+        links.get(mark.question) is some(link)
+          and first_to_answer.get(link) is some(first)
           and linked.smallest_in_set(a) == linked.smallest_in_set(first)
       }
     }
 
     for mark in sitting.marks {
-      invariant every question, first in first_to_answer {
-        first < sittings.size and has_answered(sittings[first], question)
+      invariant every link, first in first_to_answer {
+        first < sittings.size and has_link(sittings[first], link, links)
       }
 
       invariant every members: Set<Int> {
-        if is_isolated(sittings, members) {
+        if is_isolated(sittings, links, members) {
           every a: Int { members.has(a) == members.has(linked.smallest_in_set(a)) }
         }
       }
 
-      _ = linked.union(position, first_to_answer.get_or_insert(mark.question, position))
+      _ = linked.union(position, first_to_answer.get_or_insert(links[mark.question], position))
     }
   }
 
@@ -227,10 +258,12 @@ spec fn is_on(scale: Scale, sitting: Sitting) -> Bool {
 }
 
 // Returns the scales, largest first. A sitting with no marks is on none of them.
-pub fn split(book: Gradebook) -> List<Scale> {
+pub fn split(book: Gradebook, bank: Bank = Bank.empty()) -> List<Scale> {
+  spec links = links_of(book.questions, bank)
+
   // Sittings with no chain of shared questions are never on one scale.
   claim every members: Set<Int> {
-    if is_isolated(book.sittings, members) {
+    if is_isolated(book.sittings, links, members) {
       every scale in result {
         every a, one in book.sittings {
           every b, other in book.sittings {
@@ -241,14 +274,12 @@ pub fn split(book: Gradebook) -> List<Scale> {
     }
   }
 
-  // Sittings that share a question are never on different ones.
+  // Sittings that share a question, or a bank scale, are never on different ones.
   claim every i, first in result {
     every j, second in result {
       every one in book.sittings {
         every other in book.sittings {
-          if is_on(first, one)
-              and is_on(second, other)
-              and any mark in one.marks { has_answered(other, mark.question) } {
+          if is_on(first, one) and is_on(second, other) and shares_link(one, other, links) {
             i == j
           }
         }
@@ -274,6 +305,7 @@ pub fn split(book: Gradebook) -> List<Scale> {
     }
   }
 
-  groups = group_by_label(book.sittings, label_scales(book.sittings))
+  labels = label_scales(book.sittings, links_of(book.questions, bank))
+  groups = group_by_label(book.sittings, labels)
   groups.map(group => Scale.of(book, group))
 }

@@ -1,4 +1,5 @@
 import ./gradebook { Response }
+import ./input { Notation }
 
 // Each entry is a student, a version and a question from a to f.
 fn book_of(entries: [(Str, Str, Str)]) -> Gradebook {
@@ -39,13 +40,23 @@ test "a sitting with no marks is on no scale" {
 type Student = ann | bo | cy | dee | eli
 type Asked = a | b | c | d | e | f
 
+// The bank scale, if any, of each question that can be asked.
+type Banked = [SmallScale?; 6]
+type SmallScale = Int where 1 <= it <= 2
+
+fn bank_of(banked: Banked) -> Bank {
+  rows = Asked.all.filter_map(asked => "{try banked[Int(asked)]},{asked.name},A,0,1\n")
+  Bank.read("scale,question,key,difficulty,sharpness\n{rows.join("")}", Map(), Notation {})
+}
+
 // Spreads from `start` along shared questions, once for each student that there could be.
-fn linked_to(start: Student, answers: [(Student, Asked)]) -> Set<Text> {
+fn linked_to(start: Student, answers: [(Student, Asked)], banked: Banked) -> Set<Text> {
   var reached = Set.of([start])
   for _ in Student.all {
     for (one, asked) in answers {
       for (other, also_asked) in answers {
-        if reached.has(one) and asked == also_asked { reached.add(other) }
+        is_chained = banked[Int(asked)] is some(scale) and banked[Int(also_asked)] == scale
+        if reached.has(one) and (asked == also_asked or is_chained) { reached.add(other) }
       }
     }
   }
@@ -53,13 +64,19 @@ fn linked_to(start: Student, answers: [(Student, Asked)]) -> Set<Text> {
   Set.of(reached.map(student => "{student.name}"))
 }
 
-test "the scales match a plain search, and keep every mark" (drawn: List<(Student, Asked)>) {
+test "the scales match a plain search, and keep every mark" (
+  drawn: List<(Student, Asked)>,
+  drawn_bank: Banked,
+) {
+  banked: Banked = each([none; 6], drawn_bank)
   answers = Set.of(drawn).keys()
-  scales = split(book_of(answers.map(((student, asked)) => (student.name, "", asked.name))))
+  book = book_of(answers.map(((student, asked)) => (student.name, "", asked.name)))
+  scales = split(book, bank_of(banked))
   expect scales.sum(scale => scale.sittings.sum(sitting => sitting.marks.size)) == answers.size
   for scale in scales {
     first = Student.from_name(scale.sittings[0].student) else panic("that's a student")
-    expect Set.of(scale.sittings.map(sitting => sitting.student)) == linked_to(first, answers)
+    expect Set.of(scale.sittings.map(sitting => sitting.student))
+      == linked_to(first, answers, banked)
     for sitting in scale.sittings {
       for mark in sitting.marks {
         expect mark.answer == "{sitting.student} on {scale.questions[mark.question].name}"

@@ -1,15 +1,17 @@
 // Fits the curves of one scale's questions, by marginal maximum likelihood with weak priors. All
 // the versions are fitted together, so a shared question has one curve, and that links them.
+// Any banked questions are held still, and the rest is fitted around them.
 import math
 import parallel
 import ./curve { Curve }
 import ./likelihood { Batch, Derivatives, Normal }
-import ./optimize { Evaluation }
+import ./optimize { Curvature, Evaluation }
 import ./populations { Population }
 import ./scales { Scale }
 
 // `curves` has one for each of the scale's questions, and `abilities` one for each population.
-// Taken together, the students' abilities have a mean of 0 and a standard deviation of 1.
+// Banked questions set the origin and the unit. If there are none, the students' abilities, taken
+// together, have a mean of 0 and a standard deviation of 1.
 pub data Fit { curves: List<Curve>, abilities: List<Normal>, has_converged: Bool }
 
 const usual_max_steps = 1000
@@ -51,9 +53,10 @@ type Model {
   audiences: List<Audience>,     // One for each question.
   shares: List<F64>,             // Each population's share of the students.
   batches: List<(Size, Batch)>,  // With each one's population.
+  banked: Map<Size, Curve>,
 }
 
-fn Model.of(scale: Scale, groups: [Population]) -> Model {
+fn Model.of(scale: Scale, groups: [Population], banked: Map<Size, Curve> = Map()) -> Model {
   var batches = List<(Size, Batch)>()
   for population, group in groups {
     for members in group.members.chunks(batch_size) {
@@ -62,7 +65,7 @@ fn Model.of(scale: Scale, groups: [Population]) -> Model {
   }
 
   shares = groups.map(group => F64(group.members.size) / F64(scale.sittings.size))
-  Model { audiences: audiences_of(scale, groups), shares, batches }
+  Model { audiences: audiences_of(scale, groups), shares, batches, banked }
 }
 
 fn curve_in(point: [F64], question: Int) -> Curve {
@@ -80,14 +83,18 @@ fn Model.abilities(self, point: [F64], population: Int) -> Normal {
   Normal { mean: point[2 * pair], spread: point[2 * pair + 1].exp() }
 }
 
+// The average of the populations' first or second parameters.
+fn Model.average(self, point: [F64], side: Int) -> F64 {
+  math.sum_of_pairs(@shares, @population_places(side), (share, at) => share * point[at])
+}
+
 // Fixes the origin and unit, by making each of the populations' parameters average zero, so that
 // their priors draw them toward each other and not toward any one of them.
 fn Model.centered(self, point: [F64]) -> List<F64> {
   var centered = copy point
   for side in 0..2 {
-    places = @population_places(side)
-    average = math.sum_of_pairs(@shares, places, (share, at) => share * point[at])
-    for at in places { centered[at] -= average }
+    average = @average(point, side)
+    for at in @population_places(side) { centered[at] -= average }
   }
 
   centered
@@ -135,12 +142,36 @@ fn Model.add_question_prior(self, question: Size, point: [F64], edit pairs: [Der
   sharpness_prior.log_density(sharpness) + log_odds_prior.log_density(log_odds)
 }
 
+// On a bank's scale the populations' average is free, and this gives it one prior. If each of them
+// were drawn toward the bank's 0, many versions could outweigh the link and hide a stronger class.
+//
+// Returns that prior's log density. It adds its gradient, and what the populations' own priors owe
+// to being measured from the average.
+fn Model.add_class_prior(self, point: [F64], edit gradient: [F64]) -> F64 {
+  var value = 0.0
+  for side, prior in [mean_prior, log_spread_prior] {
+    (places, average) = (@population_places(side), @average(point, side))
+    total = prior.gradient(average) - math.sum_of(places, at => prior.gradient(point[at] - average))
+    for population, at in places { gradient[at] += @shares[population] * total }
+    value += prior.log_density(average)
+  }
+
+  value
+}
+
+// The optimizer never moves a pair that has these derivatives.
+const held_still = Derivatives { curvature: Curvature { first: 1.0, cross: 0.0, second: 1.0 } }
+
 fn Model.log_posterior(self, uncentered: [F64]) -> Evaluation {
-  point = @centered(uncentered)
+  centered = @centered(uncentered)
+  point = if @banked.is_empty() { centered[..] } else { uncentered }
   var value = 0.0, pairs = List.filled(point.size / 2, Derivatives {})
-  for question in 0..@audiences.size { value += @add_question_prior(question, point, edit pairs) }
+  for question in 0..@audiences.size {
+    if not @banked.has(question) { value += @add_question_prior(question, point, edit pairs) }
+  }
+
   for pair in @audiences.size..pairs.size {
-    (mean, log_spread) = (point[2 * pair], point[2 * pair + 1])
+    (mean, log_spread) = (centered[2 * pair], centered[2 * pair + 1])
     value += mean_prior.log_density(mean) + log_spread_prior.log_density(log_spread)
     pairs[pair].add_prior(mean_prior, mean, (1.0, 0.0))
     pairs[pair].add_prior(log_spread_prior, log_spread, (0.0, 1.0))
@@ -157,16 +188,27 @@ fn Model.log_posterior(self, uncentered: [F64]) -> Evaluation {
     pairs[@pair_of(population)].add(likelihoods[i].for_population)
   }
 
+  for question, _ in @banked { pairs[question] = held_still }
+
   var gradient = pairs.flat_map(pair => [pair.first, pair.second])
-  @uncenter_gradient(edit gradient)
+  if @banked.is_empty() {
+    @uncenter_gradient(edit gradient)
+  } else {
+    value += @add_class_prior(point, edit gradient)
+  }
+
   Evaluation { value, gradient, curvatures: pairs.map(pair => pair.curvature) }
 }
 
-// Starts each question at a typical sharpness and at the odds with which it was answered right, and
-// the populations all alike.
+// Starts each new question at a typical sharpness and at the odds with which it was answered right,
+// and the populations all alike.
 fn Model.starting_point(self) -> List<F64> {
-  @audiences.flat_map(audience => [sharpness_prior.mean, audience.log_odds])
-    + List.filled(2 * @shares.size, 0.0)
+  var curves = @audiences.map(audience => {
+    Curve { sharpness: sharpness_prior.mean, intercept: audience.log_odds }
+  })
+
+  for question, curve in @banked { curves[question] = curve }
+  curves.flat_map(curve => [curve.sharpness, curve.intercept]) + List.filled(2 * @shares.size, 0.0)
 }
 
 // The mean and the spread of several groups together. Each comes with its number of students.
@@ -196,12 +238,25 @@ fn Model.students(self, point: [F64]) -> List<Normal> {
   parts.map(part => combined(part))
 }
 
-pub fn fit(scale: Scale, groups: [Population], max_steps: Int = usual_max_steps) -> Fit {
+pub fn fit(
+  scale: Scale,
+  groups: [Population],
+  banked: Map<Size, Curve> = Map(),
+  max_steps: Int = usual_max_steps,
+) -> Fit {
   require not groups.is_empty()
 
-  model = Model.of(scale, groups)
+  model = Model.of(scale, groups, banked)
   start = model.starting_point()
   best = optimize.maximize(start, max_steps, point => model.log_posterior(point))
+  if not banked.is_empty() {
+    return Fit {
+      curves: List.filled_by(scale.questions.size, i => banked.get(i) else curve_in(best.point, i)),
+      abilities: model.students(best.point),
+      has_converged: best.has_converged,
+    }
+  }
+
   point = model.centered(best.point)
   abilities = model.students(point)
 

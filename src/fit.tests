@@ -1,8 +1,10 @@
-import ./synthetic { Class, TrueQuestion, even_pool, mean, one_version, root_mean_square, spread }
+import ./synthetic {
+  Class, TrueQuestion, even_pool, mean, one_version, root_mean_square, spread, true_curves,
+}
 
-fn fit_class(class: Class) -> Fit {
+fn fit_class(class: Class, banked: [TrueQuestion] = []) -> Fit {
   scale = class.scale()
-  fit(scale, populations.of(scale))
+  fit(scale, populations.of(scale), true_curves(banked))
 }
 
 fn difficulty(curve: Curve) -> F64 { curve.difficulty() else panic("the question is flat") }
@@ -72,29 +74,36 @@ test "the largest version isn't squeezed by the priors of a large pool" {
 }
 
 // The model written from its definition, with a fine grid and no logarithms until the end. The
-// sittings are of version X, and maybe of Y, which has to be the smaller.
-fn plain_log_posterior(scale: Scale, point: [F64]) -> F64 {
+// sittings are of version X, and maybe of Y, which has to be the smaller. The first `banked`
+// questions are in the bank.
+fn plain_log_posterior(scale: Scale, point: [F64], banked: Int = 0) -> F64 {
   var total = 0.0
   share_of_y =
     F64(scale.sittings.count(sitting => sitting.version == "Y")) / F64(scale.sittings.size)
-  var mean_gap = 0.0, log_spread_gap = 0.0
+  var mean_gap = 0.0, log_spread_gap = 0.0, origin = 0.0, log_unit = 0.0
   if point[2 * scale.questions.size..] is [x_mean, x_log_spread, y_mean, y_log_spread] {
     mean_gap = y_mean - x_mean
     log_spread_gap = y_log_spread - x_log_spread
+    if banked > 0 {
+      origin = x_mean + share_of_y * mean_gap
+      log_unit = x_log_spread + share_of_y * log_spread_gap
+    }
   }
 
+  total -= origin.powi(2) / 2.0 + (log_unit / 0.25).powi(2) / 2.0
   for part in [-share_of_y, 1.0 - share_of_y] {
     total -= (part * mean_gap).powi(2) / 2.0 + (part * log_spread_gap / 0.25).powi(2) / 2.0
   }
 
   for i, tally in scale.tallies() {
+    if i < banked { continue }
     from_y = scale.sittings.count(sitting => {
       sitting.version == "Y" and sitting.marks.any(mark => mark.question == i)
     })
 
     part = F64(from_y) / F64(tally.shown()) - share_of_y
-    sharpness = point[2 * i] * (part * log_spread_gap).exp()
-    log_odds = point[2 * i] * part * mean_gap + point[2 * i + 1]
+    sharpness = point[2 * i] * (log_unit + part * log_spread_gap).exp()
+    log_odds = point[2 * i] * (origin + part * mean_gap) + point[2 * i + 1]
     observed = F64(2 * tally.right + 1).ln() - F64(2 * tally.wrong + 1).ln()
     total -= ((sharpness - 1.0) / 0.75).powi(2) / 2.0 + ((log_odds - observed) / 3.0).powi(2) / 2.0
   }
@@ -104,7 +113,7 @@ fn plain_log_posterior(scale: Scale, point: [F64]) -> F64 {
     var chance = 0.0
     for step in -400..=400 {
       z = F64(step) / 50.0
-      ability = part * mean_gap + (part * log_spread_gap).exp() * z
+      ability = origin + part * mean_gap + (log_unit + part * log_spread_gap).exp() * z
       var product = (-z * z / 2.0).exp() / 2.5066282746310002 / 50.0
       for mark in sitting.marks {
         odds = (point[2 * mark.question] * ability + point[2 * mark.question + 1]).exp()
@@ -126,14 +135,18 @@ test "the value and the gradient match the model's definition" {
   class.sit("Y", 10, 2, 5)
   scale = class.scale()
   point = List.filled_by(14, i => 0.3 * F64(i % 7) - 0.5)
-  found = Model.of(scale, populations.of(scale)).log_posterior(point)
-  expect (found.value - plain_log_posterior(scale, point)).abs() < 1e-4
+  banked = each(0, 2, 5)
+  curves = true_curves(even_pool(5, -1.0, 1.0)[..banked])
+  found = Model.of(scale, populations.of(scale), curves).log_posterior(point)
+  expect (found.value - plain_log_posterior(scale, point, banked)).abs() < 1e-4
 
-  for i in 0..point.size {
+  expect found.gradient[..2 * banked].all(slope => slope == 0.0)
+  for i in 2 * banked..point.size {
     var above = copy point, below = copy point
     above[i] += 1e-4
     below[i] -= 1e-4
-    slope = (plain_log_posterior(scale, above) - plain_log_posterior(scale, below)) / 2e-4
+    slope =
+      (plain_log_posterior(scale, above, banked) - plain_log_posterior(scale, below, banked)) / 2e-4
     expect (found.gradient[i] - slope).abs() < 1e-4
   }
 }
@@ -168,4 +181,30 @@ test "a class of one, or of students who all answer alike, still has a unit" {
   pool = List.filled_by(each(1, 2000), i => if i % 2 == 0 { always_right } else { other })
   found = fit_class(one_version(pool, each(1, 30)))
   expect found.curves.all(curve => 0.2 < curve.sharpness < 3.0)
+}
+
+test "around a bank, a stronger class comes out stronger, and its new questions no easier" {
+  pool = even_pool(6, -1.0, 1.5) + even_pool(14, -1.0, 2.0)
+  var class = Class.new(pool)
+  class.sit("", 4000, 0, 20, mean: each(-0.7, 0.0, 0.7, 1.5))
+  found = fit_class(class, pool[..6])
+  expect found.has_converged and found.curves[..6] == true_curves(pool[..6]).values()
+  expect (found.abilities[0].mean - mean(class.abilities)).abs() < 0.05
+  expect (found.abilities[0].spread - spread(class.abilities)).abs() < 0.05
+
+  errors = List.filled_by(20, i => difficulty(found.curves[i]) - pool[i].difficulty)
+  expect mean(errors[6..]).abs() < 0.07
+}
+
+test "many versions don't hide a stronger class, when just one of them has banked questions" {
+  pool = even_pool(8, -0.5, 2.0) + even_pool(10, 0.0, 2.0)
+  errors = List.filled_by(10, seed => {
+    var class = Class.new(pool, seed)
+    class.sit("linked", 30, 0, 18, mean: 1.0)
+    for version in 0..20 { class.sit("v{version}", 30, 8, 18, mean: 1.0) }
+    mean(fit_class(class, pool[..8]).abilities.map(normal => normal.mean)) - mean(class.abilities)
+  })
+
+  // The link leaves an error of about 0.15 in any one class.
+  expect mean(errors).abs() < 0.15
 }

@@ -1,5 +1,6 @@
 // Simulates classes whose true abilities and questions are known.
 import random
+import ./curve { Curve }
 import ./gradebook { Gradebook, Response }
 import ./scales { Scale }
 
@@ -13,6 +14,19 @@ pub fn even_pool(count: Size, easiest: F64, hardest: F64) -> List<TrueQuestion> 
     sharpness: 0.8 + 0.4 * F64(i % 4),
     difficulty: easiest + (hardest - easiest) * F64(i) / F64(count - 1),
   })
+}
+
+// The curves of these questions by their positions, as a bank with no errors would give them.
+pub fn true_curves(pool: [TrueQuestion]) -> Map<Size, Curve> {
+  var curves = Map<Size, Curve>()
+  for i, question in pool {
+    curves[i] = Curve {
+      sharpness: question.sharpness,
+      intercept: -question.sharpness * question.difficulty,
+    }
+  }
+
+  curves
 }
 
 pub type Class {

@@ -28,6 +28,11 @@ pub fn Bank.empty() -> Bank { Bank { entries: Map() } }
 
 pub fn Bank.scale_of(self, question: Str) -> ScaleNumber? { @entries.get(question)?.scale }
 
+pub fn Bank.curve_of(self, question: Str) -> Curve? { (try @entries.get(question)).curve() }
+
+// It's 0 for an empty bank.
+pub fn Bank.highest_scale(self) -> Int { @entries.map((_, entry) => entry.scale).max() else 0 }
+
 fn read_entry(rows: Sheet, question: Str) -> Entry {
   if columns.first_where(column => rows.cell(column).is_empty()) is some(column) {
     fail rows.problem("the {column} of question {question} is empty")

@@ -1,19 +1,21 @@
 // Runs each stage of the analysis on each scale, and keeps the results together.
 import parallel
 import ./ability { Estimate }
-import ./bank { Difficulty, Sharpness }
+import ./bank { Bank, Difficulty, Sharpness }
 import ./choices { Choices }
 import ./coverage { Level }
 import ./fit { Fit }
 import ./gradebook { Gradebook }
 import ./input { Responses }
 import ./links
+import ./placement { Placement, place }
 import ./populations { Population }
 import ./scales { Scale, enough_answers }
 import ./suspects { Suspicion }
 
 pub data CalibratedScale {
   scale: Scale,
+  placement: Placement,
   populations: List<Population>,
   fit: Fit,
   estimates: List<Estimate>,  // One for each sitting.
@@ -77,6 +79,7 @@ pub fn CalibratedScale.bankable(self) -> List<(Size, Difficulty, Sharpness)> {
   suspect = Set.of(@suspects().map(((question, _)) => question))
   var found = List<(Size, Difficulty, Sharpness)>()
   for question, tally in @scale.tallies() {
+    if @placement.banked.has(question) { continue }
     if tally.shown() < enough_answers or suspect.has(question) { continue }
 
     curve = @fit.curves[question]
@@ -93,7 +96,8 @@ pub fn CalibratedScale.levels(self, max_error: F64) -> List<Level> {
 }
 
 pub data Calibration {
-  scales: List<CalibratedScale>,
+  scales: List<CalibratedScale>,  // In order of number.
+  bank: Bank,                     // As it was given.
   unshown_rows: Int,
   unrated_students: List<Text>,
   unanswered_questions: List<Text>,
@@ -108,7 +112,10 @@ spec fn CalibratedScale.is_rated_by_own_marks(self) -> Bool {
   }
 }
 
-pub fn calibrate_scale(take scale: Scale) -> CalibratedScale {
+pub fn calibrate_scale(
+  take scale: Scale,
+  take placement: Placement = Placement {},
+) -> CalibratedScale {
   // Its keys and marks are unchanged, whatever is found to be suspect.
   claim result.scale == old scale
   claim result.is_rated_by_own_marks()
@@ -116,12 +123,20 @@ pub fn calibrate_scale(take scale: Scale) -> CalibratedScale {
     and result.choices.size == (old scale).questions.size
 
   groups = populations.of(scale)
-  fitted = fit.fit(scale, groups)
+  fitted = fit.fit(scale, groups, placement.banked)
   estimates =
     parallel.map(scale.sittings, sitting => ability.estimate(sitting.marks, fitted.curves))
   link_errors = links.errors(scale, groups, fitted.curves, estimates)
   made = choices.by_question(scale, fitted.curves, estimates)
-  CalibratedScale { scale, populations: groups, fit: fitted, estimates, link_errors, choices: made }
+  CalibratedScale {
+    scale,
+    placement,
+    populations: groups,
+    fit: fitted,
+    estimates,
+    link_errors,
+    choices: made,
+  }
 }
 
 fn unrated_students(book: Gradebook) -> List<Text> {
@@ -139,18 +154,29 @@ fn unanswered_questions(book: Gradebook, linked: [Scale]) -> List<Text> {
   book.questions.map(question => question.name).filter(name => not answered.has(name))
 }
 
-pub fn calibrate(responses: Responses) -> Calibration {
+pub fn calibrate(responses: Responses, bank: Bank = Bank.empty()) -> Calibration {
   // The results are on just the scales that `split` made.
-  claim result.scales.map(calibrated => calibrated.scale) == scales.split(responses.book)
-  claim every calibrated in result.scales { calibrated.is_rated_by_own_marks() }
+  claim if succeeds {
+    is_permutation(
+      result.scales.map(calibrated => calibrated.scale),
+      scales.split(responses.book, bank),
+    )
+  }
 
-  linked = scales.split(responses.book)
+  claim if succeeds {
+    every calibrated in result.scales { calibrated.is_rated_by_own_marks() }
+  }
+
+  linked = scales.split(responses.book, bank)
   unanswered = unanswered_questions(responses.book, linked)
+  placements = place(linked, bank)
   var calibrated = List<CalibratedScale>()
-  for scale in take linked { calibrated.push(calibrate_scale(scale)) }
+  for i, scale in take linked { calibrated.push(calibrate_scale(scale, placements[i])) }
+  calibrated.sort_by(one => one.placement.number)
 
   Calibration {
     scales: calibrated,
+    bank,
     unshown_rows: responses.unshown_rows,
     unrated_students: unrated_students(responses.book),
     unanswered_questions: unanswered,

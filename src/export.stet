@@ -39,9 +39,12 @@ pub fn text(contents: Contents, results: Calibration, max_error: F64) -> Text {
     grid = table_of(contents, calibrated, max_error)
     if i == 0 {
       writer.write_row(["scale"] + grid.columns.map(column => column.name))
+      if contents is :bank {
+        for _, entry in results.bank.entries { writer.write_row(entry.cells) }
+      }
     }
 
-    for row in grid.rows { writer.write_row(["{i + 1}"] + row) }
+    for row in grid.rows { writer.write_row(["{calibrated.placement.number}"] + row) }
   }
 
   writer.take_text()

@@ -63,6 +63,7 @@ expect exported(:levels) == """
 test "each scale's rows have its number, under one header" {
   var results = handmade.results()
   results.scales.push(results.scales[0])
+  results.scales[1].placement.number = 2
   expect text(:versions, results, 0.5).lines().map(line => line[..3]).join(" ")
     == "sca 1,X 1,Y 2,X 2,Y"
 }

@@ -1,11 +1,13 @@
 // Results whose numbers are made up and all different, so that one in the wrong cell is noticed.
 import ./ability { Estimate }
+import ./bank { Bank }
 import ./calibration { CalibratedScale, Calibration }
 import ./choices { Choice, Choices }
 import ./curve { Curve }
 import ./fit { Fit }
 import ./input { Notation }
 import ./likelihood { Normal }
+import ./placement { Placement }
 import ./populations { Population }
 import ./scales
 
@@ -33,6 +35,7 @@ pub fn results() -> Calibration {
   book = input.read_responses(responses, input.read_key(key, notation), notation).book
   calibrated = CalibratedScale {
     scale: scales.split(book)[0],
+    placement: Placement {},
     populations: [
       Population { versions: ["X"], members: [0, 2] },
       Population { versions: ["Y"], members: [1] },
@@ -61,6 +64,7 @@ pub fn results() -> Calibration {
 
   Calibration {
     scales: [calibrated],
+    bank: Bank.empty(),
     unshown_rows: 0,
     unrated_students: [],
     unanswered_questions: [],

@@ -5,7 +5,8 @@ import cli
 import io
 import system
 import unicode
-import ./calibration
+import ./bank { Bank }
+import ./calibration { Calibration }
 import ./export
 import ./input
 import ./report
@@ -17,6 +18,7 @@ claim never uses files except [files.read]
 data Options {
   responses: cli.FileOrDash,  // CSV with the columns student, question, answer and maybe version
   key: cli.File,              // CSV with the columns question and answer
+  bank: cli.File?,            // CSV from an earlier --csv bank, whose questions keep their numbers
   csv: export.Contents?,      // print just one table, as CSV
   blank_is_wrong: Bool,       // count an empty answer as shown and skipped
   not_shown: List<Text>,      // an answer, such as NA, that means the question wasn't shown
@@ -31,6 +33,7 @@ type MaxError = F64 where 0.0 < it < 1.0, "must be between 0 and 1"
 Options is cli.Cli {
   responses as "RESPONSES",
   key as "KEY",
+  bank as "--bank FILE",
   csv as "--csv",
   not_shown as "--not-shown MARKER",
   real_answer as "--real-answer ANSWER"
@@ -53,7 +56,24 @@ fn bad_input(name: Str, message: Str) -> Failure {
 // Cells are trimmed, so an answer with spaces around it would never match.
 fn trimmed(answers: [Text]) -> List<Text> { answers.map(answer => unicode.trim(answer)) }
 
-fn load(options: Options) -> input.Responses {
+fn load_bank(given: cli.File?, key: Map<Text, Text>, notation: input.Notation) -> Bank {
+  file = given else return Bank.empty()
+  text = read_text(file.path(), file.text())
+  Bank.read(text, key, notation) catch problem { fail bad_input(file.text(), problem.message) }
+}
+
+fn load_responses(
+  file: cli.FileOrDash,
+  key: Map<Text, Text>,
+  notation: input.Notation,
+) -> input.Responses {
+  text = read_text(file.path(), file.text())
+  input.read_responses(text, key, notation) catch problem {
+    fail bad_input(file.text(), problem.message)
+  }
+}
+
+fn calibrate_files(options: Options) -> Calibration {
   notation = input.Notation {
     blank_is_wrong: options.blank_is_wrong,
     markers: trimmed(options.not_shown),
@@ -66,8 +86,9 @@ fn load(options: Options) -> input.Responses {
     fail bad_input(options.key.text(), problem.message)
   }
 
-  responses_text = read_text(options.responses.path(), options.responses.text())
-  input.read_responses(responses_text, key, notation) catch problem {
+  given_bank = load_bank(options.bank, key, notation)
+  responses = load_responses(options.responses, key, notation)
+  calibration.calibrate(responses, given_bank) catch problem {
     fail bad_input(options.responses.text(), problem.message)
   }
 }
@@ -79,7 +100,7 @@ fn print(text: Str) {
 }
 
 fn run(options: Options) {
-  results = calibration.calibrate(load(options))
+  results = calibrate_files(options)
   contents = options.csv else return print(report.text(results, options.max_error))
 
   notes = report.notes(results)

@@ -468,3 +468,122 @@ test "the sound questions with 50 or more answers are banked" with scenarios {
     expect printed.exit_code == 0 and printed.stdout == bank_header + first_term_bank(1)
   })
 }
+
+const sample_bank = """
+  scale,question,key,difficulty,sharpness
+  3,q1,A,-1.2500,1.4000
+  3,q2,B,0.3,0.9
+  1,r1,A,0.0000,1.0000
+  3,q3,c,0.8000,2.1000
+  3,q4,D,1.5000,1.2000
+  3,q5,A,-2,1.7
+  3,old,B,2.5000,2.0000
+  5,t1,C,-20,0.1
+
+  """
+
+const later_key = "question,answer\nq1,A\nq2,B\nq3,C\nq4,D\nq5,A\nr1,A\nu1,A\nu2,B\n"
+
+// These two versions share no question, but all of theirs are on the bank's scale 3.
+const banked_rows =
+  "ann,x,q1,A\nann,x,q2,B\nbob,x,q1,B\nbob,x,q2,C\ncy,y,q3,C\ncy,y,q4,A\ndi,y,q3,C\ndi,y,q4,D\n"
+
+const unlinked_rows = "fay,u,u1,A\nfay,u,u2,B\ngus,u,u1,A\ngus,u,u2,C\nhal,u,u1,B\nhal,u,u2,C\n"
+
+fn with_bank(scene: fn()) {
+  scenarios.run(main, autostart: false, files: [("key", later_key), ("bank", sample_bank)], scene)
+}
+
+fn run_with_bank(options: Str, rows: Str) -> CommandResult {
+  run_command("- key --bank bank {options}", input: responses_header + rows)
+}
+
+test "a bank's scales keep their numbers, and the others follow its highest" with scenarios {
+  with_bank(() => {
+    printed = run_with_bank("--csv abilities", "{unlinked_rows}{banked_rows}ed,z,r1,A\n")
+    expect printed.exit_code == 0
+      and printed.stdout.lines() == [
+        "scale,student,version,right,shown,ability,error,low,high",
+        "1,ed,z,1,1,0.40,0.90,-1.36,2.16",
+        "3,ann,x,2,2,0.52,0.86,-1.18,2.21",
+        "3,bob,x,0,2,-1.02,0.79,-2.56,0.52",
+        "3,cy,y,1,2,0.75,0.65,-0.51,2.02",
+        "3,di,y,2,2,1.26,0.67,-0.05,2.57",
+        "6,fay,u,2,2,0.73,0.83,-0.89,2.35",
+        "6,gus,u,1,2,0.00,0.81,-1.59,1.59",
+        "6,hal,u,0,2,-0.73,0.83,-2.35,0.89",
+      ]
+  })
+}
+
+test "the unlinked scales are numbered from the largest, if the bank leaves room" with scenarios {
+  with_bank(() => {
+    rows = "fay,u,u1,A\ngus,v,u2,A\nhal,v,u2,B\n"
+    expect run_with_bank("--csv abilities", rows).stdout.lines().map(line => line[..5]).join(" ")
+      == "scale 6,gus 6,hal 7,fay"
+
+    write_file("bank", "{bank_header}{Int.max_value() - 1},q1,A,0,1\n")
+    refused = run_with_bank("", rows)
+    expect refused.exit_code == 1 and refused.stderr.contains("leaves no number")
+  })
+}
+
+test "a student who answered only banked questions gets the same estimate alone" with scenarios {
+  with_bank(() => {
+    printed = run_with_bank("--csv abilities", "ann,x,q1,A\nann,x,q2,B\n")
+    expect printed.exit_code == 0
+      and printed.stdout.lines()[1..] == ["3,ann,x,2,2,0.52,0.86,-1.18,2.21"]
+  })
+}
+
+test "the given bank's rows are saved first, as they were written" with scenarios {
+  with_bank(() => {
+    write_file("key", later_key + first_term_key)
+    printed =
+      run_with_bank("--csv bank", "{banked_rows}ann,x,u1,A\nbob,x,u1,C\n{first_term_rows()}")
+    expect printed.exit_code == 0 and printed.stdout == sample_bank + first_term_bank(6)
+
+    // A term later, n6 has its 50 answers, and joins the scale of the others.
+    write_file("bank", printed.stdout)
+    later = run_with_bank("--csv bank", "{first_term_rows()}s49,w,n6,B\n").stdout
+    expect later.strip_prefix(printed.stdout) is some(added)
+      and added.starts_with("6,n6,B,")
+      and added.count("\n") == 1
+  })
+}
+
+test "responses that chain two bank scales together are refused" with scenarios {
+  with_bank(() => {
+    rows = "ann,x,q1,A\nann,x,u1,A\nbob,y,u1,B\nbob,y,r1,A\n"
+    expect run_with_bank("--csv abilities", rows) == CommandResult {
+      exit_code: 1,
+      stderr: "calibrate: -: shared questions chain the bank's scales 3 and 1 together, from "
+        + "question q1 to question r1\n",
+    }
+
+    expect run_with_bank("", rows.replace("r1,A", "r1,")).exit_code == 0
+  })
+}
+
+test "a bank is refused if its key differs, or if it can't be read" with scenarios {
+  with_bank(() => {
+    expect run_with_bank("--exact-case", banked_rows).stderr
+      .contains("line 5: the key of question q3")
+    expect run_command("- key --bank missing").exit_code == 2
+
+    write_file("key", later_key.replace("q4,D", "q4,B"))
+    expect run_with_bank("--csv abilities", banked_rows) == CommandResult {
+      exit_code: 1,
+      stderr: "calibrate: bank: line 6: the key of question q4 is D, but the key file has B\n",
+    }
+  })
+}
+
+test "an empty bank is the same as none" with scenarios {
+  with_bank(() => {
+    write_file("bank", bank_header)
+    options = each("", "--csv versions", "--csv bank")
+    expect run_with_bank(options, banked_rows)
+      == run_command("- key {options}", input: responses_header + banked_rows)
+  })
+}

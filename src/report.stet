@@ -104,8 +104,9 @@ fn warning_lines(warnings: [Text]) -> Text {
 // The report's notes by themselves, for a reader who only asked for a table.
 pub fn notes(results: Calibration) -> Text {
   var warnings = overall_warnings(results)
-  for i, calibrated in results.scales {
-    for warning in scale_warnings(calibrated) { warnings.push("(scale {i + 1}) {warning}") }
+  for calibrated in results.scales {
+    number = calibrated.placement.number
+    for warning in scale_warnings(calibrated) { warnings.push("(scale {number}) {warning}") }
   }
 
   warning_lines(warnings)
@@ -178,7 +179,8 @@ fn levels_text(levels: [Level]) -> Text {
   "{summary}\n{indented(aligned(tables.levels(levels)))}"
 }
 
-fn scale_text(number: Int, calibrated: CalibratedScale, max_error: F64) -> Text {
+fn scale_text(calibrated: CalibratedScale, max_error: F64) -> Text {
+  number = calibrated.placement.number
   students = calibrated.scale.sittings.size.with_noun("student", "students")
   questions = calibrated.scale.questions.size.with_noun("question", "questions")
   var text =
@@ -203,6 +205,6 @@ fn scale_text(number: Int, calibrated: CalibratedScale, max_error: F64) -> Text 
 pub fn text(results: Calibration, max_error: F64) -> Text {
   var whole = "Ability and difficulty are in standard deviations from a scale's average student.\n"
   whole += warning_lines(overall_warnings(results))
-  for i, calibrated in results.scales { whole += scale_text(i + 1, calibrated, max_error) }
+  for calibrated in results.scales { whole += scale_text(calibrated, max_error) }
   whole
 }

@@ -233,6 +233,7 @@ test "a note counts the rows that were left out" {
 test "a note is given for the scale that it's about" {
   var results = sound_results()
   results.scales.push(results.scales[0])
+  results.scales[1].placement.number = 2
   results.scales[1].fit.has_converged = false
   [_, first, second] =
     text(results, 0.5).split_text("\nSCALE ").list() else panic("there should be two scales")

@@ -10,7 +10,7 @@ import ./input { Responses }
 import ./links
 import ./placement { Placement, place }
 import ./populations { Population }
-import ./scales { Scale, enough_answers }
+import ./scales { Scale, Tally, enough_answers }
 import ./suspects { Suspicion }
 
 pub data CalibratedScale {
@@ -74,12 +74,21 @@ pub fn CalibratedScale.suspects(self) -> List<(Size, Suspicion)> {
   found
 }
 
+// Returns the position and the tally of each question that isn't in the bank.
+pub fn CalibratedScale.new_questions(self) -> List<(Size, Tally)> {
+  var found = List<(Size, Tally)>()
+  for question, tally in @scale.tallies() {
+    if not @placement.banked.has(question) { found.push((question, tally)) }
+  }
+
+  found
+}
+
 // Returns the position and the numbers of each question that's ready to join the bank.
 pub fn CalibratedScale.bankable(self) -> List<(Size, Difficulty, Sharpness)> {
   suspect = Set.of(@suspects().map(((question, _)) => question))
   var found = List<(Size, Difficulty, Sharpness)>()
-  for question, tally in @scale.tallies() {
-    if @placement.banked.has(question) { continue }
+  for (question, tally) in @new_questions() {
     if tally.shown() < enough_answers or suspect.has(question) { continue }
 
     curve = @fit.curves[question]

@@ -587,3 +587,27 @@ test "an empty bank is the same as none" with scenarios {
       == run_command("- key {options}", input: responses_header + banked_rows)
   })
 }
+
+test "each scale's first note says whether it's the bank's" with scenarios {
+  with_bank(() => {
+    banked = "This scale is the bank's, so 0 may not be this class's average."
+    unlinked = "This scale isn't linked to the bank."
+    report = run_with_bank("", unlinked_rows + banked_rows).stdout
+    expect report.contains("SCALE 3: 4 students, 4 questions\nNote: {banked}\n")
+    expect report.contains("SCALE 6: 3 students, 2 questions\nNote: {unlinked}\n")
+    expect report.count("This scale") == 2
+
+    notes = run_with_bank("--csv abilities", unlinked_rows + banked_rows).stderr
+    expect notes.contains("(scale 3) {banked}") and notes.contains("(scale 6) {unlinked}")
+  })
+}
+
+test "the note on few answers counts only new questions" with scenarios {
+  with_bank(() => {
+    expect not run_with_bank("", banked_rows).stdout.contains("fewer than 50")
+
+    write_file("key", later_key + first_term_key)
+    report = run_with_bank("", "{banked_rows}{first_term_rows()}ann,x,n1,A\n").stdout
+    expect report.contains("Questions with fewer than 50 answers: 1 of 6.")
+  })
+}

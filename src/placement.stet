@@ -9,6 +9,8 @@ pub data Placement {
   banked: Map<Size, Curve> = Map(),  // By each question's position on the scale.
 }
 
+pub fn Placement.is_on_bank(self) -> Bool { not @banked.is_empty() }
+
 fn banked_curves(scale: Scale, bank: Bank) -> Map<Size, Curve> {
   var curves = Map<Size, Curve>()
   for position, question in scale.questions {

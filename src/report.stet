@@ -2,6 +2,7 @@
 import printf
 import unicode { Align }
 import unicode/wrapping
+import ./bank { Bank }
 import ./calibration { CalibratedScale, Calibration }
 import ./coverage { Level, Verdict }
 import ./gradebook { Question }
@@ -41,8 +42,14 @@ fn overall_warnings(results: Calibration) -> List<Text> {
   warnings
 }
 
-fn scale_warnings(calibrated: CalibratedScale) -> List<Text> {
+fn scale_warnings(calibrated: CalibratedScale, bank: Bank) -> List<Text> {
   var warnings = List<Text>()
+  if calibrated.placement.is_on_bank() {
+    warnings.push("This scale is the bank's, so 0 may not be this class's average.")
+  } else if not bank.entries.is_empty() {
+    warnings.push("This scale isn't linked to the bank.")
+  }
+
   if not calibrated.fit.has_converged {
     warnings.push("The fit didn't converge, so these numbers are unreliable.")
   }
@@ -63,11 +70,12 @@ fn scale_warnings(calibrated: CalibratedScale) -> List<Text> {
     )
   }
 
-  thin = calibrated.scale.tallies().count(tally => tally.shown() < enough_answers)
+  new_questions = calibrated.new_questions()
+  thin = new_questions.count(((_, tally)) => tally.shown() < enough_answers)
   if thin > 0 {
     warnings.push(
       "Questions with fewer than {enough_answers} answers: {thin} of "
-        + "{calibrated.scale.questions.size}. Their numbers are rough, and the error bars don't "
+        + "{new_questions.size}. Their numbers are rough, and the error bars don't "
         + "allow for that."
     )
   }
@@ -106,7 +114,9 @@ pub fn notes(results: Calibration) -> Text {
   var warnings = overall_warnings(results)
   for calibrated in results.scales {
     number = calibrated.placement.number
-    for warning in scale_warnings(calibrated) { warnings.push("(scale {number}) {warning}") }
+    for warning in scale_warnings(calibrated, results.bank) {
+      warnings.push("(scale {number}) {warning}")
+    }
   }
 
   warning_lines(warnings)
@@ -179,12 +189,14 @@ fn levels_text(levels: [Level]) -> Text {
   "{summary}\n{indented(aligned(tables.levels(levels)))}"
 }
 
-fn scale_text(calibrated: CalibratedScale, max_error: F64) -> Text {
+fn scale_text(calibrated: CalibratedScale, bank: Bank, max_error: F64) -> Text {
   number = calibrated.placement.number
   students = calibrated.scale.sittings.size.with_noun("student", "students")
   questions = calibrated.scale.questions.size.with_noun("question", "questions")
-  var text =
-    section("SCALE {number}: {students}, {questions}", warning_lines(scale_warnings(calibrated)))
+  var text = section(
+    "SCALE {number}: {students}, {questions}",
+    warning_lines(scale_warnings(calibrated, bank)),
+  )
   text += section("Suspect questions", suspects_text(calibrated))
   text += section(
     "Poorly measured ability levels (error above {max_error})",
@@ -205,6 +217,6 @@ fn scale_text(calibrated: CalibratedScale, max_error: F64) -> Text {
 pub fn text(results: Calibration, max_error: F64) -> Text {
   var whole = "Ability and difficulty are in standard deviations from a scale's average student.\n"
   whole += warning_lines(overall_warnings(results))
-  for calibrated in results.scales { whole += scale_text(calibrated, max_error) }
+  for calibrated in results.scales { whole += scale_text(calibrated, results.bank, max_error) }
   whole
 }

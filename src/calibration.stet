@@ -135,7 +135,8 @@ pub fn calibrate_scale(
   fitted = fit.fit(scale, groups, placement.banked)
   estimates =
     parallel.map(scale.sittings, sitting => ability.estimate(sitting.marks, fitted.curves))
-  link_errors = links.errors(scale, groups, fitted.curves, estimates)
+  link_errors =
+    links.errors(scale, groups, fitted.curves, estimates, Set.of(placement.banked.keys()))
   made = choices.by_question(scale, fitted.curves, estimates)
   CalibratedScale {
     scale,

@@ -1,4 +1,5 @@
-// Measures how firmly the shared questions tie each population to the first one.
+// Measures how firmly the shared questions tie each population to the bank, or on a scale that
+// isn't the bank's, to the first population.
 //
 // Information adds up as conductance does in a circuit: shared questions side by side make a link
 // firmer, and links in a chain make it looser. The variance of a link is the resistance along it.
@@ -67,8 +68,16 @@ fn Side.covariance(self, other_side: Side) -> List<List<F64>> {
   matrix
 }
 
-fn errors_from(information: [Map<Size, F64>], population_count: Size) -> List<F64> {
-  shared = information.filter(links => links.size > 1)
+fn errors_from(
+  information: [Map<Size, F64>],
+  population_count: Size,
+  banked: Set<Size> = Set(),
+) -> List<F64> {
+  var shared = List<Map<Size, F64>>()
+  for question, links in information {
+    if links.size > 1 and not banked.has(question) { shared.push(links) }
+  }
+
   questions = Side { links: shared, totals: shared.map(links => links.values().sum()) }
   var populations = Side {
     links: List.filled(population_count, Map<Size, F64>()),
@@ -82,8 +91,13 @@ fn errors_from(information: [Map<Size, F64>], population_count: Size) -> List<F6
     }
   }
 
-  // The first population's offset is exactly zero, by definition.
-  populations.totals[0] = F64.infinity()
+  // A banked question's offset is exactly zero, by definition. With none, the first population's
+  // is.
+  for question in banked {
+    for population, amount in information[question] { populations.totals[population] += amount }
+  }
+
+  if banked.is_empty() { populations.totals[0] = F64.infinity() }
 
   // Inverting takes time in the cube of a side's size, so this inverts the smaller side.
   if population_count <= questions.totals.size {
@@ -106,13 +120,14 @@ fn errors_from(information: [Map<Size, F64>], population_count: Size) -> List<F6
   })
 }
 
-// Returns roughly the standard error of each population's offset from the first. It takes the
-// sharpnesses as known, so it's on the low side.
+// Returns roughly the standard error of each population's offset. It takes the sharpnesses as
+// known, so it's on the low side.
 pub fn errors(
   scale: Scale,
   groups: [Population],
   curves: [Curve],
   estimates: [Estimate],
+  banked: Set<Size> = Set(),
 ) -> List<F64> {
-  errors_from(information_by_question(scale, groups, curves, estimates), groups.size)
+  errors_from(information_by_question(scale, groups, curves, estimates), groups.size, banked)
 }

@@ -73,9 +73,8 @@ fn plain_variance(information: [Map<Size, F64>], population_count: Size, populat
   1.0 / wires[0][population]
 }
 
-test "each error is that of the whole circuit, with few questions or with many" (rows: Rows) {
-  population_count = each(1, 2, 4, 6)
-  information = rows.map(row => {
+fn information_of(rows: [[u8; 6]], population_count: Size) -> List<Map<Size, F64>> {
+  rows.map(row => {
     var by_population = Map<Size, F64>()
     for one in 0..population_count {
       if row[one] % 2 == 1 { by_population[one] = 10.0 * F64(row[one]) }
@@ -83,11 +82,32 @@ test "each error is that of the whole circuit, with few questions or with many" 
 
     by_population
   })
+}
 
+test "each error is that of the whole circuit, with few questions or with many" (rows: Rows) {
+  population_count = each(1, 2, 4, 6)
+  information = information_of(rows, population_count)
   found = errors_from(information, population_count)
   expect found.size == population_count and found[0] == 0.0
   for one in 1..population_count {
     expected = plain_variance(information, population_count, one).sqrt()
     expect (found[one] / expected - 1.0).abs() < 1e-6
+  }
+}
+
+test "the bank is like a first population that knows its questions exactly" (rows: Rows) {
+  population_count = each(1, 2, 6)
+  information = information_of([[u8(3); 6]] + rows, population_count)
+  banked =
+    Set.of(List.filled_by(min(each(1, 3), information.size), i => Size(information.size - 1 - i)))
+  with_bank = List.filled_by(information.size, question => {
+    var wires = Map.of_pairs(information[question].map((one, amount) => (Size(one + 1), amount)))
+    if banked.has(question) { wires[0] = 1e15 }
+    wires
+  })
+
+  for one, found in errors_from(information, population_count, banked) {
+    expected = plain_variance(with_bank, population_count + 1, one + 1).sqrt()
+    expect (found / expected - 1.0).abs() < 1e-6
   }
 }

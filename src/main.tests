@@ -611,3 +611,15 @@ test "the note on few answers counts only new questions" with scenarios {
     expect report.contains("Questions with fewer than 50 answers: 1 of 6.")
   })
 }
+
+test "even a single version has its link to the bank measured" with scenarios {
+  with_bank(() => {
+    report = run_with_bank("", "ann,x,q1,A\nann,x,q2,B\n").stdout
+    expect report.contains("Versions that are only weakly linked to the bank: x.")
+
+    // At ann's estimate, her two answers have an information of 0.341, and any link starts with
+    // 0.01.
+    (_, some(versions)) = report.cut_text("link error\n") else panic("the table is missing")
+    expect has_row(versions, "x 1") and versions.lines()[0].ends_with(" 1.69")
+  })
+}

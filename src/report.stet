@@ -63,7 +63,12 @@ fn scale_warnings(calibrated: CalibratedScale, bank: Bank) -> List<Text> {
 
   weak = calibrated.weakly_linked()
   if not weak.is_empty() {
-    reference = name_list([calibrated.populations[0].name()])
+    reference = if calibrated.placement.is_on_bank() {
+      "the bank"
+    } else {
+      name_list([calibrated.populations[0].name()])
+    }
+
     warnings.push(
       "Versions that are only weakly linked to {reference}: {name_list(weak)}. Compare their "
         + "students with others cautiously, or add more shared questions."
@@ -202,7 +207,7 @@ fn scale_text(calibrated: CalibratedScale, bank: Bank, max_error: F64) -> Text {
     "Poorly measured ability levels (error above {max_error})",
     levels_text(calibrated.levels(max_error)),
   )
-  if calibrated.populations.size > 1 {
+  if calibrated.populations.size > 1 or calibrated.placement.is_on_bank() {
     text += section("Versions, and their students' abilities", aligned(tables.versions(calibrated)))
   }
 

@@ -101,7 +101,7 @@ pub fn CalibratedScale.bankable(self) -> List<(Size, Difficulty, Sharpness)> {
 }
 
 pub fn CalibratedScale.levels(self, max_error: F64) -> List<Level> {
-  coverage.levels(@scale, @fit.curves, max_error)
+  coverage.levels(@scale, @fit.curves, max_error, @placement.unanswered)
 }
 
 pub data Calibration {
@@ -179,7 +179,7 @@ pub fn calibrate(responses: Responses, bank: Bank = Bank.empty()) -> Calibration
 
   linked = scales.split(responses.book, bank)
   unanswered = unanswered_questions(responses.book, linked)
-  placements = place(linked, bank)
+  placements = place(linked, bank, unanswered)
   var calibrated = List<CalibratedScale>()
   for i, scale in take linked { calibrated.push(calibrate_scale(scale, placements[i])) }
   calibrated.sort_by(one => one.placement.number)

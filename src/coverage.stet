@@ -28,13 +28,20 @@ fn verdict(quiz_error: F64, pool_error: F64, max_error: F64) -> Verdict {
   }
 }
 
-pub fn levels(scale: Scale, curves: [Curve], max_error: F64) -> List<Level> {
+// `unanswered` has the curves of any other questions that are in the pool.
+pub fn levels(
+  scale: Scale,
+  curves: [Curve],
+  max_error: F64,
+  unanswered: [Curve] = [],
+) -> List<Level> {
   exposures = scale.tallies().map(tally => F64(tally.shown()) / F64(scale.sittings.size))
   List.filled_by(2 * levels_per_side + 1, i => {
     level = F64(i - levels_per_side) * level_step
     information = curves.map(curve => curve.information(level))
     quiz_error = ability.standard_error(math.dot(information, exposures))
-    pool_error = ability.standard_error(math.sum(information))
+    unused = math.sum_of(unanswered, curve => curve.information(level))
+    pool_error = ability.standard_error(math.sum(information) + unused)
     Level {
       ability: level,
       quiz_error,

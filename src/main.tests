@@ -623,3 +623,26 @@ test "even a single version has its link to the bank measured" with scenarios {
     expect has_row(versions, "x 1") and versions.lines()[0].ends_with(" 1.69")
   })
 }
+
+test "the pool includes the scale's unanswered banked questions in the key" with scenarios {
+  with_bank(() => {
+    printed = run_with_bank("--csv levels --max-error 0.7", banked_rows)
+    expect printed.exit_code == 0
+      and printed.stdout.lines() == [
+        "scale,ability,quiz_error,pool_error,measured",
+        "3,-3.00,0.96,0.80,poor: pool",
+        "3,-2.50,0.93,0.72,poor: pool",
+        "3,-2.00,0.90,0.67,poor: quiz",
+        "3,-1.50,0.87,0.66,poor: quiz",
+        "3,-1.00,0.85,0.68,poor: quiz",
+        "3,-0.50,0.83,0.69,poor: quiz",
+        "3,0.00,0.79,0.66,poor: quiz",
+        "3,0.50,0.75,0.62,poor: quiz",
+        "3,1.00,0.74,0.61,poor: quiz",
+        "3,1.50,0.79,0.67,poor: quiz",
+        "3,2.00,0.85,0.75,poor: pool",
+        "3,2.50,0.90,0.82,poor: pool",
+        "3,3.00,0.94,0.88,poor: pool",
+      ]
+  })
+}

@@ -24,6 +24,11 @@ const log_odds_spread = 3.0
 const mean_prior = Normal { mean: 0.0, spread: 1.0 }
 const log_spread_prior = Normal { mean: 0.0, spread: 0.25 }
 
+// While banked questions may drift, the usual prior would pass off a strong version as easy
+// questions.
+const loose_mean_prior = Normal { mean: 0.0, spread: 5.0 }
+const negligible_move = 0.1
+
 // The students who answered one question. `log_odds` is that of their being right, and `shares` has
 // each population's share of them.
 data Audience { log_odds: F64, shares: Map<Size, F64> }
@@ -54,6 +59,7 @@ type Model {
   shares: List<F64>,             // Each population's share of the students.
   batches: List<(Size, Batch)>,  // With each one's population.
   banked: Map<Size, Curve>,
+  may_drift: Bool = false,  // Frees the banked questions' difficulties.
 }
 
 fn Model.of(scale: Scale, groups: [Population], banked: Map<Size, Curve> = Map()) -> Model {
@@ -74,6 +80,10 @@ fn curve_in(point: [F64], question: Int) -> Curve {
 
 fn Model.curves(self, point: [F64]) -> List<Curve> {
   List.filled_by(@audiences.size, question => curve_in(point, question))
+}
+
+fn Model.prior_of_means(self) -> Normal {
+  if @may_drift { loose_mean_prior } else { mean_prior }
 }
 
 fn Model.pair_of(self, population: Int) -> Int { @audiences.size + population }
@@ -149,7 +159,7 @@ fn Model.add_question_prior(self, question: Size, point: [F64], edit pairs: [Der
 // to being measured from the average.
 fn Model.add_class_prior(self, point: [F64], edit gradient: [F64]) -> F64 {
   var value = 0.0
-  for side, prior in [mean_prior, log_spread_prior] {
+  for side, prior in [@prior_of_means(), log_spread_prior] {
     (places, average) = (@population_places(side), @average(point, side))
     total = prior.gradient(average) - math.sum_of(places, at => prior.gradient(point[at] - average))
     for population, at in places { gradient[at] += @shares[population] * total }
@@ -159,21 +169,59 @@ fn Model.add_class_prior(self, point: [F64], edit gradient: [F64]) -> F64 {
   value
 }
 
-// The optimizer never moves a pair that has these derivatives.
-const held_still = Derivatives { curvature: Curvature { first: 1.0, cross: 0.0, second: 1.0 } }
+// How much harder a question has become, if its sharpness is as banked.
+fn move_of(banked: Curve, now: Curve) -> F64 {
+  (banked.intercept - now.intercept) / banked.sharpness
+}
+
+// Returns the log density of the prior on a banked question's move, and adds its derivatives.
+//
+// It's a Laplace prior with a rounded peak, which settles the origin where most of the questions
+// haven't moved. A normal one would spread a leak over the other questions of its version.
+fn add_drift_prior(banked: Curve, now: Curve, edit pair: Derivatives) -> F64 {
+  moved = move_of(banked, now)
+  distance = moved.hypot(negligible_move)
+
+  // This normal prior has the same gradient here.
+  pair.add_prior(
+    Normal { mean: 0.0, spread: distance.sqrt() },
+    moved,
+    (0.0, -1.0 / banked.sharpness),
+  )
+  -distance
+}
+
+// Leaves no gradient for the optimizer to move a banked sharpness by, nor an intercept unless it
+// may drift.
+fn Model.hold_still(self, edit pair: Derivatives) {
+  pair = Derivatives {
+    second: if @may_drift { pair.second } else { 0.0 },
+    curvature: Curvature {
+      first: 1.0,
+      cross: 0.0,
+      second: if @may_drift { pair.curvature.second } else { 1.0 },
+    },
+  }
+}
 
 fn Model.log_posterior(self, uncentered: [F64]) -> Evaluation {
   centered = @centered(uncentered)
   point = if @banked.is_empty() { centered[..] } else { uncentered }
   var value = 0.0, pairs = List.filled(point.size / 2, Derivatives {})
   for question in 0..@audiences.size {
-    if not @banked.has(question) { value += @add_question_prior(question, point, edit pairs) }
+    if @banked.get(question) is some(curve) {
+      if @may_drift {
+        value += add_drift_prior(curve, curve_in(point, question), edit pairs[question])
+      }
+    } else {
+      value += @add_question_prior(question, point, edit pairs)
+    }
   }
 
   for pair in @audiences.size..pairs.size {
     (mean, log_spread) = (centered[2 * pair], centered[2 * pair + 1])
-    value += mean_prior.log_density(mean) + log_spread_prior.log_density(log_spread)
-    pairs[pair].add_prior(mean_prior, mean, (1.0, 0.0))
+    value += @prior_of_means().log_density(mean) + log_spread_prior.log_density(log_spread)
+    pairs[pair].add_prior(@prior_of_means(), mean, (1.0, 0.0))
     pairs[pair].add_prior(log_spread_prior, log_spread, (0.0, 1.0))
   }
 
@@ -188,7 +236,7 @@ fn Model.log_posterior(self, uncentered: [F64]) -> Evaluation {
     pairs[@pair_of(population)].add(likelihoods[i].for_population)
   }
 
-  for question, _ in @banked { pairs[question] = held_still }
+  for question, _ in @banked { @hold_still(edit pairs[question]) }
 
   var gradient = pairs.flat_map(pair => [pair.first, pair.second])
   if @banked.is_empty() {
@@ -273,4 +321,28 @@ pub fn fit(
     }),
     has_converged: best.has_converged,
   }
+}
+
+// How much harder a banked question seems to be, and the standard error of that.
+pub data Move { amount: F64, error: F64 }
+pub data Moves { by_question: Map<Size, Move>, has_converged: Bool }
+
+// Fits the scale with the banked difficulties set free. A move that all of them share can't be told
+// from a change in the class, so the errors are only good for comparing one move with the others.
+pub fn moves(scale: Scale, groups: [Population], banked: Map<Size, Curve>) -> Moves {
+  require not groups.is_empty(), not banked.is_empty()
+
+  model = Model { ..Model.of(scale, groups, banked), may_drift: true }
+  start = model.starting_point()
+  best = optimize.maximize(start, usual_max_steps, point => model.log_posterior(point))
+  curvatures = model.log_posterior(best.point).curvatures
+  var by_question = Map<Size, Move>()
+  for question, curve in banked {
+    by_question[question] = Move {
+      amount: move_of(curve, curve_in(best.point, question)),
+      error: 1.0 / (curve.sharpness * curvatures[question].second.sqrt()),
+    }
+  }
+
+  Moves { by_question, has_converged: best.has_converged }
 }

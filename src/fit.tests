@@ -208,3 +208,42 @@ test "many versions don't hide a stronger class, when just one of them has banke
   // The link leaves an error of about 0.15 in any one class.
   expect mean(errors).abs() < 0.15
 }
+
+test "the gradient is the value's when the banked questions may drift" {
+  pool = even_pool(5, -1.0, 1.0)
+  var class = Class.new(pool)
+  class.sit("X", 12, 0, 3)
+  class.sit("Y", 10, 2, 5)
+  scale = class.scale()
+  model = Model {
+    ..Model.of(scale, populations.of(scale), true_curves(pool[..3])),
+    may_drift: true,
+  }
+
+  point = List.filled_by(14, i => 0.3 * F64(i % 7) - 0.5)
+  for i, found in model.log_posterior(point).gradient {
+    var above = copy point, below = copy point
+    above[i] += 1e-4
+    below[i] -= 1e-4
+    slope = (model.log_posterior(above).value - model.log_posterior(below).value) / 2e-4
+    expect if i is 0 | 2 | 4 { found == 0.0 } else { (found - slope).abs() < 1e-4 }
+  }
+}
+
+test "two questions' moves differ from the truth by about their standard error" {
+  banked = even_pool(8, -1.0, 1.5)
+  var pool = copy banked
+  pool[5].difficulty -= 1.0
+  misses = List.filled_by(150, seed => {
+    var class = Class.new(pool, seed)
+    class.sit("", 300, 0, 8, mean: 0.7)
+    scale = class.scale()
+    found = moves(scale, populations.of(scale), true_curves(banked))
+    expect found.has_converged
+
+    [_, _, sound, _, _, leaked, ..] = found.by_question.values() else panic("there are eight")
+    (leaked.amount - sound.amount + 1.0) / leaked.error.hypot(sound.error)
+  })
+
+  expect 0.85 < root_mean_square(misses) < 1.15
+}

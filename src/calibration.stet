@@ -4,6 +4,7 @@ import ./ability { Estimate }
 import ./bank { Bank, Difficulty, Sharpness }
 import ./choices { Choices }
 import ./coverage { Level }
+import ./drift { Drift }
 import ./fit { Fit }
 import ./gradebook { Gradebook }
 import ./input { Responses }
@@ -18,6 +19,7 @@ pub data CalibratedScale {
   placement: Placement,
   populations: List<Population>,
   fit: Fit,
+  drift: Drift,
   estimates: List<Estimate>,  // One for each sitting.
   link_errors: List<F64>,     // One for each population.
   choices: List<Choices>,     // One for each question.
@@ -59,13 +61,13 @@ pub fn CalibratedScale.suspects(self) -> List<(Size, Suspicion)> {
 
   // The list has just the questions that are judged suspect.
   claim every question, made in @choices {
-    (suspects.review(made, @fit.curves[question]) is not none)
+    (suspects.review(made, @fit.curves[question], @drift.moved.get(question)) is not none)
       == any entry in result { entry.0 == question }
   }
 
   var found = List<(Size, Suspicion)>()
   for question, made in @choices {
-    if suspects.review(made, @fit.curves[question]) is some(suspicion) {
+    if suspects.review(made, @fit.curves[question], @drift.moved.get(question)) is some(suspicion) {
       found.push((question, suspicion))
     }
   }
@@ -133,6 +135,7 @@ pub fn calibrate_scale(
 
   groups = populations.of(scale)
   fitted = fit.fit(scale, groups, placement.banked)
+  drifted = drift.find(scale, groups, placement.banked)
   estimates =
     parallel.map(scale.sittings, sitting => ability.estimate(sitting.marks, fitted.curves))
   link_errors =
@@ -143,6 +146,7 @@ pub fn calibrate_scale(
     placement,
     populations: groups,
     fit: fitted,
+    drift: drifted,
     estimates,
     link_errors,
     choices: made,

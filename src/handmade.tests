@@ -4,6 +4,7 @@ import ./bank { Bank }
 import ./calibration { CalibratedScale, Calibration }
 import ./choices { Choice, Choices }
 import ./curve { Curve }
+import ./drift { Drift }
 import ./fit { Fit }
 import ./input { Notation }
 import ./likelihood { Normal }
@@ -49,6 +50,7 @@ pub fn results() -> Calibration {
       abilities: [Normal { mean: 0.31, spread: 0.92 }, Normal { mean: -0.62, spread: 1.13 }],
       has_converged: true,
     },
+    drift: Drift {},
     estimates: [
       Estimate { ability: 1.0, error: 0.5 },
       Estimate { ability: -2.0, error: 0.25 },

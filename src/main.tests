@@ -646,3 +646,73 @@ test "the pool includes the scale's unanswered banked questions in the key" with
       ]
   })
 }
+
+fn drifted_rows() -> Text {
+  class_rows("v", [
+    (
+      "d1",
+      "BCAACAABAACADACCBACBAAACADDACADABAAAAAAAAAAACAAAAA"
+        + "BDCAAAACAABDABCBDCBADADABBAAAAAAAAAAAADACDBAAAAACA",
+    ),
+    (
+      "d2",
+      "BBABBBBABBBCBBBCBBBCBCBABBABABBBBBBDDBBBBBBBBBBBBB"
+        + "BBBBBBBBBBDBBDBBABABBCBBBABBCABBBBBBBBBBBBBBBBBCBB",
+    ),
+    (
+      "d3",
+      "BDDCCCCBBABCDCBDBCCACDCDCCACACCDCACDCCCCCCDDDDCCCC"
+        + "ABBCCCCCCCBABACAAACCCBBDBBCCDDCCBCBCCBCCADCCCCBBDC",
+    ),
+    (
+      "d4",
+      "ABCDCDDBADDCDDACCDBCDDBBDAADBDDCADDADDDCDDDDCCADDD"
+        + "CBBBDDDDBBADCCCABDCDBABCCADDABDACDDCADAADBCACBAACD",
+    ),
+    (
+      "d5",
+      "AAAADAABCAACDABDAABBBDAAAAAAAAAACAABAAABAACABDDBCA"
+        + "ABCAAAAAABCAADACCCDDADADBBAADCABAACAAAAAACCCDAACAA",
+    ),
+    (
+      "d6",
+      "ACBBABBADBBDCBAAABDDBDBCBDDCDDCACDBDBBDCBBCABAABBB"
+        + "BADBCBACBADAADADDDDCDACADCBACDBADCBDBBCDBDBAADBCCB",
+    ),
+    (
+      "d7",
+      "CCBCCCCBCCCCCCACBCCCBBCCCDACACCDACCBCCCDACCCCBDCDC"
+        + "CCBCCCCCCCDCDACBCABCCADBCCCCBACCDCCACCCCCCBCACCCBC",
+    ),
+  ])
+}
+
+const drifted_bank = """
+  scale,question,key,difficulty,sharpness
+  1,d1,A,0.2000,1.5000
+  1,d2,B,1.2000,1.3000
+  1,d3,C,0.5000,1.6000
+  1,d4,D,0.9000,1.4000
+  1,d5,A,-1.2000,1.2000
+  1,d6,B,1.3000,1.7000
+  1,d7,C,0.0000,1.4500
+
+  """
+
+test "drifted questions are suspect, and keep their numbers" with scenarios {
+  with_bank(() => {
+    write_file("key", "question,answer\nd1,A\nd2,B\nd3,C\nd4,D\nd5,A\nd6,B\nd7,C\n")
+    write_file("bank", drifted_bank)
+    printed = run_with_bank("--csv suspects", drifted_rows())
+    expect printed.exit_code == 0
+      and printed.stdout.lines() == [
+        "scale,question,key,concern,rival,sharpness",
+        "1,d2,B,easier than banked,,1.30",
+        "1,d5,A,harder than banked,,1.20",
+      ]
+    expect run_with_bank("--csv bank", drifted_rows()).stdout == drifted_bank
+
+    report = run_with_bank("", drifted_rows()).stdout
+    expect has_row(report, "d2 B 80 100 1.20 1.30")
+  })
+}

@@ -50,7 +50,7 @@ fn scale_warnings(calibrated: CalibratedScale, bank: Bank) -> List<Text> {
     warnings.push("This scale isn't linked to the bank.")
   }
 
-  if not calibrated.fit.has_converged {
+  if not calibrated.fit.has_converged or not calibrated.drift.has_converged {
     warnings.push("The fit didn't converge, so these numbers are unreliable.")
   }
 
@@ -149,6 +149,9 @@ fn explanation(suspicion: Suspicion, key: Str) -> Text {
       "Students who chose {rival} are about as strong as those who chose the key, {key}."
     :backwards => "Stronger students are less likely to choose the key, {key}."
     :flat => "Stronger students are hardly more likely to choose the key, {key}."
+    :easier | :harder =>
+      "Its difficulty seems to have moved by {tables.decimal(suspicion.drift)}, compared with the "
+        + "other banked questions. It keeps its numbers, and deleting its row from the bank refits it."
   }
 }
 

@@ -31,7 +31,12 @@ test "a sound quiz has no notes" {
 
 test "a note warns of a fit that didn't converge" {
   var results = sound_results()
-  results.scales[0].fit.has_converged = false
+  if each(true, false) {
+    results.scales[0].fit.has_converged = false
+  } else {
+    results.scales[0].drift.has_converged = false
+  }
+
   expect_only_note(results, "The fit didn't converge, so these numbers are unreliable.")
 }
 
@@ -261,6 +266,10 @@ test "each concern is explained" {
     (
       Suspicion { concern: :backwards },
       "backwards. Stronger students are less likely to choose the key, A.",
+    ),
+    (
+      Suspicion { concern: :easier, drift: -1.234 },
+      "easier than banked. Its difficulty seems to have moved by -1.23, compared with the other banked questions. It keeps its numbers, and deleting its row from the bank refits it.",
     ),
   )
   expect unwrapped(suspect_summary(Question { name: "q1", key: "A" }, suspicion, true))

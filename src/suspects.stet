@@ -11,10 +11,13 @@ pub table Concern  | label: Str {
   second_answer    | "possible second answer"
   backwards        | "backwards"
   flat             | "flat"
+  easier           | "easier than banked"
+  harder           | "harder than banked"
 }
 
-// `rival` is the wrong option that raised the concern, if one did.
-pub data Suspicion { concern: Concern, rival: Option? = none }
+// `rival` is the wrong option that raised the concern, if one did. `drift` is how much harder the
+// question has become, if that's the concern.
+pub data Suspicion { concern: Concern, rival: Option? = none, drift: F64 = 0.0 }
 
 const least_choosers = 5  // Fewer students than this show nothing about an option.
 const least_answers_to_expect_key = 20
@@ -78,8 +81,9 @@ fn looks_flat(choices: Choices, curve: Curve) -> Bool {
     and min(choices.key.count, choices.everyone.count - choices.key.count) >= least_choosers
 }
 
-// Returns the most telling concern about a question, or none if it looks sound.
-pub fn review(choices: Choices, curve: Curve) -> Suspicion? {
+// Returns the most telling concern about a question, or none if it looks sound. `drifted` is its
+// move, if it's a banked question that has drifted.
+pub fn review(choices: Choices, curve: Curve, drifted: F64? = none) -> Suspicion? {
   // No question loses its weight in the estimates without being flagged.
   claim if curve.weight() == 0.0 { result is not none }
 
@@ -88,7 +92,7 @@ pub fn review(choices: Choices, curve: Curve) -> Suspicion? {
   spec is_flat = curve.sharpness < 0.3
     and choices.key.count >= 5
     and choices.everyone.count - choices.key.count >= 5
-  claim if is_unchosen or is_flat { result is not none }
+  claim if is_unchosen or is_flat or drifted is not none { result is not none }
   claim if result is some(found) {
     match found.concern {
       :wrong_key | :second_answer => found.rival is some(rival)
@@ -98,6 +102,11 @@ pub fn review(choices: Choices, curve: Curve) -> Suspicion? {
       :key_never_chosen => is_unchosen
       :backwards => not (curve.sharpness > 0.0)
       :flat => is_flat and curve.sharpness > 0.0
+      :easier | :harder => drifted is some(drift)
+        and identical(found.drift, drift)
+        and (found.concern == :easier) == (drift < 0.0)
+        and found.rival is none
+        and not (is_unchosen or is_flat)
     }
   }
 
@@ -118,7 +127,10 @@ pub fn review(choices: Choices, curve: Curve) -> Suspicion? {
   }
 
   if curve.weight() == 0.0 { return Suspicion { concern: :backwards } }
-  if looks_flat(choices, curve) { Suspicion { concern: :flat } } else { none }
+  if looks_flat(choices, curve) { return Suspicion { concern: :flat } }
+
+  drift = try drifted
+  Suspicion { concern: if drift < 0.0 { :easier } else { :harder }, drift }
 }
 
 // True if a wrong option is more popular than the key on most questions. If most of a key is wrong,

@@ -197,3 +197,14 @@ test "a key has to be outvoted on more than half the questions, and not by a tie
   expect not is_key_mostly_outvoted([outvoted, upheld])
   expect is_key_mostly_outvoted([outvoted, upheld, outvoted])
 }
+
+test "drift is the least telling concern" {
+  sound = choices_of([chosen("A", 50), chosen("B", 50)])
+  curve = Curve { sharpness: 1.0, intercept: 0.0 }
+  expect review(sound, curve, -0.8) == Suspicion { concern: :easier, drift: -0.8 }
+  expect review(sound, curve, 0.8) == Suspicion { concern: :harder, drift: 0.8 }
+  expect review(sound, Curve { ..curve, sharpness: 0.2 }, 0.8)?.concern == :flat
+
+  miskeyed = choices_of([chosen("A", 20, 0, -1.0), chosen("B", 40, 20, 1.0)])
+  expect review(miskeyed, curve, 0.8)?.concern == :wrong_key
+}

@@ -83,3 +83,5 @@
   three. One whose difficulty has moved, less their median move, by more than both 0.5 and three
   standard errors is easier or harder than banked. Those are the least telling concerns, in that
   order, and the question keeps its numbers and its weight.
+- A move is measured with the banked sharpness, by a second fit whose numbers are used for nothing
+  else. If that one doesn't converge, the usual note says so.

@@ -1,4 +1,5 @@
 // Finds the banked questions that have become easier or harder than the others.
+import math
 import sorted
 import ./curve { Curve }
 import ./fit { Move }
@@ -19,10 +20,16 @@ pub data Drift { moved: Map<Size, F64> = Map(), has_converged: Bool = true }
 fn clear_moves(moves: [(Size, Move)]) -> Map<Size, F64> {
   amounts = moves.map(((_, move)) => move.amount)
   median = (sorted.quantiles(amounts, [0.5]) else panic("there are moves, and none is NaN"))[0]
+
+  // This is the usual standard error of a median, for normal errors that differ in size.
+  density = math.sum_of(moves, ((_, move)) => 1.0 / move.error)
+  median_error = (math.pi / 2.0 * F64(moves.size)).sqrt() / density
+
   var clear = Map<Size, F64>()
   for (question, move) in moves {
     amount = move.amount - median
-    if amount.abs() > max(harmless_move, standard_errors * move.error) { clear[question] = amount }
+    error = move.error.hypot(median_error)
+    if amount.abs() > max(harmless_move, standard_errors * error) { clear[question] = amount }
   }
 
   clear

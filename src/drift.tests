@@ -10,9 +10,11 @@ fn last_move(amounts: [F64], error: F64) -> F64? {
 
 expect last_move([1.0, 1.0, 1.5], 0.1) is none
 expect last_move([1.0, 1.0, 1.5625], 0.1) == 0.5625
-expect last_move([1.0, 1.0, 0.25], 0.25) is none
-expect last_move([1.0, 1.0, 0.25], 0.24) == -0.75
 expect last_move([1.0, 0.0, 2.0, 9.0], 0.1) == 7.5
+
+// With the error of a median of three, 0.75 is three standard errors if each move's is 0.2025.
+expect last_move([1.0, 1.0, 0.25], 0.203) is none
+expect last_move([1.0, 1.0, 0.25], 0.202) == -0.75
 
 // Describes the drift in a class that's on one scale, whose first questions are banked like this.
 fn drifted(class: Class, banked: [TrueQuestion]) -> Text {
@@ -63,4 +65,11 @@ test "drift is only judged among three or more banked questions that have 50 ans
   class.sit("", 10, 1, 4)
   banked[0].difficulty = -3.0
   expect drifted(class, banked[..banked_count]) == expected
+}
+
+test "a leak that all 50 students get right is found, even on a fairly easy question" {
+  banked = even_pool(9, -1.0, 1.0) + [TrueQuestion { sharpness: 1.2, difficulty: -1.5 }]
+  var pool = copy banked
+  pool[9].wrong = "A"
+  expect drifted(one_version(pool, 50, each(0..10)), banked) == "q9 easier"
 }

@@ -335,7 +335,15 @@ pub fn moves(scale: Scale, groups: [Population], banked: Map<Size, Curve>) -> Mo
   model = Model { ..Model.of(scale, groups, banked), may_drift: true }
   start = model.starting_point()
   best = optimize.maximize(start, usual_max_steps, point => model.log_posterior(point))
-  curvatures = model.log_posterior(best.point).curvatures
+
+  // The errors are taken halfway along each move. At its end, a leak that nearly everyone gets
+  // right carries so little information that its error would hide it.
+  var halfway = copy best.point
+  for question, curve in banked {
+    halfway[2 * question + 1] = (curve.intercept + halfway[2 * question + 1]) / 2.0
+  }
+
+  curvatures = model.log_posterior(halfway).curvatures
   var by_question = Map<Size, Move>()
   for question, curve in banked {
     by_question[question] = Move {

@@ -10,7 +10,7 @@ import subprocess
 rng = random.Random(1)
 
 
-def check(name, question_count, sittings, options=3):
+def check(name, question_count, sittings, options=3, bank_scale=lambda q: 1):
     """`sittings` has a version and a list of questions for each student."""
     print(name, flush=True)
     with open("key.csv", "w") as key:
@@ -25,10 +25,16 @@ def check(name, question_count, sittings, options=3):
                 answer = "A" if rng.gauss(0, 1) < ability else rng.randrange(options)
                 responses.write(f"{student},{version},{q},{answer}\n")
 
-    command = [os.environ["PROGRAM"], "responses.csv", "key.csv"]
-    report = subprocess.run(command, capture_output=True, text=True, check=True, timeout=60).stdout
-    assert "didn't converge" not in report
-    assert f"\n{len(sittings) - 1} " in report
+    # Every other question is banked, with about the curve that those answers follow.
+    with open("bank.csv", "w") as bank:
+        bank.write("scale,question,key,difficulty,sharpness\n")
+        bank.writelines(f"{bank_scale(q)},{q},A,0,1.7\n" for q in range(0, question_count, 2))
+
+    for extra in [], ["--bank", "bank.csv"]:
+        command = [os.environ["PROGRAM"], "responses.csv", "key.csv", *extra]
+        finished = subprocess.run(command, capture_output=True, text=True, check=True, timeout=60)
+        assert "didn't converge" not in finished.stdout
+        assert f"\n{len(sittings) - 1} " in finished.stdout
 
 
 def versions_of_ten(quizzes):
@@ -40,5 +46,5 @@ check("a chain of versions", 1505, versions_of_ten(range(5 * i, 5 * i + 10) for 
 check("a version each", 50, [(i, rng.sample(range(50), 10)) for i in range(30_000)])
 check("a large pool", 20_000, [(i % 5, rng.sample(range(20_000), 20)) for i in range(4000)])
 check("a long quiz", 1000, [("", range(1000))] * 50)
-check("many scales", 10_000, [("", [q]) for q in range(10_000)])
+check("many scales", 10_000, [("", [q]) for q in range(10_000)], bank_scale=lambda q: q + 1)
 check("many options", 5, [("", range(5))] * 40_000, options=1_000_000)

@@ -37,10 +37,10 @@ with open("responses.csv", "w") as responses:
             responses.write(f"{student},v{version},{q},{'A' if knows else rng.choice('BCD')}\n")
 
 
-def table(name):
-    command = [os.environ["PROGRAM"], "responses.csv", "key.csv", "--csv", name]
+def table(name, *options, notes=""):
+    command = [os.environ["PROGRAM"], "responses.csv", "key.csv", "--csv", name, *options]
     finished = subprocess.run(command, capture_output=True, text=True, check=True)
-    assert finished.stderr == "", finished.stderr
+    assert finished.stderr == notes, finished.stderr
     return list(csv.DictReader(finished.stdout.splitlines()))
 
 
@@ -59,3 +59,25 @@ for row in table("versions"):
 
 flagged = {int(row["question"]): (row["concern"], row["rival"]) for row in table("suspects")}
 assert flagged == {q: ("likely wrong key", "A") for q in miskeyed}, (flagged, miskeyed)
+
+# A bank from a class that was 0.7 weaker has every third sound question. Four have since leaked.
+banked = [q for q in range(0, QUESTIONS, 3) if q not in miskeyed]
+leaked = set(rng.sample(banked, 4))
+with open("bank.csv", "w") as bank:
+    bank.write("scale,question,key,difficulty,sharpness\n")
+    for q in banked:
+        bank.write(f"2,{q},A,{difficulty[q] + 0.7 + (q in leaked)},{sharpness[q]}\n")
+
+note = "Note: (scale 2) This scale is the bank's, so 0 may not be this class's average.\n"
+saved = table("bank", "--bank", "bank.csv", notes=note)
+added = [q for q in range(QUESTIONS) if q % 3 and q not in miskeyed]
+assert [(row["scale"], int(row["question"])) for row in saved] == [("2", q) for q in banked + added]
+shift = statistics.mean(
+    float(row["difficulty"]) - difficulty[int(row["question"])] for row in saved[len(banked):]
+)
+assert abs(shift - 0.7) < 0.05, shift
+
+suspects = table("suspects", "--bank", "bank.csv", notes=note)
+flagged = {int(row["question"]): row["concern"] for row in suspects}
+expected = {q: "likely wrong key" for q in miskeyed} | {q: "easier than banked" for q in leaked}
+assert flagged == expected, (flagged, expected)

@@ -1,6 +1,7 @@
 import ./gradebook { Response }
+import ./input { Notation }
 import ./report
-import ./synthetic { Class, even_pool, mean, one_version, root_mean_square, spread }
+import ./synthetic { Class, even_pool, mean, one_version, root_mean_square, spread, true_curves }
 
 test "students aren't rated lower for getting the harder version" {
   var class = Class.new(even_pool(50, -2.0, 2.0))
@@ -89,7 +90,7 @@ type Copies = Int where 1 <= it <= 40
 data Clique { is_version_x: Bool, copies: Copies, answers: [Answer; 4] }
 type Cliques = List<Clique> where it.size <= 8
 
-test "any class converges to finite numbers" (cliques: Cliques) {
+fn book_of(cliques: [Clique]) -> Gradebook {
   key: Map<Text, Text> = Map.of_pairs(List.filled_by(4, i => ("q{i}", "a")))
   var book = Gradebook.new(key)
   for i, clique in cliques {
@@ -107,10 +108,51 @@ test "any class converges to finite numbers" (cliques: Cliques) {
     }
   }
 
-  results = calibrate(Responses { book, unshown_rows: 0 })
+  book
+}
+
+fn small_bank() -> Bank {
+  Bank.read(
+    "scale,question,key,difficulty,sharpness\n4,q1,a,-1.5,2.5\n4,q3,a,0.7,0.6\n",
+    Map(),
+    Notation {},
+  )
+}
+
+test "any class converges to finite numbers" (cliques: Cliques) {
+  results = calibrate(
+    Responses { book: book_of(cliques), unshown_rows: 0 },
+    each(Bank.empty(), small_bank()),
+  )
   expect results.scales.all(calibrated => calibrated.fit.has_converged)
   text = report.text(results, 0.5).lower_ascii()
   expect not text.contains("nan") and not text.contains("inf")
+}
+
+test "nobody else moves the estimate of a student with only banked questions" (others: Cliques) {
+  me = Clique { is_version_x: true, copies: 1, answers: [:unshown, :a, :unshown, :b] }
+  [alone, together] = [book_of([me]), book_of([me] + others)].map(book => {
+    calibrate(Responses { book, unshown_rows: 0 }, small_bank()).scales[0].estimates[0]
+  }) else panic("there are two books")
+
+  expect alone == together
+}
+
+test "a few banked questions set the origin and the unit of a large, thinly answered pool" {
+  (class_mean, factor) = (each(-0.7, 0.7), each(0.6, 1.3))
+  var pool = even_pool(20, -1.0, 1.0) + even_pool(300, -1.5, 1.5)
+  for edit question in pool[20..] { question.sharpness *= factor }
+  errors = List.filled_by(10, seed => {
+    var class = Class.new(pool, seed)
+    class.sit("", 600, 0, 320, mean: class_mean, quiz_length: 40)
+    placement = Placement { banked: true_curves(pool[..20]) }
+    found = calibrate_scale(class.scale(), placement).fit.abilities[0]
+    (found.mean - mean(class.abilities), found.spread - spread(class.abilities))
+  })
+
+  // The link leaves an error of about 0.06 in any one class.
+  expect mean(errors.map(error => error.0)).abs() < 0.1
+  expect mean(errors.map(error => error.1)).abs() < 0.1
 }
 
 test "perfect and zero scores are finite, and bracket everyone else" {

@@ -1,7 +1,8 @@
+import ./bank { Bank, Difficulty, ScaleNumber, Sharpness }
 import ./curve { Curve }
 import ./handmade
-import ./input { Responses }
-import ./synthetic { TrueQuestion, one_version }
+import ./input { Notation, Responses }
+import ./synthetic { TrueQuestion, even_pool, one_version }
 
 fn exported(contents: Contents) -> Text { text(contents, handmade.results(), 0.7).trim_end() }
 
@@ -85,4 +86,32 @@ test "a question is only banked if its numbers are within the limits" {
   var results = calibration.calibrate(Responses { book, unshown_rows: 0 })
   results.scales[0].fit.curves[0] = Curve { sharpness, intercept: -sharpness * difficulty }
   expect text(:bank, results, 0.5).lines()[1..].join("\n") == row
+}
+
+data BankRow {
+  scale: ScaleNumber,
+  name: Text,
+  key: Text,
+  difficulty: Difficulty,
+  sharpness: Sharpness,
+}
+
+test "a bank is carried through term after term, whatever its cells hold" (rows: List<BankRow>) {
+  var writer = csv.Writer.for_programs(',')
+  writer.write_row(["scale", "question", "key", "difficulty", "sharpness"])
+  writer.write_row(["1", "q0", "a", "-1e0", ".8"])
+  for i, row in rows {
+    (name, key) = ("={i};|\t{row.name}", "\"{row.key}")
+    writer.write_row(["{row.scale}", name, key, "{row.difficulty}", "{row.sharpness}"])
+  }
+
+  var carried = Bank.read(writer.take_text(), Map(), Notation {})
+  for question_count in [3, 4] {
+    book = one_version(even_pool(question_count, -1.0, 0.0), 60).book
+    saved = text(:bank, calibration.calibrate(Responses { book, unshown_rows: 0 }, carried), 0.5)
+    next = Bank.read(saved, Map(), Notation {})
+    expect next.entries.size > carried.entries.size
+    expect next.entries.entry_list()[..carried.entries.size] == carried.entries.entry_list()
+    carried = next
+  }
 }

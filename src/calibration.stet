@@ -67,6 +67,13 @@ pub fn CalibratedScale.suspects(self) -> List<(Size, Suspicion)> {
 
   var found = List<(Size, Suspicion)>()
   for question, made in @choices {
+    invariant every entry in found { entry.0 < question }
+    invariant every i in 0..question {
+      i < @fit.curves.size
+        and (suspects.review(@choices[i], @fit.curves[i], @drift.moved.get(i)) is not none)
+          == any entry in found { entry.0 == i }
+    }
+
     if suspects.review(made, @fit.curves[question], @drift.moved.get(question)) is some(suspicion) {
       found.push((question, suspicion))
     }
@@ -123,6 +130,18 @@ spec fn CalibratedScale.is_rated_by_own_marks(self) -> Bool {
   }
 }
 
+// True if each banked question is on the scale that has its number, with the bank's curve.
+spec fn CalibratedScale.keeps_to(self, bank: Bank) -> Bool {
+  every position, question in @scale.questions {
+    if bank.entries.get(question.name) is some(entry) {
+      @placement.number == entry.scale
+        and @placement.banked.has(position)
+        and position < @fit.curves.size
+        and identical(@fit.curves[position], entry.curve())
+    }
+  }
+}
+
 pub fn calibrate_scale(
   take scale: Scale,
   take placement: Placement = Placement {},
@@ -130,6 +149,10 @@ pub fn calibrate_scale(
   // Its keys and marks are unchanged, whatever is found to be suspect.
   claim result.scale == old scale
   claim result.is_rated_by_own_marks()
+  claim every bank: Bank {
+    if (old placement).agrees_with(bank, old scale) { result.keeps_to(bank) }
+  }
+
   claim result.choices.size == result.fit.curves.size
     and result.choices.size == (old scale).questions.size
 
@@ -179,6 +202,10 @@ pub fn calibrate(responses: Responses, bank: Bank = Bank.empty()) -> Calibration
 
   claim if succeeds {
     every calibrated in result.scales { calibrated.is_rated_by_own_marks() }
+  }
+
+  claim if succeeds {
+    identical(result.bank, bank) and every calibrated in result.scales { calibrated.keeps_to(bank) }
   }
 
   linked = scales.split(responses.book, bank)

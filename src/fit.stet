@@ -294,6 +294,13 @@ pub fn fit(
 ) -> Fit {
   require not groups.is_empty()
 
+  // A banked question keeps its curve, whatever the answers to it.
+  claim every question, curve in banked {
+    if question < scale.questions.size {
+      question < result.curves.size and identical(result.curves[question], curve)
+    }
+  }
+
   model = Model.of(scale, groups, banked)
   start = model.starting_point()
   best = optimize.maximize(start, max_steps, point => model.log_posterior(point))

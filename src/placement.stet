@@ -12,7 +12,28 @@ pub data Placement {
 
 pub fn Placement.is_on_bank(self) -> Bool { not @banked.is_empty() }
 
+// True if it has the bank's curve for just the banked questions, and their scale's number.
+pub spec fn Placement.agrees_with(self, bank: Bank, scale: Scale) -> Bool {
+  every position, question in scale.questions {
+    identical(@banked.get(position), bank.curve_of(question.name))
+      and if bank.scale_of(question.name) is some(number) { @number == number }
+  }
+}
+
+// True if the scale has questions from two of the bank's scales.
+pub spec fn joins_bank_scales(scale: Scale, bank: Bank) -> Bool {
+  any one in scale.questions {
+    any other in scale.questions {
+      bank.scale_of(one.name) is some(a) and bank.scale_of(other.name) is some(b) and a != b
+    }
+  }
+}
+
 fn banked_curves(scale: Scale, bank: Bank) -> Map<Size, Curve> {
+  claim every position, question in scale.questions {
+    identical(result.get(position), bank.curve_of(question.name))
+  }
+
   var curves = Map<Size, Curve>()
   for position, question in scale.questions {
     if bank.curve_of(question.name) is some(curve) { curves[position] = curve }
@@ -35,6 +56,13 @@ fn curves_by_scale(questions: [Text], bank: Bank) -> Map<ScaleNumber, List<Curve
 // It's none if the scale has no banked question. It fails if they're from two of the bank's scales,
 // whose origins and units can't both be kept.
 fn bank_scale_of(scale: Scale, bank: Bank) -> ScaleNumber? {
+  claim fails == joins_bank_scales(scale, bank)
+  claim if succeeds {
+    every question in scale.questions {
+      if bank.scale_of(question.name) is some(number) { result == number }
+    }
+  }
+
   first = try scale.questions.first_where(question => bank.entries.has(question.name))
   number = try bank.scale_of(first.name)
   for question in scale.questions {
@@ -52,6 +80,16 @@ fn bank_scale_of(scale: Scale, bank: Bank) -> ScaleNumber? {
 // Returns a placement for each scale. Those that aren't the bank's are numbered in the order given.
 // `unanswered` names the questions in the key that nobody answered.
 pub fn place(linked: [Scale], bank: Bank, unanswered: [Text]) -> List<Placement> {
+  claim if succeeds {
+    result.size == linked.size and every i, scale in linked { result[i].agrees_with(bank, scale) }
+  }
+
+  // It's only refused for joining two of the bank's scales, or for running out of numbers.
+  claim if fails {
+    (any scale in linked { joins_bank_scales(scale, bank) })
+      or bank.highest_scale() + linked.size > Int.max_value()
+  }
+
   unused = curves_by_scale(unanswered, bank)
   var placements = List<Placement>(), highest = bank.highest_scale()
   for scale in linked {

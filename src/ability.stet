@@ -95,6 +95,7 @@ fn is_still_rising(marks: [Mark], curves: [Curve], ability: F64) -> Bool {
 fn error_at(marks: [Mark], curves: [Curve], ability: F64) -> StandardError {
   proved require has_curves(marks, curves), ability.abs() <= F64(max_reach)
   claim never panics
+  claim identical(result, 1.0 / (1.0 + information_in(marks, curves, ability)).sqrt())
 
   prove every mark in marks { 0.0 <= curves[mark.question].information(ability) <= 1e13 }
   information = total_information(marks, curves, ability)
@@ -121,8 +122,9 @@ pub fn estimate(marks: [Mark], curves: [Curve]) -> Estimate {
   claim if every mark in marks { mark.is_right } { result.ability >= 0.0 }
   claim if every mark in marks { not mark.is_right } { result.ability <= 0.0 }
 
-  // This is what lets `right_answers_never_lower_it` compare two estimates.
-  claim result.ability == ability_at(search(marks, curves))
+  // These let the lemmas below compare two estimates.
+  claim identical(result.ability, ability_at(search(marks, curves)))
+  claim identical(result.error, 1.0 / (1.0 + information_in(marks, curves, result.ability)).sqrt())
 
   // The marks' pull falls as the ability rises, so it balances the prior's at just one point.
   reach = (search_reach(marks, curves) else panic("that's required above")) * ticks_per_unit
@@ -163,6 +165,32 @@ pub proof fn right_answers_never_lower_it(better: [Mark], worse: [Mark], curves:
   reach = (1 + total_bound(worse, curves)) * ticks_per_unit
   bisect_is_monotonic(better, worse, curves, -reach, reach)
   ticks_are_in_order(search(better, curves), search(worse, curves))
+}
+
+// True if the two have the same outcomes in the same order, on questions with the same curves.
+pub spec fn are_alike(one: [Mark], curves: [Curve], other: [Mark], other_curves: [Curve]) -> Bool {
+  one.size == other.size and every i, mark in one {
+    mark.is_right == other[i].is_right
+      and mark.question < curves.size
+      and other[i].question < other_curves.size
+      and identical(curves[mark.question], other_curves[other[i].question])
+  }
+}
+
+// An estimate and its error owe nothing to the curves of the questions that weren't answered.
+pub proof fn other_curves_are_ignored(
+  one: [Mark],
+  curves: [Curve],
+  other: [Mark],
+  other_curves: [Curve],
+) {
+  require are_alike(one, curves, other, other_curves)
+  require can_estimate(one, curves), can_estimate(other, other_curves)
+  claim identical(estimate(one, curves), estimate(other, other_curves))
+
+  sums_are_alike(one, curves, other, other_curves, ability_at(search(one, curves)))
+  reach = (1 + total_bound(one, curves)) * ticks_per_unit
+  bisections_are_alike(one, curves, other, other_curves, -reach, reach)
 }
 
 // Two results of `Estimate.without` that are closer than this may really be the same.

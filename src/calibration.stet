@@ -223,3 +223,37 @@ pub fn calibrate(responses: Responses, bank: Bank = Bank.empty()) -> Calibration
     unanswered_questions: unanswered,
   }
 }
+
+// True if the two sittings answered only banked questions, the same ones in the same order, and got
+// the same ones right.
+spec fn have_same_banked_marks(one: Scale, a: Size, other: Scale, b: Size, bank: Bank) -> Bool {
+  (some(mine), some(twin)) = (one.sittings.get(a), other.sittings.get(b)) else return false
+  mine.marks.size == twin.marks.size and every i, mark in mine.marks {
+    mark.is_right == twin.marks[i].is_right
+      and one.questions.get(mark.question) is some(question)
+      and other.questions.get(twin.marks[i].question)?.name == question.name
+      and bank.entries.has(question.name)
+  }
+}
+
+// If I answered only banked questions, my estimate and error bar are the same in any two runs with
+// that bank, whoever else is in them. `calibrate` claims what the first two lines require.
+pub proof fn classmates_are_ignored(
+  one: CalibratedScale,
+  a: Size,
+  other: CalibratedScale,
+  b: Size,
+  bank: Bank,
+) {
+  require one.is_rated_by_own_marks(), one.keeps_to(bank)
+  require other.is_rated_by_own_marks(), other.keeps_to(bank)
+  require have_same_banked_marks(one.scale, a, other.scale, b, bank)
+  claim identical(one.estimates[a], other.estimates[b])
+
+  ability.other_curves_are_ignored(
+    one.scale.sittings[a].marks,
+    one.fit.curves,
+    other.scale.sittings[b].marks,
+    other.fit.curves,
+  )
+}

@@ -141,3 +141,53 @@ proof fn ticks_are_in_order(higher: Int, lower: Int) {
   require -max_tick <= lower <= higher <= max_tick
   claim ability_at(higher) >= ability_at(lower)
 }
+
+spec fn information_of(mark: Mark, curves: [Curve], ability: F64) -> F64 {
+  curve = curves.get(mark.question) else return 0.0
+  curve.information(ability)
+}
+
+spec fn information_in(marks: [Mark], curves: [Curve], ability: F64) -> F64 {
+  marks.sum(mark => information_of(mark, curves, ability))
+}
+
+proof fn sums_are_alike(
+  one: [Mark],
+  curves: [Curve],
+  other: [Mark],
+  other_curves: [Curve],
+  ability: F64,
+) {
+  require are_alike(one, curves, other, other_curves)
+  claim total_bound(one, curves) == total_bound(other, other_curves)
+  claim identical(slope(one, curves, ability), slope(other, other_curves, ability))
+  claim identical(
+    information_in(one, curves, ability),
+    information_in(other, other_curves, ability),
+  )
+
+  if not one.is_empty() {
+    last = one.size - 1
+    sums_are_alike(one[..last], curves, other[..last], other_curves, ability)
+  }
+}
+
+proof fn bisections_are_alike(
+  one: [Mark],
+  curves: [Curve],
+  other: [Mark],
+  other_curves: [Curve],
+  low: Int,
+  high: Int,
+) {
+  require are_alike(one, curves, other, other_curves), -max_tick <= low < high <= max_tick
+  claim bisect(one, curves, low, high) == bisect(other, other_curves, low, high)
+  decreases high - low
+
+  if high - low > 1 {
+    middle = (low + high) / 2
+    sums_are_alike(one, curves, other, other_curves, ability_at(middle))
+    bisections_are_alike(one, curves, other, other_curves, low, middle)
+    bisections_are_alike(one, curves, other, other_curves, middle, high)
+  }
+}

@@ -95,6 +95,9 @@ pub fn CalibratedScale.new_questions(self) -> List<(Size, Tally)> {
 
 // Returns the position and the numbers of each question that's ready to join the bank.
 pub fn CalibratedScale.bankable(self) -> List<(Size, Difficulty, Sharpness)> {
+  // A banked question never gets a second row.
+  claim every entry in result { not @placement.banked.has(entry.0) }
+
   suspect = Set.of(@suspects().map(((question, _)) => question))
   var found = List<(Size, Difficulty, Sharpness)>()
   for (question, tally) in @new_questions() {

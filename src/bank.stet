@@ -31,7 +31,11 @@ pub fn Bank.scale_of(self, question: Str) -> ScaleNumber? { @entries.get(questio
 pub fn Bank.curve_of(self, question: Str) -> Curve? { (try @entries.get(question)).curve() }
 
 // It's 0 for an empty bank.
-pub fn Bank.highest_scale(self) -> Int { @entries.map((_, entry) => entry.scale).max() else 0 }
+pub fn Bank.highest_scale(self) -> Int {
+  claim result >= 0 and every _, entry in @entries { entry.scale <= result }
+
+  @entries.map((_, entry) => entry.scale).max() else 0
+}
 
 fn read_entry(rows: Sheet, question: Str) -> Entry {
   claim if has_good_cells(rows.row()) {

@@ -12,6 +12,7 @@ import ./links
 import ./placement { Placement, place }
 import ./populations { Population }
 import ./scales { Scale, Tally, enough_answers }
+import ./sheet { Problem }
 import ./suspects { Suspicion }
 
 pub data CalibratedScale {
@@ -210,6 +211,8 @@ pub fn calibrate(responses: Responses, bank: Bank = Bank.empty()) -> Calibration
   claim if succeeds {
     identical(result.bank, bank) and every calibrated in result.scales { calibrated.keeps_to(bank) }
   }
+
+  claim if fails { place failed Problem }
 
   linked = scales.split(responses.book, bank)
   unanswered = unanswered_questions(responses.book, linked)

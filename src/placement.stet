@@ -29,6 +29,19 @@ pub spec fn joins_bank_scales(scale: Scale, bank: Bank) -> Bool {
   }
 }
 
+spec fn is_unlinked(scale: Scale, bank: Bank) -> Bool {
+  every question in scale.questions { not bank.entries.has(question.name) }
+}
+
+spec fn are_unlinked_apart(linked: [Scale], placements: [Placement], bank: Bank) -> Bool {
+  every i, placed in placements {
+    if linked.get(i) is some(scale) and is_unlinked(scale, bank) {
+      placed.number > bank.highest_scale()
+        and every j, other in placements { i == j or other.number != placed.number }
+    }
+  }
+}
+
 fn banked_curves(scale: Scale, bank: Bank) -> Map<Size, Curve> {
   claim every position, question in scale.questions {
     identical(result.get(position), bank.curve_of(question.name))
@@ -63,6 +76,10 @@ fn bank_scale_of(scale: Scale, bank: Bank) -> ScaleNumber? {
     }
   }
 
+  claim if succeeds and result is some(number) {
+    number <= bank.highest_scale() and not is_unlinked(scale, bank)
+  }
+
   first = try scale.questions.first_where(question => bank.entries.has(question.name))
   number = try bank.scale_of(first.name)
   for question in scale.questions {
@@ -84,6 +101,9 @@ pub fn place(linked: [Scale], bank: Bank, unanswered: [Text]) -> List<Placement>
     result.size == linked.size and every i, scale in linked { result[i].agrees_with(bank, scale) }
   }
 
+  // A scale with no banked question shares its number with no other, here or in the bank.
+  claim if succeeds { are_unlinked_apart(linked, result, bank) }
+
   // It's only refused for joining two of the bank's scales, or for running out of numbers.
   claim if fails {
     (any scale in linked { joins_bank_scales(scale, bank) })
@@ -92,7 +112,11 @@ pub fn place(linked: [Scale], bank: Bank, unanswered: [Text]) -> List<Placement>
 
   unused = curves_by_scale(unanswered, bank)
   var placements = List<Placement>(), highest = bank.highest_scale()
-  for scale in linked {
+  for done, scale in linked {
+    invariant placements.size == done and are_unlinked_apart(linked, placements, bank)
+    invariant bank.highest_scale() <= highest <= bank.highest_scale() + done
+    invariant every placed in placements { placed.number <= highest }
+
     if bank_scale_of(scale, bank) is some(number) {
       placements.push(Placement {
         number,

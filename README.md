@@ -3,7 +3,8 @@
 `calibrate` reads quiz responses and an answer key, and fits a two-parameter item response model. It
 reports each student's ability with an error bar, each question's difficulty and sharpness, the
 questions whose key looks wrong, and the ability levels that the pool measures poorly. Versions that
-share questions, directly or through other versions, are put on one scale.
+share questions, directly or through other versions, are put on one scale, and a question bank keeps
+that scale from term to term.
 
     stet build -o tmp/calibrate
     tmp/calibrate examples/responses.csv examples/key.csv
@@ -20,16 +21,17 @@ The example is a simulated class in which q07 has the wrong key. Its report incl
       C       wrong      54        68           85         -0.03
 
 If you agree, correct the key and run it again. Ten million responses take about 15 seconds on four
-cores, and 2 GB.
+cores, and 2 GB. With a bank, they take about half as long again.
 
 ## Input
-Both files are CSV with a header. Other columns are ignored, but no two may have the same name. `-`
+The files are CSV with a header. Other columns are ignored, but no two may have the same name. `-`
 reads the responses from standard input.
 
 | File | Columns | Rows |
 |-|-|-|
 | responses | `student`, `question`, `answer`, and optionally `version` | One for each question that a student was shown |
 | key | `question`, `answer` | One for each question |
+| bank | `scale`, `question`, `key`, `difficulty`, `sharpness` | One for each banked question |
 
 A shared question has to have the same name and option labels in every version, so undo any shuffling
 of options first.
@@ -46,7 +48,8 @@ recognized, and count as wrong answers unless you give them to `--not-shown`.
 
 | Option | What it does |
 |-|-|
-| `--csv TABLE` | Prints just `abilities`, `questions`, `suspects`, `options`, `levels` or `versions`, as CSV. The notes go to standard error |
+| `--bank FILE` | Keeps to the scales and numbers that an earlier `--csv bank` printed |
+| `--csv TABLE` | Prints just `abilities`, `questions`, `suspects`, `options`, `levels`, `versions` or `bank`, as CSV. The notes go to standard error |
 | `--blank-is-wrong` | Counts an empty answer as shown and skipped. By default it isn't counted |
 | `--not-shown MARKER` | Doesn't count rows with this answer. Use it if your export has `NA` or the like for an unshown question |
 | `--real-answer ANSWER` | Marks this answer like any other, though it looks like a marker. It can be repeated, as `--not-shown` can |
@@ -57,23 +60,87 @@ It exits with 1 for a mistake in a file, 2 for a bad option or an unreadable fil
 output couldn't be written, and 141 if its reader closed the pipe. Suspect questions don't change the
 exit code.
 
+## From term to term
+By itself, each run puts its own average student at 0. To carry a pass mark over, keep a bank. The
+example has two terms, so take them apart, and save a bank from the first:
+
+    grep -v autumn examples/responses.csv > tmp/spring.csv
+    grep -v spring examples/responses.csv > tmp/autumn.csv
+    tmp/calibrate tmp/spring.csv examples/key.csv --csv bank > tmp/bank1.csv
+
+That has each question with 50 or more answers that isn't suspect, if its difficulty is from -20 to
+20 and its sharpness from 0.1 to 20. Here those are q01 to q16, except q07:
+
+    scale,question,key,difficulty,sharpness
+    1,q01,B,-1.9992,1.6352
+    1,q02,A,-2.1556,1.0056
+
+The autumn quiz reuses q09 to q16, and adds q17 to q24. Give it the bank:
+
+    tmp/calibrate tmp/autumn.csv examples/key.csv --bank tmp/bank1.csv
+
+The banked questions keep their numbers, and the rest is fitted around them. So 0 is still the
+spring's average student, and this class comes out stronger:
+
+    version  students  mean  spread  link error
+    autumn         80  0.42    0.99        0.07
+
+Then save the bank for next term. It has the old rows as they were, and seven new ones. **Save it
+under a new name,** since `>` would empty the old bank before it's read.
+
+    tmp/calibrate tmp/autumn.csv examples/key.csv --bank tmp/bank1.csv --csv bank > tmp/bank2.csv
+
+Students with no chain of shared questions to the bank get a new scale, and a note. Responses that
+chain two of the bank's scales together are refused, and so is a bank whose key differs from the key
+file's. To correct a banked question's key, delete its row.
+
+**Never paste separate banks together.** Each has its own origin and unit, even if both call their
+scale 1, and the program can't tell.
+
+### Drift
+A banked question is `easier than banked` or `harder than banked` if its difficulty has moved, less
+the median move, by more than both 0.5 and three standard errors. That's only judged among a scale's
+banked questions with 50 or more answers, if there are at least three. The question keeps its numbers
+and its weight, so a leak flatters the class until you delete its row from the bank, which refits it.
+Do that before you save the next bank, or the new questions will be banked as harder than they are.
+
+**A leak of most of the banked questions looks like a stronger class,** and the sound ones may then
+be called harder.
+
+`slow/drift_rates.py` measured these rates, from 1,000 simulated pairs of terms each. The second class
+is 0.7 stronger, and 10 of its 20 questions are banked, or 5 in the last two columns. A leak makes a
+question easier by 1.0 or 2.0. False alarms are a share of the sound banked questions.
+
+| Students in each term | False alarms, no leak | One leak of 1.0 found | One leak of 2.0 found | Leaks of 2.0 in 2 of 5: found | and false alarms |
+|-|-:|-:|-:|-:|-:|
+| 60, then 60 | 3.5% | 50% | 88% | 71% | 11.2% |
+| 200, then 200 | 1.7% | 93% | 100% | 99% | 8.8% |
+| 1,000, then 1,000 | 0.0% | 100% | 100% | 100% | 0.1% |
+| 60, then 1,000 | 10.9% | 89% | 100% | 98% | 20.4% |
+| 1,000, then 200 | 0.2% | 97% | 100% | 100% | 2.4% |
+
+The bank's numbers are taken as exact, so a bank from a small class raises the most false alarms.
+
 ## Reading the report
 - **Ability** is in standard deviations from the scale's average student. It's the most probable
   value under a standard normal prior, so short quizzes and extreme scores are drawn toward 0.
-  `error` is its standard error, which takes the fitted questions and the links as exact.
+  `error` is its standard error, which takes the fitted questions and the links as exact. On a
+  bank's scale, 0 and the unit are those of the class that began it.
 - **Difficulty** is the ability at which half the students are right, and **sharpness** is how fast
   that changes: the chance is `1 / (1 + exp(-sharpness * (ability - difficulty)))`.
-- **Suspect questions** have a likely wrong key, a key that nobody chose or a possible second answer,
-  or are backwards or flat. In simulations it named 9 in 10 wrong keys from 100 answers, and 6 in 10
-  from 25, so "None found" says less about a small class. If most of a version's key is wrong, it may
-  rank that version's students upside down, and flag the sound questions or none. So on a scale
-  with several versions, a note names each one of 10 or more students in which a wrong option is more
-  popular than the key on most questions. A very hard version may be named too.
+- **Suspect questions** have a likely wrong key, a key that nobody chose or a possible second
+  answer, or are backwards, flat or drifted. In simulations it named 9 in 10 wrong keys from 100
+  answers, and 6 in 10 from 25, so "None found" says less about a small class. If most of a
+  version's key is wrong, it may rank that version's students upside down, and flag the sound
+  questions or none. So on a scale with several versions, a note names each one of 10 or more
+  students in which a wrong option is more popular than the key on most questions. A very hard
+  version may be named too.
 - **Poorly measured levels** are `poor: pool` if even the whole pool would leave too large an error,
   and `poor: quiz` if only a quiz with an average share of each question would.
-- **Link error** is roughly how far a version could be off from the largest one. Versions with
-  fewer than 10 students are fitted as one group, so no link error shows how far off they are from
-  each other, and a harder one can cost its students about 0.2. A note warns if there are two or more.
+- **Link error** is roughly how far a version could be off from the largest one, or on a bank's
+  scale, from the bank. Versions with fewer than 10 students are fitted as one group, so no link
+  error shows how far off they are from each other, and a harder one can cost its students about
+  0.2. A note warns if there are two or more.
 
 ## What's proved and what's tested
 A *sitting* is one student's answers to one version. The proofs take the claims of Stet's libraries
@@ -96,7 +163,17 @@ Proved:
   exactly when its answer equals that key's, and it still has its own question and key in the
   results. No run changes a file.
 - **Only linked sittings share a scale.** In the results, two sittings with marks are on one scale
-  exactly when a chain of shared questions joins them. Each is on just one, with all its marks.
+  exactly when a chain of shared questions joins them, where the questions of one bank scale count
+  as chained. Each is on just one, with all its marks.
+- **A banked question keeps its scale, key and numbers.** The bank is read as the file has it, apart
+  from spaces, and is unchanged in the results. Once its CSV and header have been read, it's refused
+  just for an empty cell, a repeated question, a bad scale, a number outside the limits or a key that
+  differs. Each banked question that was answered is on the scale with its number, has the bank's
+  curve, and isn't among the questions to add. A scale with no banked question gets a number of its
+  own, above the bank's. Turning a row's two numbers into a curve, and printing the bank again, are
+  only tested.
+- **If you answered only banked questions, your classmates don't matter.** In any two runs with one
+  bank, the same marks in the same order get exactly the same estimate and error bar.
 - **An estimate comes from the sitting's own marks** and its scale's fitted questions, and nothing
   else. For any fitted questions that pass the check below:
   - The estimate and its error bar are finite, whatever the score.
@@ -109,7 +186,8 @@ Proved:
   suspects has just the questions that are judged suspect, which include any with no weight. Given
   who chose each option, a question is always judged suspect if it meets NOTES.md's terms for an
   unchosen key or for flat, and is never called either otherwise. A likely wrong key or a second
-  answer always has 5 strong students behind it. The rest of those two rules is only tested.
+  answer always has 5 strong students behind it. The rest of those two rules is only tested. A
+  question that's found to have drifted is always suspect. Finding it is only tested.
 
 Checked on every call, so that the program stops if it's false:
 - Each fitted sharpness and intercept is a number within a million of 0, and a sitting's weights
@@ -124,6 +202,9 @@ Only tested:
   average student at 0 with a spread of 1, and gives intervals that hold about 95% of true abilities
   in a large class. With 30 or more students to a version, it doesn't penalize a harder one. It
   hasn't been compared with other software or tried on real data.
+- The fit around a bank, in the same ways: a stronger class comes out stronger, and its new questions
+  no easier.
+- Which new questions join the bank.
 - Who chose each option, and their abilities on the other questions.
 - Which versions are named for their keys or counted as small, against a slow model.
 - Which levels are flagged, the link errors, and the order of the scales and the rows.

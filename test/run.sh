@@ -17,6 +17,16 @@ cmp key.csv "$examples/key.csv"
 [ "$(wc -l < forward)" -eq 161 ]
 cmp forward backward
 
+# README.md's two terms.
+grep -v autumn responses.csv > spring.csv
+grep -v spring responses.csv > autumn.csv
+"$PROGRAM" spring.csv key.csv --csv bank > bank1.csv
+"$PROGRAM" autumn.csv key.csv --bank bank1.csv > report
+grep -q 'autumn  *80  0.42    0.99        0.07' report
+"$PROGRAM" autumn.csv key.csv --bank bank1.csv --csv bank > bank2.csv
+head -n 16 bank2.csv | cmp - bank1.csv
+[ "$(wc -l < bank2.csv)" -eq 23 ]
+
 code=0
 "$PROGRAM" missing.csv key.csv 2> errors || code=$?
 [ "$code" = 2 ]

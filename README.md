@@ -202,8 +202,8 @@ Only tested:
   average student at 0 with a spread of 1, and gives intervals that hold about 95% of true abilities
   in a large class. With 30 or more students to a version, it doesn't penalize a harder one. It
   hasn't been compared with other software or tried on real data.
-- The fit around a bank, in the same ways: a stronger class comes out stronger, and its new questions
-  no easier.
+- The fit around a bank, against the model's definition and simulated classes: a stronger class comes
+  out stronger, and its new questions no easier.
 - Which new questions join the bank.
 - Who chose each option, and their abilities on the other questions.
 - Which versions are named for their keys or counted as small, against a slow model.

@@ -1,10 +1,9 @@
 # Notes
 
 ## Open questions
-- Should a bank keep how sure its numbers are? Its five columns don't, so the standard errors for
-  drift take them as exact, and a bank from a small class raises more false alarms in a large one.
-- Should a banked question be called flat or backwards by this term's answers? Today those two checks
-  use its banked sharpness, since it keeps its numbers.
+- How should `--rank` treat a class that's on several scales? Its ticket ranks each student against
+  the whole class, but that would put unlinked versions on one scale, against rule 2. So today each
+  scale is ranked by itself, and each has a rank 1.
 
 ## Rules that must always hold
 1. A question that I wasn't shown is never counted as wrong.
@@ -20,6 +19,8 @@
 9. If I answered only banked questions, my estimate and error bar come from my answers and the bank
    alone, whoever else is in the file.
 10. A banked question's scale, key and numbers never change, however many terms it's carried through.
+11. Asking for ranks changes no ability, error bar or other result.
+12. If you and I gave the same answers to the same questions, we get the same rank and percentile.
 
 ## Other rules
 - Spaces around a cell, a marker or a real answer are ignored, and so is the case of a column's
@@ -43,7 +44,8 @@
   Those with students are printed in order of number. Students keep the file's order, and questions
   the key's.
 - Only shared questions place a named version on the scale. Its own aren't assumed to be like others'.
-- The same answers earn the same estimate in any version of a scale.
+- The same answers earn the same estimate in any version of a scale, whatever the order of their rows.
+- `--rank` ranks each student among this run's students on the same scale, by ability as printed.
 - A question with a sharpness below 0.1 has no difficulty.
 - A suspect question keeps its weight, unless it's backwards, with a sharpness of zero or less. Then
   it has no weight in the abilities, but it's still marked by the key and still links versions.
@@ -79,6 +81,7 @@
 - On a bank's scale, the report always has the versions table, link errors measure from the bank, the
   note on few answers counts only new questions, and the pool includes the scale's unanswered banked
   questions that are in the key.
+- A bank's numbers are taken as exact. Flat and backwards use a banked question's banked sharpness.
 - Drift is judged among a scale's banked questions with 50 or more answers, if there are at least
   three. One whose difficulty has moved, less their median move, by more than both 0.5 and three
   standard errors is easier or harder than banked. Those are the least telling concerns, in that

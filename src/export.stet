@@ -13,9 +13,14 @@ pub table Contents | has_student_answers: Bool {
   bank             | false
 }
 
-fn table_of(contents: Contents, calibrated: CalibratedScale, max_error: F64) -> Table {
+fn table_of(
+  contents: Contents,
+  calibrated: CalibratedScale,
+  max_error: F64,
+  is_ranked: Bool,
+) -> Table {
   match contents {
-    :abilities => tables.abilities(calibrated)
+    :abilities => tables.abilities(calibrated, is_ranked)
     :questions => tables.questions(calibrated)
     :suspects => tables.suspects(calibrated)
     :options => tables.options(calibrated)
@@ -26,7 +31,12 @@ fn table_of(contents: Contents, calibrated: CalibratedScale, max_error: F64) -> 
 }
 
 // Each row begins with its scale's number, since rows from different scales can't be compared.
-pub fn text(contents: Contents, results: Calibration, max_error: F64) -> Text {
+pub fn text(
+  contents: Contents,
+  results: Calibration,
+  max_error: F64,
+  is_ranked: Bool = false,
+) -> Text {
   // A spreadsheet mustn't run what a student typed as a formula. The other tables keep their ids
   // exact, so that they can be joined to a course's records.
   var writer = if contents.has_student_answers {
@@ -36,7 +46,7 @@ pub fn text(contents: Contents, results: Calibration, max_error: F64) -> Text {
   }
 
   for i, calibrated in results.scales {
-    grid = table_of(contents, calibrated, max_error)
+    grid = table_of(contents, calibrated, max_error, is_ranked)
     if i == 0 {
       writer.write_row(["scale"] + grid.columns.map(column => column.name))
       if contents is :bank {

@@ -20,6 +20,7 @@ data Options {
   key: cli.File,              // CSV with the columns question and answer
   bank: cli.File?,            // CSV from an earlier --csv bank, whose questions keep their numbers
   csv: export.Contents?,      // print just one table, as CSV
+  rank: Bool,                 // add each student's rank and percentile to the abilities
   blank_is_wrong: Bool,       // count an empty answer as shown and skipped
   not_shown: List<Text>,      // an answer, such as NA, that means the question wasn't shown
   real_answer: List<Text>,    // an answer, such as NA, that's to be marked like any other
@@ -101,11 +102,11 @@ fn print(text: Str) {
 
 fn run(options: Options) {
   results = calibrate_files(options)
-  contents = options.csv else return print(report.text(results, options.max_error))
+  contents = options.csv else return print(report.text(results, options.max_error, options.rank))
 
   notes = report.notes(results)
   if not notes.is_empty() { io.print_error(notes.trim_end()) }
-  print(export.text(contents, results, options.max_error))
+  print(export.text(contents, results, options.max_error, options.rank))
 }
 
 fn main() -> u8 {

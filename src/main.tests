@@ -716,3 +716,152 @@ test "drifted questions are suspect, and keep their numbers" with scenarios {
     expect has_row(report, "d2 B 80 100 1.20 1.30")
   })
 }
+
+const ranked_header = "scale,student,version,right,shown,ability,error,low,high,rank,percentile"
+
+// Returns the rows below the header.
+fn ranked_rows(options: Str = "") -> List<Text> {
+  printed = run_command("responses key --rank --csv abilities {options}")
+  lines = printed.stdout.lines()
+  expect printed.exit_code == 0 and lines[0] == ranked_header
+  lines[1..].map(line => "{line}")
+}
+
+test "ties share a rank, and the rows keep their order" with scenarios {
+  with_tool(() => {
+    write_responses([
+      ("ann,", "A B A"),
+      ("bob,", "B A A"),
+      ("cy,", "A B C"),
+      ("di,", "A B D"),
+      ("ed,", "A C A"),
+    ])
+    expect ranked_rows() == [
+      "1,ann,,2,3,0.28,0.77,-1.23,1.78,2,60",
+      "1,bob,,0,3,-1.12,0.76,-2.61,0.37,5,10",
+      "1,cy,,3,3,0.97,0.80,-0.59,2.53,1,90",
+      "1,di,,2,3,0.28,0.77,-1.23,1.78,2,60",
+      "1,ed,,1,3,-0.44,0.75,-1.91,1.03,4,30",
+    ]
+  })
+}
+
+const two_version_rows = "ann,x,q1,A\nann,x,q2,B\nbob,x,q1,A\nbob,x,q2,C\n"
+  + "cy,y,q2,B\ncy,y,q3,C\ndi,y,q2,A\ndi,y,q3,A\n"
+
+test "the report ranks across versions, in two columns aligned to the right" with scenarios {
+  with_tool(() => {
+    write_file("responses", responses_header + two_version_rows)
+    (rest, _) = run_command("responses key").stdout.cut_text("student  version")
+    expect run_command("responses key --rank") == CommandResult {
+      exit_code: 0,
+      stdout: rest + """
+        student  version  right  shown  ability  error    low  high  rank  percentile
+        ann      x            2      2     0.46   0.86  -1.23  2.15     2          63
+        bob      x            1      2    -0.38   0.85  -2.05  1.29     3          38
+        cy       y            2      2     0.70   0.80  -0.86  2.27     1          88
+        di       y            0      2    -0.71   0.80  -2.28  0.85     4          13
+
+        """,
+    }
+  })
+}
+
+test "--rank changes no other table, and no note" with scenarios {
+  with_tool(() => {
+    write_file("responses", responses_header + two_version_rows)
+    contents = each(export.Contents.all)
+    plain = run_command("responses key --csv {contents.name}")
+    ranked = run_command("responses key --csv {contents.name} --rank")
+    expect ranked.exit_code == 0 and ranked.stderr == plain.stderr
+    if contents is :abilities {
+      expect ranked.stdout.lines().map(line => line.cut_last(',').0.cut_last(',').0)
+        == plain.stdout.lines()
+    } else {
+      expect ranked.stdout == plain.stdout
+    }
+
+    if contents is :questions {
+      expect ranked.stdout.lines()[1..]
+        == ["1,q1,A,2,2,-2.96,0.98", "1,q2,B,2,4,0.00,1.15", "1,q3,C,1,2,-0.02,1.16"]
+    }
+  })
+}
+
+test "a student with two versions is ranked twice, and one with no estimate isn't" with scenarios {
+  with_tool(() => {
+    write_file(
+      "responses",
+      "{responses_header}ann,x,q1,A\nann,x,q2,C\nbob,x,q1,\nbob,x,q2,\ncy,x,q1,B\ncy,x,q2,C\n"
+        + "ann,y,q2,B\nann,y,q3,C\ndi,y,q2,B\ndi,y,q3,A\ned,x,q1,A\ned,x,q2,B\n"
+        + "fay,y,q2,A\nfay,y,q3,A\n",
+    )
+    expect ranked_rows() == [
+      "1,ann,x,1,2,-0.17,0.79,-1.72,1.38,4,42",
+      "1,cy,x,0,2,-0.86,0.80,-2.42,0.71,6,8",
+      "1,ann,y,2,2,0.86,0.80,-0.71,2.42,1,92",
+      "1,di,y,1,2,0.17,0.79,-1.38,1.72,3,58",
+      "1,ed,x,2,2,0.58,0.82,-1.03,2.20,2,75",
+      "1,fay,y,0,2,-0.58,0.82,-2.20,1.03,5,25",
+    ]
+  })
+}
+
+test "versions with no chain of shared questions are ranked apart" with scenarios {
+  with_tool(() => {
+    write_versions_with_markers()
+    expect ranked_rows("--not-shown NA") == [
+      "1,ann,x,2,2,0.73,0.83,-0.89,2.35,1,83",
+      "1,bob,x,1,2,0.00,0.81,-1.59,1.59,2,50",
+      "1,cy,x,0,2,-0.73,0.83,-2.35,0.89,3,17",
+      "2,di,y,2,2,0.42,0.89,-1.32,2.17,1,75",
+      "2,ed,y,1,2,-0.34,0.88,-2.07,1.38,2,25",
+    ]
+    report = run_command("responses key --not-shown NA --rank").stdout
+    expect has_row(report, "di y 2 2 0.42 0.89 -1.32 2.17 1 75")
+  })
+}
+
+const easy_and_hard_bank = "2,q1,A,-2,1.2\n2,q2,B,-1.5,1\n2,q3,C,1,2\n2,q4,D,2,1.5\n"
+
+test "versions that only a bank links are ranked together, and a class of one gets 50"
+    with scenarios {
+  with_bank(() => {
+    write_file("bank", bank_header + easy_and_hard_bank)
+    write_file(
+      "responses",
+      "{responses_header}ann,easy,q1,A\nann,easy,q2,B\nbob,easy,q1,A\nbob,easy,q2,C\n"
+        + "cy,easy,q1,B\ncy,easy,q2,C\ndi,hard,q3,C\ndi,hard,q4,A\ned,hard,q3,A\ned,hard,q4,A\n"
+        + "fay,hard,q3,C\nfay,hard,q4,D\n",
+    )
+    expect ranked_rows("--bank bank") == [
+      "2,ann,easy,2,2,0.23,0.91,-1.55,2.01,3,58",
+      "2,bob,easy,1,2,-0.54,0.85,-2.21,1.12,5,25",
+      "2,cy,easy,0,2,-1.36,0.80,-2.93,0.21,6,8",
+      "2,di,hard,1,2,0.88,0.66,-0.42,2.18,2,75",
+      "2,ed,hard,0,2,-0.21,0.85,-1.89,1.46,4,42",
+      "2,fay,hard,2,2,1.52,0.66,0.22,2.83,1,92",
+    ]
+
+    write_file("responses", "{responses_header}ann,hard,q3,C\nann,hard,q4,D\n")
+    expect ranked_rows("--bank bank") == ["2,ann,hard,2,2,1.52,0.66,0.22,2.83,1,50"]
+  })
+}
+
+test "abilities that print alike are tied, even on either side of zero" with scenarios {
+  with_bank(() => {
+    write_file(
+      "bank",
+      "{bank_header}1,q1,A,0.01,1\n1,q2,B,0.01,1\n1,q3,C,-0.01,1\n1,q4,D,-0.01,1\n",
+    )
+    write_file(
+      "responses",
+      "{responses_header}ann,x,q1,A\nann,x,q2,C\nbob,y,q3,C\nbob,y,q4,A\ncy,x,q1,B\ncy,x,q2,C\n",
+    )
+    expect ranked_rows("--bank bank") == [
+      "1,ann,x,1,2,0.00,0.82,-1.60,1.60,1,67",
+      "1,bob,y,1,2,0.00,0.82,-1.60,1.60,1,67",
+      "1,cy,x,0,2,-0.67,0.83,-2.30,0.96,3,17",
+    ]
+  })
+}

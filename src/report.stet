@@ -132,7 +132,7 @@ fn aligned(grid: Table) -> Text {
   used = List
     .filled_by(grid.columns.size, i => i)
     .filter(i => grid.rows.any(row => not row[i].is_empty()))
-  header = used.map(i => grid.columns[i].name.replace("percent", "%").replace("_", " "))
+  header = used.map(i => grid.columns[i].name.replace("percent_", "% ").replace("_", " "))
   body = grid.rows.map(row => used.map(i => row[i]))
   alignments = used.map(i => if grid.columns[i].is_number { Align.right } else { Align.left })
   unicode.format_table([header] + body, alignments)
@@ -197,7 +197,7 @@ fn levels_text(levels: [Level]) -> Text {
   "{summary}\n{indented(aligned(tables.levels(levels)))}"
 }
 
-fn scale_text(calibrated: CalibratedScale, bank: Bank, max_error: F64) -> Text {
+fn scale_text(calibrated: CalibratedScale, bank: Bank, max_error: F64, is_ranked: Bool) -> Text {
   number = calibrated.placement.number
   students = calibrated.scale.sittings.size.with_noun("student", "students")
   questions = calibrated.scale.questions.size.with_noun("question", "questions")
@@ -217,14 +217,17 @@ fn scale_text(calibrated: CalibratedScale, bank: Bank, max_error: F64) -> Text {
   text += section("Questions", aligned(tables.questions(calibrated)))
   text += section(
     "Abilities (low to high is a 95% interval)",
-    aligned(tables.abilities(calibrated)),
+    aligned(tables.abilities(calibrated, is_ranked)),
   )
   text
 }
 
-pub fn text(results: Calibration, max_error: F64) -> Text {
+pub fn text(results: Calibration, max_error: F64, is_ranked: Bool = false) -> Text {
   var whole = "Ability and difficulty are in standard deviations from a scale's average student.\n"
   whole += warning_lines(overall_warnings(results))
-  for calibrated in results.scales { whole += scale_text(calibrated, results.bank, max_error) }
+  for calibrated in results.scales {
+    whole += scale_text(calibrated, results.bank, max_error, is_ranked)
+  }
+
   whole
 }

@@ -2,6 +2,7 @@
 import ./calibration { CalibratedScale }
 import ./choices { Choices, Option }
 import ./coverage { Level }
+import ./ranks
 
 pub data Column { name: Text, is_number: Bool }
 pub data Table { columns: List<Column>, rows: List<List<Text>> }
@@ -21,7 +22,12 @@ pub fn decimal(number: F64, places: Int = 2) -> Text {
 
 fn decimal_or_blank(number: F64?) -> Text { number.map(value => decimal(value)) else "" }
 
-pub fn abilities(calibrated: CalibratedScale) -> Table {
+// The number as it's printed, without its point. Rounding it again could disagree near a half.
+fn printed_hundredths(number: F64) -> Int {
+  decimal(number).replace(".", "").to_int() else panic("an ability is a finite number")
+}
+
+fn unranked_abilities(calibrated: CalibratedScale) -> Table {
   var rows = List<List<Text>>()
   for i, sitting in calibrated.scale.sittings {
     estimate = calibrated.estimates[i]
@@ -38,6 +44,20 @@ pub fn abilities(calibrated: CalibratedScale) -> Table {
   }
 
   Table { columns: columns("student version", "right shown ability error low high"), rows }
+}
+
+// Students are ranked within their scale, since abilities on different ones can't be compared.
+pub fn abilities(calibrated: CalibratedScale, is_ranked: Bool) -> Table {
+  var grid = unranked_abilities(calibrated)
+  if not is_ranked { return grid }
+
+  scores = calibrated.estimates.map(estimate => printed_hundredths(estimate.ability))
+  grid.columns += columns("", "rank percentile")
+  for i, standing in ranks.standings(scores) {
+    grid.rows[i] += ["{standing.rank}", "{standing.percentile}"]
+  }
+
+  grid
 }
 
 pub fn questions(calibrated: CalibratedScale) -> Table {
@@ -152,4 +172,12 @@ test decimal {
   -1.256      => "-1.26"
   -0.00004, 4 => "0.0000"
   -0.004, 4   => "-0.0040"
+}
+
+test printed_hundredths {
+  -0.004 => 0
+  -0.05  => -5
+  -12.3  => -1230
+  0.125  => 13
+  0.015  => 1  // It's just below a half, though 100 times it is exactly 1.5.
 }

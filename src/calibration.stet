@@ -129,8 +129,8 @@ pub data Calibration {
 // nothing to a question that it wasn't shown, or to the name of its version.
 spec fn CalibratedScale.is_rated_by_own_marks(self) -> Bool {
   @estimates.size == @scale.sittings.size and every i, sitting in @scale.sittings {
-    ability.can_estimate(sitting.marks, @fit.curves)
-      and identical(@estimates[i], ability.estimate(sitting.marks, @fit.curves))
+    ability.can_estimate(@scale.marks_by_name(sitting), @fit.curves)
+      and identical(@estimates[i], ability.estimate(@scale.marks_by_name(sitting), @fit.curves))
   }
 }
 
@@ -163,8 +163,10 @@ pub fn calibrate_scale(
   groups = populations.of(scale)
   fitted = fit.fit(scale, groups, placement.banked)
   drifted = drift.find(scale, groups, placement.banked)
-  estimates =
-    parallel.map(scale.sittings, sitting => ability.estimate(sitting.marks, fitted.curves))
+  estimates = parallel.map(
+    scale.sittings,
+    sitting => ability.estimate(scale.marks_by_name(sitting), fitted.curves),
+  )
   link_errors =
     links.errors(scale, groups, fitted.curves, estimates, Set.of(placement.banked.keys()))
   made = choices.by_question(scale, fitted.curves, estimates)

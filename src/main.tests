@@ -865,3 +865,20 @@ test "abilities that print alike are tied, even on either side of zero" with sce
     ]
   })
 }
+
+// These difficulties put the ability within a rounding error of 0.625, so that adding up the marks
+// in the file's order printed 0.62 for some of these students and 0.63 for others.
+test "the same answers get the same rank, whatever the order of their rows" with scenarios {
+  with_bank(() => {
+    difficulty = each("0.21334792355095833", "0.21334792355095875", "0.21334792355095894")
+    write_file("bank", "{bank_header}1,q1,A,1,2.5\n1,q2,B,-1,1.7\n1,q5,A,{difficulty},1.1\n")
+    var rows: Text = responses_header
+    for order in "125 152 215 251 512 521".words() {
+      for digit in order.chars { rows += "s{order},x,q{digit},A\n" }
+    }
+
+    write_file("responses", rows)
+    endings = ranked_rows("--bank bank").map(row => "{row.cut_text(",x,").1 else row}")
+    expect endings == List.filled(6, endings[0]) and endings[0].ends_with(",1,50")
+  })
+}

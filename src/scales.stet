@@ -49,6 +49,12 @@ pub fn Scale.tallies(self) -> List<Tally> {
   tallies
 }
 
+// A sum of floats depends on its order. So an estimate takes the marks in this order, which owes
+// nothing to the order of any file's rows.
+pub fn Scale.marks_by_name(self, sitting: Sitting) -> List<Mark> {
+  sitting.marks.sorted_by(mark => @questions[mark.question].name[..])
+}
+
 // What two sittings can share. All the questions of one bank scale count as one.
 type Link = question(Size) | bank_scale(ScaleNumber)
 

@@ -232,15 +232,12 @@ pub fn calibrate(responses: Responses, bank: Bank = Bank.empty()) -> Calibration
   }
 }
 
-// True if the two sittings answered only banked questions, the same ones in the same order, and got
-// the same ones right.
+// True if the two sittings answered only banked questions, the same ones in any order, and got the
+// same ones right.
 spec fn have_same_banked_marks(one: Scale, a: Size, other: Scale, b: Size, bank: Bank) -> Bool {
-  (some(mine), some(twin)) = (one.sittings.get(a), other.sittings.get(b)) else return false
-  mine.marks.size == twin.marks.size and every i, mark in mine.marks {
-    mark.is_right == twin.marks[i].is_right
-      and one.questions.get(mark.question) is some(question)
-      and other.questions.get(twin.marks[i].question)?.name == question.name
-      and bank.entries.has(question.name)
+  mine = one.sittings.get(a) else return false
+  scales.have_same_outcomes(one, a, other, b) and every mark in mine.marks {
+    one.questions.get(mark.question) is some(question) and bank.entries.has(question.name)
   }
 }
 
@@ -258,10 +255,29 @@ pub proof fn classmates_are_ignored(
   require have_same_banked_marks(one.scale, a, other.scale, b, bank)
   claim identical(one.estimates[a], other.estimates[b])
 
+  scales.row_order_is_ignored(one.scale, a, other.scale, b)
   ability.other_curves_are_ignored(
-    one.scale.sittings[a].marks,
+    one.scale.marks_by_name(one.scale.sittings[a]),
     one.fit.curves,
-    other.scale.sittings[b].marks,
+    other.scale.marks_by_name(other.scale.sittings[b]),
     other.fit.curves,
+  )
+}
+
+// If you and I gave the same answers to the same questions, in any order and any versions, we get
+// the same estimate.
+pub proof fn same_answers_earn_the_same(calibrated: CalibratedScale, a: Size, b: Size) {
+  spec scale = calibrated.scale
+
+  require calibrated.is_rated_by_own_marks(), scales.have_same_outcomes(scale, a, scale, b)
+
+  claim identical(calibrated.estimates[a], calibrated.estimates[b])
+
+  scales.row_order_is_ignored(scale, a, scale, b)
+  ability.other_curves_are_ignored(
+    scale.marks_by_name(scale.sittings[a]),
+    calibrated.fit.curves,
+    scale.marks_by_name(scale.sittings[b]),
+    calibrated.fit.curves,
   )
 }

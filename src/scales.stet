@@ -17,6 +17,12 @@ pub type Scale { pub readonly questions: List<Question>, pub readonly sittings: 
   claim every i in 0..@questions.size {
     every j in 0..i { @questions[i].name != @questions[j].name }
   }
+  // No sitting has two marks for one question.
+  claim every sitting in @sittings {
+    every i in 0..sitting.marks.size {
+      every j in 0..i { sitting.marks[i].question != sitting.marks[j].question }
+    }
+  }
 
 // With fewer answers than this, a question's curve owes much to the priors.
 pub const enough_answers = 50
@@ -52,7 +58,53 @@ pub fn Scale.tallies(self) -> List<Tally> {
 // A sum of floats depends on its order. So an estimate takes the marks in this order, which owes
 // nothing to the order of any file's rows.
 pub fn Scale.marks_by_name(self, sitting: Sitting) -> List<Mark> {
+  proved require every mark in sitting.marks { mark.question < @questions.size }
+  claim never panics
+  claim terminates
+  claim is_permutation(result, sitting.marks)
+
   sitting.marks.sorted_by(mark => @questions[mark.question].name[..])
+}
+
+spec fn Scale.name_of(self, mark: Mark) -> [u8] {
+  question = @questions.get(mark.question) else return []
+  question.name
+}
+
+// Each mark's question, by name, and whether it's right.
+pub spec fn Scale.outcomes(self, marks: [Mark]) -> [([u8], Bool)] {
+  marks.map(mark => (@name_of(mark), mark.is_right))
+}
+
+// True if the two sittings answered the same questions, in any order, and got the same ones right.
+pub spec fn have_same_outcomes(one: Scale, a: Size, other: Scale, b: Size) -> Bool {
+  (some(mine), some(twin)) = (one.sittings.get(a), other.sittings.get(b)) else return false
+  is_permutation(one.outcomes(mine.marks), other.outcomes(twin.marks))
+}
+
+proof fn names_ascend(scale: Scale, a: Size) {
+  require a < scale.sittings.size
+  claim scale.outcomes(scale.marks_by_name(scale.sittings[a])).strictly_sorted((x, y) => x.0 < y.0)
+
+  permutation_distinct(
+    scale.marks_by_name(scale.sittings[a]),
+    scale.sittings[a].marks,
+    mark => mark.question,
+  )
+}
+
+pub proof fn row_order_is_ignored(one: Scale, a: Size, other: Scale, b: Size) {
+  require have_same_outcomes(one, a, other, b)
+
+  spec mine = one.marks_by_name(one.sittings[a])
+  spec twin = other.marks_by_name(other.sittings[b])
+  claim one.outcomes(mine) == other.outcomes(twin)
+
+  names_ascend(one, a)
+  names_ascend(other, b)
+  permutation_map(mine, one.sittings[a].marks, mark => (one.name_of(mark), mark.is_right))
+  permutation_map(twin, other.sittings[b].marks, mark => (other.name_of(mark), mark.is_right))
+  same_members_sorted(one.outcomes(mine), other.outcomes(twin), (x, y) => x.0 < y.0)
 }
 
 // What two sittings can share. All the questions of one bank scale count as one.

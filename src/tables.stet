@@ -48,6 +48,22 @@ fn unranked_abilities(calibrated: CalibratedScale) -> Table {
 
 // Students are ranked within their scale, since abilities on different ones can't be compared.
 pub fn abilities(calibrated: CalibratedScale, is_ranked: Bool) -> Table {
+  // Asking for ranks adds two cells to each row, and changes nothing else.
+  spec plain = unranked_abilities(calibrated)
+  claim result.rows.size == plain.rows.size and every i, row in plain.rows {
+    row.is_prefix_of(result.rows[i])
+      and result.rows[i].size == row.size + if is_ranked { 2 } else { 0 }
+  }
+
+  // Students with the same estimate get the same two cells.
+  claim every a, mine in calibrated.estimates {
+    every b, yours in calibrated.estimates {
+      if is_ranked and identical(mine, yours) {
+        result.rows[a].last_items(2) == result.rows[b].last_items(2)
+      }
+    }
+  }
+
   var grid = unranked_abilities(calibrated)
   if not is_ranked { return grid }
 

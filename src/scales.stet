@@ -85,12 +85,6 @@ pub spec fn have_same_outcomes(one: Scale, a: Size, other: Scale, b: Size) -> Bo
 proof fn names_ascend(scale: Scale, a: Size) {
   require a < scale.sittings.size
   claim scale.outcomes(scale.marks_by_name(scale.sittings[a])).strictly_sorted((x, y) => x.0 < y.0)
-
-  permutation_distinct(
-    scale.marks_by_name(scale.sittings[a]),
-    scale.sittings[a].marks,
-    mark => mark.question,
-  )
 }
 
 pub proof fn row_order_is_ignored(one: Scale, a: Size, other: Scale, b: Size) {
@@ -100,7 +94,10 @@ pub proof fn row_order_is_ignored(one: Scale, a: Size, other: Scale, b: Size) {
   spec twin = other.marks_by_name(other.sittings[b])
   claim one.outcomes(mine) == other.outcomes(twin)
 
+  // Both lists are in order of name and have the same outcomes, so they're the same list.
   names_ascend(one, a)
+
+  // The prover can find this step by itself, but the argument needs it of both.
   names_ascend(other, b)
   permutation_map(mine, one.sittings[a].marks, mark => (one.name_of(mark), mark.is_right))
   permutation_map(twin, other.sittings[b].marks, mark => (other.name_of(mark), mark.is_right))

@@ -50,6 +50,7 @@ recognized, and count as wrong answers unless you give them to `--not-shown`.
 |-|-|
 | `--bank FILE` | Keeps to the scales and numbers that an earlier `--csv bank` printed |
 | `--csv TABLE` | Prints just `abilities`, `questions`, `suspects`, `options`, `levels`, `versions` or `bank`, as CSV. The notes go to standard error |
+| `--rank` | Adds each student's `rank` and `percentile` to the abilities, in the report and in `--csv abilities`. Other tables are unchanged |
 | `--blank-is-wrong` | Counts an empty answer as shown and skipped. By default it isn't counted |
 | `--not-shown MARKER` | Doesn't count rows with this answer. Use it if your export has `NA` or the like for an unshown question |
 | `--real-answer ANSWER` | Marks this answer like any other, though it looks like a marker. It can be repeated, as `--not-shown` can |
@@ -59,6 +60,28 @@ recognized, and count as wrong answers unless you give them to `--not-shown`.
 It exits with 1 for a mistake in a file, 2 for a bad option or an unreadable file, 3 if standard
 output couldn't be written, and 141 if its reader closed the pipe. Suspect questions don't change the
 exit code.
+
+## Ranks
+`--rank` ranks the students by ability as printed, to two decimals, whichever version they took. The
+rows keep their order. These are from the example:
+
+    student  version  right  shown  ability  error    low   high  rank  percentile
+    s071     spring      15     16     1.09   0.65  -0.17   2.36    14          90
+    s107     autumn      13     16     0.68   0.38  -0.08   1.43    37          76
+    s114     autumn      16     16     1.71   0.58   0.58   2.84     1          99
+
+- `rank` is 1 plus the number of students with a higher ability, so ties share one, as in 1, 2, 2, 4.
+- `percentile` is the percentage of students with a lower ability, plus half the percentage with the
+  same, counting the student. It's rounded to a whole number, with halves going up, so a class of one
+  gets 50.
+- A student who took two versions is ranked twice, and counts as two. One with no estimate isn't
+  counted. Only this run's students count, with or without a bank.
+
+**Nearby ranks mean little where the error bars overlap.** All three of those students' bars do,
+though they're up to 36 places apart.
+
+**Each scale is ranked by itself.** If no chain of shared questions links all the students, each
+scale has its own rank 1, and ranks on different scales can't be compared.
 
 ## From term to term
 By itself, each run puts its own average student at 0. To carry a pass mark over, keep a bank. The
@@ -121,6 +144,9 @@ question easier by 1.0 or 2.0. False alarms are a share of the sound banked ques
 
 The bank's numbers are taken as exact, so a bank from a small class raises the most false alarms.
 
+Flat and backwards use a banked question's banked sharpness, so one that has since gone flat may not
+be flagged. A run without `--bank` checks for that.
+
 ## Reading the report
 - **Ability** is in standard deviations from the scale's average student. It's the most probable
   value under a standard normal prior, so short quizzes and extreme scores are drawn toward 0.
@@ -173,7 +199,15 @@ Proved:
   own, above the bank's. Turning a row's two numbers into a curve, and printing the bank again, are
   only tested.
 - **If you answered only banked questions, your classmates don't matter.** In any two runs with one
-  bank, the same marks in the same order get exactly the same estimate and error bar.
+  bank, the same marks in any order get exactly the same estimate and error bar.
+- **The same answers get the same rank and percentile.** Two sittings on a scale that answered the
+  same questions, in any order, and got the same ones right, have exactly the same estimate. The same
+  estimate gets the same two cells in the abilities table.
+- **Ranks follow the rules above,** for any list of scores, and a higher score always has a better
+  rank. That the scores are the abilities as printed, and that each cell has its own student's number,
+  are only tested.
+- **Ranking only adds two cells** to each row of the abilities table, and changes no other cell of
+  it. That `--rank` changes no other table or note, and isn't used by the fit, is only tested.
 - **An estimate comes from the sitting's own marks** and its scale's fitted questions, and nothing
   else. For any fitted questions that pass the check below:
   - The estimate and its error bar are finite, whatever the score.

@@ -30,7 +30,7 @@ def check(name, question_count, sittings, options=3, bank_scale=lambda q: 1):
         bank.write("scale,question,key,difficulty,sharpness\n")
         bank.writelines(f"{bank_scale(q)},{q},A,0,1.7\n" for q in range(0, question_count, 2))
 
-    for extra in [], ["--bank", "bank.csv"]:
+    for extra in [], ["--bank", "bank.csv"], ["--rank"]:
         command = [os.environ["PROGRAM"], "responses.csv", "key.csv", *extra]
         finished = subprocess.run(command, capture_output=True, text=True, check=True, timeout=60)
         assert "didn't converge" not in finished.stdout

@@ -3,6 +3,7 @@
 
 usage: large.py [STUDENTS]
 """
+import collections
 import csv
 import math
 import os
@@ -51,6 +52,16 @@ covered = statistics.mean(
     float(row["low"]) <= abilities[int(row["student"])] <= float(row["high"]) for row in rows
 )
 assert 0.93 < covered < 0.97, covered
+
+# The ranks follow from the printed abilities, and nothing else changes.
+counts = collections.Counter(float(row["ability"]) for row in rows)
+standings, lower = {}, 0
+for ability, same in sorted(counts.items()):
+    percentile = math.floor(100 * (lower + same / 2) / STUDENTS + 0.5)
+    standings[ability] = {"rank": str(1 + STUDENTS - lower - same), "percentile": str(percentile)}
+    lower += same
+
+assert table("abilities", "--rank") == [row | standings[float(row["ability"])] for row in rows]
 
 for row in table("versions"):
     true_mean = 0.3 * (int(row["version"][1:]) - 2)

@@ -169,59 +169,59 @@ be flagged. A run without `--bank` checks for that.
   0.2. A note warns if there are two or more.
 
 ## What's proved and what's tested
-A *sitting* is one student's answers to one version. The proofs take the claims of Stet's libraries
-as given, including how CSV is split into cells and what each letter's capital is.
+A *sitting* is one student's answers to one version, and a *mark* is one counted answer, right or
+wrong. The proofs take Stet's libraries as given, including how CSV is split into cells and what each
+letter's capital is. **They don't cover the fit or the printing.** So whether a question's numbers
+are right, and whether versions are compared fairly, is only tested.
 
 Proved:
-- **Only shown questions count.** Each mark comes from a row of the responses with that student,
-  version, question and answer, and which wasn't left out as blank or by a marker. Each such row has
-  one mark, and the counts of right and wrong answers to a question are those of its marks. A right
-  answer is never left out as not shown, with or without `--exact-case`.
+- **Only shown questions are marked.** Each row of the responses gets one mark, unless it's left out
+  as blank or by `--not-shown`, and there are no other marks. A question's counts of right and wrong
+  answers are those of its marks. A right answer is never left out, with or without `--exact-case`.
+  That unshown questions play no part in the fit is only tested.
 - **An `NA` or the like is never marked wrong** unless it was given as a real answer. That covers
   the five spellings above, in any mix of cases.
-- **Valid files are accepted.** Once the CSV and header have been read, responses are refused only
-  for a row with no student or question, an answer that's repeated or isn't in the key, an `NA` or
-  the like that's neither the key nor named by an option, or having nothing to count. A key is
-  refused only for an empty cell, a repeated question or an answer that matches a marker. That good
+- **Files are refused only for these reasons,** once their CSV and header have been read. That good
   CSV and headers are read is only tested.
-- **The key is never changed.** It's read as the file has it, apart from spaces and, without
-  `--exact-case`, the case of a single letter. Answers are read in the same way. A mark is right
-  exactly when its answer equals that key's, and it still has its own question and key in the
-  results. No run changes a file.
-- **Only linked sittings share a scale.** In the results, two sittings with marks are on one scale
-  exactly when a chain of shared questions joins them, where the questions of one bank scale count
-  as chained. Each is on just one, with all its marks.
-- **A banked question keeps its scale, key and numbers.** The bank is read as the file has it, apart
-  from spaces, and is unchanged in the results. Once its CSV and header have been read, it's refused
-  just for an empty cell, a repeated question, a bad scale, a number outside the limits or a key that
-  differs. Each banked question that was answered is on the scale with its number, has the bank's
-  curve, and isn't among the questions to add. A scale with no banked question gets a number of its
-  own, above the bank's. Turning a row's two numbers into a curve, and printing the bank again, are
-  only tested.
-- **If you answered only banked questions, your classmates don't matter.** In any two runs with one
-  bank, the same marks in any order get exactly the same estimate and error bar.
-- **The same answers get the same rank and percentile.** Two sittings on a scale that answered the
-  same questions, in any order, and got the same ones right, have exactly the same estimate. The same
-  estimate gets the same two cells in the abilities table.
-- **Ranks follow the rules above,** for any list of scores, and a higher score always has a better
-  rank. That the scores are the abilities as printed, and that each cell has its own student's number,
-  are only tested.
+  - Responses: a row with no student or question, a second attempt, a question that isn't in the
+    key, an `NA` or the like that's neither the key nor named by an option, or nothing to count.
+    With a bank, also chaining two of its scales together, or running out of scale numbers.
+  - A key: an empty cell, a repeated question, or an answer that matches a `--not-shown` marker.
+  - A bank: an empty cell, a repeated question, a bad scale number, a number outside the limits, or
+    a key that differs from the key file's.
+- **The key is never changed.** Keys and answers are read as the files have them, apart from spaces
+  and, without `--exact-case`, the case of a single letter. In the results, a mark is right exactly
+  when its answer equals its question's key. No run changes a file.
+- **Only linked sittings share a scale.** Two sittings are on one scale exactly when a chain of
+  shared questions joins them, however weakly. The questions of one bank scale count as chained.
+  Each sitting that has marks is on just one scale, with all of them.
+- **A banked question keeps its scale, key and numbers,** and is never added to the bank again. The
+  bank is read as the file has it, apart from spaces. A scale with no banked question gets a number
+  of its own, above the bank's. Turning a row's difficulty and sharpness into the chance of a right
+  answer is only tested.
+- **If you answered only banked questions, your classmates can't move your estimate** or its error
+  bar. In any two runs with one bank, the same marks in any order get exactly the same ones.
+- **The same answers get the same estimate, rank and percentile.** That holds for any two sittings
+  in a run that answered the same questions, in any order, and got the same ones right.
+- **The formulas for rank and percentile are as above,** for any list of numbers, and a higher
+  number always has a better rank. Who is counted, that they're ranked by ability as printed, and
+  that each row gets its own student's rank and percentile, are only tested.
 - **Ranking only adds two cells** to each row of the abilities table, and changes no other cell of
   it. That `--rank` changes no other table or note, and isn't used by the fit, is only tested.
-- **An estimate comes from the sitting's own marks** and its scale's fitted questions, and nothing
-  else. For any fitted questions that pass the check below:
+- **An estimate comes from the sitting's own marks** and its questions' numbers, and nothing else.
+  For any numbers that pass the check below:
   - The estimate and its error bar are finite, whatever the score.
-  - The estimate is where the ability's probability stops rising, to about 1e-10, so it can't be
-    stuck at a bound. This takes the formula for the chance of a right answer as it's written, and
-    that formula and the error bar's size are only tested.
+  - The estimate is where the ability's probability stops rising, to about 1e-10. The formulas for
+    the chance of a right answer and for the error bar are only tested.
   - A perfect score is never below 0, and a zero score never above it.
-  - Giving the key's answer never lowers the estimate.
-- **Suspects.** A question's weight is its sharpness, or zero if that's negative. The list of
-  suspects has just the questions that are judged suspect, which include any with no weight. Given
-  who chose each option, a question is always judged suspect if it meets NOTES.md's terms for an
-  unchosen key or for flat, and is never called either otherwise. A likely wrong key or a second
-  answer always has 5 strong students behind it. The rest of those two rules is only tested. A
-  question that's found to have drifted is always suspect. Finding it is only tested.
+  - Giving the key's answer never lowers the estimate, while the questions' numbers stay the same.
+    Changing an answer and running again refits them, which can lower it slightly.
+- **Some questions are always listed as suspect:** those with no weight in the abilities, which
+  means a sharpness of zero or less, those that meet NOTES.md's terms for an unchosen key or for
+  flat, and those that are found to have drifted. No other question is judged to be flat or to have
+  an unchosen key, and a likely wrong key or a second answer always has 5 strong students behind it.
+  **Spotting a wrong key, a second answer or drift is only tested,** as is counting who chose each
+  option, and listing each suspect with its own concern.
 
 Checked on every call, so that the program stops if it's false:
 - Each fitted sharpness and intercept is a number within a million of 0, and a sitting's weights
@@ -234,10 +234,11 @@ Only tested:
   note is tried with and without its cause.
 - The fit, against the model's definition and simulated classes: it recovers the questions, puts the
   average student at 0 with a spread of 1, and gives intervals that hold about 95% of true abilities
-  in a large class. With 30 or more students to a version, it doesn't penalize a harder one. It
-  hasn't been compared with other software or tried on real data.
+  in a large class. If every version has 30 or more students, a harder one isn't penalized on
+  average. It hasn't been compared with other software or tried on real data.
 - The fit around a bank, against the model's definition and simulated classes: a stronger class comes
-  out stronger, and its new questions no easier.
+  out stronger, and its new questions no easier. Intervals hold fewer than 95% of true abilities in a
+  class that's far from the bank's 0.
 - Which new questions join the bank.
 - Who chose each option, and their abilities on the other questions.
 - Which versions are named for their keys or counted as small, against a slow model.

@@ -81,3 +81,93 @@ These follow the rules as they're written, but each could hurt a user.
 - **Are README.md's warnings on drift enough?** A total leak of 6 of 10 banked questions raised a
   class by 1.3, and the four sound ones were called harder. A banked question that had gone wholly
   flat wasn't flagged from 5,000 answers.
+
+## 2027-01-07, at 0d9595b
+I found two more bugs, both in classes of ordinary size. The code hasn't changed since the review
+above, so its bugs still stand.
+
+I also tried absent and guessing students, versions three standard deviations apart, keys that are
+partly wrong, control characters and formulas in answers, swapped files, an emptied bank, a full disk,
+and notes that name 300,000 students or questions. None panicked. One student who answers a whole
+pool of 20,000 questions takes a run from 0.7 seconds to 14.
+
+### Bug 3: versions that are assigned by the score on the shared questions are pulled far apart
+This is a two-stage quiz. Everyone answers five shared questions, and those with three right go on
+to the upper version. The two versions' own questions have exactly the same curves, and every answer
+follows the model. Save this as tmp/routed.py:
+
+    import math, random
+    random.seed(1)
+    def answer(ability, difficulty):
+        chance = 1 / (1 + math.exp(1.4 * (difficulty - ability)))
+        return "A" if random.random() < chance else random.choice("BCD")
+    print("student,version,question,answer")
+    for student in range(1000):
+        ability = random.gauss(0, 1)
+        given = {f"s{i}": answer(ability, i / 2 - 1) for i in range(5)}
+        version = "upper" if list(given.values()).count("A") >= 3 else "lower"
+        given |= {f"{version}{i}": answer(ability, i / 5 - 2) for i in range(21)}
+        for question in given: print(student, version, question, given[question], sep=",")
+
+Then run:
+
+    python3 tmp/routed.py > tmp/routed.csv
+    awk -F, '!seen[$3]++ {print $3 "," (NR == 1 ? "answer" : "A")}' tmp/routed.csv > tmp/key.csv
+    tmp/main tmp/routed.csv tmp/key.csv --rank
+    cut -d, -f1,3,4 tmp/routed.csv | tmp/main - tmp/key.csv --rank
+
+**Right answer:** the versions are equally hard and every question is equally sharp, so the same
+score should earn about the same ability in both. SPEC.md has linked versions put on one scale. The
+second run, without the `version` column, gets that right from the same answers.
+
+**What it did:** it ranks 9 right above 19 right, with no note or suspect, and a link error of 0.05.
+`--csv bank` saves all 47 questions.
+
+| | With the `version` column | Without it |
+|-|-:|-:|
+| Student 77, upper, 9 of 26 right | 0.22, rank 488 | -0.64, rank 755 |
+| Student 446, lower, 19 of 26 right | 0.14, rank 490 | 0.98, rank 128 |
+| Average ability for 13 right, upper and lower | 0.57 and -0.51 | -0.01 and 0.02 |
+| Difficulty of upper10 and lower10, both truly 0 | 0.67 and -0.65 | 0.01 and -0.07 |
+| 95% intervals that hold the true ability, over 20 classes | 52% | 95% |
+
+It's as bad when the upper version really is harder: the intervals hold 53%, or 49% with 10,000
+students. With 3 shared questions they hold 41%, and with 10 they hold 74%. If the versions are
+assigned by an earlier test that isn't in the file, they hold 95%.
+
+### Bug 4: a bank's unit stretches or shrinks steadily from term to term
+Simulate ten terms, each with new students whose abilities are normal with a mean of 0 and a spread
+of 1. Term t, from 0, has questions 10t to 10t + 19, so it reuses ten of the last term's, much as in
+README.md's example. Question i has a difficulty of (i mod 10 - 4.5) / 3, and all have one sharpness.
+Each term, give the last bank to `--bank`, and save the next with `--csv bank`.
+
+**Right answer:** on average, every term has a spread of about 1, and the same share below a pass
+mark. README.md says that a bank keeps its scale's 0 and unit, so that a pass mark can be carried
+over. One run on all ten terms' answers, with no bank, finds the last term's spread within 4% of the
+first's, on average, for each row below.
+
+**What it did:** the unit creeps the same way each term, in a direction that depends on the
+sharpness. No note warns of it, and link errors average 0.08 or less. These are averages of 40
+courses. In the first row 39 of them stretched, and in the third all 40 shrank.
+
+| Students in each term | Sharpness | Spread in the first, fifth and tenth terms | Rated below -1 in those terms |
+|-:|-:|-:|-:|
+| 100 | 2.0 | 1.00, 1.31, 1.66 | 16%, 20%, 24% |
+| 100 | 1.4 | 1.00, 1.06, 1.14 | 15%, 15%, 14% |
+| 100 | 0.7 | 1.00, 0.71, 0.59 | 11%, 8%, 6% |
+| 200 | 2.0 | 1.00, 1.19, 1.34 | 15%, 19%, 21% |
+| 1,000 | 2.0 | 1.00, 1.03, 1.08 | 15%, 15%, 16% |
+
+If every term reuses the same ten questions instead, the first row's spread stays at about 1.08.
+
+### For the owner to decide
+- **Should two questions with the same answers get a note?** With 1,000 students and 10 questions, I
+  exported one question a second time under another name. Its sharpness went from 1.3 to 6.3, and the
+  intervals held 81% of true abilities, with no note or suspect.
+- **Should a less popular second answer be flagged?** With 3,000 students, a second right answer that
+  took 15% of the right answers was flagged in none of 40 classes, and one that took 25% in 17. It
+  needs a fifth of the strong students, though README.md and NOTES.md mention only the 5 students.
+- **Should README.md's warning on upside-down ranks be wider?** It speaks of a key that's mostly
+  wrong. On a true-or-false quiz with 300 students and 2 of 5 keys wrong, 4 of 100 classes were ranked
+  upside down, 3 of them with no note. With 4 of 10 keys wrong it was 2, and with four options, none.
+- **Should a second `--bank` be refused?** Only the last is read, with no note.

@@ -882,3 +882,73 @@ test "the same answers get the same rank, whatever the order of their rows" with
     expect endings == List.filled(6, endings[0]) and endings[0].ends_with(",1,50")
   })
 }
+
+// Each student answers s1 to s3, and then three questions of the upper version if two of those were
+// right, or else of the lower.
+fn two_stage_rows() -> Text {
+  sittings = "DDCCCA AAACDA BADCDB ABADAB DBBCDA ABDCCB BDBABB ABCDAD ACCDAA ACACAA DCBCDD ADDBDC "
+    + "ABADAB DDBCDA AABDDA ABCDAC ABBDAB ABDDCD AACDAB ABCDAC ABCBBB"
+  var rows: Text = responses_header
+  for student, answers in sittings.words().list() {
+    version = if [0, 1, 2].count(i => answers[i] == "ABC"[i]) >= 2 { "upper" } else { "lower" }
+    for i, answer in answers.char_list() {
+      question = if i < 3 { "s{i + 1}" } else { "{version[..1]}{i - 2}" }
+      rows += "p{(student + 1).zero_pad(2)},{version},{question},{answer}\n"
+    }
+  }
+
+  rows
+}
+
+const two_stage_key = "question,answer\ns1,A\ns2,B\ns3,C\nu1,D\nu2,A\nu3,B\nl1,C\nl2,D\nl3,A\n"
+
+const two_stage_note = "Some versions' scores on the shared questions don't overlap. If that score "
+  + "chose each student's version, use --two-stage."
+
+fn unwrapped(text: Str) -> Text { text.words().list().join(" ") }
+
+test "the last note suggests --two-stage, unless the shared scores overlap" with scenarios {
+  with_tool(() => {
+    write_file("key", two_stage_key)
+    report = run_command("- key", input: two_stage_rows()).stdout
+    expect unwrapped(report).contains("allow for that. Note: {two_stage_note} Suspect questions")
+
+    tied = run_command("- key", input: two_stage_rows().replace("p01,lower,s1,D", "p01,lower,s1,A"))
+    expect tied.exit_code == 0 and not tied.stdout.contains("two-stage")
+  })
+}
+
+test "--two-stage ranks the versions as one class, and a shared student is no link" with scenarios {
+  with_tool(() => {
+    write_file("key", "{two_stage_key}x1,A\nx2,B\n")
+    write_file(
+      "responses",
+      "{two_stage_rows()}p01,extra,x1,A\np01,extra,x2,B\np02,extra,x1,A\np02,extra,x2,C\n",
+    )
+    expect ranked_rows("--two-stage") == [
+      "1,p01,lower,3,6,-0.33,0.65,-1.60,0.94,14,36",
+      "1,p02,lower,4,6,0.04,0.66,-1.26,1.34,9,60",
+      "1,p03,lower,2,6,-0.99,0.64,-2.25,0.27,19,10",
+      "1,p04,upper,5,6,0.61,0.68,-0.73,1.94,4,79",
+      "1,p05,lower,4,6,-0.01,0.66,-1.30,1.29,10,55",
+      "1,p06,upper,3,6,-0.44,0.63,-1.67,0.79,16,26",
+      "1,p07,lower,0,6,-1.71,0.68,-3.04,-0.37,21,2",
+      "1,p08,upper,5,6,1.02,0.72,-0.39,2.44,1,93",
+      "1,p09,upper,4,6,0.50,0.67,-0.82,1.82,8,64",
+      "1,p10,lower,3,6,-0.27,0.65,-1.54,1.01,13,40",
+      "1,p11,lower,2,6,-0.99,0.64,-2.25,0.27,19,10",
+      "1,p12,lower,2,6,-0.89,0.64,-2.14,0.37,18,17",
+      "1,p13,upper,5,6,0.61,0.68,-0.73,1.94,4,79",
+      "1,p14,lower,3,6,-0.47,0.64,-1.73,0.80,17,21",
+      "1,p15,lower,3,6,-0.36,0.65,-1.63,0.90,15,31",
+      "1,p16,upper,5,6,1.02,0.72,-0.39,2.44,1,93",
+      "1,p17,upper,5,6,0.61,0.68,-0.73,1.94,4,79",
+      "1,p18,upper,3,6,-0.03,0.64,-1.28,1.22,12,45",
+      "1,p19,upper,5,6,0.59,0.68,-0.75,1.92,7,69",
+      "1,p20,upper,5,6,1.02,0.72,-0.39,2.44,1,93",
+      "1,p21,upper,4,6,-0.02,0.64,-1.28,1.23,11,50",
+      "2,p01,extra,2,2,0.42,0.89,-1.32,2.17,1,75",
+      "2,p02,extra,1,2,-0.34,0.88,-2.07,1.38,2,25",
+    ]
+  })
+}

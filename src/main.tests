@@ -1,6 +1,7 @@
 // These tests run the real main on a simulated machine.
 import csv
 import server/scenarios { CommandResult, read_file, run_command, start_command, write_file }
+import ./synthetic { even_pool, one_version }
 
 const sample_key = "question,answer\nq1,A\nq2,B\nq3,C\n"
 const sample_responses = "student,question,answer\nann,q1,A\nann,q2,B\nbo,q2,C\nbo,q3,\n"
@@ -950,5 +951,82 @@ test "--two-stage ranks the versions as one class, and a shared student is no li
       "2,p01,extra,2,2,0.42,0.89,-1.32,2.17,1,75",
       "2,p02,extra,1,2,-0.34,0.88,-2.07,1.38,2,25",
     ]
+  })
+}
+
+test "however a score chose the versions, there's a note, and --two-stage is fair" with scenarios {
+  with_tool(() => {
+    (shared, cuts) = each((3, [2, 4]), (5, [3, 6]), (10, [4, 7]))
+    harder_by = each(0.0, 0.7)
+    own = [0.0, harder_by, 2.0 * harder_by].flat_map(by => even_pool(20, by - 2.0, by + 1.5))
+    pool = even_pool(shared, -1.0, 1.0) + own
+    class = one_version(pool, 800)
+    write_file("key", "question,answer\n" + List.filled_by(pool.size, i => "q{i},A\n").join(""))
+
+    var rows: Text = responses_header
+    for sitting in class.book.sittings {
+      score = sitting.marks[..shared].count(mark => mark.is_right)
+      version = cuts.count(cut => score >= cut)
+      for mark in sitting.marks[..shared] + sitting.marks[shared + 20 * version..][..20] {
+        rows += "{sitting.student},v{version},q{mark.question},{mark.answer}\n"
+      }
+    }
+
+    expect unwrapped(run_command("- key --csv versions", input: rows).stderr)
+      .ends_with(two_stage_note)
+
+    printed = run_command("- key --two-stage --csv abilities", input: rows).stdout
+    var held = 0
+    for i, cells in csv.rows(printed, ',')[1..] {
+      [low, high] =
+        cells.last_items(2).filter_map(cell => cell.to_float()) else panic("no interval")
+      if low <= class.abilities[i] <= high { held += 1 }
+    }
+
+    expect 0.92 < F64(held) / 800.0 < 0.98
+  })
+}
+
+// Students of one version who all gave the same answers to q1, q2 and q3.
+data Clique { version: Version, copies: Copies, answers: [Answer; 3] }
+type Version = x | y | z
+type Answer = unshown | right | wrong
+type Copies = Int where 1 <= it <= 12
+type Cliques = List<Clique> where it.size <= 6
+
+fn clique_rows(cliques: Cliques, has_versions: Bool = true) -> Text {
+  var rows = "student,{if has_versions { "version" } else { "ignored" }},question,answer\n"
+  for i, clique in cliques {
+    for twin in 0..clique.copies {
+      for question, answer in clique.answers {
+        cell = match answer {
+          :unshown => ""
+          :right => ["A", "B", "C"][question]
+          :wrong => "D"
+        }
+
+        rows += "s{i}.{twin},{clique.version.name},q{question + 1},{cell}\n"
+      }
+    }
+  }
+
+  rows
+}
+
+test "--two-stage is like having no version column, but for the labels" (cliques: Cliques)
+    with scenarios {
+  with_tool(() => {
+    write_file("bank", bank_header + each("", "1,q2,B,0.5,1.5\n"))
+    for contents in export.Contents.all {
+      command = "- key --bank bank --csv {contents.name}"
+      var found = run_command("{command} --two-stage", input: clique_rows(cliques))
+      if contents is :abilities {
+        for version in Version.all {
+          found.stdout = found.stdout.replace(",{version.name},", ",,")
+        }
+      }
+
+      expect found == run_command(command, input: clique_rows(cliques, has_versions: false))
+    }
   })
 }

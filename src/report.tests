@@ -210,6 +210,43 @@ test "small versions are never compared without a note that counts them" (clique
   }
 }
 
+const two_stage_start = "Some versions' scores on the shared questions don't overlap."
+
+// A slow model of the check for a two-stage quiz.
+fn has_separate_scores(scale: Scale) -> Bool {
+  large = Version.all.map(version => students_of(version, scale)).filter(group => group.size >= 10)
+  scores = large.map(group => group.map(student => student.marks.count(mark => {
+    mark.is_right and large.all(others => {
+      others.any(other => other.marks.any(theirs => theirs.question == mark.question))
+    })
+  })))
+
+  scores.any(upper => scores.any(lower => upper.all(high => lower.all(low => high > low))))
+}
+
+test "--two-stage is suggested just when two versions' shared scores are apart" (cliques: Cliques) {
+  apart = [
+    Clique { version: :x, copies: 10, answers: [:key, :key, :wrong, :unshown] },
+    Clique { version: :y, copies: each(9, 10), answers: [:key, :wrong, :unshown, :key] },
+  ]
+
+  // Drawn versions seldom have scores apart, so a few cliques are also added to two that do.
+  for results in results_by_scale(cliques) + results_by_scale(apart + cliques.first_items(2)) {
+    expect unwrapped(notes(results)).contains(two_stage_start)
+      == has_separate_scores(results.scales[0].scale)
+  }
+}
+
+test "that note follows the one on small versions" {
+  var class = Class.new(even_pool(2, 0.0, 0.0))
+  for (version, count, mean) in [("W", 10, 30.0), ("X", 10, -30.0), ("Y", 9, 0.0), ("Z", 9, 0.0)] {
+    class.sit(version, count, 0, 2, mean)
+  }
+
+  found = notes(calibration.calibrate(Responses { book: class.book, unshown_rows: 0 }))
+  expect unwrapped(found).contains("so compare cautiously. Note: (scale 1) {two_stage_start}")
+}
+
 test "the notes about versions come last, with the keys first" {
   var class = Class.new(even_pool(2, 8.0, 9.0))
   for (version, count) in [("X", 10), ("Y", 9), ("Z", 9)] { class.sit(version, count, 0, 2) }

@@ -59,7 +59,11 @@
   questions that they have a counted answer for. A very hard version may be named.
 - Versions with fewer than 10 students on a scale are fitted as one group, where a much harder one
   can cost its students about 0.25, which bends rule 6. If there are two or more, a note counts them.
-- Those two notes follow a scale's others, in that order.
+- A note suggests `--two-stage` if every student of one version has more shared questions right than
+  every student of another. Only a scale's versions of 10 or more count, and a question is shared if
+  each of them has a counted answer for it.
+- Those three notes follow a scale's others, in that order.
+- With `--two-stage`, the versions table and the notes know just one version, `(unnamed)`.
 - Ability levels are checked from -3 to 3, in steps of 0.5.
 - In the `suspects` and `options` exports, a cell that a spreadsheet would run as a formula gets a
   leading `'`. The other exports keep ids exact.

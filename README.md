@@ -51,6 +51,7 @@ recognized, and count as wrong answers unless you give them to `--not-shown`.
 | `--bank FILE` | Keeps to the scales and numbers that an earlier `--csv bank` printed |
 | `--csv TABLE` | Prints just `abilities`, `questions`, `suspects`, `options`, `levels`, `versions` or `bank`, as CSV. The notes go to standard error |
 | `--rank` | Adds each student's `rank` and `percentile` to the abilities, in the report and in `--csv abilities`. Other tables are unchanged |
+| `--two-stage` | Fits all the versions' students as one class. Use it if the score on the shared questions chose each student's version |
 | `--blank-is-wrong` | Counts an empty answer as shown and skipped. By default it isn't counted |
 | `--not-shown MARKER` | Doesn't count rows with this answer. Use it if your export has `NA` or the like for an unshown question |
 | `--real-answer ANSWER` | Marks this answer like any other, though it looks like a marker. It can be repeated, as `--not-shown` can |
@@ -60,6 +61,22 @@ recognized, and count as wrong answers unless you give them to `--not-shown`.
 It exits with 1 for a mistake in a file, 2 for a bad option or an unreadable file, 3 if standard
 output couldn't be written, and 141 if its reader closed the pipe. Suspect questions don't change the
 exit code.
+
+## Two-stage quizzes
+**Use `--two-stage` if answers in the file chose each student's version,** as when everyone starts
+with five shared questions, and those with three right go on to the upper version. Without it, the
+versions are pulled far apart: in one simulation, 9 right of 26 outranked 19 on an equally hard
+version, and the 95% intervals held about half of the true abilities.
+
+With it, all results are as if there were no `version` column, so no weak link between versions is
+named. But a student still gets a separate, labelled estimate for each version, and is no link. Don't
+use it if the versions were chosen some other way, such as by class or by a test that isn't in the
+file, since it would understate a real gap between them.
+
+A note suggests the option if every student of one version outscored every student of another, on
+the questions that all the scale's versions of 10 or more students share. **The note can miss a
+two-stage quiz:** one student who was moved to the other version is enough, and so is a tie at the
+cut that went both ways, a version of under 10, or another version without the shared questions.
 
 ## Ranks
 `--rank` ranks the students by ability as printed, to two decimals, whichever version they took. The

@@ -149,6 +149,7 @@ spec fn CalibratedScale.keeps_to(self, bank: Bank) -> Bool {
 pub fn calibrate_scale(
   take scale: Scale,
   take placement: Placement = Placement {},
+  is_two_stage: Bool = false,
 ) -> CalibratedScale {
   // Its keys and marks are unchanged, whatever is found to be suspect.
   claim result.scale == old scale
@@ -160,7 +161,7 @@ pub fn calibrate_scale(
   claim result.choices.size == result.fit.curves.size
     and result.choices.size == (old scale).questions.size
 
-  groups = populations.of(scale)
+  groups = populations.of(scale, is_two_stage)
   fitted = fit.fit(scale, groups, placement.banked)
   drifted = drift.find(scale, groups, placement.banked)
   estimates = parallel.map(
@@ -197,7 +198,11 @@ fn unanswered_questions(book: Gradebook, linked: [Scale]) -> List<Text> {
   book.questions.map(question => question.name).filter(name => not answered.has(name))
 }
 
-pub fn calibrate(responses: Responses, bank: Bank = Bank.empty()) -> Calibration {
+pub fn calibrate(
+  responses: Responses,
+  bank: Bank = Bank.empty(),
+  is_two_stage: Bool = false,
+) -> Calibration {
   // The results are on just the scales that `split` made.
   claim if succeeds {
     is_permutation(
@@ -220,7 +225,10 @@ pub fn calibrate(responses: Responses, bank: Bank = Bank.empty()) -> Calibration
   unanswered = unanswered_questions(responses.book, linked)
   placements = place(linked, bank, unanswered)
   var calibrated = List<CalibratedScale>()
-  for i, scale in take linked { calibrated.push(calibrate_scale(scale, placements[i])) }
+  for i, scale in take linked {
+    calibrated.push(calibrate_scale(scale, placements[i], is_two_stage))
+  }
+
   calibrated.sort_by(one => one.placement.number)
 
   Calibration {

@@ -21,6 +21,7 @@ data Options {
   bank: cli.File?,            // CSV from an earlier --csv bank, whose questions keep their numbers
   csv: export.Contents?,      // print just one table, as CSV
   rank: Bool,                 // add each student's rank and percentile to the abilities
+  two_stage: Bool,            // the score on the shared questions chose each student's version
   blank_is_wrong: Bool,       // count an empty answer as shown and skipped
   not_shown: List<Text>,      // an answer, such as NA, that means the question wasn't shown
   real_answer: List<Text>,    // an answer, such as NA, that's to be marked like any other
@@ -89,7 +90,7 @@ fn calibrate_files(options: Options) -> Calibration {
 
   given_bank = load_bank(options.bank, key, notation)
   responses = load_responses(options.responses, key, notation)
-  calibration.calibrate(responses, given_bank) catch problem {
+  calibration.calibrate(responses, given_bank, options.two_stage) catch problem {
     fail bad_input(options.responses.text(), problem.message)
   }
 }

@@ -22,11 +22,25 @@ pub fn Population.is_large_version(self) -> Bool {
   @versions.size == 1 and @members.size >= least_students
 }
 
+// The questions that any of its students has a mark for.
+pub fn Population.questions(self, scale: Scale) -> Set<Size> {
+  var answered = Set<Size>()
+  for member in @members {
+    for mark in scale.sittings[member].marks { answered.add(mark.question) }
+  }
+
+  answered
+}
+
 // Returns a population for each version, largest first, except that the small ones share one.
-pub fn of(scale: Scale) -> List<Population> {
+//
+// A two-stage quiz has just one. Its answers chose the versions, so a mean for each would count
+// those answers twice.
+pub fn of(scale: Scale, is_two_stage: Bool = false) -> List<Population> {
   var by_version = Map<Text, List<Size>>()
   for position, sitting in scale.sittings {
-    by_version.get_or_insert(sitting.version, []).push(position)
+    version = if is_two_stage { "" } else { sitting.version[..] }
+    by_version.get_or_insert(version, []).push(position)
   }
 
   var populations = List<Population>(), pooled = Population { versions: [], members: [] }
@@ -43,4 +57,23 @@ pub fn of(scale: Scale) -> List<Population> {
   if not pooled.members.is_empty() { populations.push(pooled) }
   populations.sort_by(population => -population.members.size)
   populations
+}
+
+// True if every student of one large version outscored every student of another, on the questions
+// that all the large versions share.
+pub fn look_two_stage(groups: [Population], scale: Scale) -> Bool {
+  large = groups.filter(group => group.is_large_version())
+  var askers = List.filled(scale.questions.size, 0)
+  for group in large {
+    for question in group.questions(scale) { askers[question] += 1 }
+  }
+
+  scores = large.map(group => group.members.map(member => {
+    scale.sittings[member].marks.count(
+      mark => mark.is_right and askers[mark.question] == large.size
+    )
+  }))
+
+  highest_floor = scores.filter_map(version => version.min()).max() else return false
+  scores.any(version => version.all(score => score < highest_floor))
 }

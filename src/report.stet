@@ -100,6 +100,13 @@ fn scale_warnings(calibrated: CalibratedScale, bank: Bank) -> List<Text> {
     )
   }
 
+  if populations.look_two_stage(calibrated.populations, calibrated.scale) {
+    warnings.push(
+      "Some versions' scores on the shared questions don't overlap. If that score chose each "
+        + "student's version, use --two-stage."
+    )
+  }
+
   warnings
 }
 

@@ -1,0 +1,99 @@
+#!/usr/bin/env python3
+"""Carries a bank through ten terms with the built program, $PROGRAM, in many simulated courses.
+
+usage: courses.py [COURSES]
+
+It prints the averages and the ranges that README.md gives.
+"""
+import collections
+import csv
+import math
+import multiprocessing
+import os
+import random
+import statistics
+import subprocess
+import sys
+import tempfile
+
+COURSES = int(sys.argv[1]) if len(sys.argv) > 1 else 200
+TERMS, PASS_MARK = 10, -1
+
+# Sharpnesses are drawn from a range. Each term reuses the last term's last questions, and adds some.
+Design = collections.namedtuple(
+    "Design", "sharpnesses students reused added difficulty", defaults=[100, 10, 10, 0]
+)
+Term = collections.namedtuple("Term", "mean spread failing")
+
+
+def run(folder, rows, table):
+    command = [os.environ["PROGRAM"], "-", f"{folder}/key", "--bank", f"{folder}/bank", "--csv", table]
+    done = subprocess.run(command, input=rows, capture_output=True, text=True, check=True)
+    assert "didn't converge" not in done.stderr
+    return done.stdout
+
+
+def save(path, text):
+    with open(path, "w") as file:
+        file.write(text)
+
+
+def responses(rng, quiz, students, mean=0, spread=1):
+    rows = ["student,question,answer"]
+    for student in range(students):
+        ability = rng.gauss(mean, spread)
+        for name, sharpness, difficulty in quiz:
+            knows = rng.random() < 1 / (1 + math.exp(sharpness * (difficulty - ability)))
+            rows.append(f"{student},{name},{'A' if knows else rng.choice('BCD')}")
+
+    return "\n".join(rows)
+
+
+def measure(folder, rows):
+    [version] = csv.DictReader(run(folder, rows, "versions").splitlines())
+    students = csv.DictReader(run(folder, rows, "abilities").splitlines())
+    failing = statistics.fmean(float(row["ability"]) < PASS_MARK for row in students)
+    return Term(float(version["mean"]), float(version["spread"]), failing)
+
+
+def course(seed, design):
+    """Returns the second term and the tenth."""
+    rng = random.Random(seed)
+    pool = [
+        (i, rng.uniform(*design.sharpnesses), design.difficulty + (i % 10 - 4.5) / 3)
+        for i in range(design.reused + TERMS * design.added)
+    ]
+    measured = []
+    with tempfile.TemporaryDirectory() as folder:
+        save(f"{folder}/key", "question,answer\n" + "".join(f"{i},A\n" for i in range(len(pool))))
+        bank = "scale,question,key,difficulty,sharpness\n"
+        for term in range(TERMS):
+            save(f"{folder}/bank", bank)
+            quiz = pool[term * design.added:][:design.reused + design.added]
+            rows = responses(rng, quiz, design.students)
+            bank = run(folder, rows, "bank")
+            if term in (1, TERMS - 1):
+                measured.append(measure(folder, rows))
+
+    return measured
+
+
+def check(workers, design, courses):
+    terms = list(zip(*workers.starmap(course, [(seed, design) for seed in range(courses)])))
+    second, tenth = (Term(*map(statistics.fmean, zip(*term))) for term in terms)
+    print(design)
+    for name, early, late, values in zip(Term._fields, second, tenth, zip(*terms[1])):
+        low, *_, high = statistics.quantiles(values, n=20)
+        print(f"  {name}: {early:.2f}, then {late:.2f}, and 9 in 10 from {low:.2f} to {high:.2f}")
+
+    assert abs(tenth.spread / second.spread - 1) < 0.15
+
+
+def main():
+    with multiprocessing.Pool(2) as workers:
+        for sharpness in 2, 1.4, 0.7:
+            check(workers, Design((sharpness, sharpness)), COURSES)
+
+
+if __name__ == "__main__":
+    main()

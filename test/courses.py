@@ -57,7 +57,7 @@ def measure(folder, rows):
 
 
 def course(seed, design):
-    """Returns the second term and the tenth."""
+    """Returns the second term, the tenth, and another tenth that's stronger and more spread out."""
     rng = random.Random(seed)
     pool = [
         (i, rng.uniform(*design.sharpnesses), design.difficulty + (i % 10 - 4.5) / 3)
@@ -75,24 +75,43 @@ def course(seed, design):
             if term in (1, TERMS - 1):
                 measured.append(measure(folder, rows))
 
+        measured.append(measure(folder, responses(rng, quiz, design.students, 0.7, 1.4)))
+
     return measured
 
 
 def check(workers, design, courses):
     terms = list(zip(*workers.starmap(course, [(seed, design) for seed in range(courses)])))
-    second, tenth = (Term(*map(statistics.fmean, zip(*term))) for term in terms)
+    second, tenth, unusual = (Term(*map(statistics.fmean, zip(*term))) for term in terms)
     print(design)
     for name, early, late, values in zip(Term._fields, second, tenth, zip(*terms[1])):
         low, *_, high = statistics.quantiles(values, n=20)
         print(f"  {name}: {early:.2f}, then {late:.2f}, and 9 in 10 from {low:.2f} to {high:.2f}")
 
     assert abs(tenth.spread / second.spread - 1) < 0.15
+    assert abs(tenth.mean - second.mean) < 0.15
+    assert abs(tenth.failing - second.failing) < 0.04
+
+    # Forcing every class to look alike would pass those.
+    assert abs((unusual.mean - tenth.mean) / tenth.spread - 0.7) < 0.15, unusual
+    assert abs(unusual.spread / tenth.spread - 1.4) < 0.2, unusual
 
 
 def main():
-    with multiprocessing.Pool(2) as workers:
+    with multiprocessing.Pool() as workers:
         for sharpness in 2, 1.4, 0.7:
             check(workers, Design((sharpness, sharpness)), COURSES)
+
+        rng = random.Random(1)
+        for bluntest in 0.5, 1, 1.5, 2:
+            design = Design(
+                sharpnesses=(bluntest, round(bluntest * rng.uniform(1.3, 2), 1)),
+                students=rng.randint(60, 150),
+                reused=rng.randint(6, 12),
+                added=rng.randint(6, 12),
+                difficulty=round(rng.uniform(-0.8, 0.8), 1),
+            )
+            check(workers, design, COURSES // 2)
 
 
 if __name__ == "__main__":

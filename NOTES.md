@@ -21,6 +21,8 @@
 10. A banked question's scale, key and numbers never change, however many terms it's carried through.
 11. Asking for ranks changes no ability, error bar or other result.
 12. If you and I gave the same answers to the same questions, we get the same rank and percentile.
+13. On average, my pass mark doesn't grow steadily harder or easier just because a bank is carried
+    through more terms.
 
 ## Other rules
 - Spaces around a cell, a marker or a real answer are ignored, and so is the case of a column's
@@ -81,6 +83,8 @@
 - Responses that chain two bank scales together are refused.
 - Students with a chain to a banked question are on its scale, which keeps its origin and unit. New
   questions, and each version's mean and spread, are fitted around the banked questions' numbers.
+- There, the new questions with 50 or more answers are drawn toward a sharpness that's learned from
+  them, and not toward a fixed one, for rule 13. A single course can still wander.
 - With a bank that isn't empty, each scale's first note says whether it's the bank's.
 - On a bank's scale, the report always has the versions table, link errors measure from the bank, the
   note on few answers counts only new questions, and the pool includes the scale's unanswered banked

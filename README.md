@@ -123,7 +123,7 @@ The banked questions keep their numbers, and the rest is fitted around them. So 
 spring's average student, and this class comes out stronger:
 
     version  students  mean  spread  link error
-    autumn         80  0.42    0.99        0.07
+    autumn         80  0.41    0.98        0.07
 
 Then save the bank for next term. It has the old rows as they were, and seven new ones. **Save it
 under a new name,** since `>` would empty the old bank before it's read.
@@ -136,6 +136,23 @@ file's. To correct a banked question's key, delete its row.
 
 **Never paste separate banks together.** Each has its own origin and unit, even if both call their
 scale 1, and the program can't tell.
+
+### How far a course can wander
+On average a bank's 0 and unit hold steady, but **a single course can still wander,** since each
+term's link adds a little noise, which no link error shows. `test/courses.py 1000` simulated courses
+of ten like classes of 100, whose true mean is 0 and spread 1. Each term has 20 questions, and reuses
+ten of the last term's. The ranges hold nine courses in ten.
+
+| Sharpness | Average spread, second and tenth terms | Tenth term's spread | Its mean | Its share rated below -1 |
+|-:|-:|-:|-:|-:|
+| 0.7 | 0.91, 0.92 | 0.62 to 1.28 | -0.66 to 0.68 | 2% to 26% |
+| 1.4 | 1.03, 1.04 | 0.69 to 1.50 | -0.45 to 0.48 | 4% to 28% |
+| 2.0 | 1.06, 1.10 | 0.74 to 1.55 | -0.44 to 0.43 | 6% to 29% |
+
+Classes of 1,000 wander about a third as far. It also helps to reuse questions from the earliest
+terms, and not only from the last. A class that's stronger or more spread out comes out so, but if
+nine in a row are 1.4 times as spread out as the first, the last looks about a tenth narrower than
+the second term did.
 
 ### Drift
 A banked question is `easier than banked` or `harder than banked` if its difficulty has moved, less
@@ -255,7 +272,8 @@ Only tested:
   average. It hasn't been compared with other software or tried on real data.
 - The fit around a bank, against the model's definition and simulated classes: a stronger class comes
   out stronger, and its new questions no easier. Intervals hold fewer than 95% of true abilities in a
-  class that's far from the bank's 0.
+  class that's far from the bank's 0. Over ten terms, a pass mark holds steady on average, but one
+  constant in the fit was tuned on simulations like that test's.
 - Which new questions join the bank.
 - Who chose each option, and their abilities on the other questions.
 - Which versions are named for their keys or counted as small, against a slow model.

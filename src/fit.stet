@@ -7,7 +7,7 @@ import ./curve { Curve }
 import ./likelihood { Batch, Derivatives, Normal }
 import ./optimize { Curvature, Evaluation }
 import ./populations { Population }
-import ./scales { Scale }
+import ./scales { Scale, enough_answers }
 
 // `curves` has one for each of the scale's questions, and `abilities` one for each population.
 // Banked questions set the origin and the unit. If there are none, the students' abilities, taken
@@ -23,6 +23,11 @@ const sharpness_prior = Normal { mean: 1.0, spread: 0.75 }
 const log_odds_spread = 3.0
 const mean_prior = Normal { mean: 0.0, spread: 1.0 }
 const log_spread_prior = Normal { mean: 0.0, spread: 0.25 }
+
+// A fixed prior would draw every term's new sharpnesses the same way. The next term takes them as
+// exact, so a bank's unit would creep. So for the questions that may join a bank's scale, the prior
+// on sharpness is stretched by a factor that's fitted too. See `Model.add_stretch_prior`.
+const log_stretch_prior = Normal { mean: 0.0, spread: 1.0 }
 
 // While banked questions may drift, the usual prior would pass off a strong version as easy
 // questions.
@@ -53,13 +58,31 @@ fn audiences_of(scale: Scale, groups: [Population]) -> List<Audience> {
 }
 
 // The parameters come in pairs: each question's sharpness and intercept, and then each population's
-// mean and the logarithm of its spread.
+// mean and the logarithm of its spread. If any question is `joining`, a last pair has the logarithm
+// of the stretch, and a spare.
 type Model {
   audiences: List<Audience>,     // One for each question.
   shares: List<F64>,             // Each population's share of the students.
   batches: List<(Size, Batch)>,  // With each one's population.
   banked: Map<Size, Curve>,
   may_drift: Bool = false,  // Frees the banked questions' difficulties.
+
+  // The new questions with enough answers to join a bank's scale, and roughly how much information
+  // those answers carry about each one's sharpness.
+  joining: Map<Size, F64>,
+}
+
+fn joining_questions(scale: Scale, banked: Map<Size, Curve>) -> Map<Size, F64> {
+  var joining = Map<Size, F64>()
+  if banked.is_empty() { return joining }
+
+  for question, tally in scale.tallies() {
+    if tally.shown() >= enough_answers and not banked.has(question) {
+      joining[question] = 0.5 * F64(tally.right) * F64(tally.wrong) / F64(tally.shown())
+    }
+  }
+
+  joining
 }
 
 fn Model.of(scale: Scale, groups: [Population], banked: Map<Size, Curve> = Map()) -> Model {
@@ -71,7 +94,8 @@ fn Model.of(scale: Scale, groups: [Population], banked: Map<Size, Curve> = Map()
   }
 
   shares = groups.map(group => F64(group.members.size) / F64(scale.sittings.size))
-  Model { audiences: audiences_of(scale, groups), shares, batches, banked }
+  joining = joining_questions(scale, banked)
+  Model { audiences: audiences_of(scale, groups), shares, batches, banked, joining }
 }
 
 fn curve_in(point: [F64], question: Int) -> Curve {
@@ -87,6 +111,8 @@ fn Model.prior_of_means(self) -> Normal {
 }
 
 fn Model.pair_of(self, population: Int) -> Int { @audiences.size + population }
+
+fn Model.stretch_pair(self) -> Int { @audiences.size + @shares.size }
 
 fn Model.abilities(self, point: [F64], population: Int) -> Normal {
   pair = @pair_of(population)
@@ -138,10 +164,11 @@ fn Model.add_question_prior(self, question: Size, point: [F64], edit pairs: [Der
     log_spread += share * point[2 * @pair_of(population) + 1]
   }
 
-  (curve, spread) = (curve_in(point, question), log_spread.exp())
-  (sharpness, log_odds) = (curve.sharpness * spread, curve.log_odds(mean))
+  log_stretch = if @joining.has(question) { point[2 * @stretch_pair()] } else { 0.0 }
+  (curve, unit) = (curve_in(point, question), (log_spread - log_stretch).exp())
+  (sharpness, log_odds) = (curve.sharpness * unit, curve.log_odds(mean))
   log_odds_prior = Normal { mean: audience.log_odds, spread: log_odds_spread }
-  pairs[question].add_prior(sharpness_prior, sharpness, (spread, 0.0))
+  pairs[question].add_prior(sharpness_prior, sharpness, (unit, 0.0))
   pairs[question].add_prior(log_odds_prior, log_odds, (mean, 1.0))
   for population, share in audience.shares {
     edit pair = pairs[@pair_of(population)]
@@ -149,7 +176,34 @@ fn Model.add_question_prior(self, question: Size, point: [F64], edit pairs: [Der
     pair.add_prior(log_odds_prior, log_odds, (share * curve.sharpness, 0.0))
   }
 
+  if @joining.has(question) {
+    pairs[@stretch_pair()].add_prior(sharpness_prior, sharpness, (-sharpness, 0.0))
+  }
+
   sharpness_prior.log_density(sharpness) + log_odds_prior.log_density(log_odds)
+}
+
+// Returns the log density of the prior on the stretch, less its cost, and adds their derivatives.
+//
+// The cost is that of integrating out each sharpness, as in empirical Bayes. It draws them in by
+// enough to offset their noise, which would make the next class look narrower. Noise in the link
+// works the other way, so only a share is charged, and less for a link with few questions. That
+// share was tuned on simulated courses like those in test/courses.py.
+fn Model.add_stretch_prior(self, point: [F64], edit pair: Derivatives) -> F64 {
+  log_stretch = point[2 * @stretch_pair()]
+  var value = log_stretch_prior.log_density(log_stretch)
+  pair.add_prior(log_stretch_prior, log_stretch, (1.0, 0.0))
+  pair.curvature.second = 1.0  // The spare has no gradient, but the optimizer divides by this.
+
+  share = F64(@banked.size) / F64(@banked.size + 6)
+  prior_variance = (sharpness_prior.spread * log_stretch.exp()).powi(2)
+  for _, information in @joining {
+    ratio = information * prior_variance
+    value -= share * 0.5 * ratio.log1p()
+    pair.first -= share * ratio / (1.0 + ratio)
+  }
+
+  value
 }
 
 // On a bank's scale the populations' average is free, and this gives it one prior. If each of them
@@ -218,7 +272,11 @@ fn Model.log_posterior(self, uncentered: [F64]) -> Evaluation {
     }
   }
 
-  for pair in @audiences.size..pairs.size {
+  if not @joining.is_empty() {
+    value += @add_stretch_prior(point, edit pairs[@stretch_pair()])
+  }
+
+  for pair in @audiences.size..@stretch_pair() {
     (mean, log_spread) = (centered[2 * pair], centered[2 * pair + 1])
     value += @prior_of_means().log_density(mean) + log_spread_prior.log_density(log_spread)
     pairs[pair].add_prior(@prior_of_means(), mean, (1.0, 0.0))
@@ -249,14 +307,15 @@ fn Model.log_posterior(self, uncentered: [F64]) -> Evaluation {
 }
 
 // Starts each new question at a typical sharpness and at the odds with which it was answered right,
-// and the populations all alike.
+// with the populations all alike and no stretch.
 fn Model.starting_point(self) -> List<F64> {
   var curves = @audiences.map(audience => {
     Curve { sharpness: sharpness_prior.mean, intercept: audience.log_odds }
   })
 
   for question, curve in @banked { curves[question] = curve }
-  curves.flat_map(curve => [curve.sharpness, curve.intercept]) + List.filled(2 * @shares.size, 0.0)
+  other_pairs = @shares.size + if @joining.is_empty() { 0 } else { 1 }
+  curves.flat_map(curve => [curve.sharpness, curve.intercept]) + List.filled(2 * other_pairs, 0.0)
 }
 
 // The mean and the spread of several groups together. Each comes with its number of students.
@@ -339,7 +398,8 @@ pub data Moves { by_question: Map<Size, Move>, has_converged: Bool }
 pub fn moves(scale: Scale, groups: [Population], banked: Map<Size, Curve>) -> Moves {
   require not groups.is_empty(), not banked.is_empty()
 
-  model = Model { ..Model.of(scale, groups, banked), may_drift: true }
+  // No number from this fit is banked.
+  model = Model { ..Model.of(scale, groups, banked), may_drift: true, joining: Map() }
   start = model.starting_point()
   best = optimize.maximize(start, usual_max_steps, point => model.log_posterior(point))
 

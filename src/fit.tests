@@ -230,6 +230,35 @@ test "the gradient is the value's when the banked questions may drift" {
   }
 }
 
+test "the gradient is the value's when some questions may join the bank" {
+  pool = even_pool(6, -1.0, 1.0)
+  var class = Class.new(pool)
+  class.sit("X", 40, 0, 5)
+  class.sit("Y", 10, 3, 6)
+  scale = class.scale()
+  model = Model.of(scale, populations.of(scale), true_curves(pool[..2]))
+  expect model.joining.keys() == [3, 4]
+
+  point = List.filled_by(18, i => 0.3 * F64(i % 7) - 0.4)
+  gradient = model.log_posterior(point).gradient
+  for i in 4..point.size {
+    var above = copy point, below = copy point
+    above[i] += 1e-4
+    below[i] -= 1e-4
+    slope = (model.log_posterior(above).value - model.log_posterior(below).value) / 2e-4
+    expect (gradient[i] - slope).abs() < 1e-4
+  }
+}
+
+test "around a bank, a wrong key is still backwards and a flat question flat" {
+  sound = TrueQuestion { sharpness: each(0.7, 2.0), difficulty: 0.0 }
+  miskeyed = TrueQuestion { ..sound, right: "B", wrong: "ACD" }
+  pool = List.filled(each(8, 16), sound) + [miskeyed, TrueQuestion { ..sound, sharpness: 0.0 }]
+  found = fit_class(one_version(pool, 2000), pool[..8])
+  expect found.has_converged
+  expect found.curves[pool.size - 2].sharpness < 0.0 and found.curves[pool.size - 1].sharpness < 0.3
+}
+
 test "two questions' moves differ from the truth by about their standard error" {
   banked = even_pool(8, -1.0, 1.5)
   var pool = copy banked

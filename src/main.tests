@@ -544,9 +544,12 @@ test "the given bank's rows are saved first, as they were written" with scenario
       run_with_bank("--csv bank", "{banked_rows}ann,x,u1,A\nbob,x,u1,C\n{first_term_rows()}")
     expect printed.exit_code == 0 and printed.stdout == sample_bank + first_term_bank(6)
 
-    // A term later, n6 has its 50 answers, and joins the scale of the others.
+    // A term later, n6 has its 50 answers, and joins the scale of the others. The newcomer is
+    // strong and prefers C on n3, whose wrong key would otherwise be at the very edge of being
+    // found.
     write_file("bank", printed.stdout)
-    later = run_with_bank("--csv bank", "{first_term_rows()}s49,w,n6,B\n").stdout
+    newcomer = ["n1,A", "n2,B", "n3,C", "n4,D", "n5,A", "n6,B"].map(row => "s60,w,{row}\n").join("")
+    later = run_with_bank("--csv bank", first_term_rows() + newcomer).stdout
     expect later.strip_prefix(printed.stdout) is some(added)
       and added.starts_with("6,n6,B,")
       and added.count("\n") == 1

@@ -22,7 +22,7 @@ grep -v autumn responses.csv > spring.csv
 grep -v spring responses.csv > autumn.csv
 "$PROGRAM" spring.csv key.csv --csv bank > bank1.csv
 "$PROGRAM" autumn.csv key.csv --bank bank1.csv > report
-grep -q 'autumn  *80  0.42    0.99        0.07' report
+grep -q 'autumn  *80  0.41    0.98        0.07' report
 "$PROGRAM" autumn.csv key.csv --bank bank1.csv --csv bank > bank2.csv
 head -n 16 bank2.csv | cmp - bank1.csv
 [ "$(wc -l < bank2.csv)" -eq 23 ]

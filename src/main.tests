@@ -1033,3 +1033,32 @@ test "--two-stage is like having no version column, but for the labels" (cliques
     }
   })
 }
+
+const example_key: [u8] = embed "../examples/key.csv"
+const example_responses: [u8] = embed "../examples/responses.csv"
+
+// Writes the example with q09 as its only shared question. Nine students of each term may be late.
+fn write_weakly_linked_terms(q09_key: Str, has_late_sittings: Bool) {
+  var rows: Text = responses_header
+  for cells in csv.rows(example_responses.utf8_lossy(), ',')[1..] {
+    [student, term, question, answer] = cells else panic("there are four columns")
+    if term == "autumn" and "q09" < question <= "q16" { continue }
+
+    is_late = has_late_sittings and (student <= "s009" or "s151" <= student <= "s159")
+    rows += "{student},{term}{if is_late { "-late" } else { "" }},{question},{answer}\n"
+  }
+
+  write_file("responses", rows)
+  write_file("key", example_key.utf8_lossy().replace("q09,A", "q09,{q09_key}"))
+}
+
+test "late sittings don't hide a weak link" with scenarios {
+  with_tool(() => {
+    (q09_key, link_error) = each(("A", 0.4), ("B", 10.0))
+    write_weakly_linked_terms(q09_key, has_late_sittings: each(false, true))
+    printed = run_command("responses key --csv versions")
+    ["1", "spring", _, _, _, cell] = csv.rows(printed.stdout, ',')[2] else panic("spring is second")
+    expect cell.to_float() is some(found) and (found - link_error).abs() < 0.03
+    expect printed.stderr.contains("Versions that are only weakly linked to autumn: spring")
+  })
+}

@@ -23,6 +23,7 @@
 12. If you and I gave the same answers to the same questions, we get the same rank and percentile.
 13. On average, my pass mark doesn't grow steadily harder or easier just because a bank is carried
     through more terms.
+14. Small versions firm up a link between larger ones only through the questions that they share.
 
 ## Other rules
 - Spaces around a cell, a marker or a real answer are ignored, and so is the case of a column's
@@ -61,6 +62,9 @@
   questions that they have a counted answer for. A very hard version may be named.
 - Versions with fewer than 10 students on a scale are fitted as one group, where a much harder one
   can cost its students about 0.25, which bends rule 6. If there are two or more, a note counts them.
+- Link errors measure from the largest version of 10 or more, even if the small ones outnumber it.
+- In link errors, only answers join the students of small versions, even those of one version. Their
+  group's error is that of their average, in which each counts by the information in their answers.
 - A note suggests `--two-stage` if every student of one version has more shared questions right than
   every student of another. Only a scale's versions of 10 or more count, and a question is shared if
   each of them has a counted answer for it.

@@ -198,8 +198,9 @@ be flagged. A run without `--bank` checks for that.
 - **Poorly measured levels** are `poor: pool` if even the whole pool would leave too large an error,
   and `poor: quiz` if only a quiz with an average share of each question would.
 - **Link error** is roughly how far a version could be off from the largest one, or on a bank's
-  scale, from the bank. Versions with fewer than 10 students are fitted as one group, so no link
-  error shows how far off they are from each other, and a harder one can cost its students about
+  scale, from the bank. Versions with fewer than 10 students are fitted as one group, whose link
+  error is that of their average, so none shows how far off they are from each other. They only firm
+  up other versions' links through the questions that they share. A harder one can cost its students about
   0.2. A note warns if there are two or more.
 
 ## What's proved and what's tested

@@ -5,6 +5,18 @@ fn shared_by(one: Size, other: Size, amount: F64) -> Map<Size, F64> {
   Map.of_pairs([(one, amount), (other, amount)])
 }
 
+// The errors of populations that are all large versions.
+fn errors_from(
+  information: [Map<Size, F64>],
+  population_count: Size,
+  banked: Set<Size> = Set(),
+) -> List<F64> {
+  var wiring = Wiring { information, grounds: List.filled(population_count, least_information) }
+  if banked.is_empty() { wiring.grounds[0] = F64.infinity() }
+  each_alone = List.filled_by(population_count, i => Map.of_pairs([(Size(i), 1.0)]))
+  wiring.into_circuit(banked).variances(each_alone).map(variance => variance.sqrt())
+}
+
 fn variances(information: [Map<Size, F64>], population_count: Size) -> Text {
   errors_from(information, population_count).map(error => (error * error).to_fixed(3)).join(" ")
 }

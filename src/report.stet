@@ -6,6 +6,7 @@ import ./bank { Bank }
 import ./calibration { CalibratedScale, Calibration }
 import ./coverage { Level, Verdict }
 import ./gradebook { Question }
+import ./links
 import ./populations { least_students }
 import ./scales { enough_answers }
 import ./suspects { Suspicion }
@@ -66,7 +67,7 @@ fn scale_warnings(calibrated: CalibratedScale, bank: Bank) -> List<Text> {
     reference = if calibrated.placement.is_on_bank() {
       "the bank"
     } else {
-      name_list([calibrated.populations[0].name()])
+      name_list([calibrated.populations[links.reference(calibrated.populations)].name()])
     }
 
     warnings.push(

@@ -51,6 +51,17 @@ test "a note names the versions whose link error is above 0.25" {
   )
 }
 
+test "a weak link is named from the largest version, even if small ones outnumber it" {
+  var pool = even_pool(15, -1.0, 1.0)
+  pool[7].wrong = "A"
+  var class = Class.new(pool)
+  class.sit("X", 60, 0, 8)
+  class.sit("Y", 50, 7, 15)
+  for i in 0..10 { class.sit("late{i}", 9, 7 * (i % 2), 7 * (i % 2) + 8) }
+  found = notes(calibration.calibrate(Responses { book: class.book, unshown_rows: 0 }))
+  expect found.contains("only weakly linked to X: (10 small versions), Y.")
+}
+
 test "a note warns of a key that's outvoted on most questions" {
   var results = sound_results()
   for edit made in results.scales[0].choices[..4] { made.wrong[0].count = made.key.count + 1 }

@@ -1,0 +1,94 @@
+// Finds how well the offsets of some groups of students are known, from the questions they share.
+//
+// Information adds up as conductance does in a circuit: shared questions side by side make a link
+// firmer, and links in a chain make it looser. The variance of a link is the resistance along it.
+// Each group is a point of the circuit, and the ground is whatever the offsets are measured from.
+
+// Inverts a positive definite matrix in place, by Gauss-Jordan elimination.
+fn invert(edit matrix: [List<F64>]) {
+  for pivot in 0..matrix.size {
+    divisor = replace(edit matrix[pivot][pivot], 1.0)
+    pivot_row = matrix[pivot].map(entry => entry / divisor)
+    for i, edit row in matrix {
+      if i == pivot { continue }
+      factor = replace(edit row[pivot], 0.0)
+      for j, edit entry in row { entry -= factor * pivot_row[j] }
+    }
+
+    matrix[pivot] = pivot_row
+  }
+}
+
+// The points or the questions. Each one's `links` have the information that joins it to each
+// member of the other side, and `totals` has all the information that it carries.
+data Side { links: List<Map<Size, F64>>, totals: List<F64> }
+
+// The covariance of one side's offsets, given that the other side's are unknown.
+fn Side.covariance(self, other_side: Side) -> List<List<F64>> {
+  var matrix = List.filled(@totals.size, List.filled(@totals.size, 0.0))
+  for one, total in @totals { matrix[one][one] = total }
+  for i, links in other_side.links {
+    for one, amount in links {
+      for other, other_amount in links {
+        matrix[one][other] -= amount * other_amount / other_side.totals[i]
+      }
+    }
+  }
+
+  invert(edit matrix)
+  matrix
+}
+
+// The variance of a weighted sum of offsets.
+fn variance_of(weights: Map<Size, F64>, covariance: [List<F64>]) -> F64 {
+  var variance = 0.0
+  for one, weight in weights {
+    for other, other_weight in weights {
+      variance += weight * other_weight * covariance[one][other]
+    }
+  }
+
+  variance
+}
+
+pub type Circuit { points: Side, questions: Side }
+
+// `shared` has the information that joins each question to each point. `grounds` has what joins
+// each point straight to the ground, which is above zero, and infinite for a point that is the
+// ground.
+pub fn Circuit.of(take shared: List<Map<Size, F64>>, grounds: [F64]) -> Circuit {
+  var points = Side { links: List.filled(grounds.size, Map<Size, F64>()), totals: grounds }
+  for question, links in shared {
+    for point, amount in links {
+      points.links[point][question] = amount
+      points.totals[point] += amount
+    }
+  }
+
+  totals = shared.map(links => links.values().sum())
+  Circuit { points, questions: Side { links: shared, totals } }
+}
+
+// Returns the variance of each of these weighted averages of the points' offsets.
+pub fn Circuit.variances(self, averages: [Map<Size, F64>]) -> List<F64> {
+  // Inverting takes time in the cube of a side's size, so this inverts the smaller side.
+  if @points.totals.size <= @questions.totals.size {
+    covariance = @points.covariance(@questions)
+    return averages.map(weights => variance_of(weights, covariance))
+  }
+
+  // A point's offset is then a weighted average of its questions', plus an error of its own.
+  covariance = @questions.covariance(@points)
+  averages.map(weights => {
+    var own = 0.0, by_question = Map<Size, F64>()
+    for point, weight in weights {
+      total = @points.totals[point]
+      own += weight * weight / total
+      for question, amount in @points.links[point] {
+        by_question.get_or_insert(question, 0.0) += weight * amount / total
+      }
+    }
+
+    own + variance_of(by_question, covariance)
+  })
+}

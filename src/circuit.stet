@@ -3,6 +3,7 @@
 // Information adds up as conductance does in a circuit: shared questions side by side make a link
 // firmer, and links in a chain make it looser. The variance of a link is the resistance along it.
 // Each group is a point of the circuit, and the ground is whatever the offsets are measured from.
+import math
 
 // Inverts a positive definite matrix in place, by Gauss-Jordan elimination.
 fn invert(edit matrix: [List<F64>]) {
@@ -39,6 +40,11 @@ fn Side.covariance(self, other_side: Side) -> List<List<F64>> {
   matrix
 }
 
+// About how many multiplications `covariance` takes.
+fn Side.inverting_cost(self, other_side: Side) -> F64 {
+  F64(@totals.size).powi(3) + math.sum_of(other_side.links, links => F64(links.size).powi(2))
+}
+
 // The variance of a weighted sum of offsets.
 fn variance_of(weights: Map<Size, F64>, covariance: [List<F64>]) -> F64 {
   var variance = 0.0
@@ -51,7 +57,7 @@ fn variance_of(weights: Map<Size, F64>, covariance: [List<F64>]) -> F64 {
   variance
 }
 
-pub type Circuit { points: Side, questions: Side }
+pub type Circuit { points: Side, questions: Side, grounds: List<F64> }
 
 // `shared` has the information that joins each question to each point. `grounds` has what joins
 // each point straight to the ground, which is above zero, and infinite for a point that is the
@@ -66,11 +72,10 @@ pub fn Circuit.of(take shared: List<Map<Size, F64>>, grounds: [F64]) -> Circuit 
   }
 
   totals = shared.map(links => links.values().sum())
-  Circuit { points, questions: Side { links: shared, totals } }
+  Circuit { points, questions: Side { links: shared, totals }, grounds }
 }
 
-// Returns the variance of each of these weighted averages of the points' offsets.
-pub fn Circuit.variances(self, averages: [Map<Size, F64>]) -> List<F64> {
+fn Circuit.variances_by_inverting(self, averages: [Map<Size, F64>]) -> List<F64> {
   // Inverting takes time in the cube of a side's size, so this inverts the smaller side.
   if @points.totals.size <= @questions.totals.size {
     covariance = @points.covariance(@questions)
@@ -91,4 +96,73 @@ pub fn Circuit.variances(self, averages: [Map<Size, F64>]) -> List<F64> {
 
     own + variance_of(by_question, covariance)
   })
+}
+
+// The current that leaves each point, if they're at these voltages.
+fn Circuit.currents(self, voltages: [F64]) -> List<F64> {
+  // The ground's voltage is zero, and its total is infinite.
+  var currents = List.filled_by(voltages.size, i => if voltages[i] == 0.0 {
+    0.0
+  } else {
+    @points.totals[i] * voltages[i]
+  })
+
+  for question, links in @questions.links {
+    var inflow = 0.0
+    for point, amount in links { inflow += amount * voltages[point] }
+    voltage = inflow / @questions.totals[question]
+    for point, amount in links { currents[point] -= amount * voltage }
+  }
+
+  currents
+}
+
+const negligible_variance = 1e-9
+
+// Feeds in the weights as currents, and finds the voltages by conjugate gradients. It's none if
+// they haven't settled in time.
+fn Circuit.variance_by_steps(self, weights: Map<Size, F64>, max_steps: Int) -> F64? {
+  size = @grounds.size
+  var unmet = List.filled(size, 0.0), heading = List.filled(size, 0.0)
+  for point, weight in weights { unmet[point] = weight }
+
+  var variance = 0.0, last_overlap = 1.0
+  for _ in 0..max_steps {
+    // The unmet currents could go straight to the ground, so they can add no more than this.
+    if math.sum_of_pairs(unmet, @grounds, (current, ground) => current * current / ground)
+        <= negligible_variance {
+      return variance
+    }
+
+    guess = List.filled_by(size, i => unmet[i] / @points.totals[i])
+    overlap = math.dot(unmet, guess)
+    for i, edit voltage in heading { voltage = guess[i] + overlap / last_overlap * voltage }
+    currents = @currents(heading)
+    length = overlap / math.dot(heading, currents)
+    for i, edit current in unmet { current -= length * currents[i] }
+    variance += length * overlap
+    last_overlap = overlap
+  }
+
+  none
+}
+
+// A step takes about as long as this many of an inversion's multiplications, for each wire.
+const step_cost = 10.0
+
+// Returns the variance of each of these weighted averages of the points' offsets.
+pub fn Circuit.variances(self, averages: [Map<Size, F64>]) -> List<F64> {
+  // Steps are far quicker for a few averages of a large circuit, as when each student has a version
+  // of their own. So they go first, for as long as inverting would take.
+  budget = min(@points.inverting_cost(@questions), @questions.inverting_cost(@points))
+  wires = @points.links.sum(links => 1 + links.size)
+  max_steps = (budget / (step_cost * F64(wires) * F64(averages.size))).floor().to_int()
+    else panic("a circuit that fits in memory has fewer steps")
+
+  var found = List<F64>()
+  for weights in averages {
+    found.push(@variance_by_steps(weights, max_steps) else return @variances_by_inverting(averages))
+  }
+
+  found
 }

@@ -45,6 +45,11 @@ check("many versions", 50, versions_of_ten(rng.sample(range(50), 10) for _ in ra
 check("a chain of versions", 1505, versions_of_ten(range(5 * i, 5 * i + 10) for i in range(300)))
 check("a version each", 50, [(i, rng.sample(range(50), 10)) for i in range(30_000)])
 check("a large pool", 20_000, [(i % 5, rng.sample(range(20_000), 20)) for i in range(4000)])
+check(
+    "a version each, from a large pool, beside two large ones",
+    10_000,
+    [(i if i % 10 else i % 20 - 20, rng.sample(range(10_000), 20)) for i in range(10_000)],
+)
 check("a long quiz", 1000, [("", range(1000))] * 50)
 check("many scales", 10_000, [("", [q]) for q in range(10_000)], bank_scale=lambda q: q + 1)
 check("many options", 5, [("", range(5))] * 40_000, options=1_000_000)

@@ -94,10 +94,34 @@ pub fn CalibratedScale.new_questions(self) -> List<(Size, Tally)> {
   found
 }
 
+// This has NOTES.md's number, and not the constant, so that the claims notice a change to that.
+spec fn CalibratedScale.has_weak_link(self, population: Int) -> Bool {
+  @link_errors.get(population) is some(error) and error > 0.25
+}
+
 // Returns the position and the numbers of each question that's ready to join the bank.
 pub fn CalibratedScale.bankable(self) -> List<(Size, Difficulty, Sharpness)> {
   // A banked question never gets a second row.
   claim every entry in result { not @placement.banked.has(entry.0) }
+
+  // A question that only weakly linked versions answered never joins the bank.
+  claim every entry in result {
+    any i, group in @populations {
+      group.has_answered(entry.0, @scale) and not @has_weak_link(i)
+    }
+  }
+
+  // If any of them answered it, so did a version of 10 or more that's firmly linked.
+  claim every entry in result {
+    if any i, group in @populations { group.has_answered(entry.0, @scale) and @has_weak_link(i) } {
+      any i, group in @populations {
+        group.has_answered(entry.0, @scale)
+          and not @has_weak_link(i)
+          and group.versions.size == 1
+          and group.members.size >= 10
+      }
+    }
+  }
 
   suspect = Set.of(@suspects().map(((question, _)) => question))
   var found = List<(Size, Difficulty, Sharpness)>()

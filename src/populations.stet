@@ -1,6 +1,7 @@
 // Groups a scale's sittings by version. Versions often go to different kinds of student, so the fit
 // gives each group its own mean and spread. Otherwise part of a strong group's success would be put
 // down to easy questions.
+import ./gradebook { has_answered }
 import ./scales { Scale }
 
 // A version with fewer students than this can't support a mean and a spread of its own.
@@ -20,6 +21,12 @@ pub fn Population.name(self) -> Text {
 // True unless it's the one that the small versions share.
 pub fn Population.is_large_version(self) -> Bool {
   @versions.size == 1 and @members.size >= least_students
+}
+
+pub spec fn Population.has_answered(self, question: Int, scale: Scale) -> Bool {
+  any member in @members {
+    scale.sittings.get(member) is some(sitting) and has_answered(sitting, question)
+  }
 }
 
 // The questions that any of its students has a mark for.

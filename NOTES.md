@@ -24,6 +24,7 @@
 13. On average, my pass mark doesn't grow steadily harder or easier just because a bank is carried
     through more terms.
 14. Small versions firm up a link between larger ones only through the questions that they share.
+15. A question that only weakly linked versions answered never joins the bank.
 
 ## Other rules
 - Spaces around a cell, a marker or a real answer are ignored, and so is the case of a column's
@@ -79,7 +80,9 @@
   any spaces around them. Other columns are dropped.
 - Then, by scale and in the key's order, comes each other question that has 50 or more answers, isn't
   suspect, and is within the limits before it's rounded to four decimals.
-- The limits are a difficulty from -20 to 20, and a sharpness from 0.1 to 20.
+- But one that a weakly linked version answered is left out, unless a version of 10 or more that isn't
+  weakly linked answered it too. Weakly linked means named in that note, singly or as a small version.
+ a difficulty from -20 to 20, and a sharpness from 0.1 to 20.
 - A bank is refused for an empty cell, a repeated question, a number outside the limits, a scale that
   isn't a positive whole number, or a key that differs from the key file's as an answer.
 - A scale's number is written without a decimal point, and has to be below 2^63.

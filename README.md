@@ -130,6 +130,10 @@ under a new name,** since `>` would empty the old bank before it's read.
 
     tmp/calibrate tmp/autumn.csv examples/key.csv --bank tmp/bank1.csv --csv bank > tmp/bank2.csv
 
+**A weak link isn't banked,** since later runs would take it as exact. A new question is left out if
+a version in the weak-link note answered it, unless a version of 10 or more students that isn't in
+the note did too. So a class that's only weakly linked to the bank adds nothing to it.
+
 Students with no chain of shared questions to the bank get a new scale, and a note. Responses that
 chain two of the bank's scales together are refused, and so is a bank whose key differs from the key
 file's. To correct a banked question's key, delete its row.
@@ -234,6 +238,9 @@ Proved:
   bank is read as the file has it, apart from spaces. A scale with no banked question gets a number
   of its own, above the bank's. Turning a row's difficulty and sharpness into the chance of a right
   answer is only tested.
+- **A question that only weakly linked versions answered never joins the bank.** If any of them
+  answered one that joins, so did a version of 10 or more students that isn't weakly linked. That
+  means a link error above 0.25. The link errors, and sorting students into versions, are only tested.
 - **If you answered only banked questions, your classmates can't move your estimate** or its error
   bar. In any two runs with one bank, the same marks in any order get exactly the same ones.
 - **The same answers get the same estimate, rank and percentile.** That holds for any two sittings
@@ -275,7 +282,7 @@ Only tested:
   out stronger, and its new questions no easier. Intervals hold fewer than 95% of true abilities in a
   class that's far from the bank's 0. Over ten terms, a pass mark holds steady on average, but one
   constant in the fit was tuned on simulations like that test's.
-- Which new questions join the bank.
+- The other conditions for joining the bank, and that a question which meets them all does join.
 - Who chose each option, and their abilities on the other questions.
 - Which versions are named for their keys or counted as small, against a slow model.
 - Which levels are flagged, the link errors, and the order of the scales and the rows.

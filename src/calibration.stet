@@ -29,10 +29,16 @@ pub data CalibratedScale {
 // A link with a larger standard error than this could move a version's students noticeably.
 const weak_link_error = 0.25
 
+fn CalibratedScale.is_weakly_linked(self, population: Size) -> Bool {
+  claim result == @has_weak_link(population)
+
+  @link_errors[population] > weak_link_error
+}
+
 pub fn CalibratedScale.weakly_linked(self) -> List<Text> {
   var names = List<Text>()
   for i, population in @populations {
-    if @link_errors[i] > weak_link_error { names.push(population.name()) }
+    if @is_weakly_linked(i) { names.push(population.name()) }
   }
 
   names
@@ -99,34 +105,72 @@ spec fn CalibratedScale.has_weak_link(self, population: Int) -> Bool {
   @link_errors.get(population) is some(error) and error > 0.25
 }
 
+// A question that only weakly linked versions answered never joins the bank. If any of them
+// answered it, so did a version of 10 or more that's firmly linked.
+spec fn CalibratedScale.is_firmly_placed(self, question: Int) -> Bool {
+  is_doubtful = any i, group in @populations {
+    group.has_answered(question, @scale) and @has_weak_link(i)
+  }
+
+  any i, group in @populations {
+    group.has_answered(question, @scale)
+      and not @has_weak_link(i)
+      and if is_doubtful { group.versions.size == 1 and group.members.size >= 10 }
+  }
+}
+
+// The questions that a firmly linked version answered. If a weakly linked one did too, it takes a
+// large one to outweigh that, since the small versions are only judged as a group.
+fn CalibratedScale.firmly_placed(self) -> Set<Size> {
+  claim every question: Size { result.has(question) == @is_firmly_placed(question) }
+
+  var by_weak = Set<Size>(), by_firm = Set<Size>(), by_large = Set<Size>()
+  for done, group in @populations {
+    invariant every question: Size {
+      by_weak.has(question) == any i in 0..done {
+        @populations[i].has_answered(question, @scale) and @has_weak_link(i)
+      }
+    }
+
+    invariant every question: Size {
+      by_firm.has(question) == any i in 0..done {
+        @populations[i].has_answered(question, @scale) and not @has_weak_link(i)
+      }
+    }
+
+    invariant every question: Size {
+      by_large.has(question) == any i in 0..done {
+        @populations[i].has_answered(question, @scale)
+          and not @has_weak_link(i)
+          and @populations[i].is_large_version()
+      }
+    }
+
+    answered = group.questions(@scale)
+    if @is_weakly_linked(done) {
+      by_weak.add_all(answered)
+    } else {
+      by_firm.add_all(answered)
+      if group.is_large_version() { by_large.add_all(answered) }
+    }
+  }
+
+  by_large.union(by_firm.difference(by_weak))
+}
+
 // Returns the position and the numbers of each question that's ready to join the bank.
 pub fn CalibratedScale.bankable(self) -> List<(Size, Difficulty, Sharpness)> {
   // A banked question never gets a second row.
   claim every entry in result { not @placement.banked.has(entry.0) }
-
-  // A question that only weakly linked versions answered never joins the bank.
-  claim every entry in result {
-    any i, group in @populations {
-      group.has_answered(entry.0, @scale) and not @has_weak_link(i)
-    }
-  }
-
-  // If any of them answered it, so did a version of 10 or more that's firmly linked.
-  claim every entry in result {
-    if any i, group in @populations { group.has_answered(entry.0, @scale) and @has_weak_link(i) } {
-      any i, group in @populations {
-        group.has_answered(entry.0, @scale)
-          and not @has_weak_link(i)
-          and group.versions.size == 1
-          and group.members.size >= 10
-      }
-    }
-  }
+  claim every entry in result { @is_firmly_placed(entry.0) }
 
   suspect = Set.of(@suspects().map(((question, _)) => question))
+  firm = @firmly_placed()
   var found = List<(Size, Difficulty, Sharpness)>()
   for (question, tally) in @new_questions() {
-    if tally.shown() < enough_answers or suspect.has(question) { continue }
+    if tally.shown() < enough_answers or suspect.has(question) or not firm.has(question) {
+      continue
+    }
 
     curve = @fit.curves[question]
     difficulty = Difficulty.of(curve.difficulty() else continue) else continue

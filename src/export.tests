@@ -107,7 +107,7 @@ test "a bank is carried through term after term, whatever its cells hold" (rows:
 
   var carried = Bank.read(writer.take_text(), Map(), Notation {})
   for question_count in [3, 4] {
-    book = one_version(even_pool(question_count, -1.0, 0.0), 60).book
+    book = one_version(even_pool(question_count, -1.0, 0.0), 200).book
     saved = text(:bank, calibration.calibrate(Responses { book, unshown_rows: 0 }, carried), 0.5)
     next = Bank.read(saved, Map(), Notation {})
     expect next.entries.size > carried.entries.size

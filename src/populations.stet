@@ -31,6 +31,8 @@ pub spec fn Population.has_answered(self, question: Int, scale: Scale) -> Bool {
 
 // The questions that any of its students has a mark for.
 pub fn Population.questions(self, scale: Scale) -> Set<Size> {
+  claim every question: Size { result.has(question) == @has_answered(question, scale) }
+
   var answered = Set<Size>()
   for member in @members {
     for mark in scale.sittings[member].marks { answered.add(mark.question) }

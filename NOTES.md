@@ -61,8 +61,10 @@
 - On a scale with several versions, a note names each one with 10 or more students there among whom
   a wrong option, other than a blank, is more popular than the key on more than half of the
   questions that they have a counted answer for. A very hard version may be named.
-- Versions with fewer than 10 students on a scale are fitted as one group, where a much harder one
-  can cost its students about 0.25, which bends rule 6. If there are two or more, a note counts them.
+- Versions with fewer than 10 students on a scale are fitted as one group, which bends rule 6. In
+  README.md's simulation, a much harder one costs about 0.25 with 9 students to a version, 0.5 with 5,
+  0.74 with 3, 0.95 with 2 and 1.4 with 1, and it can be more. If there are two or more, a note counts
+  them.
 - Link errors measure from the largest version of 10 or more, even if the small ones outnumber it.
 - In link errors, only answers join the students of small versions, even those of one version. Their
   group's error is that of their average, in which each counts by the information in their answers.

@@ -202,10 +202,14 @@ be flagged. A run without `--bank` checks for that.
 - **Poorly measured levels** are `poor: pool` if even the whole pool would leave too large an error,
   and `poor: quiz` if only a quiz with an average share of each question would.
 - **Link error** is roughly how far a version could be off from the largest one, or on a bank's
-  scale, from the bank. Versions with fewer than 10 students are fitted as one group, whose link
-  error is that of their average, so none shows how far off they are from each other. They only firm
-  up other versions' links through the questions that they share. A harder one can cost its students about
-  0.2. A note warns if there are two or more.
+  scale, from the bank. A note names the weakly linked versions, whose error is above 0.25.
+- **Small versions,** with fewer than 10 students, are fitted as one group, and a note warns if there
+  are two or more. They only firm up other versions' links through the questions that they share.
+  Their own link error is that of their average, so it doesn't show how far off they are from each
+  other. **A harder one costs its students** about 0.25 with 9 students to a version, 0.5 with 5,
+  0.74 with 3, 0.95 with 2 and 1.4 with 1. Those are averages for versions that share 5 questions and
+  have 40 of their own, which are 3 harder in some than in the others. More shared questions lower
+  the cost, and a wider gap or more of their own raises it. With 100 of their own it's 0.5 to 1.8.
 
 ## What's proved and what's tested
 A *sitting* is one student's answers to one version, and a *mark* is one counted answer, right or
@@ -285,6 +289,9 @@ Only tested:
 - The other conditions for joining the bank, and that a question which meets them all does join.
 - Who chose each option, and their abilities on the other questions.
 - Which versions are named for their keys or counted as small, against a slow model.
+- That `--two-stage` is like having no `version` column, and when a note suggests it.
+- That small versions only firm up a link through shared questions, against a slow model. What a
+  harder one costs is measured, and compared with the figures by size above.
 - Which levels are flagged, the link errors, and the order of the scales and the rows.
 - That very large files finish in time. Thousands of versions that also share thousands of questions
   still take minutes.

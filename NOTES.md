@@ -4,6 +4,9 @@
 - How should `--rank` treat a class that's on several scales? Its ticket ranks each student against
   the whole class, but that would put unlinked versions on one scale, against rule 2. So today each
   scale is ranked by itself, and each has a rank 1.
+- Should one weakly linked small version mark all the small ones as weak? Today they're judged by
+  their average, so that one dropout can't keep a whole class's questions out of the bank. A few
+  weakly linked ones among many firm ones may go unnamed.
 
 ## Rules that must always hold
 1. A question that I wasn't shown is never counted as wrong.

@@ -153,10 +153,11 @@ ten of the last term's. The ranges hold nine courses in ten.
 | 1.4 | 1.03, 1.04 | 0.69 to 1.50 | -0.45 to 0.48 | 4% to 28% |
 | 2.0 | 1.06, 1.10 | 0.74 to 1.55 | -0.44 to 0.43 | 6% to 29% |
 
-Classes of 1,000 wander about a third as far. It also helps to reuse questions from the earliest
+Classes of 1,000 wander less than half as far. It also helps to reuse questions from the earliest
 terms, and not only from the last. A class that's stronger or more spread out comes out so, but if
 nine in a row are 1.4 times as spread out as the first, the last looks about a tenth narrower than
-the second term did.
+the second term did. A term's new questions are steadied together, so versions that each keep to
+their own line of much sharper or blunter questions may still creep apart.
 
 ### Drift
 A banked question is `easier than banked` or `harder than banked` if its difficulty has moved, less

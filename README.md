@@ -207,7 +207,8 @@ be flagged. A run without `--bank` checks for that.
 - **Small versions,** with fewer than 10 students, are fitted as one group, and a note warns if there
   are two or more. They only firm up other versions' links through the questions that they share.
   Their own link error is that of their average, so it doesn't show how far off they are from each
-  other. **A harder one costs its students** about 0.25 with 9 students to a version, 0.5 with 5,
+  other. A few weakly linked ones among many firm ones may go unnamed, and have their questions
+  banked. **A harder one costs its students** about 0.25 with 9 students to a version, 0.5 with 5,
   0.74 with 3, 0.95 with 2 and 1.4 with 1. Those are averages for versions that share 5 questions and
   have 40 of their own, which are 3 harder in some than in the others. More shared questions lower
   the cost, and a wider gap or more of their own raises it. With 100 of their own it's 0.5 to 1.8.

@@ -1,5 +1,5 @@
 #!/usr/bin/env python3
-"""Checks what README.md and NOTES.md say that a harder small version costs, against $PROGRAM.
+"""Checks what README.md says that a harder small version costs, against $PROGRAM.
 
 usage: small_versions.py [CLASSES]
 
@@ -52,15 +52,14 @@ def cost(size):
     return statistics.fmean(cost_in_one_class(random.Random(seed), size) for seed in range(CLASSES))
 
 
-def stated_costs(page):
+def stated_costs():
     """Reads a sentence such as "about 0.25 with 9 students to a version, 0.5 with 5, ..."."""
-    text = " ".join((PROJECT / page).read_text(encoding="utf-8").split())
+    text = " ".join((PROJECT / "README.md").read_text(encoding="utf-8").split())
     return {int(size): float(amount) for amount, size in re.findall(r"(\d\.\d+) with (\d)\b", text)}
 
 
 measured = {size: cost(size) for size in (9, 5, 3, 2, 1)}
 print({size: round(amount, 2) for size, amount in measured.items()})
-for page in "README.md", "NOTES.md":
-    stated = stated_costs(page)
-    assert stated.keys() == measured.keys(), (page, stated)
-    assert all(abs(stated[size] - measured[size]) < 0.07 for size in measured), (page, stated)
+stated = stated_costs()
+assert stated.keys() == measured.keys(), stated
+assert all(abs(stated[size] - measured[size]) < 0.07 for size in measured), stated

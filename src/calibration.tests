@@ -1,7 +1,9 @@
 import ./gradebook { Response }
 import ./input { Notation }
 import ./report
-import ./synthetic { Class, even_pool, mean, one_version, root_mean_square, spread, true_curves }
+import ./synthetic {
+  Class, even_pool, mean, one_version, results_of, root_mean_square, spread, true_curves,
+}
 
 test "students aren't rated lower for getting the harder version" {
   var class = Class.new(even_pool(50, -2.0, 2.0))
@@ -137,10 +139,7 @@ fn small_bank() -> Bank {
 }
 
 test "any class converges to finite numbers" (cliques: Cliques) {
-  results = calibrate(
-    Responses { book: book_of(cliques), unshown_rows: 0 },
-    each(Bank.empty(), small_bank()),
-  )
+  results = results_of(book_of(cliques), each(Bank.empty(), small_bank()))
   expect results.scales.all(calibrated => calibrated.fit.has_converged)
   text = report.text(results, 0.5).lower_ascii()
   expect not text.contains("nan") and not text.contains("inf")
@@ -149,7 +148,7 @@ test "any class converges to finite numbers" (cliques: Cliques) {
 test "nobody else moves the estimate of a student with only banked questions" (others: Cliques) {
   me = Clique { is_version_x: true, copies: 1, answers: [:unshown, :a, :unshown, :b] }
   [alone, together] = [book_of([me]), book_of([me] + others)].map(book => {
-    calibrate(Responses { book, unshown_rows: 0 }, small_bank()).scales[0].estimates[0]
+    results_of(book, small_bank()).scales[0].estimates[0]
   }) else panic("there are two books")
 
   expect alone == together
@@ -179,7 +178,7 @@ test "perfect and zero scores are finite, and bracket everyone else" {
     book.record(Response { student: "perfect", version: "", question: "q{i}", answer: "A" })
   }
 
-  estimates = calibrate(Responses { book, unshown_rows: 0 }).scales[0].estimates
+  estimates = results_of(book).scales[0].estimates
   (zero, perfect) = (estimates[100].ability, estimates[101].ability)
   expect -3.0 < zero and perfect < 3.0
   expect estimates.all(estimate => zero <= estimate.ability <= perfect)
@@ -188,9 +187,9 @@ test "perfect and zero scores are finite, and bracket everyone else" {
 test "students on another scale change nothing" {
   var class = Class.new(even_pool(12, -1.0, 1.0))
   class.sit("X", 60, 0, 6)
-  alone = calibrate(Responses { book: class.book, unshown_rows: 0 }).scales
+  alone = results_of(class.book).scales
   class.sit("Y", 50, 6, 12, mean: 2.0)
-  together = calibrate(Responses { book: class.book, unshown_rows: 0 }).scales
+  together = results_of(class.book).scales
   expect together.size == 2 and together[0] == alone[0]
 }
 

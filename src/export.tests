@@ -1,8 +1,8 @@
 import ./bank { Bank, Difficulty, ScaleNumber, Sharpness }
 import ./curve { Curve }
 import ./handmade
-import ./input { Notation, Responses }
-import ./synthetic { TrueQuestion, even_pool, one_version }
+import ./input { Notation }
+import ./synthetic { TrueQuestion, even_pool, one_version, results_of }
 
 fn exported(contents: Contents) -> Text { text(contents, handmade.results(), 0.7).trim_end() }
 
@@ -83,7 +83,7 @@ test "a question is only banked if its numbers are within the limits" {
 
   // Everyone gets it right, so it's never called flat.
   book = one_version([TrueQuestion { sharpness, difficulty, wrong: "A" }], 50).book
-  var results = calibration.calibrate(Responses { book, unshown_rows: 0 })
+  var results = results_of(book)
   results.scales[0].fit.curves[0] = Curve { sharpness, intercept: -sharpness * difficulty }
   expect text(:bank, results, 0.5).lines()[1..].join("\n") == row
 }
@@ -108,7 +108,7 @@ test "a bank is carried through term after term, whatever its cells hold" (rows:
   var carried = Bank.read(writer.take_text(), Map(), Notation {})
   for question_count in [3, 4] {
     book = one_version(even_pool(question_count, -1.0, 0.0), 200).book
-    saved = text(:bank, calibration.calibrate(Responses { book, unshown_rows: 0 }, carried), 0.5)
+    saved = text(:bank, results_of(book, carried), 0.5)
     next = Bank.read(saved, Map(), Notation {})
     expect next.entries.size > carried.entries.size
     expect next.entries.entry_list()[..carried.entries.size] == carried.entries.entry_list()

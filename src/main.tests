@@ -1,6 +1,7 @@
 // These tests run the real main on a simulated machine.
 import csv
 import server/scenarios { CommandResult, read_file, run_command, start_command, write_file }
+import ./printed { has_row, unwrapped }
 import ./synthetic { even_pool, one_version }
 
 const sample_key = "question,answer\nq1,A\nq2,B\nq3,C\n"
@@ -13,11 +14,6 @@ fn with_tool(scene: fn()) {
     files: [("key", sample_key), ("responses", sample_responses)],
     scene,
   )
-}
-
-// True if a line of the report begins with these words, however they're spaced.
-fn has_row(report: Str, start: Str) -> Bool {
-  report.lines().any(line => "{line.words().list().join(" ")} ".starts_with("{start} "))
 }
 
 test "only the questions that were shown are counted" with scenarios {
@@ -908,8 +904,6 @@ const two_stage_key = "question,answer\ns1,A\ns2,B\ns3,C\nu1,D\nu2,A\nu3,B\nl1,C
 
 const two_stage_note = "Some versions' scores on the shared questions don't overlap. If that score "
   + "chose each student's version, use --two-stage."
-
-fn unwrapped(text: Str) -> Text { text.words().list().join(" ") }
 
 test "the last note suggests --two-stage, unless the shared scores overlap" with scenarios {
   with_tool(() => {

@@ -1,10 +1,9 @@
-import ./calibration
 import ./choices
 import ./gradebook { Gradebook, Response, Sitting }
 import ./handmade
-import ./input { Responses }
+import ./printed { note_starting, unwrapped }
 import ./scales { Scale }
-import ./synthetic { Class, TrueQuestion, even_pool }
+import ./synthetic { Class, TrueQuestion, even_pool, results_of }
 
 // Versions X, Y and Z, which all ask the same easy questions. It has nothing to warn of.
 fn sound_results(students_in_z: Int = 50) -> Calibration {
@@ -12,10 +11,8 @@ fn sound_results(students_in_z: Int = 50) -> Calibration {
   class.sit("X", 70, 0, 5)
   class.sit("Y", 60, 0, 5)
   class.sit("Z", students_in_z, 0, 6)
-  calibration.calibrate(Responses { book: class.book, unshown_rows: 0 })
+  results_of(class.book)
 }
-
-fn unwrapped(text: Str) -> Text { text.words().list().join(" ") }
 
 // The report and an export each have to give this note, and no other.
 fn expect_only_note(results: Calibration, note: Str) {
@@ -58,7 +55,7 @@ test "a weak link is named from the largest version, even if small ones outnumbe
   class.sit("X", 60, 0, 8)
   class.sit("Y", 50, 7, 15)
   for i in 0..10 { class.sit("late{i}", 9, 7 * (i % 2), 7 * (i % 2) + 8) }
-  found = notes(calibration.calibrate(Responses { book: class.book, unshown_rows: 0 }))
+  found = notes(results_of(class.book))
   expect found.contains("only weakly linked to X: (10 small versions), Y.")
 }
 
@@ -87,7 +84,7 @@ test "a version is named when its own true-or-false keys are reversed, and not o
   var class = Class.new(pool, seed)
   class.sit("a", 60, 0, 20)
   class.sit("b", 60, 15, 35)
-  found = notes(calibration.calibrate(Responses { book: class.book, unshown_rows: 0 }))
+  found = notes(results_of(class.book))
   expect note_starting(reversed_start, found)
     == if is_reversed { "{reversed_start}: b. Check their keys." } else { "" }
 }
@@ -104,16 +101,10 @@ test "versions of 10 or more are named as in their table, and small ones never a
     class.sit(version, count, 0, 2)
   }
 
-  results = calibration.calibrate(Responses { book: class.book, unshown_rows: 0 })
+  results = results_of(class.book)
   expect note_starting(reversed_start, notes(results))
     == "{reversed_start}: Y, (unnamed), {printf.replace_control_chars("Z\u{1b}")}. Check their keys."
   expect notes(results).contains("On most questions a wrong option is more popular than the key.")
-}
-
-// The rest of the note that has these words, or nothing if there isn't one.
-fn note_starting(start: Str, printed: Str) -> Text {
-  (_, some(rest)) = unwrapped(printed).cut_text(start) else return ""
-  "{start}{rest.cut_text(" Note: ").0}"
 }
 
 table Answer | cell: Str? {
@@ -151,7 +142,7 @@ fn results_by_scale(cliques: Cliques) -> List<Calibration> {
     }
   }
 
-  results = calibration.calibrate(Responses { book, unshown_rows: 0 })
+  results = results_of(book)
   results.scales.map(calibrated => Calibration { ..results, scales: [calibrated] })
 }
 
@@ -254,14 +245,14 @@ test "that note follows the one on small versions" {
     class.sit(version, count, 0, 2, mean)
   }
 
-  found = notes(calibration.calibrate(Responses { book: class.book, unshown_rows: 0 }))
+  found = notes(results_of(class.book))
   expect unwrapped(found).contains("so compare cautiously. Note: (scale 1) {two_stage_start}")
 }
 
 test "the notes about versions come last, with the keys first" {
   var class = Class.new(even_pool(2, 8.0, 9.0))
   for (version, count) in [("X", 10), ("Y", 9), ("Z", 9)] { class.sit(version, count, 0, 2) }
-  results = calibration.calibrate(Responses { book: class.book, unshown_rows: 0 })
+  results = results_of(class.book)
   expect unwrapped(text(results, 0.5)).contains(
     "allow for that. Note: {reversed_start}: X. Check their keys. Note: {small_start}: 2. They're "
       + "fitted as one group, so compare cautiously. Suspect questions"

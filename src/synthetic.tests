@@ -1,7 +1,10 @@
 // Simulates classes whose true abilities and questions are known.
 import random
+import ./bank { Bank }
+import ./calibration { Calibration }
 import ./curve { Curve }
 import ./gradebook { Gradebook, Response }
+import ./input { Responses }
 import ./scales { Scale }
 
 // Students who know the answer choose one of `right`, and the others choose one of `wrong`. The key
@@ -84,6 +87,10 @@ pub fn one_version(take pool: List<TrueQuestion>, students: Int, seed: Int = 1) 
   var class = Class.new(pool, seed)
   class.sit("", students, 0, size)
   class
+}
+
+pub fn results_of(book: Gradebook, bank: Bank = Bank.empty()) -> Calibration {
+  calibration.calibrate(Responses { book, unshown_rows: 0 }, bank)
 }
 
 pub fn mean(values: [F64]) -> F64 { values.sum() / F64(values.size) }

@@ -1,3 +1,4 @@
+import ./cliques { Clique, book_of }
 import ./gradebook { Response }
 import ./input { Notation }
 import ./report
@@ -102,37 +103,11 @@ test "a weak link keeps out of the bank just the questions that no firm, large v
   expect calibrated.bankable().map(entry => "{entry.0}").join(" ") == expected
 }
 
-type Answer = unshown | a | b | c
-type Copies = Int where 1 <= it <= 40
-
-// Students who all gave the same answers to a pool of four questions.
-data Clique { is_version_x: Bool, copies: Copies, answers: [Answer; 4] }
-type Cliques = List<Clique> where it.size <= 8
-
-fn book_of(cliques: [Clique]) -> Gradebook {
-  key: Map<Text, Text> = Map.of_pairs(List.filled_by(4, i => ("q{i}", "a")))
-  var book = Gradebook.new(key)
-  for i, clique in cliques {
-    version = if clique.is_version_x { "X" } else { "Y" }
-    for twin in 0..clique.copies {
-      for question, answer in clique.answers {
-        if answer == :unshown { continue }
-        book.record(Response {
-          student: "{i}.{twin}",
-          version,
-          question: "q{question}",
-          answer: answer.name,
-        })
-      }
-    }
-  }
-
-  book
-}
+type Cliques = List<Clique<40>> where it.size <= 8
 
 fn small_bank() -> Bank {
   Bank.read(
-    "scale,question,key,difficulty,sharpness\n4,q1,a,-1.5,2.5\n4,q3,a,0.7,0.6\n",
+    "scale,question,key,difficulty,sharpness\n4,q1,A,-1.5,2.5\n4,q3,A,0.7,0.6\n",
     Map(),
     Notation {},
   )
@@ -146,7 +121,7 @@ test "any class converges to finite numbers" (cliques: Cliques) {
 }
 
 test "nobody else moves the estimate of a student with only banked questions" (others: Cliques) {
-  me = Clique { is_version_x: true, copies: 1, answers: [:unshown, :a, :unshown, :b] }
+  me = Clique<40> { version: :x, copies: 1, answers: [:unshown, :key, :unshown, :wrong] }
   [alone, together] = [book_of([me]), book_of([me] + others)].map(book => {
     results_of(book, small_bank()).scales[0].estimates[0]
   }) else panic("there are two books")

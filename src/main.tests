@@ -1,6 +1,9 @@
 // These tests run the real main on a simulated machine.
 import csv
 import server/scenarios { CommandResult, read_file, run_command, start_command, write_file }
+import ./classes { csv_of }
+import ./cliques { Clique, Version, responses_of }
+import ./gradebook { Response }
 import ./printed { has_row, unwrapped }
 import ./synthetic { even_pool, one_version }
 
@@ -984,46 +987,25 @@ test "however a score chose the versions, there's a note, and --two-stage is fai
   })
 }
 
-// Students of one version who all gave the same answers to q1, q2 and q3.
-data Clique { version: Version, copies: Copies, answers: [Answer; 3] }
-type Version = x | y | z
-type Answer = unshown | right | wrong
-type Copies = Int where 1 <= it <= 12
-type Cliques = List<Clique> where it.size <= 6
-
-fn clique_rows(cliques: Cliques, has_versions: Bool = true) -> Text {
-  var rows = "student,{if has_versions { "version" } else { "ignored" }},question,answer\n"
-  for i, clique in cliques {
-    for twin in 0..clique.copies {
-      for question, answer in clique.answers {
-        cell = match answer {
-          :unshown => ""
-          :right => ["A", "B", "C"][question]
-          :wrong => "D"
-        }
-
-        rows += "s{i}.{twin},{clique.version.name},q{question + 1},{cell}\n"
-      }
-    }
-  }
-
-  rows
-}
+type Cliques = List<Clique<12>> where it.size <= 6
 
 test "--two-stage is like having no version column, but for the labels" (cliques: Cliques)
     with scenarios {
   with_tool(() => {
-    write_file("bank", bank_header + each("", "1,q2,B,0.5,1.5\n"))
+    class = responses_of(cliques)
+    unversioned = class.map(response => Response { ..response, version: "" })
+    write_file("key", "question,answer\nq0,A\nq1,A\nq2,A\nq3,A\n")
+    write_file("bank", bank_header + each("", "1,q1,A,0.5,1.5\n"))
     for contents in export.Contents.all {
       command = "- key --bank bank --csv {contents.name}"
-      var found = run_command("{command} --two-stage", input: clique_rows(cliques))
+      var found = run_command("{command} --two-stage", input: csv_of(class))
       if contents is :abilities {
         for version in Version.all {
-          found.stdout = found.stdout.replace(",{version.name},", ",,")
+          found.stdout = found.stdout.replace(",{version.cell},", ",,")
         }
       }
 
-      expect found == run_command(command, input: clique_rows(cliques, has_versions: false))
+      expect found == run_command(command, input: csv_of(unversioned))
     }
   })
 }

@@ -1,5 +1,6 @@
 import ./choices
-import ./gradebook { Gradebook, Response, Sitting }
+import ./cliques { Answer, Clique, Version, book_of }
+import ./gradebook { Sitting }
 import ./handmade
 import ./printed { note_starting, unwrapped }
 import ./scales { Scale }
@@ -107,42 +108,12 @@ test "versions of 10 or more are named as in their table, and small ones never a
   expect notes(results).contains("On most questions a wrong option is more popular than the key.")
 }
 
-table Answer | cell: Str? {
-  unshown    | none
-  key        | "A"
-  wrong      | "B"
-  also_wrong | "C"
-  blank      | ""
-}
-
-table Version | cell: Str | label: Str {
-  unnamed     | ""        | "(unnamed)"
-  x           | "X"       | "X"
-  y           | "Y"       | "Y"
-}
-
-// Students who all gave the same answers to a pool of four questions.
-data Clique { version: Version, copies: Copies, answers: [Answer; 4] }
-type Copies = Int where 1 <= it <= 12
-type Cliques = List<Clique> where it.size <= 10
+// Versions of about 10 students are common among these.
+type Cliques = List<Clique<12>> where it.size <= 10
 
 // The results for each of the class's scales, as if it were the only one.
 fn results_by_scale(cliques: Cliques) -> List<Calibration> {
-  var book = Gradebook.new(Map.of_pairs(List.filled_by(4, i => ("q{i}", "A"))))
-  for i, clique in cliques {
-    for twin in 0..clique.copies {
-      for question, answer in clique.answers {
-        book.record(Response {
-          student: "{i}.{twin}",
-          version: clique.version.cell,
-          question: "q{question}",
-          answer: answer.cell else continue,
-        })
-      }
-    }
-  }
-
-  results = results_of(book)
+  results = results_of(book_of(cliques))
   results.scales.map(calibrated => Calibration { ..results, scales: [calibrated] })
 }
 
@@ -184,14 +155,14 @@ test "just the versions whose own students outvote the key are named" (cliques: 
 
 test "it takes one wrong option to outvote a version's key, and not several together" {
   (for_key, is_named) = each((4, true), (5, false))
-  groups: [(Version, Copies, Answer)] = [
+  groups: [(Version, Int, Answer)] = [
     (:x, for_key, :key),
     (:x, 5, :wrong),
     (:x, 5, :also_wrong),
     (:y, 10, :key),
   ]
   cliques =
-    groups.map(((version, copies, answer)) => Clique { version, copies, answers: [answer; 4] })
+    groups.map(((version, copies, answer)) => Clique<12> { version, copies, answers: [answer; 4] })
   expect note_starting(reversed_start, notes(results_by_scale(cliques)[0]))
     == if is_named { "{reversed_start}: X. Check their keys." } else { "" }
 }
@@ -228,8 +199,8 @@ fn has_separate_scores(scale: Scale) -> Bool {
 
 test "--two-stage is suggested just when two versions' shared scores are apart" (cliques: Cliques) {
   apart = [
-    Clique { version: :x, copies: 10, answers: [:key, :key, :wrong, :unshown] },
-    Clique { version: :y, copies: each(9, 10), answers: [:key, :wrong, :unshown, :key] },
+    Clique<12> { version: :x, copies: 10, answers: [:key, :key, :wrong, :unshown] },
+    Clique<12> { version: :y, copies: each(9, 10), answers: [:key, :wrong, :unshown, :key] },
   ]
 
   // Drawn versions seldom have scores apart, so a few cliques are also added to two that do.

@@ -10,7 +10,8 @@ import ./synthetic { even_pool, one_version }
 const sample_key = "question,answer\nq1,A\nq2,B\nq3,C\n"
 const sample_responses = "student,question,answer\nann,q1,A\nann,q2,B\nbo,q2,C\nbo,q3,\n"
 
-fn with_tool(scene: fn()) {
+// The machine starts with the sample key and responses.
+pub fn with_tool(scene: fn()) {
   scenarios.run(
     main,
     autostart: false,
@@ -19,37 +20,14 @@ fn with_tool(scene: fn()) {
   )
 }
 
-test "only the questions that were shown are counted" with scenarios {
-  with_tool(() => {
-    expect has_row(run_command("responses key").stdout, "bo 0 1")
-    expect has_row(run_command("responses key --blank-is-wrong").stdout, "bo 0 2")
-    expect run_command("- key --not-shown x", input: "{sample_responses}ann,q3,x")
-      == run_command("- key", input: "{sample_responses}ann,q3,")
-  })
+// Spaces separate the rows, as in "q1,A q2,B".
+pub fn write_key(rows: Str) {
+  write_file("key", "question,answer\n{rows.replace(" ", "\n")}\n")
 }
 
-test "every marker is left out, and the rows are counted in a note" with scenarios {
-  with_tool(() => {
-    rows = "student,question,answer\nann,q1,A\nann,q2,NA\nann,q3,?\n"
-    report = run_command("- key --not-shown NA --not-shown ?", input: rows).stdout
-    expect has_row(report, "ann 1 1")
-    expect report.contains("Note: Rows left out as blank or not shown: 2.\n")
-  })
-}
-
-test "a marker is left out even if it's given with the spaces that the file has" with scenarios {
-  with_tool(() => {
-    rows = "student, question, answer\nann, q1, A\nann, q2, NA\n"
-    expect has_row(run_command("- key --not-shown ' NA'", input: rows).stdout, "ann 1 1")
-  })
-}
-
-test "a marker of just a space is left out, even with --blank-is-wrong" with scenarios {
-  with_tool(() => {
-    rows = "student,question,answer\nann,q1,A\nann,q2, \n"
-    report = run_command("- key --not-shown ' ' --blank-is-wrong", input: rows).stdout
-    expect has_row(report, "ann 1 1")
-  })
+// Gives the tool this class on standard input, and the key that's on the machine.
+pub fn run_on(class: [Response], options: Str = "") -> CommandResult {
+  run_command("- key {options}", input: csv_of(class))
 }
 
 // Each entry has a student and a version, and their answers to q1, q2 and so on.
@@ -72,110 +50,6 @@ fn write_versions_with_markers() {
     ("di,y", "NA NA C D"),
     ("ed,y", "NA NA A D"),
   ])
-}
-
-test "a forgotten marker is refused at its first row" with scenarios {
-  with_tool(() => {
-    write_versions_with_markers()
-    expect run_command(each("responses key", "responses key --csv abilities")) == CommandResult {
-      exit_code: 1,
-      stderr: "calibrate: responses: line 4: the answer NA may mean that the question wasn't "
-        + "shown. Use --not-shown to leave it out, or --real-answer to mark it\n",
-    }
-  })
-}
-
-test "an answer that both options name is left out" with scenarios {
-  with_tool(() => {
-    write_versions_with_markers()
-    printed = run_command("responses key --not-shown NA --real-answer NA --csv abilities")
-    expect printed.exit_code == 0
-      and printed.stdout.lines() == [
-        "scale,student,version,right,shown,ability,error,low,high",
-        "1,ann,x,2,2,0.73,0.83,-0.89,2.35",
-        "1,bob,x,1,2,0.00,0.81,-1.59,1.59",
-        "1,cy,x,0,2,-0.73,0.83,-2.35,0.89",
-        "2,di,y,2,2,0.42,0.89,-1.32,2.17",
-        "2,ed,y,1,2,-0.34,0.88,-2.07,1.38",
-      ]
-  })
-}
-
-test "a real answer has to be named in the case that the file has" with scenarios {
-  with_tool(() => {
-    write_versions_with_markers()
-    rows = (read_file("responses") else panic("it was just written")).replace(
-      "ed,y,q2,NA",
-      "ed,y,q2,n/a",
-    )
-    command = "- key --not-shown NA --real-answer N/A"
-    refused = run_command(command, input: rows)
-    expect refused.exit_code == 1 and refused.stdout == ""
-    expect refused.stderr.contains("line 19: the answer n/a may mean")
-    expect has_row(run_command("{command} --real-answer n/a", input: rows).stdout, "ed y 1 3")
-  })
-}
-
-test "a missing value is marked if it's the key or a real answer" with scenarios {
-  with_tool(() => {
-    write_file("key", "question,answer\nq1,NaN\nq2,A\n")
-    rows = "student,version,question,answer\nann,x,q1,NaN\nann,x,q2,A\nbob,x,q1,NaN\n"
-      + "bob,x,q2,null\ncy,x,q1,0\ncy,x,q2,null\ndi,x,q1,NaN\ndi,x,q2,A\n"
-    printed = run_command("- key --real-answer ' null ' --csv abilities", input: rows)
-    expect printed.exit_code == 0
-      and printed.stdout.lines() == [
-        "scale,student,version,right,shown,ability,error,low,high",
-        "1,ann,x,2,2,0.55,0.83,-1.08,2.18",
-        "1,bob,x,1,2,-0.21,0.80,-1.77,1.35",
-        "1,cy,x,0,2,-0.93,0.80,-2.49,0.63",
-        "1,di,x,2,2,0.55,0.83,-1.08,2.18",
-      ]
-  })
-}
-
-test "a one-letter answer is matched and printed as its capital, in any alphabet" with scenarios {
-  with_tool(() => {
-    write_file("key", "question,answer\nq1,б\nq2,É\nq3,ß\nq4,да\n")
-    write_responses([
-      ("ann,x", "Б é ß да"),
-      ("bob,x", "б É ß ДА"),
-      ("cy,x", "б а SS да"),
-      ("di,x", "в А SS нет"),
-    ])
-    printed = run_command("responses key --csv questions")
-    expect printed.exit_code == 0
-      and printed.stdout.lines() == [
-        "scale,question,key,right,shown,difficulty,sharpness",
-        "1,q1,Б,3,4,-1.03,1.32",
-        "1,q2,É,2,4,0.01,1.34",
-        "1,q3,ß,2,4,0.01,1.34",
-        "1,q4,да,2,4,0.01,0.99",
-      ]
-    options = csv.rows(run_command("responses key --csv options").stdout, ',')
-    expect options.any(cells => cells.join(",").starts_with("1,q2,А,wrong,2,"))
-  })
-}
-
-test "with --exact-case, answers and keys are matched and printed as written" with scenarios {
-  with_tool(() => {
-    write_file("key", "question,answer\nq1,g\nq2,Ω\nq3,N\n")
-    write_responses([
-      ("ann,x", "g Ω N"),
-      ("bob,x", "g ω N"),
-      ("cy,x", "G ω n"),
-      ("di,x", "G Ω Y"),
-      ("ed,x", "g ω n"),
-    ])
-    printed = run_command("responses key --exact-case --not-shown n --csv questions")
-    expect printed.exit_code == 0
-      and printed.stdout.lines() == [
-        "scale,question,key,right,shown,difficulty,sharpness",
-        "1,q1,g,3,5,-0.44,1.12",
-        "1,q2,Ω,2,5,0.63,0.70",
-        "1,q3,N,2,3,-0.56,1.11",
-      ]
-    expect run_command("responses key --not-shown n").exit_code == 1
-  })
 }
 
 test "a student with answers in one version isn't listed as having none" with scenarios {

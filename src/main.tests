@@ -3,6 +3,7 @@ import csv
 import server/scenarios { CommandResult, read_file, run_command, start_command, write_file }
 import ./classes { csv_of }
 import ./cliques { Clique, Version, responses_of }
+import ./end_to_end/banks { bank_header, with_bank }
 import ./gradebook { Response }
 import ./printed { has_row, unwrapped }
 import ./synthetic { even_pool, one_version }
@@ -301,298 +302,7 @@ test "a reader that goes away ends the tool with 141" with scenarios {
   })
 }
 
-// Each entry has a question, and a letter for the answer of each student who was shown it.
-fn class_rows(version: Str, questions: [(Str, Text)]) -> Text {
-  var rows = ""
-  for (question, answers) in questions {
-    for student, answer in answers.char_list() {
-      rows += "s{student},{version},{question},{answer}\n"
-    }
-  }
-
-  rows
-}
-
 const responses_header = "student,version,question,answer\n"
-const bank_header = "scale,question,key,difficulty,sharpness\n"
-const first_term_key = "n1,A\nn2,B\nn3,A\nn4,D\nn5,A\nn6,B\n"
-
-// n3 has the wrong key, n5 has 50 answers, and n6 has 49.
-fn first_term_rows() -> Text {
-  class_rows("w", [
-    ("n1", "BAACAAAAADADCAAAAAAAAAAAAAAAAAAAADAABABBCAAAAAABAAADAAAAAAAA"),
-    ("n2", "CABDBBABCBCBCBBBABDDBBBADDDBBBABBBABDBABABCDABBABBAABCBBBBBB"),
-    ("n3", "BCCCCACCDCCADCCACCCBCCDCCBBCCCCCCCDCCCCCBCCDCCCCCBCDACCCDCBD"),
-    ("n4", "DABBDDDBDDDCCABCCDDABDADBBDDADCBCBDBBDDDDABBBDDDDDDCACBBADAC"),
-    ("n5", "ACCAAABAAAACDAACBAACAAAABCAAAADAAAAABBAAAAAAAAABAA"),
-    ("n6", "BDBBBCABCBBBCCBDCBBDCBBDDACBDACBCDAACBBBABABDBBBA"),
-  ])
-}
-
-fn first_term_bank(scale: Int) -> Text {
-  ["n1,A,-2.9076,0.5013", "n2,B,-0.2587,1.3578", "n4,D,0.4460,0.6651", "n5,A,-0.9304,1.3769"]
-    .map(row => "{scale},{row}\n")
-    .join("")
-}
-
-test "the sound questions with 50 or more answers are banked" with scenarios {
-  with_tool(() => {
-    write_file("key", "question,answer\n{first_term_key}")
-    printed = run_command("- key --csv bank", input: responses_header + first_term_rows())
-    expect printed.exit_code == 0 and printed.stdout == bank_header + first_term_bank(1)
-  })
-}
-
-const sample_bank = """
-  scale,question,key,difficulty,sharpness
-  3,q1,A,-1.2500,1.4000
-  3,q2,B,0.3,0.9
-  1,r1,A,0.0000,1.0000
-  3,q3,c,0.8000,2.1000
-  3,q4,D,1.5000,1.2000
-  3,q5,A,-2,1.7
-  3,old,B,2.5000,2.0000
-  5,t1,C,-20,0.1
-
-  """
-
-const later_key = "question,answer\nq1,A\nq2,B\nq3,C\nq4,D\nq5,A\nr1,A\nu1,A\nu2,B\n"
-
-// These two versions share no question, but all of theirs are on the bank's scale 3.
-const banked_rows =
-  "ann,x,q1,A\nann,x,q2,B\nbob,x,q1,B\nbob,x,q2,C\ncy,y,q3,C\ncy,y,q4,A\ndi,y,q3,C\ndi,y,q4,D\n"
-
-const unlinked_rows = "fay,u,u1,A\nfay,u,u2,B\ngus,u,u1,A\ngus,u,u2,C\nhal,u,u1,B\nhal,u,u2,C\n"
-
-fn with_bank(scene: fn()) {
-  scenarios.run(main, autostart: false, files: [("key", later_key), ("bank", sample_bank)], scene)
-}
-
-fn run_with_bank(options: Str, rows: Str) -> CommandResult {
-  run_command("- key --bank bank {options}", input: responses_header + rows)
-}
-
-test "a bank's scales keep their numbers, and the others follow its highest" with scenarios {
-  with_bank(() => {
-    printed = run_with_bank("--csv abilities", "{unlinked_rows}{banked_rows}ed,z,r1,A\n")
-    expect printed.exit_code == 0
-      and printed.stdout.lines() == [
-        "scale,student,version,right,shown,ability,error,low,high",
-        "1,ed,z,1,1,0.40,0.90,-1.36,2.16",
-        "3,ann,x,2,2,0.52,0.86,-1.18,2.21",
-        "3,bob,x,0,2,-1.02,0.79,-2.56,0.52",
-        "3,cy,y,1,2,0.75,0.65,-0.51,2.02",
-        "3,di,y,2,2,1.26,0.67,-0.05,2.57",
-        "6,fay,u,2,2,0.73,0.83,-0.89,2.35",
-        "6,gus,u,1,2,0.00,0.81,-1.59,1.59",
-        "6,hal,u,0,2,-0.73,0.83,-2.35,0.89",
-      ]
-  })
-}
-
-test "the unlinked scales are numbered from the largest, if the bank leaves room" with scenarios {
-  with_bank(() => {
-    rows = "fay,u,u1,A\ngus,v,u2,A\nhal,v,u2,B\n"
-    expect run_with_bank("--csv abilities", rows).stdout.lines().map(line => line[..5]).join(" ")
-      == "scale 6,gus 6,hal 7,fay"
-
-    write_file("bank", "{bank_header}{Int.max_value() - 1},q1,A,0,1\n")
-    refused = run_with_bank("", rows)
-    expect refused.exit_code == 1 and refused.stderr.contains("leaves no number")
-  })
-}
-
-test "a student who answered only banked questions gets the same estimate alone" with scenarios {
-  with_bank(() => {
-    printed = run_with_bank("--csv abilities", "ann,x,q1,A\nann,x,q2,B\n")
-    expect printed.exit_code == 0
-      and printed.stdout.lines()[1..] == ["3,ann,x,2,2,0.52,0.86,-1.18,2.21"]
-  })
-}
-
-test "the given bank's rows are saved first, as they were written" with scenarios {
-  with_bank(() => {
-    write_file("key", later_key + first_term_key)
-    printed =
-      run_with_bank("--csv bank", "{banked_rows}ann,x,u1,A\nbob,x,u1,C\n{first_term_rows()}")
-    expect printed.exit_code == 0 and printed.stdout == sample_bank + first_term_bank(6)
-
-    // A term later, n6 has its 50 answers, and joins the scale of the others. The newcomer is
-    // strong and prefers C on n3, whose wrong key would otherwise be at the very edge of being
-    // found.
-    write_file("bank", printed.stdout)
-    newcomer = ["n1,A", "n2,B", "n3,C", "n4,D", "n5,A", "n6,B"].map(row => "s60,w,{row}\n").join("")
-    later = run_with_bank("--csv bank", first_term_rows() + newcomer).stdout
-    expect later.strip_prefix(printed.stdout) is some(added)
-      and added.starts_with("6,n6,B,")
-      and added.count("\n") == 1
-  })
-}
-
-test "responses that chain two bank scales together are refused" with scenarios {
-  with_bank(() => {
-    rows = "ann,x,q1,A\nann,x,u1,A\nbob,y,u1,B\nbob,y,r1,A\n"
-    expect run_with_bank("--csv abilities", rows) == CommandResult {
-      exit_code: 1,
-      stderr: "calibrate: -: shared questions chain the bank's scales 3 and 1 together, from "
-        + "question q1 to question r1\n",
-    }
-
-    expect run_with_bank("", rows.replace("r1,A", "r1,")).exit_code == 0
-  })
-}
-
-test "a bank is refused if its key differs, or if it can't be read" with scenarios {
-  with_bank(() => {
-    expect run_with_bank("--exact-case", banked_rows).stderr
-      .contains("line 5: the key of question q3")
-    expect run_command("- key --bank missing").exit_code == 2
-
-    write_file("key", later_key.replace("q4,D", "q4,B"))
-    expect run_with_bank("--csv abilities", banked_rows) == CommandResult {
-      exit_code: 1,
-      stderr: "calibrate: bank: line 6: the key of question q4 is D, but the key file has B\n",
-    }
-  })
-}
-
-test "an empty bank is the same as none" with scenarios {
-  with_bank(() => {
-    write_file("bank", bank_header)
-    options = each("", "--csv versions", "--csv bank")
-    expect run_with_bank(options, banked_rows)
-      == run_command("- key {options}", input: responses_header + banked_rows)
-  })
-}
-
-test "each scale's first note says whether it's the bank's" with scenarios {
-  with_bank(() => {
-    banked = "This scale is the bank's, so 0 may not be this class's average."
-    unlinked = "This scale isn't linked to the bank."
-    report = run_with_bank("", unlinked_rows + banked_rows).stdout
-    expect report.contains("SCALE 3: 4 students, 4 questions\nNote: {banked}\n")
-    expect report.contains("SCALE 6: 3 students, 2 questions\nNote: {unlinked}\n")
-    expect report.count("This scale") == 2
-
-    notes = run_with_bank("--csv abilities", unlinked_rows + banked_rows).stderr
-    expect notes.contains("(scale 3) {banked}") and notes.contains("(scale 6) {unlinked}")
-  })
-}
-
-test "the note on few answers counts only new questions" with scenarios {
-  with_bank(() => {
-    expect not run_with_bank("", banked_rows).stdout.contains("fewer than 50")
-
-    write_file("key", later_key + first_term_key)
-    report = run_with_bank("", "{banked_rows}{first_term_rows()}ann,x,n1,A\n").stdout
-    expect report.contains("Questions with fewer than 50 answers: 1 of 6.")
-  })
-}
-
-test "even a single version has its link to the bank measured" with scenarios {
-  with_bank(() => {
-    report = run_with_bank("", "ann,x,q1,A\nann,x,q2,B\n").stdout
-    expect report.contains("Versions that are only weakly linked to the bank: x.")
-
-    // At ann's estimate, her two answers have an information of 0.341, and any link starts with
-    // 0.01.
-    (_, some(versions)) = report.cut_text("link error\n") else panic("the table is missing")
-    expect has_row(versions, "x 1") and versions.lines()[0].ends_with(" 1.69")
-  })
-}
-
-test "the pool includes the scale's unanswered banked questions in the key" with scenarios {
-  with_bank(() => {
-    printed = run_with_bank("--csv levels --max-error 0.7", banked_rows)
-    expect printed.exit_code == 0
-      and printed.stdout.lines() == [
-        "scale,ability,quiz_error,pool_error,measured",
-        "3,-3.00,0.96,0.80,poor: pool",
-        "3,-2.50,0.93,0.72,poor: pool",
-        "3,-2.00,0.90,0.67,poor: quiz",
-        "3,-1.50,0.87,0.66,poor: quiz",
-        "3,-1.00,0.85,0.68,poor: quiz",
-        "3,-0.50,0.83,0.69,poor: quiz",
-        "3,0.00,0.79,0.66,poor: quiz",
-        "3,0.50,0.75,0.62,poor: quiz",
-        "3,1.00,0.74,0.61,poor: quiz",
-        "3,1.50,0.79,0.67,poor: quiz",
-        "3,2.00,0.85,0.75,poor: pool",
-        "3,2.50,0.90,0.82,poor: pool",
-        "3,3.00,0.94,0.88,poor: pool",
-      ]
-  })
-}
-
-fn drifted_rows() -> Text {
-  class_rows("v", [
-    (
-      "d1",
-      "BCAACAABAACADACCBACBAAACADDACADABAAAAAAAAAAACAAAAA"
-        + "BDCAAAACAABDABCBDCBADADABBAAAAAAAAAAAADACDBAAAAACA",
-    ),
-    (
-      "d2",
-      "BBABBBBABBBCBBBCBBBCBCBABBABABBBBBBDDBBBBBBBBBBBBB"
-        + "BBBBBBBBBBDBBDBBABABBCBBBABBCABBBBBBBBBBBBBBBBBCBB",
-    ),
-    (
-      "d3",
-      "BDDCCCCBBABCDCBDBCCACDCDCCACACCDCACDCCCCCCDDDDCCCC"
-        + "ABBCCCCCCCBABACAAACCCBBDBBCCDDCCBCBCCBCCADCCCCBBDC",
-    ),
-    (
-      "d4",
-      "ABCDCDDBADDCDDACCDBCDDBBDAADBDDCADDADDDCDDDDCCADDD"
-        + "CBBBDDDDBBADCCCABDCDBABCCADDABDACDDCADAADBCACBAACD",
-    ),
-    (
-      "d5",
-      "AAAADAABCAACDABDAABBBDAAAAAAAAAACAABAAABAACABDDBCA"
-        + "ABCAAAAAABCAADACCCDDADADBBAADCABAACAAAAAACCCDAACAA",
-    ),
-    (
-      "d6",
-      "ACBBABBADBBDCBAAABDDBDBCBDDCDDCACDBDBBDCBBCABAABBB"
-        + "BADBCBACBADAADADDDDCDACADCBACDBADCBDBBCDBDBAADBCCB",
-    ),
-    (
-      "d7",
-      "CCBCCCCBCCCCCCACBCCCBBCCCDACACCDACCBCCCDACCCCBDCDC"
-        + "CCBCCCCCCCDCDACBCABCCADBCCCCBACCDCCACCCCCCBCACCCBC",
-    ),
-  ])
-}
-
-const drifted_bank = """
-  scale,question,key,difficulty,sharpness
-  1,d1,A,0.2000,1.5000
-  1,d2,B,1.2000,1.3000
-  1,d3,C,0.5000,1.6000
-  1,d4,D,0.9000,1.4000
-  1,d5,A,-1.2000,1.2000
-  1,d6,B,1.3000,1.7000
-  1,d7,C,0.0000,1.4500
-
-  """
-
-test "drifted questions are suspect, and keep their numbers" with scenarios {
-  with_bank(() => {
-    write_file("key", "question,answer\nd1,A\nd2,B\nd3,C\nd4,D\nd5,A\nd6,B\nd7,C\n")
-    write_file("bank", drifted_bank)
-    printed = run_with_bank("--csv suspects", drifted_rows())
-    expect printed.exit_code == 0
-      and printed.stdout.lines() == [
-        "scale,question,key,concern,rival,sharpness",
-        "1,d2,B,easier than banked,,1.30",
-        "1,d5,A,harder than banked,,1.20",
-      ]
-    expect run_with_bank("--csv bank", drifted_rows()).stdout == drifted_bank
-
-    report = run_with_bank("", drifted_rows()).stdout
-    expect has_row(report, "d2 B 80 100 1.20 1.30")
-  })
-}
 
 const ranked_header = "scale,student,version,right,shown,ability,error,low,high,rank,percentile"
 
@@ -911,6 +621,18 @@ test "late sittings don't hide a weak link" with scenarios {
     expect cell.to_float() is some(found) and (found - link_error).abs() < 0.03
     expect printed.stderr.contains("Versions that are only weakly linked to autumn: spring")
   })
+}
+
+// Each entry has a question, and a letter for the answer of each student who was shown it.
+fn class_rows(version: Str, questions: [(Str, Text)]) -> Text {
+  var rows = ""
+  for (question, answers) in questions {
+    for student, answer in answers.char_list() {
+      rows += "s{student},{version},{question},{answer}\n"
+    }
+  }
+
+  rows
 }
 
 fn saved_rows(options: Str = "") -> Text {

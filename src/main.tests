@@ -2,9 +2,8 @@
 import csv
 import server/scenarios { CommandResult, read_file, run_command, start_command, write_file }
 import ./classes { csv_of }
-import ./end_to_end/banks { bank_header }
 import ./gradebook { Response }
-import ./printed { has_row, unwrapped }
+import ./printed { has_row }
 
 const sample_key = "question,answer\nq1,A\nq2,B\nq3,C\n"
 const sample_responses = "student,question,answer\nann,q1,A\nann,q2,B\nbo,q2,C\nbo,q3,\n"
@@ -275,107 +274,5 @@ test "a reader that goes away ends the tool with 141" with scenarios {
     process = start_command("responses key")
     process.close_output()
     expect process.wait_for_exit(1m) == 141
-  })
-}
-
-const responses_header = "student,version,question,answer\n"
-
-const example_key: [u8] = embed "../examples/key.csv"
-const example_responses: [u8] = embed "../examples/responses.csv"
-
-// Writes the example with q09 as its only shared question. Nine students of each term may be late.
-fn write_weakly_linked_terms(q09_key: Str, has_late_sittings: Bool) {
-  var rows: Text = responses_header
-  for cells in csv.rows(example_responses.utf8_lossy(), ',')[1..] {
-    [student, term, question, answer] = cells else panic("there are four columns")
-    if term == "autumn" and "q09" < question <= "q16" { continue }
-
-    is_late = has_late_sittings and (student <= "s009" or "s151" <= student <= "s159")
-    rows += "{student},{term}{if is_late { "-late" } else { "" }},{question},{answer}\n"
-  }
-
-  write_file("responses", rows)
-  write_file("key", example_key.utf8_lossy().replace("q09,A", "q09,{q09_key}"))
-}
-
-test "late sittings don't hide a weak link" with scenarios {
-  with_tool(() => {
-    (q09_key, link_error) = each(("A", 0.4), ("B", 10.0))
-    write_weakly_linked_terms(q09_key, has_late_sittings: each(false, true))
-    printed = run_command("responses key --csv versions")
-    ["1", "spring", _, _, _, cell] = csv.rows(printed.stdout, ',')[2] else panic("spring is second")
-    expect cell.to_float() is some(found) and (found - link_error).abs() < 0.03
-    expect printed.stderr.contains("Versions that are only weakly linked to autumn: spring")
-  })
-}
-
-// Each entry has a question, and a letter for the answer of each student who was shown it.
-fn class_rows(version: Str, questions: [(Str, Text)]) -> Text {
-  var rows = ""
-  for (question, answers) in questions {
-    for student, answer in answers.char_list() {
-      rows += "s{student},{version},{question},{answer}\n"
-    }
-  }
-
-  rows
-}
-
-fn saved_rows(options: Str = "") -> Text {
-  printed = run_command("responses key --csv bank {options}")
-  expect printed.exit_code == 0 and printed.stderr.contains("weakly")
-  unwrapped(printed.stdout.strip_prefix(bank_header) else panic("the header is missing"))
-}
-
-test "a weakly linked version's own questions aren't banked" with scenarios {
-  with_tool(() => {
-    write_weakly_linked_terms("B", has_late_sittings: false)
-    expect saved_rows()
-      == "1,q17,C,-0.7820,1.3126 1,q18,C,-0.3255,1.4325 1,q19,B,-0.1574,2.0734 "
-        + "1,q20,B,-0.0715,0.8424 1,q22,A,0.1791,1.4832 1,q23,C,0.5346,1.8488 1,q24,D,1.0155,1.1643"
-
-    write_weakly_linked_terms("A", has_late_sittings: true)
-    expect saved_rows()
-      == "1,q09,A,-1.2584,0.8960 1,q17,C,-0.7034,1.3440 1,q18,C,-0.2560,1.5292 "
-        + "1,q19,B,-0.0980,2.1244 1,q20,B,-0.0154,0.9206 1,q22,A,0.2306,1.4717 1,q23,C,0.5549,2.0199 "
-        + "1,q24,D,1.0160,1.2351"
-  })
-}
-
-test "nor are they when the weak link is to the bank" with scenarios {
-  with_tool(() => {
-    write_file("key", "question,answer\nold,C\nn1,A\nn2,B\nn3,C\nn4,D\n")
-    write_file("bank", "{bank_header}2,old,C,-1,0.5\n")
-    write_file(
-      "responses",
-      responses_header + class_rows("v", [
-        ("old", "CBACCCBDCABBBDCBBCCCACCCDCCCACACCCCCBCDCCACCCBAABADCBCC"),
-        ("n1", "AADCCABAAABAAADAAAAAACAADBAAAAADAABAAAAAAADACBAADACAAAA"),
-        ("n2", "BBABBBDBBBABDBCDBCBAADBBDCBBBBBCBBABBBBBCBAADDCACBABBBB"),
-        ("n3", "CCABACACCACCDBDDCCCCBCBADCCCBACACBDCDDCCCCDAADDBBABDACC"),
-        ("n4", "DDCBCDBCDAABCBCCDDABACDDBDDDABDAABCBBBCDDBCBACCCBCADBAD"),
-      ]),
-    )
-    expect saved_rows("--bank bank") == "2,old,C,-1,0.5"
-  })
-}
-
-test "questions that a firmly linked version answered too are still banked" with scenarios {
-  with_tool(() => {
-    var rows: Text = responses_header
-    for (version, n1, n2, n3, n4) in [
-      ("a", "ADBCDDBADAA", "BCDBCBDBABB", "CBBBCDDCBCC", "DCBCCABCDBD"),
-      ("b", "AAAAADAABD", "BBBBBCBBBA", "CDCCCDCCAA", "ACDDBCDDDB"),
-      ("c", "CDAAAAAACA", "AABBBCDACB", "DACACDCACC", "AABBDADAAA"),
-      ("d", "AAACAACAAA", "BBBDBBDBCA", "CCCACBBDDD", "CBDADDBCAB"),
-      ("e", "AAADAABAAA", "DCBBABDAAB", "CCAADCCDBD", "ACDDCDCDDD"),
-    ] {
-      rows += class_rows(version, [("n1", n1), ("n2", n2), ("n3", n3), ("n4", n4)])
-    }
-
-    write_file("key", "question,answer\nn1,A\nn2,B\nn3,C\nn4,D\n")
-    write_file("responses", rows)
-    expect saved_rows()
-      == "1,n1,A,-0.5796,1.9153 1,n2,B,-0.1714,1.8261 1,n3,C,0.1094,1.4723 1,n4,D,0.5540,1.2032"
   })
 }

@@ -175,3 +175,46 @@ test "a version column whose cells are all empty is the same as none" with scena
       == run_command("- key", input: "student,question,answer\nann,q1,A\nbo,q1,B\n")
   })
 }
+
+test "with --blank-is-wrong, a blank is listed among the wrong options" with scenarios {
+  with_tool(() => {
+    class = responses_in("""
+      student version q1 q2 q3
+      ann     x       A  B  D
+      bob     x       A  _  D
+      cy      x       B  B  A
+      di      x       C  _  A
+      ed      x       A  B  D
+      """)
+    printed = run_on(class, "--blank-is-wrong --csv options")
+    expect printed.exit_code == 0
+      and printed.stdout.lines() == [
+        "scale,question,option,role,chosen,percent_of_all,percent_of_strong,mean_ability",
+        "1,q1,A,key,3,60,67,0.03",
+        "1,q1,B,wrong,1,20,33,0.29",
+        `"1","q1","C","wrong","1","20","0","-0.50"`,
+        "1,q2,B,key,3,60,67,0.03",
+        `"1","q2","(blank)","wrong","2","40","33","-0.11"`,
+        "1,q3,C,key,0,0,0,",
+        `"1","q3","A","wrong","2","40","0","-0.49"`,
+        "1,q3,D,wrong,3,60,100,0.30",
+      ]
+  })
+}
+
+test "a second attempt is refused, but not after a blank or in another version" with scenarios {
+  with_tool(() => {
+    class = responses_in("""
+      student version q1 q2
+      ann     x       A  .
+      ann     y       B  .
+      ann     x       .  _
+      ann     x       .  B
+      ann     x       A  .
+      """)
+    expect run_on(class) == CommandResult {
+      exit_code: 1,
+      stderr: "calibrate: -: line 6: student ann has already answered question q1\n",
+    }
+  })
+}

@@ -279,3 +279,24 @@ test "drifted questions are suspect, and keep their numbers" with scenarios {
     expect has_row(report, "d2 B 80 100 1.20 1.30")
   })
 }
+
+pub const two_question_bank = "{bank_header}2,k1,B,-0.5,1.2\n2,k2,C,0.4,1.8\n"
+const fifty_on_bank_grid: [u8] = embed "classes/fifty_on_bank.txt"
+
+test "new questions with 50 answers or with 49 are fitted around a bank" with scenarios {
+  with_tool(() => {
+    write_key("k1,B k2,C n1,A n2,D n3,B")
+    write_file("bank", two_question_bank)
+    printed = run_on(responses_in(fifty_on_bank_grid), "--bank bank --csv questions")
+    expect printed.exit_code == 0
+      and printed.stdout.lines() == [
+        "scale,question,key,right,shown,difficulty,sharpness",
+        "2,k1,B,32,50,-0.50,1.20",
+        "2,k2,C,18,50,0.40,1.80",
+        "2,n1,A,34,50,-0.50,2.92",
+        "2,n2,D,20,50,0.54,0.81",
+        "2,n3,B,25,49,-0.04,1.36",
+      ]
+    expect printed.stderr.contains("0 may not be this class's average")
+  })
+}

@@ -171,8 +171,11 @@ test "poorly measured levels are judged by --max-error" with scenarios {
     expect run_on(miskeyed_class(), "--csv levels").stdout.contains("poor:")
     expect not run_on(miskeyed_class(), "--csv levels --max-error 0.999").stdout.contains("poor:")
     for bad in ["0", "1", "nan"] {
-      expect run_on(miskeyed_class(), "--max-error {bad}").exit_code == 2
+      refused = run_on(miskeyed_class(), "--max-error {bad}")
+      expect refused.exit_code == 2 and refused.stdout == ""
     }
+
+    expect run_on(sample_class, "--max-error 1").stderr.contains("must be between 0 and 1")
   })
 }
 
@@ -205,5 +208,20 @@ test "each table can be exported" with scenarios {
       printed = csv.rows(run_on(miskeyed_class(), "--csv {name}").stdout, ',')
       expect printed.any(cells => cells.join(",").starts_with(row))
     }
+  })
+}
+
+const two_suspects_grid: [u8] = embed "classes/two_suspects.txt"
+
+test "the most telling suspect is listed first" with scenarios {
+  with_tool(() => {
+    write_key("q1,A q2,B q3,C q4,E q5,A")
+    printed = run_on(responses_in(two_suspects_grid), "--csv suspects")
+    expect printed.exit_code == 0
+      and printed.stdout.lines() == [
+        "scale,question,key,concern,rival,sharpness",
+        `"1","q5","A","likely wrong key","C","-0.06"`,
+        "1,q4,E,key never chosen,,0.94",
+      ]
   })
 }

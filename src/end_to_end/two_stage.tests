@@ -8,7 +8,7 @@ import ../gradebook { Response }
 import ../main { run_on, with_tool, write_key }
 import ../printed { unwrapped }
 import ../synthetic { even_pool, one_version }
-import ./banks { bank_header }
+import ./banks { bank_header, two_question_bank }
 import ./ranks { ranked_rows }
 
 // Each student answers s1 to s3, and then three questions of the upper version if two of those were
@@ -124,5 +124,21 @@ test "--two-stage is like having no version column, but for the labels" (cliques
 
       expect found == run_on(unversioned, options)
     }
+  })
+}
+
+const two_stage_on_bank_grid: [u8] = embed "classes/two_stage_on_bank.txt"
+
+test "--two-stage links the whole class to a bank, as one unnamed version" with scenarios {
+  with_tool(() => {
+    write_key("k1,B k2,C u1,A l1,D")
+    write_file("bank", two_question_bank)
+    printed = run_on(responses_in(two_stage_on_bank_grid), "--bank bank --two-stage --csv versions")
+    expect printed.exit_code == 0
+      and printed.stdout.lines() == [
+        "scale,version,students,mean,spread,link_error",
+        "2,(unnamed),22,0.82,0.95,0.22",
+      ]
+    expect printed.stderr.contains("0 may not be this class's average")
   })
 }

@@ -5,7 +5,7 @@ import ../classes { responses_in }
 import ../gradebook { Response }
 import ../main { run_on, with_tool, write_key }
 import ../printed { unwrapped }
-import ./banks { bank_header }
+import ./banks { bank_header, two_question_bank }
 
 const example_key: [u8] = embed "../../examples/key.csv"
 const example_responses: [u8] = embed "../../examples/responses.csv"
@@ -92,5 +92,41 @@ test "a weakly linked version's questions are banked if a firm one has them too"
     expect printed.exit_code == 0
       and bank_rows(printed)
         == "1,n1,A,-0.5796,1.9153 1,n2,B,-0.1714,1.8261 1,n3,C,0.1094,1.4723 1,n4,D,0.5540,1.2032"
+  })
+}
+
+const outnumbered_grid: [u8] = embed "classes/outnumbered.txt"
+
+test "link errors measure from the largest version, and not the small ones" with scenarios {
+  with_tool(() => {
+    write_key("s1,A a1,B a2,C b1,D b2,A")
+    printed = run_on(responses_in(outnumbered_grid), "--csv versions")
+    expect printed.exit_code == 0
+      and printed.stdout.lines() == [
+        "scale,version,students,mean,spread,link_error",
+        "1,(2 small versions),13,0.17,0.92,0.45",
+        "1,a,11,-0.36,1.00,0.00",
+        "1,b,10,0.18,1.00,0.58",
+      ]
+    expect printed.stderr.contains("only weakly linked to a: (2 small versions), b.")
+  })
+}
+
+const lone_small_versions_grid: [u8] = embed "classes/lone_small_versions.txt"
+
+test "a lone small version has a link error, to the bank or to a large one" with scenarios {
+  with_tool(() => {
+    write_key("s1,A a1,B a2,C b1,D b2,A k1,B k2,C n1,D")
+    write_file("bank", two_question_bank)
+    printed = run_on(responses_in(lone_small_versions_grid), "--bank bank --csv versions")
+    expect printed.exit_code == 0
+      and printed.stdout.lines() == [
+        "scale,version,students,mean,spread,link_error",
+        "2,solo,4,0.50,0.82,0.50",
+        "3,a,10,-0.19,0.94,0.00",
+        "3,resit,3,0.63,0.92,1.14",
+      ]
+    expect printed.stderr.contains("only weakly linked to the bank: solo.")
+    expect printed.stderr.contains("only weakly linked to a: resit.")
   })
 }

@@ -116,7 +116,7 @@ test "leaving a mark out is close to estimating without it" {
   }
 }
 
-test "leaving a mark out also works for extreme questions" (answers: List<Answered>) {
+test "leaving a mark out works for extreme questions" (answers: List<Answered>) {
   curves = answers.map(answered => answered.curve())
   marks = marks_of(answers.map(answered => answered.is_right))
   for i in 0..marks.size {

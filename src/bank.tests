@@ -20,7 +20,7 @@ test "a header alone is an empty bank, but an empty file isn't" {
   }
 }
 
-test "it's read by the key's CSV rules, and its cells are kept as written" {
+test "a bank is read by the key's CSV rules, and its cells are kept as written" {
   bank =
     bank_of("\u{feff}Key; QUESTION ;note;sharpness;difficulty;scale\r\n a ;q1;x;2.50;-.5;03\r\n")
   entry = Entry {
@@ -34,7 +34,7 @@ test "it's read by the key's CSV rules, and its cells are kept as written" {
   expect entry.curve() == Curve { sharpness: 2.5, intercept: 1.25 }
 }
 
-test "an empty cell or a repeated question is refused" {
+test "a bank is refused for an empty cell or a repeated question" {
   expect refusal(",q1,A,0,1") == "line 2: the scale of question q1 is empty"
   expect refusal("1, ,A,0,1") == "line 2: the question is empty"
   expect refusal("1,old,,0,1") == "line 2: the key of question old is empty"
@@ -48,7 +48,7 @@ test "a scale has to be a positive whole number" {
     == "line 2: the scale of question q1 isn't a positive whole number below 2^63"
 }
 
-test "the numbers have to be within the limits" {
+test "a banked difficulty and sharpness have to be within the limits" {
   expect refusal("1,q1,A,{each("-20", "20")},{each("0.1", "20")}") == ""
   expect refusal("1,q1,A,{each("-20.0001", "20.0001", "nan", "x")},1")
     == "line 2: the difficulty of question q1 isn't a number from -20 to 20"

@@ -19,7 +19,7 @@ test "students aren't rated lower for getting the harder version" {
   expect (mean(errors[..1000]) - mean(errors[1000..])).abs() < 0.1
 }
 
-test "nor when each version draws its quizzes from a large pool" {
+test "a harder version costs little when each draws its quizzes from a large pool" {
   pool = even_pool(400, -1.5, -0.5) + even_pool(20, -0.5, 0.5) + even_pool(400, 0.5, 1.5)
   var class = Class.new(pool)
   class.sit("easy", 500, 0, 420, quiz_length: 30)

@@ -2,7 +2,7 @@ fn choices_of(made: [(Str, F64)]) -> Choices {
   Choices.of("A", made.map(((answer, ability)) => Choice { answer, ability }))
 }
 
-test "counts each option, and those of the strongest third" {
+test "each option's choosers are counted, and so are those in the strongest third" {
   found = choices_of([("C", -2.0), ("B", 2.0), ("A", -1.0), ("B", 1.0), ("A", 0.0), ("B", 0.0)])
   expect found.key == Option { answer: "A", count: 2, strong_count: 0, total_ability: -1.0 }
   expect found.wrong == [

@@ -9,7 +9,7 @@ test "a pool of easy questions measures strong students poorly" {
   expect spans(found, :sound) == [(-2.0, 0.0)]
 }
 
-test "a gap in the middle is found" {
+test "a gap in the middle of the pool is found" {
   scale = one_version(even_pool(20, 0.0, 0.0), 1).scale()
   curves = List.filled(10, curve_at(-2.5)) + List.filled(10, curve_at(2.5))
   expect spans(levels(scale, curves, 0.5), :pool_gap) == [(-1.0, 1.0)]

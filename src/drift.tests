@@ -38,7 +38,7 @@ test "two leaks among five banked questions are named, and the sound three aren'
   expect drifted(class, banked) == "q1 easier, q3 easier"
 }
 
-test "nor are they when only the bank links their version to a sound one" {
+test "just the leaks are named when only the bank links their version to a sound one" {
   banked = even_pool(5, 0.0, 1.0) + even_pool(8, -1.0, 1.0)
   var pool = copy banked
   for i in [1, 3] { pool[i].difficulty -= 2.5 }

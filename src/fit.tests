@@ -9,7 +9,7 @@ fn fit_class(class: Class, banked: [TrueQuestion] = []) -> Fit {
 
 fn difficulty(curve: Curve) -> F64 { curve.difficulty() else panic("the question is flat") }
 
-test "recovers the questions that the answers were simulated from" {
+test "a fit recovers the questions that the answers were simulated from" {
   pool = even_pool(16, -1.5, 1.5)
   found = fit_class(one_version(pool, 6000))
   expect found.has_converged
@@ -42,7 +42,7 @@ test "a question with the wrong key has a negative sharpness" {
   expect fit_class(one_version(pool, 300)).curves[8].sharpness < 0.0
 }
 
-test "tells a stronger group from an easier version" {
+test "a fit tells a stronger group from an easier version" {
   var class = Class.new(even_pool(24, -2.0, 2.0))
   class.sit("easy", 2000, 0, 14, mean: -0.75)
   class.sit("hard", 2000, 10, 24, mean: 0.75)

@@ -11,19 +11,19 @@ fn curved_ridge(point: [F64]) -> Evaluation {
   }
 }
 
-test "follows a curved ridge to its peak" {
+test "the optimizer follows a curved ridge to its peak" {
   found = maximize([-1.2, 1.0], 100, curved_ridge)
   expect found.has_converged
   expect found.point.all(coordinate => (coordinate - 1.0).abs() < 1e-3)
 }
 
-test "says when it ran out of steps" {
+test "the optimizer says when it ran out of steps" {
   found = maximize([-1.2, 1.0], 3, curved_ridge)
   expect not found.has_converged
   expect curved_ridge(found.point).value > curved_ridge([-1.2, 1.0]).value
 }
 
-test "takes one step when the curvature is exact" {
+test "the optimizer takes one step when the curvature is exact" {
   found = maximize([3.0, -7.0], 2, point => {
     (x, y) = (point[0], point[1])
     Evaluation {
@@ -36,7 +36,7 @@ test "takes one step when the curvature is exact" {
   expect found == Maximum { point: [0.0, 0.0], has_converged: true }
 }
 
-test "backs away from where the function isn't defined" {
+test "the optimizer backs away from where the function isn't defined" {
   found = maximize([0.5, 0.0], 100, point => Evaluation {
     value: point[0].ln() - 100.0 * point[0],
     gradient: [1.0 / point[0] - 100.0, 0.0],
@@ -46,7 +46,7 @@ test "backs away from where the function isn't defined" {
   expect found.has_converged and (found.point[0] - 0.01).abs() < 1e-5
 }
 
-test "says when no step would climb" {
+test "the optimizer says when no step would climb" {
   found = maximize([1.0, 2.0], 100, _ => Evaluation {
     value: 0.0,
     gradient: [1.0, 0.0],

@@ -90,7 +90,7 @@ test "a version is named when its own true-or-false keys are reversed, and not o
     == if is_reversed { "{reversed_start}: b. Check their keys." } else { "" }
 }
 
-test "versions of 10 or more are named as in their table, and small ones never are" {
+test "outvoted versions are named as in their table, and small ones never are" {
   var class = Class.new(List.filled(2, TrueQuestion {
     sharpness: 1.0,
     difficulty: 0.0,
@@ -210,7 +210,7 @@ test "--two-stage is suggested just when two versions' shared scores are apart" 
   }
 }
 
-test "that note follows the one on small versions" {
+test "the note that suggests --two-stage follows the one on small versions" {
   var class = Class.new(even_pool(2, 0.0, 0.0))
   for (version, count, mean) in [("W", 10, 30.0), ("X", 10, -30.0), ("Y", 9, 0.0), ("Z", 9, 0.0)] {
     class.sit(version, count, 0, 2, mean)

@@ -36,7 +36,7 @@ test "a question that everyone gets right isn't flagged" {
   expect flagged(TrueQuestion { sharpness: 1.0, difficulty: 0.0, wrong: "A" }, 300) == ""
 }
 
-test "the other faults each get their own concern" {
+test "a second answer, an unchosen key, flat and backwards each get their own concern" {
   sound = TrueQuestion { sharpness: 1.5, difficulty: 0.0 }
   expect flagged(TrueQuestion { ..sound, right: "AB", wrong: "CD" }, 400) == "q19 second_answer B"
   expect flagged(TrueQuestion { ..sound, right: "BCD" }, 400) == "q19 key_never_chosen -"
@@ -147,13 +147,13 @@ test "a likely wrong key needs 5 strong students, and more than the key has" {
   expect concern([chosen("A", 20, 5, -1.0), chosen("B", 20, 5, 1.0)]) == "second_answer B"
 }
 
-test "its choosers have to be abler than the key's by 2 standard errors" {
+test "a key is likely wrong if a rival's choosers are abler by 2 standard errors" {
   // With 50 students on each side, the standard error is 0.2.
   expect concern([chosen("A", 50, 10), chosen("B", 50, 11, 0.39)]) == "sound"
   expect concern([chosen("A", 50, 10), chosen("B", 50, 11, 0.41)]) == "wrong_key B"
 }
 
-test "or it needs 3 in 4 of the strong students, and 5 times the key's" {
+test "a key is likely wrong if a rival has 3 in 4 strong students, and 5 times the key's" {
   expect concern([chosen("A", 50, 6), chosen("B", 50, 30), chosen("C", 50, 4)]) == "wrong_key B"
   expect concern([chosen("A", 50, 6), chosen("B", 50, 30), chosen("C", 50, 5)]) == "sound"
   expect concern([chosen("A", 50, 6), chosen("B", 50, 29)]) == "sound"
@@ -172,7 +172,7 @@ test "a second answer needs 5 strong students, who are a fifth of them all" {
   expect concern([chosen("A", 50, 21, 1.0), chosen("B", 50, 5, 1.0), weak]) == "sound"
 }
 
-test "its choosers have to be about as able as the key's, and clearly abler than the rest" {
+test "a second answer's choosers are about as able as the key's, and abler than the rest" {
   (key, weak) = (chosen("A", 50, 20, 1.0), chosen("C", 50, 0, -1.0))
   expect concern([key, chosen("B", 100, 10, 0.76), weak]) == "second_answer B"
   expect concern([key, chosen("B", 100, 10, 0.74), weak]) == "sound"

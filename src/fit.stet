@@ -4,8 +4,9 @@
 import math
 import parallel
 import ./curve { Curve }
+import ./fit/parameters { Density, Parameters, Position }
 import ./likelihood { Batch, Derivatives, Normal }
-import ./optimize { Curvature, Evaluation }
+import ./optimize { Curvature }
 import ./populations { Population }
 import ./scales { Scale, enough_answers }
 
@@ -57,9 +58,6 @@ fn audiences_of(scale: Scale, groups: [Population]) -> List<Audience> {
   audiences
 }
 
-// The parameters come in pairs: each question's sharpness and intercept, and then each population's
-// mean and the logarithm of its spread. If any question is `joining`, a last pair has the logarithm
-// of the stretch, and a spare.
 type Model {
   audiences: List<Audience>,     // One for each question.
   shares: List<F64>,             // Each population's share of the students.
@@ -98,89 +96,121 @@ fn Model.of(scale: Scale, groups: [Population], banked: Map<Size, Curve> = Map()
   Model { audiences: audiences_of(scale, groups), shares, batches, banked, joining }
 }
 
-fn curve_in(point: [F64], question: Int) -> Curve {
-  Curve { sharpness: point[2 * question], intercept: point[2 * question + 1] }
-}
-
-fn Model.curves(self, point: [F64]) -> List<Curve> {
-  List.filled_by(@audiences.size, question => curve_in(point, question))
-}
-
 fn Model.prior_of_means(self) -> Normal {
   if @may_drift { loose_mean_prior } else { mean_prior }
 }
 
-fn Model.pair_of(self, population: Int) -> Int { @audiences.size + population }
-
-fn Model.stretch_pair(self) -> Int { @audiences.size + @shares.size }
-
-fn Model.abilities(self, point: [F64], population: Int) -> Normal {
-  pair = @pair_of(population)
-  Normal { mean: point[2 * pair], spread: point[2 * pair + 1].exp() }
-}
-
-// The average of the populations' first or second parameters.
-fn Model.average(self, point: [F64], side: Int) -> F64 {
-  math.sum_of_pairs(@shares, @population_places(side), (share, at) => share * point[at])
-}
-
-// Fixes the origin and unit, by making each of the populations' parameters average zero, so that
-// their priors draw them toward each other and not toward any one of them.
-fn Model.centered(self, point: [F64]) -> List<F64> {
-  var centered = copy point
-  for side in 0..2 {
-    average = @average(point, side)
-    for at in @population_places(side) { centered[at] -= average }
-  }
-
-  centered
-}
-
-// Turns a gradient for a centered point into one for the point that it came from.
-fn Model.uncenter_gradient(self, edit gradient: [F64]) {
-  for side in 0..2 {
-    places = @population_places(side)
-    total = math.sum_of(places, at => gradient[at])
-    for population, at in places { gradient[at] -= @shares[population] * total }
+// Each population counts by its share of the students.
+fn Model.average(self, positions: [Position]) -> Position {
+  Position {
+    mean: math.sum_of_pairs(@shares, positions, (share, one) => share * one.mean),
+    log_spread: math.sum_of_pairs(@shares, positions, (share, one) => share * one.log_spread),
   }
 }
 
-// Where the first or the second parameter of each population is.
-fn Model.population_places(self, side: Int) -> List<Int> {
-  List.filled_by(@shares.size, population => 2 * @pair_of(population) + side)
+// Measures each position from their average.
+fn Model.centered(self, positions: [Position]) -> List<Position> {
+  average = @average(positions)
+  positions.map(one => Position {
+    mean: one.mean - average.mean,
+    log_spread: one.log_spread - average.log_spread,
+  })
 }
 
-// Returns the log density of a question's priors, and adds its derivatives to `pairs`.
-//
-// They're in terms of the question's own audience: its sharpness in units of their spread, and its
-// log odds at their mean. So they're the same wherever a version lies on the scale, and only shared
-// questions can place it. Priors on the common scale would say that the versions are alike, and in
-// a large pool they would outweigh the link.
-fn Model.add_question_prior(self, question: Size, point: [F64], edit pairs: [Derivatives]) -> F64 {
+// Shares out among the populations a gradient for their average's mean and log spread.
+fn Model.add_average_gradient(self, for_mean: F64, for_log_spread: F64, edit density: Density) {
+  for population, edit pair in density.by_population {
+    pair.first += @shares[population] * for_mean
+    pair.second += @shares[population] * for_log_spread
+  }
+}
+
+// A question's priors are in terms of its own audience: its sharpness in units of their spread, and
+// its log odds at their mean. So they're the same wherever a version lies on the scale, and only
+// shared questions can place it. Priors on the common scale would say that the versions are alike,
+// and in a large pool they would outweigh the link.
+fn Model.add_question_prior(self, question: Size, at: Parameters, edit density: Density) {
+  _ = @add_stretched_question_prior(question, at, 0.0, edit density)
+}
+
+// The same priors, but with the one on sharpness stretched. Returns the derivatives for
+// `log_stretch`.
+fn Model.add_stretched_question_prior(
+  self,
+  question: Size,
+  at: Parameters,
+  log_stretch: F64,
+  edit density: Density,
+) -> Derivatives {
   audience = @audiences[question]
   var mean = 0.0, log_spread = 0.0
   for population, share in audience.shares {
-    mean += share * point[2 * @pair_of(population)]
-    log_spread += share * point[2 * @pair_of(population) + 1]
+    mean += share * at.positions[population].mean
+    log_spread += share * at.positions[population].log_spread
   }
 
-  log_stretch = if @joining.has(question) { point[2 * @stretch_pair()] } else { 0.0 }
-  (curve, unit) = (curve_in(point, question), (log_spread - log_stretch).exp())
+  (curve, unit) = (at.curves[question], (log_spread - log_stretch).exp())
   (sharpness, log_odds) = (curve.sharpness * unit, curve.log_odds(mean))
   log_odds_prior = Normal { mean: audience.log_odds, spread: log_odds_spread }
-  pairs[question].add_prior(sharpness_prior, sharpness, (unit, 0.0))
-  pairs[question].add_prior(log_odds_prior, log_odds, (mean, 1.0))
+  density.value += sharpness_prior.log_density(sharpness) + log_odds_prior.log_density(log_odds)
+  density.by_question[question].add_prior(sharpness_prior, sharpness, (unit, 0.0))
+  density.by_question[question].add_prior(log_odds_prior, log_odds, (mean, 1.0))
   for population, share in audience.shares {
-    edit pair = pairs[@pair_of(population)]
+    edit pair = density.by_population[population]
     pair.add_prior(sharpness_prior, sharpness, (0.0, share * sharpness))
     pair.add_prior(log_odds_prior, log_odds, (share * curve.sharpness, 0.0))
   }
 
-  if @joining.has(question) {
-    pairs[@stretch_pair()].add_prior(sharpness_prior, sharpness, (-sharpness, 0.0))
-  }
+  var for_stretch = Derivatives {}
+  for_stretch.add_prior(sharpness_prior, sharpness, (-sharpness, 0.0))
+  for_stretch
+}
 
-  sharpness_prior.log_density(sharpness) + log_odds_prior.log_density(log_odds)
+// The positions are centered, so that these priors draw the populations toward each other and not
+// toward any one of them.
+fn add_population_priors(centered: [Position], prior_of_means: Normal, edit density: Density) {
+  for population, one in centered {
+    density.value += prior_of_means.log_density(one.mean)
+      + log_spread_prior.log_density(one.log_spread)
+    density.by_population[population].add_prior(prior_of_means, one.mean, (1.0, 0.0))
+    density.by_population[population].add_prior(log_spread_prior, one.log_spread, (0.0, 1.0))
+  }
+}
+
+// On a bank's scale the populations' average is free, and this gives it one prior. If each of them
+// were drawn toward the bank's 0, many versions could outweigh the link and hide a stronger class.
+//
+// It also adds the gradient that the populations' own priors owe to being measured from the
+// average.
+fn Model.add_class_prior(
+  self,
+  positions: [Position],
+  prior_of_means: Normal,
+  edit density: Density,
+) {
+  (average, centered) = (@average(positions), @centered(positions))
+  density.value += prior_of_means.log_density(average.mean)
+    + log_spread_prior.log_density(average.log_spread)
+  for_mean = prior_of_means.gradient(average.mean)
+    - math.sum_of(centered, one => prior_of_means.gradient(one.mean))
+  for_log_spread = log_spread_prior.gradient(average.log_spread)
+    - math.sum_of(centered, one => log_spread_prior.gradient(one.log_spread))
+  @add_average_gradient(for_mean, for_log_spread, edit density)
+}
+
+fn Model.add_likelihood(self, at: Parameters, edit density: Density) {
+  likelihoods = parallel.map(
+    @batches,
+    ((population, batch)) => batch.likelihood(at.curves, at.positions[population].abilities()),
+  )
+  for i, (population, batch) in @batches {
+    density.value += likelihoods[i].log_value
+    for j, outcome in batch.outcomes {
+      density.by_question[outcome.question].add(likelihoods[i].by_outcome[j])
+    }
+
+    density.by_population[population].add(likelihoods[i].for_population)
+  }
 }
 
 // Returns the log density of the prior on the stretch, less its cost, and adds their derivatives.
@@ -189,11 +219,9 @@ fn Model.add_question_prior(self, question: Size, point: [F64], edit pairs: [Der
 // enough to offset their noise, which would make the next class look narrower. Noise in the link
 // works the other way, so only a share is charged, and less for a link with few questions. That
 // share was tuned on simulated courses like those in test/courses.py.
-fn Model.add_stretch_prior(self, point: [F64], edit pair: Derivatives) -> F64 {
-  log_stretch = point[2 * @stretch_pair()]
+fn Model.add_stretch_prior(self, log_stretch: F64, edit pair: Derivatives) -> F64 {
   var value = log_stretch_prior.log_density(log_stretch)
   pair.add_prior(log_stretch_prior, log_stretch, (1.0, 0.0))
-  pair.curvature.second = 1.0  // The spare has no gradient, but the optimizer divides by this.
 
   share = F64(@banked.size) / F64(@banked.size + 6)
   prior_variance = (sharpness_prior.spread * log_stretch.exp()).powi(2)
@@ -201,23 +229,6 @@ fn Model.add_stretch_prior(self, point: [F64], edit pair: Derivatives) -> F64 {
     ratio = information * prior_variance
     value -= share * 0.5 * ratio.log1p()
     pair.first -= share * ratio / (1.0 + ratio)
-  }
-
-  value
-}
-
-// On a bank's scale the populations' average is free, and this gives it one prior. If each of them
-// were drawn toward the bank's 0, many versions could outweigh the link and hide a stronger class.
-//
-// Returns that prior's log density. It adds its gradient, and what the populations' own priors owe
-// to being measured from the average.
-fn Model.add_class_prior(self, point: [F64], edit gradient: [F64]) -> F64 {
-  var value = 0.0
-  for side, prior in [@prior_of_means(), log_spread_prior] {
-    (places, average) = (@population_places(side), @average(point, side))
-    total = prior.gradient(average) - math.sum_of(places, at => prior.gradient(point[at] - average))
-    for population, at in places { gradient[at] += @shares[population] * total }
-    value += prior.log_density(average)
   }
 
   value
@@ -258,64 +269,61 @@ fn Model.hold_still(self, edit pair: Derivatives) {
   }
 }
 
-fn Model.log_posterior(self, uncentered: [F64]) -> Evaluation {
-  centered = @centered(uncentered)
-  point = if @banked.is_empty() { centered[..] } else { uncentered }
-  var value = 0.0, pairs = List.filled(point.size / 2, Derivatives {})
-  for question in 0..@audiences.size {
+fn Model.log_posterior(self, uncentered: Parameters) -> Density {
+  centered = @centered(uncentered.positions)
+  at = if @banked.is_empty() {
+    Parameters { ..uncentered, positions: centered }
+  } else {
+    uncentered
+  }
+
+  var density = Density.flat(at), for_stretch = Derivatives {}
+  for question, now in at.curves {
     if @banked.get(question) is some(curve) {
       if @may_drift {
-        value += add_drift_prior(curve, curve_in(point, question), edit pairs[question])
+        density.value += add_drift_prior(curve, now, edit density.by_question[question])
       }
+    } else if at.log_stretch is some(log_stretch) and @joining.has(question) {
+      for_stretch.add(@add_stretched_question_prior(question, at, log_stretch, edit density))
     } else {
-      value += @add_question_prior(question, point, edit pairs)
+      @add_question_prior(question, at, edit density)
     }
   }
 
-  if not @joining.is_empty() {
-    value += @add_stretch_prior(point, edit pairs[@stretch_pair()])
+  if at.log_stretch is some(log_stretch) {
+    density.value += @add_stretch_prior(log_stretch, edit for_stretch)
+    density.for_stretch = for_stretch
   }
 
-  for pair in @audiences.size..@stretch_pair() {
-    (mean, log_spread) = (centered[2 * pair], centered[2 * pair + 1])
-    value += @prior_of_means().log_density(mean) + log_spread_prior.log_density(log_spread)
-    pairs[pair].add_prior(@prior_of_means(), mean, (1.0, 0.0))
-    pairs[pair].add_prior(log_spread_prior, log_spread, (0.0, 1.0))
-  }
+  add_population_priors(centered, @prior_of_means(), edit density)
+  @add_likelihood(at, edit density)
+  for question, _ in @banked { @hold_still(edit density.by_question[question]) }
 
-  curves = @curves(point)
-  likelihoods = parallel.map(
-    @batches,
-    ((population, batch)) => batch.likelihood(curves, @abilities(point, population)),
-  )
-  for i, (population, batch) in @batches {
-    value += likelihoods[i].log_value
-    for j, outcome in batch.outcomes { pairs[outcome.question].add(likelihoods[i].by_outcome[j]) }
-    pairs[@pair_of(population)].add(likelihoods[i].for_population)
-  }
-
-  for question, _ in @banked { @hold_still(edit pairs[question]) }
-
-  var gradient = pairs.flat_map(pair => [pair.first, pair.second])
   if @banked.is_empty() {
-    @uncenter_gradient(edit gradient)
+    // This turns the gradient for the centered positions into one for those that they came from.
+    for_mean = math.sum_of(density.by_population, pair => pair.first)
+    for_log_spread = math.sum_of(density.by_population, pair => pair.second)
+    @add_average_gradient(-for_mean, -for_log_spread, edit density)
   } else {
-    value += @add_class_prior(point, edit gradient)
+    @add_class_prior(at.positions, @prior_of_means(), edit density)
   }
 
-  Evaluation { value, gradient, curvatures: pairs.map(pair => pair.curvature) }
+  density
 }
 
 // Starts each new question at a typical sharpness and at the odds with which it was answered right,
 // with the populations all alike and no stretch.
-fn Model.starting_point(self) -> List<F64> {
+fn Model.start(self) -> Parameters {
   var curves = @audiences.map(audience => {
     Curve { sharpness: sharpness_prior.mean, intercept: audience.log_odds }
   })
 
   for question, curve in @banked { curves[question] = curve }
-  other_pairs = @shares.size + if @joining.is_empty() { 0 } else { 1 }
-  curves.flat_map(curve => [curve.sharpness, curve.intercept]) + List.filled(2 * other_pairs, 0.0)
+  Parameters {
+    curves,
+    positions: List.filled(@shares.size, Position {}),
+    log_stretch: if @joining.is_empty() { none } else { 0.0 },
+  }
 }
 
 // The mean and the spread of several groups together. Each comes with its number of students.
@@ -331,16 +339,14 @@ fn combined(groups: [(Int, Normal)]) -> Normal {
 
 // The mean and the spread of each population's actual students. They can be well away from the
 // population's parameters when the questions, and so their priors, outnumber the students.
-fn Model.students(self, point: [F64]) -> List<Normal> {
-  curves = @curves(point)
+fn Model.students(self, at: Parameters) -> List<Normal> {
   by_batch = parallel.map(
     @batches,
-    ((population, batch)) => batch.students(curves, @abilities(point, population)),
+    ((population, batch)) => batch.students(at.curves, at.positions[population].abilities()),
   )
 
   // The parameters count as one more student, so that even a class of one has a spread.
-  var parts: List<List<(Int, Normal)>> =
-    List.filled_by(@shares.size, i => [(1, @abilities(point, i))])
+  var parts: List<List<(Int, Normal)>> = at.positions.map(position => [(1, position.abilities())])
   for i, (population, batch) in @batches { parts[population].push((batch.size(), by_batch[i])) }
   parts.map(part => combined(part))
 }
@@ -361,23 +367,25 @@ pub fn fit(
   }
 
   model = Model.of(scale, groups, banked)
-  start = model.starting_point()
-  best = optimize.maximize(start, max_steps, point => model.log_posterior(point))
+  best = model.start().climb(max_steps, at => model.log_posterior(at))
   if not banked.is_empty() {
     return Fit {
-      curves: List.filled_by(scale.questions.size, i => banked.get(i) else curve_in(best.point, i)),
-      abilities: model.students(best.point),
+      curves: List.filled_by(
+        scale.questions.size,
+        i => banked.get(i) else best.parameters.curves[i],
+      ),
+      abilities: model.students(best.parameters),
       has_converged: best.has_converged,
     }
   }
 
-  point = model.centered(best.point)
-  abilities = model.students(point)
+  found = Parameters { ..best.parameters, positions: model.centered(best.parameters.positions) }
+  abilities = model.students(found)
 
   // This moves the origin to the mean of all the students, and makes their spread the unit.
   overall = combined(List.filled_by(groups.size, i => (groups[i].members.size, abilities[i])))
   Fit {
-    curves: model.curves(point).map(curve => Curve {
+    curves: found.curves.map(curve => Curve {
       sharpness: curve.sharpness * overall.spread,
       intercept: curve.log_odds(overall.mean),
     }),
@@ -400,22 +408,22 @@ pub fn moves(scale: Scale, groups: [Population], banked: Map<Size, Curve>) -> Mo
 
   // No number from this fit is banked.
   model = Model { ..Model.of(scale, groups, banked), may_drift: true, joining: Map() }
-  start = model.starting_point()
-  best = optimize.maximize(start, usual_max_steps, point => model.log_posterior(point))
+  best = model.start().climb(usual_max_steps, at => model.log_posterior(at))
 
   // The errors are taken halfway along each move. At its end, a leak that nearly everyone gets
   // right carries so little information that its error would hide it.
-  var halfway = copy best.point
+  var halfway = copy best.parameters
   for question, curve in banked {
-    halfway[2 * question + 1] = (curve.intercept + halfway[2 * question + 1]) / 2.0
+    edit intercept = halfway.curves[question].intercept
+    intercept = (curve.intercept + intercept) / 2.0
   }
 
-  curvatures = model.log_posterior(halfway).curvatures
+  derivatives = model.log_posterior(halfway).by_question
   var by_question = Map<Size, Move>()
   for question, curve in banked {
     by_question[question] = Move {
-      amount: move_of(curve, curve_in(best.point, question)),
-      error: 1.0 / (curve.sharpness * curvatures[question].second.sqrt()),
+      amount: move_of(curve, best.parameters.curves[question]),
+      error: 1.0 / (curve.sharpness * derivatives[question].curvature.second.sqrt()),
     }
   }
 

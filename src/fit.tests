@@ -1,3 +1,4 @@
+import ./optimize { Evaluation }
 import ./synthetic {
   Class, TrueQuestion, even_pool, mean, one_version, root_mean_square, spread, true_curves,
 }
@@ -129,6 +130,26 @@ fn plain_log_posterior(scale: Scale, point: [F64], banked: Int = 0) -> F64 {
   total
 }
 
+fn Model.evaluate(self, point: [F64]) -> Evaluation {
+  @log_posterior(@start().moved_to(point)).evaluation()
+}
+
+// Each number of the gradient has to be the slope of `value`, or zero if it's one that's `held`.
+fn expect_slopes(gradient: [F64], point: [F64], held: [Int], value: fn([F64]) -> F64) {
+  expect gradient.size == point.size
+  for i, found in gradient {
+    if held.has(i) {
+      expect found == 0.0
+      continue
+    }
+
+    var above = copy point, below = copy point
+    above[i] += 1e-4
+    below[i] -= 1e-4
+    expect (found - (value(above) - value(below)) / 2e-4).abs() < 1e-4
+  }
+}
+
 test "the value and the gradient match the model's definition" {
   var class = Class.new(even_pool(5, -1.0, 1.0))
   class.sit("X", 12, 0, 3)
@@ -137,26 +158,18 @@ test "the value and the gradient match the model's definition" {
   point = List.filled_by(14, i => 0.3 * F64(i % 7) - 0.5)
   banked = each(0, 2, 5)
   curves = true_curves(even_pool(5, -1.0, 1.0)[..banked])
-  found = Model.of(scale, populations.of(scale), curves).log_posterior(point)
+  found = Model.of(scale, populations.of(scale), curves).evaluate(point)
   expect (found.value - plain_log_posterior(scale, point, banked)).abs() < 1e-4
 
-  expect found.gradient[..2 * banked].all(slope => slope == 0.0)
-  for i in 2 * banked..point.size {
-    var above = copy point, below = copy point
-    above[i] += 1e-4
-    below[i] -= 1e-4
-    slope =
-      (plain_log_posterior(scale, above, banked) - plain_log_posterior(scale, below, banked)) / 2e-4
-    expect (found.gradient[i] - slope).abs() < 1e-4
-  }
+  held = List.filled_by(2 * banked, i => i)
+  expect_slopes(found.gradient, point, held, moved => plain_log_posterior(scale, moved, banked))
 }
 
 test "the grid is fine enough for a long quiz" {
   scale = one_version(even_pool(400, -1.0, 1.0), 3).scale()
   point = List.filled_by(802, i => if i % 2 == 0 { 1.5 } else { 0.0 })
   expect (
-    Model.of(scale, populations.of(scale)).log_posterior(point).value
-      - plain_log_posterior(scale, point)
+    Model.of(scale, populations.of(scale)).evaluate(point).value - plain_log_posterior(scale, point)
   ).abs() < 1e-4
 }
 
@@ -169,7 +182,7 @@ test "every student is counted, in a class of more than one batch" {
 
     // This holds the priors still.
     for edit audience in model.audiences { audience.log_odds = 0.0 }
-    model.log_posterior(List.filled(6, 0.5)).value
+    model.evaluate(List.filled(6, 0.5)).value
   })
 
   expect ((values[2] - values[0]) / (values[1] - values[0]) - F64(2 * batch_size)).abs() < 1e-3
@@ -221,13 +234,12 @@ test "the gradient is the value's when the banked questions may drift" {
   }
 
   point = List.filled_by(14, i => 0.3 * F64(i % 7) - 0.5)
-  for i, found in model.log_posterior(point).gradient {
-    var above = copy point, below = copy point
-    above[i] += 1e-4
-    below[i] -= 1e-4
-    slope = (model.log_posterior(above).value - model.log_posterior(below).value) / 2e-4
-    expect if i is 0 | 2 | 4 { found == 0.0 } else { (found - slope).abs() < 1e-4 }
-  }
+  expect_slopes(
+    model.evaluate(point).gradient,
+    point,
+    [0, 2, 4],
+    moved => model.evaluate(moved).value,
+  )
 }
 
 test "the gradient is the value's when some questions may join the bank" {
@@ -240,14 +252,12 @@ test "the gradient is the value's when some questions may join the bank" {
   expect model.joining.keys() == [3, 4]
 
   point = List.filled_by(18, i => 0.3 * F64(i % 7) - 0.4)
-  gradient = model.log_posterior(point).gradient
-  for i in 4..point.size {
-    var above = copy point, below = copy point
-    above[i] += 1e-4
-    below[i] -= 1e-4
-    slope = (model.log_posterior(above).value - model.log_posterior(below).value) / 2e-4
-    expect (gradient[i] - slope).abs() < 1e-4
-  }
+  expect_slopes(
+    model.evaluate(point).gradient,
+    point,
+    [0, 1, 2, 3],
+    moved => model.evaluate(moved).value,
+  )
 }
 
 test "around a bank, a wrong key is still backwards and a flat question flat" {

@@ -5,7 +5,8 @@ import ./bank { Bank, Difficulty, Sharpness }
 import ./choices { Choices }
 import ./coverage { Level }
 import ./drift { Drift }
-import ./fit { Fit }
+import ./fit
+import ./fit/model { Fit }
 import ./gradebook { Gradebook }
 import ./input { Responses }
 import ./links

@@ -2,7 +2,7 @@
 import math
 import sorted
 import ./curve { Curve }
-import ./fit { Move }
+import ./fit/moves { Move }
 import ./populations { Population }
 import ./scales { Scale, enough_answers }
 
@@ -42,10 +42,10 @@ pub fn find(scale: Scale, groups: [Population], banked: Map<Size, Curve>) -> Dri
   judged = banked.keys().filter(question => tallies[question].shown() >= enough_answers)
   if judged.size < least_questions { return Drift {} }
 
-  found = fit.moves(scale, groups, banked)
-  moves = judged.map(question => {
+  found = moves.measure(scale, groups, banked)
+  judged_moves = judged.map(question => {
     (question, found.by_question.get(question) else panic("every banked question has a move"))
   })
 
-  Drift { moved: clear_moves(moves), has_converged: found.has_converged }
+  Drift { moved: clear_moves(judged_moves), has_converged: found.has_converged }
 }

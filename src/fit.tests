@@ -1,4 +1,3 @@
-import ./optimize { Evaluation }
 import ./synthetic {
   Class, TrueQuestion, even_pool, mean, one_version, root_mean_square, spread, true_curves,
 }
@@ -74,120 +73,6 @@ test "the largest version isn't squeezed by the priors of a large pool" {
   expect mean(errors).abs() < 0.05
 }
 
-// The model written from its definition, with a fine grid and no logarithms until the end. The
-// sittings are of version X, and maybe of Y, which has to be the smaller. The first `banked`
-// questions are in the bank.
-fn plain_log_posterior(scale: Scale, point: [F64], banked: Int = 0) -> F64 {
-  var total = 0.0
-  share_of_y =
-    F64(scale.sittings.count(sitting => sitting.version == "Y")) / F64(scale.sittings.size)
-  var mean_gap = 0.0, log_spread_gap = 0.0, origin = 0.0, log_unit = 0.0
-  if point[2 * scale.questions.size..] is [x_mean, x_log_spread, y_mean, y_log_spread] {
-    mean_gap = y_mean - x_mean
-    log_spread_gap = y_log_spread - x_log_spread
-    if banked > 0 {
-      origin = x_mean + share_of_y * mean_gap
-      log_unit = x_log_spread + share_of_y * log_spread_gap
-    }
-  }
-
-  total -= origin.powi(2) / 2.0 + (log_unit / 0.25).powi(2) / 2.0
-  for part in [-share_of_y, 1.0 - share_of_y] {
-    total -= (part * mean_gap).powi(2) / 2.0 + (part * log_spread_gap / 0.25).powi(2) / 2.0
-  }
-
-  for i, tally in scale.tallies() {
-    if i < banked { continue }
-    from_y = scale.sittings.count(sitting => {
-      sitting.version == "Y" and sitting.marks.any(mark => mark.question == i)
-    })
-
-    part = F64(from_y) / F64(tally.shown()) - share_of_y
-    sharpness = point[2 * i] * (log_unit + part * log_spread_gap).exp()
-    log_odds = point[2 * i] * (origin + part * mean_gap) + point[2 * i + 1]
-    observed = F64(2 * tally.right + 1).ln() - F64(2 * tally.wrong + 1).ln()
-    total -= ((sharpness - 1.0) / 0.75).powi(2) / 2.0 + ((log_odds - observed) / 3.0).powi(2) / 2.0
-  }
-
-  for sitting in scale.sittings {
-    part = if sitting.version == "Y" { 1.0 - share_of_y } else { -share_of_y }
-    var chance = 0.0
-    for step in -400..=400 {
-      z = F64(step) / 50.0
-      ability = origin + part * mean_gap + (log_unit + part * log_spread_gap).exp() * z
-      var product = (-z * z / 2.0).exp() / 2.5066282746310002 / 50.0
-      for mark in sitting.marks {
-        odds = (point[2 * mark.question] * ability + point[2 * mark.question + 1]).exp()
-        product *= (if mark.is_right { odds } else { 1.0 }) / (1.0 + odds)
-      }
-
-      chance += product
-    }
-
-    total += chance.ln()
-  }
-
-  total
-}
-
-fn Model.evaluate(self, point: [F64]) -> Evaluation {
-  @log_posterior(@start().moved_to(point)).evaluation()
-}
-
-// Each number of the gradient has to be the slope of `value`, or zero if it's one that's `held`.
-fn expect_slopes(gradient: [F64], point: [F64], held: [Int], value: fn([F64]) -> F64) {
-  expect gradient.size == point.size
-  for i, found in gradient {
-    if held.has(i) {
-      expect found == 0.0
-      continue
-    }
-
-    var above = copy point, below = copy point
-    above[i] += 1e-4
-    below[i] -= 1e-4
-    expect (found - (value(above) - value(below)) / 2e-4).abs() < 1e-4
-  }
-}
-
-test "the value and the gradient match the model's definition" {
-  var class = Class.new(even_pool(5, -1.0, 1.0))
-  class.sit("X", 12, 0, 3)
-  class.sit("Y", 10, 2, 5)
-  scale = class.scale()
-  point = List.filled_by(14, i => 0.3 * F64(i % 7) - 0.5)
-  banked = each(0, 2, 5)
-  curves = true_curves(even_pool(5, -1.0, 1.0)[..banked])
-  found = Model.of(scale, populations.of(scale), curves).evaluate(point)
-  expect (found.value - plain_log_posterior(scale, point, banked)).abs() < 1e-4
-
-  held = List.filled_by(2 * banked, i => i)
-  expect_slopes(found.gradient, point, held, moved => plain_log_posterior(scale, moved, banked))
-}
-
-test "the grid is fine enough for a long quiz" {
-  scale = one_version(even_pool(400, -1.0, 1.0), 3).scale()
-  point = List.filled_by(802, i => if i % 2 == 0 { 1.5 } else { 0.0 })
-  expect (
-    Model.of(scale, populations.of(scale)).evaluate(point).value - plain_log_posterior(scale, point)
-  ).abs() < 1e-4
-}
-
-test "every student is counted, in a class of more than one batch" {
-  // These students all get both questions right, so each adds the same amount.
-  pool = List.filled(2, TrueQuestion { sharpness: 1.0, difficulty: 0.0, wrong: "A" })
-  values = [1, 2, 2 * batch_size + 1].map(students => {
-    scale = one_version(pool, students).scale()
-    var model = Model.of(scale, populations.of(scale))
-
-    // This holds the priors still.
-    for edit audience in model.audiences { audience.log_odds = 0.0 }
-    model.evaluate(List.filled(6, 0.5)).value
-  })
-
-  expect ((values[2] - values[0]) / (values[1] - values[0]) - F64(2 * batch_size)).abs() < 1e-3
-}
-
 test "a class of one, or of students who all answer alike, still has a unit" {
   always_right = TrueQuestion { sharpness: 1.0, difficulty: 0.0, wrong: "A" }
   other = each(always_right, TrueQuestion { ..always_right, right: "B", wrong: "B" })
@@ -222,44 +107,6 @@ test "many versions don't hide a stronger class, when just one of them has banke
   expect mean(errors).abs() < 0.15
 }
 
-test "the gradient is the value's when the banked questions may drift" {
-  pool = even_pool(5, -1.0, 1.0)
-  var class = Class.new(pool)
-  class.sit("X", 12, 0, 3)
-  class.sit("Y", 10, 2, 5)
-  scale = class.scale()
-  model = Model {
-    ..Model.of(scale, populations.of(scale), true_curves(pool[..3])),
-    may_drift: true,
-  }
-
-  point = List.filled_by(14, i => 0.3 * F64(i % 7) - 0.5)
-  expect_slopes(
-    model.evaluate(point).gradient,
-    point,
-    [0, 2, 4],
-    moved => model.evaluate(moved).value,
-  )
-}
-
-test "the gradient is the value's when some questions may join the bank" {
-  pool = even_pool(6, -1.0, 1.0)
-  var class = Class.new(pool)
-  class.sit("X", 40, 0, 5)
-  class.sit("Y", 10, 3, 6)
-  scale = class.scale()
-  model = Model.of(scale, populations.of(scale), true_curves(pool[..2]))
-  expect model.joining.keys() == [3, 4]
-
-  point = List.filled_by(18, i => 0.3 * F64(i % 7) - 0.4)
-  expect_slopes(
-    model.evaluate(point).gradient,
-    point,
-    [0, 1, 2, 3],
-    moved => model.evaluate(moved).value,
-  )
-}
-
 test "around a bank, a wrong key is still backwards and a flat question flat" {
   sound = TrueQuestion { sharpness: each(0.7, 2.0), difficulty: 0.0 }
   miskeyed = TrueQuestion { ..sound, right: "B", wrong: "ACD" }
@@ -267,22 +114,4 @@ test "around a bank, a wrong key is still backwards and a flat question flat" {
   found = fit_class(one_version(pool, 2000), pool[..8])
   expect found.has_converged
   expect found.curves[pool.size - 2].sharpness < 0.0 and found.curves[pool.size - 1].sharpness < 0.3
-}
-
-test "two questions' moves differ from the truth by about their standard error" {
-  banked = even_pool(8, -1.0, 1.5)
-  var pool = copy banked
-  pool[5].difficulty -= 1.0
-  misses = List.filled_by(150, seed => {
-    var class = Class.new(pool, seed)
-    class.sit("", 300, 0, 8, mean: 0.7)
-    scale = class.scale()
-    found = moves(scale, populations.of(scale), true_curves(banked))
-    expect found.has_converged
-
-    [_, _, sound, _, _, leaked, ..] = found.by_question.values() else panic("there are eight")
-    (leaked.amount - sound.amount + 1.0) / leaked.error.hypot(sound.error)
-  })
-
-  expect 0.85 < root_mean_square(misses) < 1.15
 }

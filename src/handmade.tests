@@ -5,7 +5,7 @@ import ./calibration { CalibratedScale, Calibration }
 import ./choices { Choice, Choices }
 import ./curve { Curve }
 import ./drift { Drift }
-import ./fit { Fit }
+import ./fit/model { Fit }
 import ./input { Notation }
 import ./likelihood { Normal }
 import ./placement { Placement }

@@ -48,8 +48,6 @@ pub fn CalibratedScale.weakly_linked(self) -> List<Text> {
 // Names the versions whose own students mostly outvote the key. A scale's only version isn't named,
 // since the check of the whole scale covers it.
 pub fn CalibratedScale.outvoted_versions(self) -> List<Text> {
-  if @populations.size == 1 { return [] }
-
   @populations
     .filter(group => {
       group.is_large_version() and suspects.is_key_mostly_outvoted_by(group.members, @scale)
@@ -101,7 +99,7 @@ pub fn CalibratedScale.new_questions(self) -> List<(Size, Tally)> {
   found
 }
 
-// This has NOTES.md's number, and not the constant, so that the claims notice a change to that.
+// This has README.md's number, and not the constant, so that the claims notice a change to that.
 spec fn CalibratedScale.has_weak_link(self, population: Int) -> Bool {
   @link_errors.get(population) is some(error) and error > 0.25
 }
@@ -116,7 +114,7 @@ spec fn CalibratedScale.is_firmly_placed(self, question: Int) -> Bool {
   any i, group in @populations {
     group.has_answered(question, @scale)
       and not @has_weak_link(i)
-      and if is_doubtful { group.versions.size == 1 and group.members.size >= 10 }
+      and if is_doubtful { group.kind is :large_version(_) and group.members.size >= 10 }
   }
 }
 

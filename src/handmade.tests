@@ -9,7 +9,7 @@ import ./fit/model { Fit }
 import ./input { Notation }
 import ./likelihood { Normal }
 import ./placement { Placement }
-import ./populations { Population }
+import ./populations { unpooled }
 import ./scales
 
 const key = "question,answer\nq1,A\nq2,B\nq3,C\n"
@@ -37,10 +37,7 @@ pub fn results() -> Calibration {
   calibrated = CalibratedScale {
     scale: scales.split(book)[0],
     placement: Placement {},
-    populations: [
-      Population { versions: ["X"], members: [0, 2] },
-      Population { versions: ["Y"], members: [1] },
-    ],
+    populations: [unpooled("X", [0, 2]), unpooled("Y", [1])],
     fit: Fit {
       curves: [
         Curve { sharpness: 0.2, intercept: 0.3 },

@@ -87,8 +87,7 @@ pub fn errors(
 ) -> List<F64> {
   if groups.size == 1 and banked.is_empty() { return [0.0] }
 
-  version_count = groups.sum(group => group.versions.size)
-  is_split = groups.map(group => version_count > 1 and not group.is_large_version())
+  is_split = groups.map(group => group.kind is :small_versions(_))
   var wiring = Wiring { information: List.filled(curves.size, Map<Size, F64>()) }
   var averages = List<Map<Size, F64>>()
   for i, group in groups {

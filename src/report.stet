@@ -94,9 +94,10 @@ fn scale_warnings(calibrated: CalibratedScale, bank: Bank) -> List<Text> {
     )
   }
 
-  if calibrated.populations.first_where(group => group.versions.size > 1) is some(pooled) {
+  small_count = populations.count_small_versions(calibrated.populations)
+  if small_count > 1 {
     warnings.push(
-      "Versions with fewer than {least_students} students: {pooled.versions.size}. They're fitted "
+      "Versions with fewer than {least_students} students: {small_count}. They're fitted "
         + "as one group, so compare cautiously."
     )
   }

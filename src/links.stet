@@ -6,12 +6,15 @@ import ./curve { Curve }
 import ./populations { Population }
 import ./scales { Scale }
 
-// This caps the error at 10, for a population whose shared questions carry no information.
+// Every population is taken to have this much information about its offset, apart from its answers.
+// That caps its error at 10.
 const least_information = 0.01
 
-// If each cohort of the small versions had that much, together they'd firm up a link. So each has
-// just enough for the circuit to be solved: a tiny share of its own information, or of a trace.
+// A cohort is grounded by this share of its own information, which is just enough for the circuit
+// to be solved.
 const leaked_share = 1e-10
+
+// A cohort whose answers carry no information still needs a ground, and a weight in the average.
 const trace_information = 1e-30
 
 // The position of the population that the others are measured from, if there's no bank.
@@ -30,12 +33,48 @@ fn cohorts_of(members: [Size], scale: Scale) -> List<List<Size>> {
   by_questions.values()
 }
 
-// `information` has what each point's answers to each question carry, and `grounds` what's known of
-// each point's offset without them.
-data Wiring { information: List<Map<Size, F64>>, grounds: List<F64> = [] }
+// Where a population is in the circuit.
+//
+// The small versions are only fitted together because they're small. As one point, they'd join
+// questions that no student has both of. So each cohort of theirs is a point, which comes with the
+// information that its answers carry.
+type Points = whole(Size) | cohorts(Map<Size, F64>)
+
+// A population's offset is its points' average, with these weights.
+fn Points.weights(self) -> Map<Size, F64> {
+  match self {
+    :whole(point) => Map.of_pairs([(point, 1.0)])
+    :cohorts(carried) => {
+      total = carried.values().sum()
+      Map.of_pairs(carried.map((point, amount) => (point, amount / total)))
+    }
+  }
+}
+
+// What joins each point to the ground. A whole population's `least_information` goes here. If each
+// cohort had that much, together they'd firm up other versions' links.
+fn Points.grounds(self) -> List<F64> {
+  match self {
+    :whole(_) => [least_information]
+    :cohorts(carried) => carried.map((_, amount) => leaked_share * amount)
+  }
+}
+
+// The error that goes with a variance from the circuit. The cohorts had no `least_information`
+// there, so their average gets it now.
+fn Points.error(self, variance: F64) -> F64 {
+  match self {
+    :whole(_) => variance.sqrt()
+    :cohorts(_) => (variance / (1.0 + least_information * variance)).sqrt()
+  }
+}
+
+// `information` has what each point's answers to each question carry. The points are numbered in
+// the order of `populations`.
+data Network { information: List<Map<Size, F64>>, populations: List<Points> = [] }
 
 // Joins a point to the questions that its students answered, and returns all their information.
-fn Wiring.connect(
+fn Network.connect(
   edit self,
   point: Size,
   members: [Size],
@@ -43,7 +82,7 @@ fn Wiring.connect(
   curves: [Curve],
   estimates: [Estimate],
 ) -> F64 {
-  var total = trace_information
+  var total = 0.0
   for member in members {
     for mark in scale.sittings[member].marks {
       added = curves[mark.question].information(estimates[member].ability)
@@ -58,26 +97,62 @@ fn Wiring.connect(
   total
 }
 
-// A banked question's offset is exactly zero, by definition, so it's part of the ground.
-fn Wiring.into_circuit(take self, banked: Set<Size>) -> Circuit {
-  var shared = List<Map<Size, F64>>(), grounds = take @grounds
-  for question, links in take @information {
+fn Network.of(
+  scale: Scale,
+  groups: [Population],
+  curves: [Curve],
+  estimates: [Estimate],
+) -> Network {
+  var network = Network { information: List.filled(curves.size, Map<Size, F64>()) }
+  var point: Size = 0
+  for group in groups {
+    if group.kind is :small_versions(_) {
+      var carried = Map<Size, F64>()
+      for cohort in cohorts_of(group.members, scale) {
+        carried[point] =
+          trace_information + network.connect(point, cohort, scale, curves, estimates)
+        point += 1
+      }
+
+      network.populations.push(:cohorts(carried))
+    } else {
+      _ = network.connect(point, group.members, scale, curves, estimates)
+      network.populations.push(:whole(point))
+      point += 1
+    }
+  }
+
+  network
+}
+
+// The ground is the banked questions, whose offsets are zero by definition. If there are none, it's
+// the population at `origin`.
+fn Network.into_circuit(take self, origin: Size, banked: Set<Size>) -> Circuit {
+  var grounds = @populations.flat_map(points => points.grounds())
+  if banked.is_empty() {
+    for point, _ in @populations[origin].weights() { grounds[point] = F64.infinity() }
+  }
+
+  var shared = List<Map<Size, F64>>()
+  for question, wires in take @information {
     if banked.has(question) {
-      for point, amount in links { grounds[point] += amount }
-    } else if links.size > 1 {
-      shared.push(links)
+      for point, amount in wires { grounds[point] += amount }
+    } else if wires.size > 1 {
+      shared.push(wires)
     }
   }
 
   Circuit.of(shared, grounds)
 }
 
+fn Network.errors(take self, origin: Size, banked: Set<Size>) -> List<F64> {
+  by_population = copy @populations
+  variances = @into_circuit(origin, banked).variances(by_population.map(points => points.weights()))
+  List.filled_by(by_population.size, i => by_population[i].error(variances[i]))
+}
+
 // Returns roughly the standard error of each population's offset. It takes the sharpnesses as
 // known, so it's on the low side.
-//
-// The small versions are only fitted together because they're small. As one point of the circuit,
-// they'd join questions that no student has both of. So each cohort of theirs is a point, and their
-// error is that of the cohorts' average, weighted by how much each one's answers count.
 pub fn errors(
   scale: Scale,
   groups: [Population],
@@ -87,30 +162,5 @@ pub fn errors(
 ) -> List<F64> {
   if groups.size == 1 and banked.is_empty() { return [0.0] }
 
-  is_split = groups.map(group => group.kind is :small_versions(_))
-  var wiring = Wiring { information: List.filled(curves.size, Map<Size, F64>()) }
-  var averages = List<Map<Size, F64>>()
-  for i, group in groups {
-    var weights = Map<Size, F64>()
-    for cohort in if is_split[i] { cohorts_of(group.members, scale) } else { [group.members] } {
-      point = wiring.grounds.size
-      carried = wiring.connect(point, cohort, scale, curves, estimates)
-      weights[point] = carried
-      wiring.grounds.push(if is_split[i] { leaked_share * carried } else { least_information })
-    }
-
-    total = weights.values().sum()
-    averages.push(Map.of_pairs(weights.map((point, weight) => (point, weight / total))))
-  }
-
-  if banked.is_empty() {
-    for point, _ in averages[reference(groups)] { wiring.grounds[point] = F64.infinity() }
-  }
-
-  variances = wiring.into_circuit(banked).variances(averages)
-  List.filled_by(groups.size, i => {
-    // The cap that a split population was denied in the circuit applies here.
-    denied = if is_split[i] { least_information } else { 0.0 }
-    (variances[i] / (1.0 + denied * variances[i])).sqrt()
-  })
+  Network.of(scale, groups, curves, estimates).errors(reference(groups), banked)
 }

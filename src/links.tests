@@ -11,10 +11,8 @@ fn errors_from(
   population_count: Size,
   banked: Set<Size> = Set(),
 ) -> List<F64> {
-  var wiring = Wiring { information, grounds: List.filled(population_count, least_information) }
-  if banked.is_empty() { wiring.grounds[0] = F64.infinity() }
-  each_alone = List.filled_by(population_count, i => Map.of_pairs([(Size(i), 1.0)]))
-  wiring.into_circuit(banked).variances(each_alone).map(variance => variance.sqrt())
+  points = List.filled_by(population_count, i => Points.whole(i))
+  Network { information, populations: points }.errors(0, banked)
 }
 
 fn variances(information: [Map<Size, F64>], population_count: Size) -> Text {

@@ -1,7 +1,8 @@
-// Runs each stage of the analysis on each scale, and keeps the results together.
+// Runs each stage of the analysis on each scale, and keeps the results together. What's made of
+// them is decided elsewhere, as in suspects.stet and banking.stet.
 import parallel
 import ./ability { Estimate }
-import ./bank { Bank, Difficulty, Sharpness }
+import ./bank { Bank }
 import ./choices { Choices }
 import ./coverage { Level }
 import ./drift { Drift }
@@ -12,7 +13,7 @@ import ./input { Responses }
 import ./links
 import ./placement { Placement, place }
 import ./populations { Population }
-import ./scales { Scale, Tally, enough_answers }
+import ./scales { Scale }
 import ./sheet { Problem }
 import ./suspects { Suspicion }
 
@@ -25,24 +26,6 @@ pub data CalibratedScale {
   estimates: List<Estimate>,  // One for each sitting.
   link_errors: List<F64>,     // One for each population.
   choices: List<Choices>,     // One for each question.
-}
-
-// A link with a larger standard error than this could move a version's students noticeably.
-const weak_link_error = 0.25
-
-fn CalibratedScale.is_weakly_linked(self, population: Size) -> Bool {
-  claim result == @has_weak_link(population)
-
-  @link_errors[population] > weak_link_error
-}
-
-pub fn CalibratedScale.weakly_linked(self) -> List<Text> {
-  var names = List<Text>()
-  for i, population in @populations {
-    if @is_weakly_linked(i) { names.push(population.name()) }
-  }
-
-  names
 }
 
 // Names the versions whose own students mostly outvote the key. A scale's only version isn't named,
@@ -86,97 +69,6 @@ pub fn CalibratedScale.suspects(self) -> List<(Size, Suspicion)> {
   }
 
   found.sort_by(((_, suspicion)) => Int(suspicion.concern))
-  found
-}
-
-// Returns the position and the tally of each question that isn't in the bank.
-pub fn CalibratedScale.new_questions(self) -> List<(Size, Tally)> {
-  var found = List<(Size, Tally)>()
-  for question, tally in @scale.tallies() {
-    if not @placement.banked.has(question) { found.push((question, tally)) }
-  }
-
-  found
-}
-
-// This has README.md's number, and not the constant, so that the claims notice a change to that.
-spec fn CalibratedScale.has_weak_link(self, population: Int) -> Bool {
-  @link_errors.get(population) is some(error) and error > 0.25
-}
-
-// A question that only weakly linked versions answered never joins the bank. If any of them
-// answered it, so did a version of 10 or more that's firmly linked.
-spec fn CalibratedScale.is_firmly_placed(self, question: Int) -> Bool {
-  is_doubtful = any i, group in @populations {
-    group.has_answered(question, @scale) and @has_weak_link(i)
-  }
-
-  any i, group in @populations {
-    group.has_answered(question, @scale)
-      and not @has_weak_link(i)
-      and if is_doubtful { group.kind is :large_version(_) and group.members.size >= 10 }
-  }
-}
-
-// The questions that a firmly linked version answered. If a weakly linked one did too, it takes a
-// large one to outweigh that, since the small versions are only judged as a group.
-fn CalibratedScale.firmly_placed(self) -> Set<Size> {
-  claim every question: Size { result.has(question) == @is_firmly_placed(question) }
-
-  var by_weak = Set<Size>(), by_firm = Set<Size>(), by_large = Set<Size>()
-  for done, group in @populations {
-    invariant every question: Size {
-      by_weak.has(question) == any i in 0..done {
-        @populations[i].has_answered(question, @scale) and @has_weak_link(i)
-      }
-    }
-
-    invariant every question: Size {
-      by_firm.has(question) == any i in 0..done {
-        @populations[i].has_answered(question, @scale) and not @has_weak_link(i)
-      }
-    }
-
-    invariant every question: Size {
-      by_large.has(question) == any i in 0..done {
-        @populations[i].has_answered(question, @scale)
-          and not @has_weak_link(i)
-          and @populations[i].is_large_version()
-      }
-    }
-
-    answered = group.questions(@scale)
-    if @is_weakly_linked(done) {
-      by_weak.add_all(answered)
-    } else {
-      by_firm.add_all(answered)
-      if group.is_large_version() { by_large.add_all(answered) }
-    }
-  }
-
-  by_large.union(by_firm.difference(by_weak))
-}
-
-// Returns the position and the numbers of each question that's ready to join the bank.
-pub fn CalibratedScale.bankable(self) -> List<(Size, Difficulty, Sharpness)> {
-  // A banked question never gets a second row.
-  claim every entry in result { not @placement.banked.has(entry.0) }
-  claim every entry in result { @is_firmly_placed(entry.0) }
-
-  suspect = Set.of(@suspects().map(((question, _)) => question))
-  firm = @firmly_placed()
-  var found = List<(Size, Difficulty, Sharpness)>()
-  for (question, tally) in @new_questions() {
-    if tally.shown() < enough_answers or suspect.has(question) or not firm.has(question) {
-      continue
-    }
-
-    curve = @fit.curves[question]
-    difficulty = Difficulty.of(curve.difficulty() else continue) else continue
-    sharpness = Sharpness.of(curve.sharpness) else continue
-    found.push((question, difficulty, sharpness))
-  }
-
   found
 }
 

@@ -75,34 +75,6 @@ test "a harder version costs nothing on average, even in a small class that does
   expect mean(costs).abs() < 0.1
 }
 
-test "a link is weak if everyone gets its only question right" {
-  var pool = even_pool(15, -1.0, 1.0)
-  is_trivial = each(false, true)
-  if is_trivial { pool[7].wrong = "A" }
-  var class = Class.new(pool)
-  class.sit("X", 300, 0, 8)
-  class.sit("Y", 200, 7, 15)
-  expect calibrate_scale(class.scale()).weakly_linked().join(" ")
-    == if is_trivial { "Y" } else { "" }
-}
-
-test "a weak link keeps out of the bank just the questions that no firm, large version has" {
-  var class = Class.new(even_pool(12, -0.5, 0.5))
-  class.sit("X", 300, 0, 5)
-  class.sit("Y", 200, 3, 9)
-  for i in 0..20 { class.sit("small{i}", 9, 7, 12) }
-  var calibrated = calibrate_scale(class.scale())
-
-  (link_errors, expected) = each(
-    ([0.0, 0.25, 0.25], "0 1 2 3 4 5 6 7 8 9 10 11"),
-    ([0.0, 0.251, 0.1], "0 1 2 3 4 9 10 11"),
-    ([0.0, 0.1, 0.3], "0 1 2 3 4 5 6 7 8"),
-    ([0.3, 0.1, 0.3], "3 4 5 6 7 8"),
-  )
-  calibrated.link_errors = link_errors
-  expect calibrated.bankable().map(entry => "{entry.0}").join(" ") == expected
-}
-
 type Cliques = List<Clique<40>> where it.size <= 8
 
 fn small_bank() -> Bank {

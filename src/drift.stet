@@ -4,7 +4,7 @@ import sorted
 import ./curve { Curve }
 import ./fit/moves { Move }
 import ./populations { Population }
-import ./scales { Scale, enough_answers }
+import ./scales { Scale }
 
 // With fewer questions than this, there's no telling which of them moved.
 const least_questions = 3
@@ -39,7 +39,7 @@ pub fn find(scale: Scale, groups: [Population], banked: Map<Size, Curve>) -> Dri
   if banked.is_empty() { return Drift {} }
 
   tallies = scale.tallies()
-  judged = banked.keys().filter(question => tallies[question].shown() >= enough_answers)
+  judged = banked.keys().filter(question => tallies[question].has_enough_answers())
   if judged.size < least_questions { return Drift {} }
 
   found = moves.measure(scale, groups, banked)

@@ -17,6 +17,26 @@ const leaked_share = 1e-10
 // A cohort whose answers carry no information still needs a ground, and a weight in the average.
 const trace_information = 1e-30
 
+// A link with a larger standard error than this could move a version's students noticeably.
+const weak_link_error = 0.25
+
+pub fn is_weak(link_error: F64) -> Bool {
+  // This has README.md's number, and not the constant, so that it notices a change to that.
+  claim result == (link_error > 0.25)
+
+  link_error > weak_link_error
+}
+
+// Names the populations whose links are weak. `link_errors` has one for each.
+pub fn weakly_linked(groups: [Population], link_errors: [F64]) -> List<Text> {
+  var names = List<Text>()
+  for i, group in groups {
+    if is_weak(link_errors[i]) { names.push(group.name()) }
+  }
+
+  names
+}
+
 // The position of the population that the others are measured from, if there's no bank.
 pub fn reference(groups: [Population]) -> Size {
   groups.find_where(group => group.is_large_version()) else 0

@@ -1,3 +1,4 @@
+import ./calibration
 import ./synthetic { Class, even_pool }
 
 // A question on which two populations each have this much information.
@@ -46,6 +47,18 @@ test "a link's error comes from each version's own answers to the shared questio
     + List.filled(20, Estimate { ability: F64(3).ln() / 2.0, error: 1.0 })
   found = errors(scale, populations.of(scale), curves, estimates)
   expect found[0] == 0.0 and (found[1] - F64(1.0 / 50.0 + 1.0 / 15.0).sqrt()).abs() < 1e-3
+}
+
+test "a link is weak if everyone gets its only question right" {
+  var pool = even_pool(15, -1.0, 1.0)
+  is_trivial = each(false, true)
+  if is_trivial { pool[7].wrong = "A" }
+  var class = Class.new(pool)
+  class.sit("X", 300, 0, 8)
+  class.sit("Y", 200, 7, 15)
+  calibrated = calibration.calibrate_scale(class.scale())
+  expect weakly_linked(calibrated.populations, calibrated.link_errors).join(" ")
+    == if is_trivial { "Y" } else { "" }
 }
 
 // Each row is a question. An odd number gives a population its information, and an even one none.

@@ -7,6 +7,7 @@ import ./calibration { CalibratedScale, Calibration }
 import ./coverage { Level, Verdict }
 import ./gradebook { Question }
 import ./links
+import ./new_questions
 import ./populations { least_students }
 import ./scales { enough_answers }
 import ./suspects { Suspicion }
@@ -62,7 +63,7 @@ fn scale_warnings(calibrated: CalibratedScale, bank: Bank) -> List<Text> {
     )
   }
 
-  weak = calibrated.weakly_linked()
+  weak = links.weakly_linked(calibrated.populations, calibrated.link_errors)
   if not weak.is_empty() {
     reference = if calibrated.placement.is_on_bank() {
       "the bank"
@@ -76,12 +77,12 @@ fn scale_warnings(calibrated: CalibratedScale, bank: Bank) -> List<Text> {
     )
   }
 
-  new_questions = calibrated.new_questions()
-  thin = new_questions.count(((_, tally)) => tally.shown() < enough_answers)
+  new_count = new_questions.count(calibrated.scale, calibrated.placement.banked)
+  thin = new_count - new_questions.well_answered(calibrated.scale, calibrated.placement.banked).size
   if thin > 0 {
     warnings.push(
       "Questions with fewer than {enough_answers} answers: {thin} of "
-        + "{new_questions.size}. Their numbers are rough, and the error bars don't "
+        + "{new_count}. Their numbers are rough, and the error bars don't "
         + "allow for that."
     )
   }

@@ -31,6 +31,8 @@ pub data Tally { right: Int = 0, wrong: Int = 0 }
 
 pub fn Tally.shown(self) -> Int { @right + @wrong }
 
+pub fn Tally.has_enough_answers(self) -> Bool { @shown() >= enough_answers }
+
 spec fn count_marks(marks: [Mark], question: Int, is_right: Bool) -> Int {
   marks.count(mark => mark.question == question and mark.is_right == is_right)
 }

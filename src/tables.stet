@@ -1,4 +1,5 @@
 // Lays out one scale's results as rows of text.
+import ./banking
 import ./calibration { CalibratedScale }
 import ./choices { Choices, Option }
 import ./coverage { Level }
@@ -97,7 +98,7 @@ pub fn questions(calibrated: CalibratedScale) -> Table {
 // The rows that this scale adds to the bank.
 pub fn bankable(calibrated: CalibratedScale) -> Table {
   var rows = List<List<Text>>()
-  for (i, difficulty, sharpness) in calibrated.bankable() {
+  for (i, difficulty, sharpness) in banking.bankable(calibrated) {
     question = calibrated.scale.questions[i]
     rows.push([question.name, question.key, decimal(difficulty, 4), decimal(sharpness, 4)])
   }

@@ -2,9 +2,10 @@
 // around them.
 import ../curve { Curve }
 import ../likelihood { Derivatives, Normal }
+import ../new_questions
 import ../optimize { Curvature }
 import ../populations { Population }
-import ../scales { Scale, Tally, enough_answers }
+import ../scales { Scale, Tally }
 import ./model { Fit, Model, add_population_priors, mean_prior, sharpness_prior }
 import ./parameters { Density, Parameters }
 
@@ -30,17 +31,11 @@ fn sharpness_information(tally: Tally) -> F64 {
 // A pair with no gradient, which the optimizer therefore never moves.
 const held_still = Derivatives { curvature: Curvature { first: 1.0, cross: 0.0, second: 1.0 } }
 
-// `joining` has the questions that may join the bank, each with its `sharpness_information`.
-type Posterior { model: Model, banked: Map<Size, Curve>, joining: Map<Size, F64> }
+// `joining` has the questions that may join the bank.
+type Posterior { model: Model, banked: Map<Size, Curve>, joining: Map<Size, Tally> }
 
 fn Posterior.of(scale: Scale, groups: [Population], banked: Map<Size, Curve>) -> Posterior {
-  var joining = Map<Size, F64>()
-  for question, tally in scale.tallies() {
-    if tally.shown() >= enough_answers and not banked.has(question) {
-      joining[question] = sharpness_information(tally)
-    }
-  }
-
+  joining = new_questions.well_answered(scale, banked)
   Posterior { model: Model.of(scale, groups), banked, joining }
 }
 
@@ -60,8 +55,8 @@ fn Posterior.add_stretch_prior(self, log_stretch: F64, edit pair: Derivatives) -
 
   share = F64(@banked.size) / F64(@banked.size + banked_for_half_cost)
   prior_variance = (sharpness_prior.spread * log_stretch.exp()).powi(2)
-  for _, information in @joining {
-    ratio = information * prior_variance
+  for _, tally in @joining {
+    ratio = sharpness_information(tally) * prior_variance
     value -= share * 0.5 * ratio.log1p()
     pair.first -= share * ratio / (1.0 + ratio)
   }

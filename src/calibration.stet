@@ -28,16 +28,6 @@ pub data CalibratedScale {
   choices: List<Choices>,     // One for each question.
 }
 
-// Names the versions whose own students mostly outvote the key. A scale's only version isn't named,
-// since the check of the whole scale covers it.
-pub fn CalibratedScale.outvoted_versions(self) -> List<Text> {
-  @populations
-    .filter(group => {
-      group.is_large_version() and suspects.is_key_mostly_outvoted_by(group.members, @scale)
-    })
-    .map(group => group.name())
-}
-
 // Returns each suspect question's position and what's wrong with it, the most telling first.
 pub fn CalibratedScale.suspects(self) -> List<(Size, Suspicion)> {
   // No question loses its weight in the estimates without being listed.

@@ -8,6 +8,7 @@ import ./coverage { Level, Verdict }
 import ./gradebook { Question }
 import ./links
 import ./new_questions
+import ./outvoting
 import ./populations { least_students }
 import ./scales { enough_answers }
 import ./suspects { Suspicion }
@@ -56,7 +57,7 @@ fn scale_warnings(calibrated: CalibratedScale, bank: Bank) -> List<Text> {
     warnings.push("The fit didn't converge, so these numbers are unreliable.")
   }
 
-  if suspects.is_key_mostly_outvoted(calibrated.choices) {
+  if outvoting.is_key_outvoted(calibrated.choices) {
     warnings.push(
       "On most questions a wrong option is more popular than the key. Check that the key is "
         + "for this quiz and that its rows haven't slipped."
@@ -87,7 +88,7 @@ fn scale_warnings(calibrated: CalibratedScale, bank: Bank) -> List<Text> {
     )
   }
 
-  outvoted = calibrated.outvoted_versions()
+  outvoted = outvoting.outvoted_versions(calibrated.populations, calibrated.scale)
   if not outvoted.is_empty() {
     warnings.push(
       "Versions where a wrong option is more popular than the key on most questions: "

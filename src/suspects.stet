@@ -2,7 +2,6 @@
 import ./ability { resolution }
 import ./choices { Choices, Option }
 import ./curve { Curve }
-import ./scales { Scale }
 
 // From the most telling to the least.
 pub table Concern  | label: Str {
@@ -131,37 +130,4 @@ pub fn review(choices: Choices, curve: Curve, drifted: F64? = none) -> Suspicion
 
   drift = try drifted
   Suspicion { concern: if drift < 0.0 { :easier } else { :harder }, drift }
-}
-
-// True if a wrong option is more popular than the key on most questions. If most of a key is wrong,
-// the fit takes the weak students for the strong ones, so no single question stands out.
-pub fn is_key_mostly_outvoted(questions: [Choices]) -> Bool {
-  outvoted = questions.count(choices => choices.wrong.any(option => {
-    not option.answer.is_empty() and option.count > choices.key.count
-  }))
-
-  2 * outvoted > questions.size
-}
-
-// The same check by just these sittings' answers, on the questions that they have marks for.
-pub fn is_key_mostly_outvoted_by(members: [Size], scale: Scale) -> Bool {
-  var for_key = Map<Size, Int>(), for_wrong = Map<(Size, Str), Int>()
-  for member in members {
-    for mark in scale.sittings[member].marks {
-      edit count = for_key.get_or_insert(mark.question, 0)
-      if mark.is_right {
-        count += 1
-      } else if not mark.answer.is_empty() {
-        for_wrong.increment((mark.question, mark.answer))
-      }
-    }
-  }
-
-  var outvoted = Set<Size>()
-  for (question, _), count in for_wrong {
-    key_count = for_key.get(question) else panic("every question with a mark has a count")
-    if count > key_count { outvoted.add(question) }
-  }
-
-  2 * outvoted.size > for_key.size
 }

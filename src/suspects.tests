@@ -78,19 +78,6 @@ test "sound questions are seldom flagged, even in a small class" {
   expect false_alarms <= 24  // That's 3% of the 800 questions.
 }
 
-test "a key that's wrong throughout is noticed" {
-  var pool = even_pool(10, -1.5, 0.5)
-  is_shifted = each(false, true)
-  for edit question in pool {
-    if is_shifted {
-      question = TrueQuestion { ..question, right: "B", wrong: "ACD" }
-    }
-  }
-
-  choices = calibration.calibrate_scale(one_version(pool, 200).scale()).choices
-  expect is_key_mostly_outvoted(choices) == is_shifted
-}
-
 test "students who tie on the other questions aren't ranked by their answer to this one" {
   var pool = even_pool(each(2, 5, 12), -1.0, 1.0)
   for edit question in pool { question.wrong = "A" }
@@ -102,12 +89,12 @@ test "students who tie on the other questions aren't ranked by their answer to t
 
 // The rest try each threshold from both sides, on choices that are written out by hand.
 
-fn chosen(answer: Str, count: Int, strong_count: Int = 0, mean: F64 = 0.0) -> Option {
+pub fn chosen(answer: Str, count: Int, strong_count: Int = 0, mean: F64 = 0.0) -> Option {
   Option { answer, count, strong_count, total_ability: mean * F64(count) }
 }
 
 // The first option is the key.
-fn choices_of(options: [Option]) -> Choices {
+pub fn choices_of(options: [Option]) -> Choices {
   everyone = Option {
     answer: "",
     count: options.sum(option => option.count),
@@ -189,13 +176,6 @@ test "a question gets only its most telling concern" {
   expect concern([chosen("A", 20, 5, -1.0), chosen("B", 20, 5, 1.0)], sharpness: -1.0)
     == "second_answer B"
   expect concern([chosen("A", 5), chosen("B", 5)], sharpness: -1.0) == "backwards"
-}
-
-test "a key has to be outvoted on more than half the questions, and not by a tie or by blanks" {
-  outvoted = choices_of([chosen("A", 5), chosen("B", 6)])
-  upheld = choices_of([chosen("A", 5), each(chosen("B", 5), chosen("", 6))])
-  expect not is_key_mostly_outvoted([outvoted, upheld])
-  expect is_key_mostly_outvoted([outvoted, upheld, outvoted])
 }
 
 test "drift is the least telling concern" {

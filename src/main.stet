@@ -105,7 +105,7 @@ fn run(options: Options) {
   results = calibrate_files(options)
   contents = options.csv else return print(report.text(results, options.max_error, options.rank))
 
-  notes = report.notes(results)
+  notes = report.notes_text(results)
   if not notes.is_empty() { io.print_error(notes.trim_end()) }
   print(export.text(contents, results, options.max_error, options.rank))
 }

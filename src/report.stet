@@ -6,9 +6,7 @@ import ./bank { Bank }
 import ./calibration { CalibratedScale, Calibration }
 import ./coverage { Level, Verdict }
 import ./gradebook { Question }
-import ./links
-import ./new_questions
-import ./outvoting
+import ./notes { Note, Reference }
 import ./populations { least_students }
 import ./scales { enough_answers }
 import ./suspects { Suspicion }
@@ -18,100 +16,44 @@ const page_width = 100
 
 fn name_list(names: [Text]) -> Text { printf.replace_control_chars(names.join(", ")) }
 
-fn overall_warnings(results: Calibration) -> List<Text> {
-  var warnings = List<Text>()
-  if results.scales.size > 1 {
-    warnings.push(
-      "No chain of shared questions links all the students, so there are "
-        + "{results.scales.size} scales. Numbers on different scales can't be compared."
-    )
+fn reference_name(reference: Reference) -> Text {
+  match reference {
+    :bank => "the bank"
+    :version(name) => printf.replace_control_chars(name)
   }
-
-  if results.unshown_rows > 0 {
-    warnings.push("Rows left out as blank or not shown: {results.unshown_rows.with_commas()}.")
-  }
-
-  if not results.unrated_students.is_empty() {
-    names = name_list(results.unrated_students)
-    warnings.push("Students with no answers to count, and so no estimate: {names}.")
-  }
-
-  if not results.unanswered_questions.is_empty() {
-    warnings.push(
-      "Questions in the key that nobody answered: {name_list(results.unanswered_questions)}."
-    )
-  }
-
-  warnings
 }
 
-fn scale_warnings(calibrated: CalibratedScale, bank: Bank) -> List<Text> {
-  var warnings = List<Text>()
-  if calibrated.placement.is_on_bank() {
-    warnings.push("This scale is the bank's, so 0 may not be this class's average.")
-  } else if not bank.entries.is_empty() {
-    warnings.push("This scale isn't linked to the bank.")
-  }
-
-  if not calibrated.fit.has_converged or not calibrated.drift.has_converged {
-    warnings.push("The fit didn't converge, so these numbers are unreliable.")
-  }
-
-  if outvoting.is_key_outvoted(calibrated.choices) {
-    warnings.push(
-      "On most questions a wrong option is more popular than the key. Check that the key is "
-        + "for this quiz and that its rows haven't slipped."
-    )
-  }
-
-  weak = links.weakly_linked(calibrated.populations, calibrated.link_errors)
-  if not weak.is_empty() {
-    reference = if calibrated.placement.is_on_bank() {
-      "the bank"
-    } else {
-      name_list([calibrated.populations[links.reference(calibrated.populations)].name()])
-    }
-
-    warnings.push(
-      "Versions that are only weakly linked to {reference}: {name_list(weak)}. Compare their "
-        + "students with others cautiously, or add more shared questions."
-    )
-  }
-
-  new_count = new_questions.count(calibrated.scale, calibrated.placement.banked)
-  thin = new_count - new_questions.well_answered(calibrated.scale, calibrated.placement.banked).size
-  if thin > 0 {
-    warnings.push(
-      "Questions with fewer than {enough_answers} answers: {thin} of "
-        + "{new_count}. Their numbers are rough, and the error bars don't "
-        + "allow for that."
-    )
-  }
-
-  outvoted = outvoting.outvoted_versions(calibrated.populations, calibrated.scale)
-  if not outvoted.is_empty() {
-    warnings.push(
+fn wording(note: Note) -> Text {
+  match note {
+    :several_scales(count) =>
+      "No chain of shared questions links all the students, so there are {count} scales. Numbers "
+        + "on different scales can't be compared."
+    :unshown_rows(count) => "Rows left out as blank or not shown: {count.with_commas()}."
+    :unrated_students(names) =>
+      "Students with no answers to count, and so no estimate: {name_list(names)}."
+    :unanswered_questions(names) => "Questions in the key that nobody answered: {name_list(names)}."
+    :on_bank => "This scale is the bank's, so 0 may not be this class's average."
+    :off_bank => "This scale isn't linked to the bank."
+    :not_converged => "The fit didn't converge, so these numbers are unreliable."
+    :outvoted_key =>
+      "On most questions a wrong option is more popular than the key. Check that the key is for "
+        + "this quiz and that its rows haven't slipped."
+    :weak_links(reference, versions) =>
+      "Versions that are only weakly linked to {reference_name(reference)}: {name_list(versions)}. "
+        + "Compare their students with others cautiously, or add more shared questions."
+    :few_answers(count, new_count) =>
+      "Questions with fewer than {enough_answers} answers: {count} of {new_count}. Their numbers "
+        + "are rough, and the error bars don't allow for that."
+    :outvoted_versions(names) =>
       "Versions where a wrong option is more popular than the key on most questions: "
-        + "{name_list(outvoted)}. Check their keys."
-    )
-  }
-
-  small_count = populations.count_small_versions(calibrated.populations)
-  if small_count > 1 {
-    warnings.push(
-      "Versions with fewer than {least_students} students: {small_count}. They're fitted "
-        + "as one group, so compare cautiously."
-    )
-  }
-
-  if populations.look_two_stage(calibrated.populations, calibrated.scale) {
-    warnings.push(
+        + "{name_list(names)}. Check their keys."
+    :small_versions(count) =>
+      "Versions with fewer than {least_students} students: {count}. They're fitted as one group, "
+        + "so compare cautiously."
+    :may_be_two_stage =>
       "Some versions' scores on the shared questions don't overlap. If that score chose each "
         + "student's version, use --two-stage."
-    )
   }
-
-  warnings
 }
 
 // Wraps a paragraph, and indents its later lines to match the label.
@@ -121,21 +63,19 @@ fn paragraph(label: Str, words: Str) -> Text {
   "{label}{lines.join(separator)}\n"
 }
 
-fn warning_lines(warnings: [Text]) -> Text {
-  warnings.map(warning => paragraph("Note: ", warning)).join("")
+fn note_lines(found: [Note], prefix: Str = "") -> Text {
+  found.map(note => paragraph("Note: ", "{prefix}{wording(note)}")).join("")
 }
 
 // The report's notes by themselves, for a reader who only asked for a table.
-pub fn notes(results: Calibration) -> Text {
-  var warnings = overall_warnings(results)
+pub fn notes_text(results: Calibration) -> Text {
+  var lines = note_lines(notes.for_run(results))
   for calibrated in results.scales {
-    number = calibrated.placement.number
-    for warning in scale_warnings(calibrated, results.bank) {
-      warnings.push("(scale {number}) {warning}")
-    }
+    prefix = "(scale {calibrated.placement.number}) "
+    lines += note_lines(notes.for_scale(calibrated, results.bank), prefix)
   }
 
-  warning_lines(warnings)
+  lines
 }
 
 // Leaves out any column that's empty in every row.
@@ -214,7 +154,7 @@ fn scale_text(calibrated: CalibratedScale, bank: Bank, max_error: F64, is_ranked
   questions = calibrated.scale.questions.size.with_noun("question", "questions")
   var text = section(
     "SCALE {number}: {students}, {questions}",
-    warning_lines(scale_warnings(calibrated, bank)),
+    note_lines(notes.for_scale(calibrated, bank)),
   )
   text += section("Suspect questions", suspects_text(calibrated))
   text += section(
@@ -235,7 +175,7 @@ fn scale_text(calibrated: CalibratedScale, bank: Bank, max_error: F64, is_ranked
 
 pub fn text(results: Calibration, max_error: F64, is_ranked: Bool = false) -> Text {
   var whole = "Ability and difficulty are in standard deviations from a scale's average student.\n"
-  whole += warning_lines(overall_warnings(results))
+  whole += note_lines(notes.for_run(results))
   for calibrated in results.scales {
     whole += scale_text(calibrated, results.bank, max_error, is_ranked)
   }

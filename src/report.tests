@@ -6,7 +6,7 @@ import ./printed { note_starting, unwrapped }
 import ./scales { Scale }
 import ./synthetic { Class, TrueQuestion, even_pool, results_of }
 
-// Versions X, Y and Z, which all ask the same easy questions. It has nothing to warn of.
+// Versions X, Y and Z, which all ask the same easy questions. It needs no note.
 fn sound_results(students_in_z: Int = 50) -> Calibration {
   var class = Class.new(even_pool(6, -1.5, -0.5))
   class.sit("X", 70, 0, 5)
@@ -19,15 +19,15 @@ fn sound_results(students_in_z: Int = 50) -> Calibration {
 fn expect_only_note(results: Calibration, note: Str) {
   report = unwrapped(text(results, 0.5))
   expect report.contains("questions Note: {note} Suspect questions") and report.count("Note:") == 1
-  expect unwrapped(notes(results)) == "Note: (scale 1) {note}"
+  expect unwrapped(notes_text(results)) == "Note: (scale 1) {note}"
 }
 
 test "a sound quiz has no notes" {
   results = sound_results()
-  expect notes(results) == "" and not text(results, 0.5).contains("Note:")
+  expect notes_text(results) == "" and not text(results, 0.5).contains("Note:")
 }
 
-test "a note warns of a fit that didn't converge" {
+test "a note is given for a fit that didn't converge" {
   var results = sound_results()
   if each(true, false) {
     results.scales[0].fit.has_converged = false
@@ -56,11 +56,11 @@ test "a weak link is named from the largest version, even if small ones outnumbe
   class.sit("X", 60, 0, 8)
   class.sit("Y", 50, 7, 15)
   for i in 0..10 { class.sit("late{i}", 9, 7 * (i % 2), 7 * (i % 2) + 8) }
-  found = notes(results_of(class.book))
+  found = notes_text(results_of(class.book))
   expect found.contains("only weakly linked to X: (10 small versions), Y.")
 }
 
-test "a note warns of a key that's outvoted on most questions" {
+test "a note is given for a key that's outvoted on most questions" {
   var results = sound_results()
   for edit made in results.scales[0].choices[..4] { made.wrong[0].count = made.key.count + 1 }
   expect_only_note(
@@ -85,7 +85,7 @@ test "a version is named when its own true-or-false keys are reversed, and not o
   var class = Class.new(pool, seed)
   class.sit("a", 60, 0, 20)
   class.sit("b", 60, 15, 35)
-  found = notes(results_of(class.book))
+  found = notes_text(results_of(class.book))
   expect note_starting(reversed_start, found)
     == if is_reversed { "{reversed_start}: b. Check their keys." } else { "" }
 }
@@ -103,9 +103,10 @@ test "outvoted versions are named as in their table, and small ones never are" {
   }
 
   results = results_of(class.book)
-  expect note_starting(reversed_start, notes(results))
+  expect note_starting(reversed_start, notes_text(results))
     == "{reversed_start}: Y, (unnamed), {printf.replace_control_chars("Z\u{1b}")}. Check their keys."
-  expect notes(results).contains("On most questions a wrong option is more popular than the key.")
+  expect notes_text(results)
+    .contains("On most questions a wrong option is more popular than the key.")
 }
 
 // Versions of about 10 students are common among these.
@@ -144,7 +145,7 @@ test "just the versions whose own students outvote the key are named" (cliques: 
       .filter(version => fails_key_check(students_of(version, scale)))
       .sorted_by(version => -students_of(version, scale).size)
       .map(version => version.label)
-    expect note_starting(reversed_start, notes(results))
+    expect note_starting(reversed_start, notes_text(results))
       == if present.size < 2 or names.is_empty() {
         ""
       } else {
@@ -163,7 +164,7 @@ test "it takes one wrong option to outvote a version's key, and not several toge
   ]
   cliques =
     groups.map(((version, copies, answer)) => Clique<12> { version, copies, answers: [answer; 4] })
-  expect note_starting(reversed_start, notes(results_by_scale(cliques)[0]))
+  expect note_starting(reversed_start, notes_text(results_by_scale(cliques)[0]))
     == if is_named { "{reversed_start}: X. Check their keys." } else { "" }
 }
 
@@ -179,7 +180,7 @@ test "small versions are never compared without a note that counts them" (clique
       "{small_start}: {small}. They're fitted as one group, so compare cautiously."
     }
 
-    expect note_starting(small_start, notes(results)) == expected
+    expect note_starting(small_start, notes_text(results)) == expected
   }
 }
 
@@ -205,7 +206,7 @@ test "--two-stage is suggested just when two versions' shared scores are apart" 
 
   // Drawn versions seldom have scores apart, so a few cliques are also added to two that do.
   for results in results_by_scale(cliques) + results_by_scale(apart + cliques.first_items(2)) {
-    expect unwrapped(notes(results)).contains(two_stage_start)
+    expect unwrapped(notes_text(results)).contains(two_stage_start)
       == has_separate_scores(results.scales[0].scale)
   }
 }
@@ -216,7 +217,7 @@ test "the note that suggests --two-stage follows the one on small versions" {
     class.sit(version, count, 0, 2, mean)
   }
 
-  found = notes(results_of(class.book))
+  found = notes_text(results_of(class.book))
   expect unwrapped(found).contains("so compare cautiously. Note: (scale 1) {two_stage_start}")
 }
 
@@ -242,7 +243,7 @@ test "a note counts the rows that were left out" {
   (count, printed) = each((1, "1"), (1200, "1,200"))
   results = Calibration { ..sound_results(), unshown_rows: count }
   note = "Note: Rows left out as blank or not shown: {printed}.\n"
-  expect notes(results) == note and text(results, 0.5).contains(note)
+  expect notes_text(results) == note and text(results, 0.5).contains(note)
 }
 
 test "a note is given for the scale that it's about" {
@@ -253,7 +254,7 @@ test "a note is given for the scale that it's about" {
   [_, first, second] =
     text(results, 0.5).split_text("\nSCALE ").list() else panic("there should be two scales")
   expect not first.contains("didn't converge") and second.contains("didn't converge")
-  expect unwrapped(notes(results)).ends_with(
+  expect unwrapped(notes_text(results)).ends_with(
     "compared. Note: (scale 2) The fit didn't converge, so these numbers are unreliable."
   )
 }

@@ -119,7 +119,7 @@ test "a version whose own keys are reversed is named, and no number changes" wit
   })
 }
 
-test "small versions are compared with a warning, after the scale's other notes" with scenarios {
+test "small versions are compared with a note, after the scale's other notes" with scenarios {
   with_tool(() => {
     printed = run_on(two_small_versions)
     expect printed.exit_code == 0

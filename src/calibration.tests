@@ -5,6 +5,7 @@ import ./report
 import ./synthetic {
   Class, even_pool, mean, one_version, results_of, root_mean_square, spread, true_curves,
 }
+import ./tables { View }
 
 test "students aren't rated lower for getting the harder version" {
   var class = Class.new(even_pool(50, -2.0, 2.0))
@@ -88,7 +89,7 @@ fn small_bank() -> Bank {
 test "any class converges to finite numbers" (cliques: Cliques) {
   results = results_of(book_of(cliques), each(Bank.empty(), small_bank()))
   expect results.scales.all(calibrated => calibrated.fit.has_converged)
-  text = report.text(results, 0.5).lower_ascii()
+  text = report.text(results, View { max_error: 0.5 }).lower_ascii()
   expect not text.contains("nan") and not text.contains("inf")
 }
 

@@ -1,7 +1,7 @@
 // Writes one table as CSV, for a spreadsheet or another program.
 import csv
 import ./calibration { CalibratedScale, Calibration }
-import ./tables { Table }
+import ./tables { Table, View }
 
 pub table Contents | has_student_answers: Bool {
   abilities        | false
@@ -13,48 +13,43 @@ pub table Contents | has_student_answers: Bool {
   bank             | false
 }
 
-fn table_of(
-  contents: Contents,
-  calibrated: CalibratedScale,
-  max_error: F64,
-  is_ranked: Bool,
-) -> Table {
+fn table_of(contents: Contents, calibrated: CalibratedScale, view: View) -> Table {
   match contents {
-    :abilities => tables.abilities(calibrated, is_ranked)
+    :abilities => tables.abilities(calibrated, view.is_ranked)
     :questions => tables.questions(calibrated)
     :suspects => tables.suspects(calibrated)
     :options => tables.options(calibrated)
-    :levels => tables.levels(calibrated.levels(max_error))
+    :levels => tables.levels(calibrated.levels(view.max_error))
     :versions => tables.versions(calibrated)
     :bank => tables.bankable(calibrated)
   }
 }
 
-// Each row begins with its scale's number, since rows from different scales can't be compared.
-pub fn text(
-  contents: Contents,
-  results: Calibration,
-  max_error: F64,
-  is_ranked: Bool = false,
-) -> Text {
-  // A spreadsheet mustn't run what a student typed as a formula. The other tables keep their ids
-  // exact, so that they can be joined to a course's records.
-  var writer = if contents.has_student_answers {
+// A spreadsheet mustn't run what a student typed as a formula. The other tables keep their ids
+// exact, so that they can be joined to a course's records.
+fn writer_for(contents: Contents) -> csv.Writer {
+  if contents.has_student_answers {
     csv.Writer.for_people(',', line_ending: :lf)
   } else {
     csv.Writer.for_programs(',', line_ending: :lf)
   }
+}
+
+// Each row begins with its scale's number, since rows from different scales can't be compared.
+pub fn text(contents: Contents, results: Calibration, view: View) -> Text {
+  require not results.scales.is_empty()  // Responses with nothing to count are refused.
+
+  grids = results.scales.map(calibrated => table_of(contents, calibrated, view))
+  var writer = writer_for(contents)
+  writer.write_row(["scale"] + grids[0].columns.map(column => column.name))
+
+  // A saved bank begins with the given one's rows, as they were written.
+  if contents is :bank {
+    for _, entry in results.bank.entries { writer.write_row(entry.cells) }
+  }
 
   for i, calibrated in results.scales {
-    grid = table_of(contents, calibrated, max_error, is_ranked)
-    if i == 0 {
-      writer.write_row(["scale"] + grid.columns.map(column => column.name))
-      if contents is :bank {
-        for _, entry in results.bank.entries { writer.write_row(entry.cells) }
-      }
-    }
-
-    for row in grid.rows { writer.write_row(["{calibrated.placement.number}"] + row) }
+    for row in grids[i].rows { writer.write_row(["{calibrated.placement.number}"] + row) }
   }
 
   writer.take_text()

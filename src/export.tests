@@ -4,7 +4,9 @@ import ./handmade
 import ./input { Notation }
 import ./synthetic { TrueQuestion, even_pool, one_version, results_of }
 
-fn exported(contents: Contents) -> Text { text(contents, handmade.results(), 0.7).trim_end() }
+fn exported(contents: Contents) -> Text {
+  text(contents, handmade.results(), View { max_error: 0.7 }).trim_end()
+}
 
 expect exported(:abilities) == """
   scale,student,version,right,shown,ability,error,low,high
@@ -65,7 +67,7 @@ test "each scale's rows have its number, under one header" {
   var results = handmade.results()
   results.scales.push(results.scales[0])
   results.scales[1].placement.number = 2
-  expect text(:versions, results, 0.5).lines().map(line => line[..3]).join(" ")
+  expect text(:versions, results, View { max_error: 0.5 }).lines().map(line => line[..3]).join(" ")
     == "sca 1,X 1,Y 2,X 2,Y"
 }
 
@@ -85,7 +87,7 @@ test "a question is only banked if its numbers are within the limits" {
   book = one_version([TrueQuestion { sharpness, difficulty, wrong: "A" }], 50).book
   var results = results_of(book)
   results.scales[0].fit.curves[0] = Curve { sharpness, intercept: -sharpness * difficulty }
-  expect text(:bank, results, 0.5).lines()[1..].join("\n") == row
+  expect text(:bank, results, View { max_error: 0.5 }).lines()[1..].join("\n") == row
 }
 
 data BankRow {
@@ -108,7 +110,7 @@ test "a bank is carried through term after term, whatever its cells hold" (rows:
   var carried = Bank.read(writer.take_text(), Map(), Notation {})
   for question_count in [3, 4] {
     book = one_version(even_pool(question_count, -1.0, 0.0), 200).book
-    saved = text(:bank, results_of(book, carried), 0.5)
+    saved = text(:bank, results_of(book, carried), View { max_error: 0.5 })
     next = Bank.read(saved, Map(), Notation {})
     expect next.entries.size > carried.entries.size
     expect next.entries.entry_list()[..carried.entries.size] == carried.entries.entry_list()

@@ -10,6 +10,7 @@ import ./calibration { Calibration }
 import ./export
 import ./input
 import ./report
+import ./tables { View }
 
 // No run can change the key, or any other file.
 claim never uses files except [files.read]
@@ -103,11 +104,12 @@ fn print(text: Str) {
 
 fn run(options: Options) {
   results = calibrate_files(options)
-  contents = options.csv else return print(report.text(results, options.max_error, options.rank))
+  view = View { max_error: options.max_error, is_ranked: options.rank }
+  contents = options.csv else return print(report.text(results, view))
 
   notes = report.notes_text(results)
   if not notes.is_empty() { io.print_error(notes.trim_end()) }
-  print(export.text(contents, results, options.max_error, options.rank))
+  print(export.text(contents, results, view))
 }
 
 fn main() -> u8 {

@@ -10,7 +10,7 @@ import ./notes { Note, Reference }
 import ./populations { least_students }
 import ./scales { enough_answers }
 import ./suspects { Suspicion }
-import ./tables { Table }
+import ./tables { Table, View }
 
 const page_width = 100
 
@@ -148,7 +148,7 @@ fn levels_text(levels: [Level]) -> Text {
   "{summary}\n{indented(aligned(tables.levels(levels)))}"
 }
 
-fn scale_text(calibrated: CalibratedScale, bank: Bank, max_error: F64, is_ranked: Bool) -> Text {
+fn scale_text(calibrated: CalibratedScale, bank: Bank, view: View) -> Text {
   number = calibrated.placement.number
   students = calibrated.scale.sittings.size.with_noun("student", "students")
   questions = calibrated.scale.questions.size.with_noun("question", "questions")
@@ -158,8 +158,8 @@ fn scale_text(calibrated: CalibratedScale, bank: Bank, max_error: F64, is_ranked
   )
   text += section("Suspect questions", suspects_text(calibrated))
   text += section(
-    "Poorly measured ability levels (error above {max_error})",
-    levels_text(calibrated.levels(max_error)),
+    "Poorly measured ability levels (error above {view.max_error})",
+    levels_text(calibrated.levels(view.max_error)),
   )
   if calibrated.populations.size > 1 or calibrated.placement.is_on_bank() {
     text += section("Versions, and their students' abilities", aligned(tables.versions(calibrated)))
@@ -168,17 +168,15 @@ fn scale_text(calibrated: CalibratedScale, bank: Bank, max_error: F64, is_ranked
   text += section("Questions", aligned(tables.questions(calibrated)))
   text += section(
     "Abilities (low to high is a 95% interval)",
-    aligned(tables.abilities(calibrated, is_ranked)),
+    aligned(tables.abilities(calibrated, view.is_ranked)),
   )
   text
 }
 
-pub fn text(results: Calibration, max_error: F64, is_ranked: Bool = false) -> Text {
+pub fn text(results: Calibration, view: View) -> Text {
   var whole = "Ability and difficulty are in standard deviations from a scale's average student.\n"
   whole += note_lines(notes.for_run(results))
-  for calibrated in results.scales {
-    whole += scale_text(calibrated, results.bank, max_error, is_ranked)
-  }
+  for calibrated in results.scales { whole += scale_text(calibrated, results.bank, view) }
 
   whole
 }

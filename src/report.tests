@@ -17,14 +17,14 @@ fn sound_results(students_in_z: Int = 50) -> Calibration {
 
 // The report and an export each have to give this note, and no other.
 fn expect_only_note(results: Calibration, note: Str) {
-  report = unwrapped(text(results, 0.5))
+  report = unwrapped(text(results, View { max_error: 0.5 }))
   expect report.contains("questions Note: {note} Suspect questions") and report.count("Note:") == 1
   expect unwrapped(notes_text(results)) == "Note: (scale 1) {note}"
 }
 
 test "a sound quiz has no notes" {
   results = sound_results()
-  expect notes_text(results) == "" and not text(results, 0.5).contains("Note:")
+  expect notes_text(results) == "" and not text(results, View { max_error: 0.5 }).contains("Note:")
 }
 
 test "a note is given for a fit that didn't converge" {
@@ -225,7 +225,7 @@ test "the notes about versions come last, with the keys first" {
   var class = Class.new(even_pool(2, 8.0, 9.0))
   for (version, count) in [("X", 10), ("Y", 9), ("Z", 9)] { class.sit(version, count, 0, 2) }
   results = results_of(class.book)
-  expect unwrapped(text(results, 0.5)).contains(
+  expect unwrapped(text(results, View { max_error: 0.5 })).contains(
     "allow for that. Note: {reversed_start}: X. Check their keys. Note: {small_start}: 2. They're "
       + "fitted as one group, so compare cautiously. Suspect questions"
   )
@@ -243,7 +243,7 @@ test "a note counts the rows that were left out" {
   (count, printed) = each((1, "1"), (1200, "1,200"))
   results = Calibration { ..sound_results(), unshown_rows: count }
   note = "Note: Rows left out as blank or not shown: {printed}.\n"
-  expect notes_text(results) == note and text(results, 0.5).contains(note)
+  expect notes_text(results) == note and text(results, View { max_error: 0.5 }).contains(note)
 }
 
 test "a note is given for the scale that it's about" {
@@ -251,8 +251,8 @@ test "a note is given for the scale that it's about" {
   results.scales.push(results.scales[0])
   results.scales[1].placement.number = 2
   results.scales[1].fit.has_converged = false
-  [_, first, second] =
-    text(results, 0.5).split_text("\nSCALE ").list() else panic("there should be two scales")
+  [_, first, second] = text(results, View { max_error: 0.5 }).split_text("\nSCALE ").list()
+    else panic("there should be two scales")
   expect not first.contains("didn't converge") and second.contains("didn't converge")
   expect unwrapped(notes_text(results)).ends_with(
     "compared. Note: (scale 2) The fit didn't converge, so these numbers are unreliable."
@@ -261,7 +261,7 @@ test "a note is given for the scale that it's about" {
 
 const handmade_report: [u8] = embed "golden/report.txt"
 
-expect text(handmade.results(), 0.7) == handmade_report.utf8_lossy()
+expect text(handmade.results(), View { max_error: 0.7 }) == handmade_report.utf8_lossy()
 
 test "each concern is explained" {
   rival = choices.Option { answer: "B" }
@@ -288,7 +288,7 @@ test "each concern is explained" {
 }
 
 test "a report with nothing to flag says so" {
-  report = text(sound_results(), 0.999)
+  report = text(sound_results(), View { max_error: 0.999 })
   expect report.contains("Suspect questions\nNone found.\n")
   expect report.contains("(error above 0.999)\nNone found.\n")
 }

@@ -5,6 +5,12 @@ import ./choices { Choices, Option }
 import ./coverage { Level }
 import ./ranks
 
+// The options that change what's shown of the results. Neither changes the results themselves.
+pub data View {
+  max_error: F64,           // A level with a larger standard error is poorly measured.
+  is_ranked: Bool = false,  // The abilities have ranks and percentiles.
+}
+
 pub data Column { name: Text, is_number: Bool }
 pub data Table { columns: List<Column>, rows: List<List<Text>> }
 

@@ -1,8 +1,9 @@
 // Finds how well the offsets of some groups of students are known, from the questions they share.
 //
-// Information adds up as conductance does in a circuit: shared questions side by side make a link
-// firmer, and links in a chain make it looser. The variance of a link is the resistance along it.
-// Each group is a point of the circuit, and the ground is whatever the offsets are measured from.
+// Information adds up as conductance does in a circuit. Each group is a point, with a wire to each
+// question that it answered, and the ground is whatever the offsets are measured from. The variance
+// of an offset is the resistance to the ground, so shared questions side by side lower it, and
+// those in a chain raise it.
 import math
 
 // Inverts a positive definite matrix in place, by Gauss-Jordan elimination.
@@ -20,17 +21,17 @@ fn invert(edit matrix: [List<F64>]) {
   }
 }
 
-// The points or the questions. Each one's `links` have the information that joins it to each
+// The points or the questions. Each one's `wires` have the information that joins it to each
 // member of the other side, and `totals` has all the information that it carries.
-data Side { links: List<Map<Size, F64>>, totals: List<F64> }
+data Side { wires: List<Map<Size, F64>>, totals: List<F64> }
 
 // The covariance of one side's offsets, given that the other side's are unknown.
 fn Side.covariance(self, other_side: Side) -> List<List<F64>> {
   var matrix = List.filled(@totals.size, List.filled(@totals.size, 0.0))
   for one, total in @totals { matrix[one][one] = total }
-  for i, links in other_side.links {
-    for one, amount in links {
-      for other, other_amount in links {
+  for i, wires in other_side.wires {
+    for one, amount in wires {
+      for other, other_amount in wires {
         matrix[one][other] -= amount * other_amount / other_side.totals[i]
       }
     }
@@ -42,7 +43,7 @@ fn Side.covariance(self, other_side: Side) -> List<List<F64>> {
 
 // About how many multiplications `covariance` takes.
 fn Side.inverting_cost(self, other_side: Side) -> F64 {
-  F64(@totals.size).powi(3) + math.sum_of(other_side.links, links => F64(links.size).powi(2))
+  F64(@totals.size).powi(3) + math.sum_of(other_side.wires, wires => F64(wires.size).powi(2))
 }
 
 // The variance of a weighted sum of offsets.
@@ -63,16 +64,16 @@ pub type Circuit { points: Side, questions: Side, grounds: List<F64> }
 // each point straight to the ground, which is above zero, and infinite for a point that is the
 // ground.
 pub fn Circuit.of(take shared: List<Map<Size, F64>>, grounds: [F64]) -> Circuit {
-  var points = Side { links: List.filled(grounds.size, Map<Size, F64>()), totals: grounds }
-  for question, links in shared {
-    for point, amount in links {
-      points.links[point][question] = amount
+  var points = Side { wires: List.filled(grounds.size, Map<Size, F64>()), totals: grounds }
+  for question, wires in shared {
+    for point, amount in wires {
+      points.wires[point][question] = amount
       points.totals[point] += amount
     }
   }
 
-  totals = shared.map(links => links.values().sum())
-  Circuit { points, questions: Side { links: shared, totals }, grounds }
+  totals = shared.map(wires => wires.values().sum())
+  Circuit { points, questions: Side { wires: shared, totals }, grounds }
 }
 
 fn Circuit.variances_by_inverting(self, averages: [Map<Size, F64>]) -> List<F64> {
@@ -89,7 +90,7 @@ fn Circuit.variances_by_inverting(self, averages: [Map<Size, F64>]) -> List<F64>
     for point, weight in weights {
       total = @points.totals[point]
       own += weight * weight / total
-      for question, amount in @points.links[point] {
+      for question, amount in @points.wires[point] {
         by_question.get_or_insert(question, 0.0) += weight * amount / total
       }
     }
@@ -107,11 +108,11 @@ fn Circuit.currents(self, voltages: [F64]) -> List<F64> {
     @points.totals[i] * voltages[i]
   })
 
-  for question, links in @questions.links {
+  for question, wires in @questions.wires {
     var inflow = 0.0
-    for point, amount in links { inflow += amount * voltages[point] }
+    for point, amount in wires { inflow += amount * voltages[point] }
     voltage = inflow / @questions.totals[question]
-    for point, amount in links { currents[point] -= amount * voltage }
+    for point, amount in wires { currents[point] -= amount * voltage }
   }
 
   currents
@@ -155,8 +156,8 @@ pub fn Circuit.variances(self, averages: [Map<Size, F64>]) -> List<F64> {
   // Steps are far quicker for a few averages of a large circuit, as when each student has a version
   // of their own. So they go first, for as long as inverting would take.
   budget = min(@points.inverting_cost(@questions), @questions.inverting_cost(@points))
-  wires = @points.links.sum(links => 1 + links.size)
-  max_steps = (budget / (step_cost * F64(wires) * F64(averages.size))).floor().to_int()
+  wire_count = @points.wires.sum(wires => 1 + wires.size)
+  max_steps = (budget / (step_cost * F64(wire_count) * F64(averages.size))).floor().to_int()
     else panic("a circuit that fits in memory has fewer steps")
 
   var found = List<F64>()

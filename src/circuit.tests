@@ -4,12 +4,12 @@ type Rows = List<[u8; 6]> where it.size <= 9
 test "steps and inverting agree, for any average of the points" (rows: Rows, shares: [u8; 6]) {
   var shared = List<Map<Size, F64>>()
   for row in rows {
-    var links = Map<Size, F64>()
+    var wires = Map<Size, F64>()
     for point, amount in row {
-      if amount % 2 == 1 { links[point] = F64(amount) }
+      if amount % 2 == 1 { wires[point] = F64(amount) }
     }
 
-    if not links.is_empty() { shared.push(links) }
+    if not wires.is_empty() { shared.push(wires) }
   }
 
   circuit = Circuit.of(shared, [0.01, each(5.0, F64.infinity()), 0.01, 1e-6, 1e-6, 1e-6])

@@ -1,5 +1,5 @@
-// Measures how firmly the shared questions tie each population to the bank, or on a scale that
-// isn't the bank's, to the largest version.
+// Measures each population's link, which is how firmly the shared questions tie it to the bank, or
+// on a scale that isn't the bank's, to the largest version.
 import ./ability { Estimate }
 import ./circuit { Circuit }
 import ./curve { Curve }

@@ -106,11 +106,11 @@ pub proof fn row_order_is_ignored(one: Scale, a: Size, other: Scale, b: Size) {
   same_members_sorted(one.outcomes(mine), other.outcomes(twin), (x, y) => x.0 < y.0)
 }
 
-// What two sittings can share. All the questions of one bank scale count as one.
-type Link = question(Size) | bank_scale(ScaleNumber)
+// What two sittings can share, which links them. All the questions of one bank scale count as one.
+type Anchor = question(Size) | bank_scale(ScaleNumber)
 
-// Returns the link that each question makes.
-fn links_of(questions: [Question], bank: Bank) -> List<Link> {
+// Returns the anchor that each question counts as.
+fn anchors_of(questions: [Question], bank: Bank) -> List<Anchor> {
   claim result.size == questions.size
   claim every i, one in questions {
     every j, other in questions {
@@ -122,40 +122,40 @@ fn links_of(questions: [Question], bank: Bank) -> List<Link> {
 
   List.filled_by(questions.size, i => {
     if bank.scale_of(questions[i].name) is some(scale) {
-      Link.bank_scale(scale)
+      Anchor.bank_scale(scale)
     } else {
-      Link.question(i)
+      Anchor.question(i)
     }
   })
 }
 
-spec fn has_link(sitting: Sitting, link: Link, links: [Link]) -> Bool {
-  any mark in sitting.marks { links.get(mark.question) == link }
+spec fn has_anchor(sitting: Sitting, anchor: Anchor, anchors: [Anchor]) -> Bool {
+  any mark in sitting.marks { anchors.get(mark.question) == anchor }
 }
 
-spec fn shares_link(one: Sitting, other: Sitting, links: [Link]) -> Bool {
+spec fn shares_anchor(one: Sitting, other: Sitting, anchors: [Anchor]) -> Bool {
   any mark in one.marks {
-    links.get(mark.question) is some(link) and has_link(other, link, links)
+    anchors.get(mark.question) is some(anchor) and has_anchor(other, anchor, anchors)
   }
 }
 
-// True if none of `members` shares a link with a sitting outside them. Two sittings have no chain
-// of shared questions exactly when such a set holds just one of them.
-spec fn is_isolated(sittings: [Sitting], links: [Link], members: Set<Int>) -> Bool {
+// True if none of `members` shares an anchor with a sitting outside them. Two sittings have no
+// chain of shared questions exactly when such a set holds just one of them.
+spec fn is_isolated(sittings: [Sitting], anchors: [Anchor], members: Set<Int>) -> Bool {
   every a in 0..sittings.size {
     every b in 0..sittings.size {
-      if shares_link(sittings[a], sittings[b], links) { members.has(a) == members.has(b) }
+      if shares_anchor(sittings[a], sittings[b], anchors) { members.has(a) == members.has(b) }
     }
   }
 }
 
 // Returns a label for each sitting, which says what scale it's on.
-fn label_scales(sittings: [Sitting], links: [Link]) -> List<Size> {
+fn label_scales(sittings: [Sitting], anchors: [Anchor]) -> List<Size> {
   claim result.size == sittings.size
 
   // Sittings with no chain of shared questions never have the same label.
   claim every members: Set<Int> {
-    if is_isolated(sittings, links, members) {
+    if is_isolated(sittings, anchors, members) {
       every a in 0..sittings.size {
         every b in 0..sittings.size {
           if result[a] == result[b] { members.has(a) == members.has(b) }
@@ -164,35 +164,35 @@ fn label_scales(sittings: [Sitting], links: [Link]) -> List<Size> {
     }
   }
 
-  // Sittings that share a link always do.
+  // Sittings that share an anchor always do.
   claim every a in 0..sittings.size {
     every b in 0..sittings.size {
-      if shares_link(sittings[a], sittings[b], links) { result[a] == result[b] }
+      if shares_anchor(sittings[a], sittings[b], anchors) { result[a] == result[b] }
     }
   }
 
-  var linked = graph.UnionFind.new(), first_to_answer = Map<Link, Size>()
+  var linked = graph.UnionFind.new(), first_to_answer = Map<Anchor, Size>()
   for position, sitting in sittings {
     invariant every a in 0..position {
       every mark in sittings[a].marks {
-        links.get(mark.question) is some(link)
-          and first_to_answer.get(link) is some(first)
+        anchors.get(mark.question) is some(anchor)
+          and first_to_answer.get(anchor) is some(first)
           and linked.smallest_in_set(a) == linked.smallest_in_set(first)
       }
     }
 
     for mark in sitting.marks {
-      invariant every link, first in first_to_answer {
-        first < sittings.size and has_link(sittings[first], link, links)
+      invariant every anchor, first in first_to_answer {
+        first < sittings.size and has_anchor(sittings[first], anchor, anchors)
       }
 
       invariant every members: Set<Int> {
-        if is_isolated(sittings, links, members) {
+        if is_isolated(sittings, anchors, members) {
           every a: Int { members.has(a) == members.has(linked.smallest_in_set(a)) }
         }
       }
 
-      _ = linked.union(position, first_to_answer.get_or_insert(links[mark.question], position))
+      _ = linked.union(position, first_to_answer.get_or_insert(anchors[mark.question], position))
     }
   }
 
@@ -316,11 +316,11 @@ spec fn is_on(scale: Scale, sitting: Sitting) -> Bool {
 
 // Returns the scales, largest first. A sitting with no marks is on none of them.
 pub fn split(book: Gradebook, bank: Bank = Bank.empty()) -> List<Scale> {
-  spec links = links_of(book.questions, bank)
+  spec anchors = anchors_of(book.questions, bank)
 
   // Sittings with no chain of shared questions are never on one scale.
   claim every members: Set<Int> {
-    if is_isolated(book.sittings, links, members) {
+    if is_isolated(book.sittings, anchors, members) {
       every scale in result {
         every a, one in book.sittings {
           every b, other in book.sittings {
@@ -336,7 +336,7 @@ pub fn split(book: Gradebook, bank: Bank = Bank.empty()) -> List<Scale> {
     every j, second in result {
       every one in book.sittings {
         every other in book.sittings {
-          if is_on(first, one) and is_on(second, other) and shares_link(one, other, links) {
+          if is_on(first, one) and is_on(second, other) and shares_anchor(one, other, anchors) {
             i == j
           }
         }
@@ -362,7 +362,7 @@ pub fn split(book: Gradebook, bank: Bank = Bank.empty()) -> List<Scale> {
     }
   }
 
-  labels = label_scales(book.sittings, links_of(book.questions, bank))
+  labels = label_scales(book.sittings, anchors_of(book.questions, bank))
   groups = group_by_label(book.sittings, labels)
   groups.map(group => Scale.of(book, group))
 }

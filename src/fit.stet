@@ -15,6 +15,8 @@ pub fn fit(
 ) -> Fit {
   require not groups.is_empty()
 
+  claim result.curves.size == scale.questions.size
+
   // A banked question keeps its curve, whatever the answers to it.
   claim every question, curve in banked {
     if question < scale.questions.size {

@@ -77,6 +77,9 @@ pub fn of(scale: Scale, is_two_stage: Bool = false) -> List<Population> {
 
   var populations = List<Population>(), small = List<Text>(), pooled = List<Size>()
   for version in versions {
+    invariant if small.is_empty() { pooled.is_empty() }
+    invariant if small.size == 1 { pooled.size < least_students }
+
     members = by_version.get(version) else panic("that's one of the keys")
     if members.size >= least_students {
       populations.push(Population { kind: :large_version(version), members })

@@ -27,6 +27,8 @@ fn log_posterior(model: Model, uncentered: Parameters) -> Density {
 }
 
 pub fn fit(scale: Scale, groups: [Population], max_steps: Int) -> Fit {
+  claim result.curves.size == scale.questions.size
+
   model = Model.of(scale, groups)
   best = model.start().climb(max_steps, at => log_posterior(model, at))
   found = centered(model, best.parameters)

@@ -6,61 +6,49 @@ usage: PROGRAM=tmp/calibrate slow/drift_rates.py [TRIALS]
 Each trial banks a first term of 20 questions. A class that's 0.7 stronger then answers 20 questions,
 of which some are banked, and some of those have leaked.
 """
-import csv
-import math
 import multiprocessing
-import os
+import pathlib
 import random
-import subprocess
 import sys
 import tempfile
+
+sys.path.append(str(pathlib.Path(__file__).resolve().parent.parent / "test"))
+from simulation import Files, Question, one_class
 
 TRIALS = int(sys.argv[1]) if len(sys.argv) > 1 else 1000
 QUIZ_LENGTH, STRONGER_BY = 20, 0.7
 
 
-def run_term(rng, folder, questions, students, mean, options):
-    """`questions` has a sharpness and a difficulty for each name."""
-    rows = ["student,question,answer"]
-    for student in range(students):
-        ability = rng.gauss(mean, 1)
-        for name, (sharpness, difficulty) in questions.items():
-            knows = rng.random() < 1 / (1 + math.exp(sharpness * (difficulty - ability)))
-            rows.append(f"{student},{name},{'A' if knows else rng.choice('BCD')}")
-
-    with open(f"{folder}/key.csv", "w") as key:
-        key.write("question,answer\n")
-        key.writelines(f"{name},A\n" for name in questions)
-
-    command = [os.environ["PROGRAM"], "-", f"{folder}/key.csv", *options]
-    done = subprocess.run(command, input="\n".join(rows), capture_output=True, text=True, check=True)
-    assert "didn't converge" not in done.stderr
-    return done.stdout
+def write_term(rng, files, quiz, students, mean):
+    files.write_key(question.name for question in quiz)
+    files.write_responses(one_class(rng, quiz, students, mean))
 
 
 def draw_questions(rng, prefix, count):
-    return {f"{prefix}{i}": (rng.uniform(0.8, 2), rng.uniform(-1.5, 1.5)) for i in range(count)}
+    return [
+        Question(f"{prefix}{i}", rng.uniform(0.8, 2), rng.uniform(-1.5, 1.5)) for i in range(count)
+    ]
 
 
 def trial(seed, first_size, second_size, reused, leaks, easier_by):
     """Returns how many leaked questions were called easier, and how many sound ones drifted."""
     rng = random.Random(seed)
     with tempfile.TemporaryDirectory() as folder:
+        files = Files(folder)
         first = draw_questions(rng, "old", QUIZ_LENGTH)
-        bank = run_term(rng, folder, first, first_size, 0, ["--csv", "bank"])
-        with open(f"{folder}/bank.csv", "w") as file:
-            file.write(bank)
+        write_term(rng, files, first, first_size, 0)
+        bank = files.table("bank")
+        files.write_bank(row.values() for row in bank)
 
-        banked = [row["question"] for row in csv.DictReader(bank.splitlines())][:reused]
+        banked = [row["question"] for row in bank[:reused]]
         second = draw_questions(rng, "new", QUIZ_LENGTH - reused)
-        for i, name in enumerate(banked):
-            sharpness, difficulty = first[name]
-            second[name] = (sharpness, difficulty - easier_by if i < leaks else difficulty)
+        for i, old in enumerate(question for question in first if question.name in banked):
+            second.append(old._replace(difficulty=old.difficulty - easier_by) if i < leaks else old)
 
-        options = ["--bank", f"{folder}/bank.csv", "--csv", "suspects"]
-        suspects = run_term(rng, folder, second, second_size, STRONGER_BY, options)
+        write_term(rng, files, second, second_size, STRONGER_BY)
+        suspects = files.table("suspects", "--bank", files.bank)
 
-    concerns = {row["question"]: row["concern"] for row in csv.DictReader(suspects.splitlines())}
+    concerns = {row["question"]: row["concern"] for row in suspects}
     return (
         sum(concerns.get(name) == "easier than banked" for name in banked[:leaks]),
         sum("than banked" in concerns.get(name, "") for name in banked[leaks:]),

@@ -6,15 +6,13 @@ usage: courses.py [COURSES]
 It prints the averages and the ranges that README.md gives.
 """
 import collections
-import csv
-import math
 import multiprocessing
-import os
 import random
 import statistics
-import subprocess
 import sys
 import tempfile
+
+from simulation import Files, Question, one_class
 
 COURSES = int(sys.argv[1]) if len(sys.argv) > 1 else 200
 TERMS, PASS_MARK = 10, -1
@@ -26,32 +24,9 @@ Design = collections.namedtuple(
 Term = collections.namedtuple("Term", "mean spread failing")
 
 
-def run(folder, rows, table):
-    command = [os.environ["PROGRAM"], "-", f"{folder}/key", "--bank", f"{folder}/bank", "--csv", table]
-    done = subprocess.run(command, input=rows, capture_output=True, text=True, check=True)
-    assert "didn't converge" not in done.stderr
-    return done.stdout
-
-
-def save(path, text):
-    with open(path, "w") as file:
-        file.write(text)
-
-
-def responses(rng, quiz, students, mean=0, spread=1):
-    rows = ["student,question,answer"]
-    for student in range(students):
-        ability = rng.gauss(mean, spread)
-        for name, sharpness, difficulty in quiz:
-            knows = rng.random() < 1 / (1 + math.exp(sharpness * (difficulty - ability)))
-            rows.append(f"{student},{name},{'A' if knows else rng.choice('BCD')}")
-
-    return "\n".join(rows)
-
-
-def measure(folder, rows):
-    [version] = csv.DictReader(run(folder, rows, "versions").splitlines())
-    students = csv.DictReader(run(folder, rows, "abilities").splitlines())
+def measure(files):
+    [version] = files.table("versions", "--bank", files.bank)
+    students = files.table("abilities", "--bank", files.bank)
     failing = statistics.fmean(float(row["ability"]) < PASS_MARK for row in students)
     return Term(float(version["mean"]), float(version["spread"]), failing)
 
@@ -60,22 +35,23 @@ def course(seed, design):
     """Returns the second term, the tenth, and another tenth that's stronger and more spread out."""
     rng = random.Random(seed)
     pool = [
-        (i, rng.uniform(*design.sharpnesses), design.difficulty + (i % 10 - 4.5) / 3)
+        Question(i, rng.uniform(*design.sharpnesses), design.difficulty + (i % 10 - 4.5) / 3)
         for i in range(design.reused + TERMS * design.added)
     ]
     measured = []
     with tempfile.TemporaryDirectory() as folder:
-        save(f"{folder}/key", "question,answer\n" + "".join(f"{i},A\n" for i in range(len(pool))))
-        bank = "scale,question,key,difficulty,sharpness\n"
+        files, bank = Files(folder), []
+        files.write_key(question.name for question in pool)
         for term in range(TERMS):
-            save(f"{folder}/bank", bank)
             quiz = pool[term * design.added:][:design.reused + design.added]
-            rows = responses(rng, quiz, design.students)
-            bank = run(folder, rows, "bank")
+            files.write_bank(row.values() for row in bank)
+            files.write_responses(one_class(rng, quiz, design.students))
+            bank = files.table("bank", "--bank", files.bank)
             if term in (1, TERMS - 1):
-                measured.append(measure(folder, rows))
+                measured.append(measure(files))
 
-        measured.append(measure(folder, responses(rng, quiz, design.students, 0.7, 1.4)))
+        files.write_responses(one_class(rng, quiz, design.students, mean=0.7, spread=1.4))
+        measured.append(measure(files))
 
     return measured
 

@@ -3,37 +3,33 @@
 
 Each takes a few seconds. Work that grew much faster than the file would take many minutes.
 """
-import os
 import random
-import subprocess
+
+from simulation import Files
 
 rng = random.Random(1)
+
+
+def responses(sittings, options):
+    """Every question is alike, and has this many wrong options."""
+    for student, (version, questions) in enumerate(sittings):
+        ability = rng.gauss(0, 1)
+        for q in questions:
+            yield student, version, q, "A" if rng.gauss(0, 1) < ability else rng.randrange(options)
 
 
 def check(name, question_count, sittings, options=3, bank_scale=lambda q: 1):
     """`sittings` has a version and a list of questions for each student."""
     print(name, flush=True)
-    with open("key.csv", "w") as key:
-        key.write("question,answer\n")
-        key.writelines(f"{q},A\n" for q in range(question_count))
-
-    with open("responses.csv", "w") as responses:
-        responses.write("student,version,question,answer\n")
-        for student, (version, questions) in enumerate(sittings):
-            ability = rng.gauss(0, 1)
-            for q in questions:
-                answer = "A" if rng.gauss(0, 1) < ability else rng.randrange(options)
-                responses.write(f"{student},{version},{q},{answer}\n")
+    files = Files()
+    files.write_key(range(question_count))
+    files.write_responses(responses(sittings, options))
 
     # Every other question is banked, with about the curve that those answers follow.
-    with open("bank.csv", "w") as bank:
-        bank.write("scale,question,key,difficulty,sharpness\n")
-        bank.writelines(f"{bank_scale(q)},{q},A,0,1.7\n" for q in range(0, question_count, 2))
+    files.write_bank((bank_scale(q), q, "A", 0, 1.7) for q in range(0, question_count, 2))
 
-    for extra in [], ["--bank", "bank.csv"], ["--rank"]:
-        command = [os.environ["PROGRAM"], "responses.csv", "key.csv", *extra]
-        finished = subprocess.run(command, capture_output=True, text=True, check=True, timeout=60)
-        assert "didn't converge" not in finished.stdout
+    for extra in [], ["--bank", files.bank], ["--rank"]:
+        finished = files.run(*extra, timeout=60)
         assert f"\n{len(sittings) - 1} " in finished.stdout
 
 

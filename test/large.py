@@ -4,13 +4,12 @@
 usage: large.py [STUDENTS]
 """
 import collections
-import csv
 import math
-import os
 import random
 import statistics
-import subprocess
 import sys
+
+from simulation import Files, Question, sitting
 
 STUDENTS = int(sys.argv[1]) if len(sys.argv) > 1 else 30_000
 QUESTIONS, PER_QUIZ, VERSIONS = 600, 30, 5
@@ -18,34 +17,29 @@ QUESTIONS, PER_QUIZ, VERSIONS = 600, 30, 5
 rng = random.Random(1)
 difficulty = [-2 + 4 * q / QUESTIONS + rng.gauss(0, 0.4) for q in range(QUESTIONS)]
 sharpness = [rng.uniform(0.8, 2.2) for _ in range(QUESTIONS)]
+pool = [Question(q, sharpness[q], difficulty[q]) for q in range(QUESTIONS)]
 miskeyed = set(rng.sample(range(QUESTIONS), 12))
-
-with open("key.csv", "w") as key:
-    key.write("question,answer\n")
-    key.writelines(f"{q},{'B' if q in miskeyed else 'A'}\n" for q in range(QUESTIONS))
-
-# Each version draws from its own part of the pool, so the first and last share no questions. The
-# harder versions go to abler students.
 abilities = []
-with open("responses.csv", "w") as responses:
-    responses.write("student,version,question,answer\n")
+
+
+def responses():
+    """Each version draws from its own part of the pool, so the first and last share no questions.
+
+    The harder versions go to abler students.
+    """
     for student in range(STUDENTS):
         version = student % VERSIONS
         ability = rng.gauss(0.3 * (version - 2), 0.9)
         abilities.append(ability)
-        for q in rng.sample(range(100 * version, 100 * version + 200), PER_QUIZ):
-            knows = rng.random() < 1 / (1 + math.exp(sharpness[q] * (difficulty[q] - ability)))
-            responses.write(f"{student},v{version},{q},{'A' if knows else rng.choice('BCD')}\n")
+        quiz = rng.sample(pool[100 * version:][:200], PER_QUIZ)
+        yield from sitting(rng, student, ability, quiz, f"v{version}")
 
 
-def table(name, *options, notes=""):
-    command = [os.environ["PROGRAM"], "responses.csv", "key.csv", "--csv", name, *options]
-    finished = subprocess.run(command, capture_output=True, text=True, check=True)
-    assert finished.stderr == notes, finished.stderr
-    return list(csv.DictReader(finished.stdout.splitlines()))
+files = Files()
+files.write_key(range(QUESTIONS), miskeyed)
+files.write_responses(responses())
 
-
-rows = table("abilities")
+rows = files.table("abilities", notes="")
 assert len(rows) == STUDENTS and all(row["scale"] == "1" for row in rows)
 assert all(row["shown"] == str(PER_QUIZ) for row in rows)
 covered = statistics.mean(
@@ -61,26 +55,25 @@ for ability, same in sorted(counts.items()):
     standings[ability] = {"rank": str(1 + STUDENTS - lower - same), "percentile": str(percentile)}
     lower += same
 
-assert table("abilities", "--rank") == [row | standings[float(row["ability"])] for row in rows]
+ranked = files.table("abilities", "--rank", notes="")
+assert ranked == [row | standings[float(row["ability"])] for row in rows]
 
-for row in table("versions"):
+for row in files.table("versions", notes=""):
     true_mean = 0.3 * (int(row["version"][1:]) - 2)
     assert abs(float(row["mean"]) - true_mean) < 0.05, row
     assert abs(float(row["spread"]) - 0.9) < 0.04, row
 
-flagged = {int(row["question"]): (row["concern"], row["rival"]) for row in table("suspects")}
+suspects = files.table("suspects", notes="")
+flagged = {int(row["question"]): (row["concern"], row["rival"]) for row in suspects}
 assert flagged == {q: ("likely wrong key", "A") for q in miskeyed}, (flagged, miskeyed)
 
 # A bank from a class that was 0.7 weaker has every third sound question. Four have since leaked.
 banked = [q for q in range(0, QUESTIONS, 3) if q not in miskeyed]
 leaked = set(rng.sample(banked, 4))
-with open("bank.csv", "w") as bank:
-    bank.write("scale,question,key,difficulty,sharpness\n")
-    for q in banked:
-        bank.write(f"2,{q},A,{difficulty[q] + 0.7 + (q in leaked)},{sharpness[q]}\n")
+files.write_bank((2, q, "A", difficulty[q] + 0.7 + (q in leaked), sharpness[q]) for q in banked)
 
 note = "Note: (scale 2) This scale is the bank's, so 0 may not be this class's average.\n"
-saved = table("bank", "--bank", "bank.csv", notes=note)
+saved = files.table("bank", "--bank", files.bank, notes=note)
 added = [q for q in range(QUESTIONS) if q % 3 and q not in miskeyed]
 assert [(row["scale"], int(row["question"])) for row in saved] == [("2", q) for q in banked + added]
 shift = statistics.mean(
@@ -88,7 +81,7 @@ shift = statistics.mean(
 )
 assert abs(shift - 0.7) < 0.05, shift
 
-suspects = table("suspects", "--bank", "bank.csv", notes=note)
+suspects = files.table("suspects", "--bank", files.bank, notes=note)
 flagged = {int(row["question"]): row["concern"] for row in suspects}
 expected = {q: "likely wrong key" for q in miskeyed} | {q: "easier than banked" for q in leaked}
 assert flagged == expected, (flagged, expected)

@@ -6,43 +6,41 @@ usage: small_versions.py [CLASSES]
 About 300 like students sit versions of one size. Each version has the same 5 shared questions and
 40 of its own, which average -1.5 in difficulty in half of the versions, and 1.5 in the rest.
 """
-import csv
-import math
-import os
 import pathlib
 import random
 import re
 import statistics
-import subprocess
 import sys
+
+from simulation import Files, Question, sitting
 
 CLASSES = int(sys.argv[1]) if len(sys.argv) > 1 else 20
 PROJECT = pathlib.Path(__file__).parent.parent
 
 
 def draw_questions(rng, prefix, count, difficulty):
-    return [(f"{prefix}.{i}", rng.uniform(0.8, 2), rng.gauss(difficulty, 1)) for i in range(count)]
+    return [
+        Question(f"{prefix}.{i}", rng.uniform(0.8, 2), rng.gauss(difficulty, 1)) for i in range(count)
+    ]
 
 
 def cost_in_one_class(rng, size):
     """Returns how much lower the hard versions' students are rated, for the same true ability."""
     shared = draw_questions(rng, "shared", 5, 0)
-    pool, rows, abilities = list(shared), ["student,version,question,answer"], []
+    pool, rows, abilities = list(shared), [], []
     for version in range(2 * round(150 / size)):
         own = draw_questions(rng, version, 40, 1.5 if version % 2 else -1.5)
         pool += own
         for _ in range(size):
             student, ability = len(abilities), rng.gauss(0, 1)
             abilities.append(ability)
-            for name, sharpness, difficulty in shared + own:
-                knows = rng.random() < 1 / (1 + math.exp(sharpness * (difficulty - ability)))
-                rows.append(f"{student},{version},{name},{'A' if knows else rng.choice('BCD')}")
+            rows += sitting(rng, student, ability, shared + own, version)
 
-    pathlib.Path("key.csv").write_text("question,answer\n" + "".join(f"{q[0]},A\n" for q in pool))
-    command = [os.environ["PROGRAM"], "-", "key.csv", "--csv", "abilities"]
-    done = subprocess.run(command, input="\n".join(rows), capture_output=True, text=True, check=True)
+    files = Files()
+    files.write_key(question.name for question in pool)
+    files.write_responses(rows)
     easy, hard = errors = [], []
-    for row in csv.DictReader(done.stdout.splitlines()):
+    for row in files.table("abilities"):
         errors[int(row["version"]) % 2].append(float(row["ability"]) - abilities[int(row["student"])])
 
     return statistics.fmean(easy) - statistics.fmean(hard)

@@ -36,20 +36,24 @@ fn writer_for(contents: Contents) -> csv.Writer {
 }
 
 // Each row begins with its scale's number, since rows from different scales can't be compared.
-pub fn text(contents: Contents, results: Calibration, view: View) -> Text {
-  require not results.scales.is_empty()  // Responses with nothing to count are refused.
+fn write_rows(edit writer: csv.Writer, calibrated: CalibratedScale, grid: Table) {
+  for row in grid.rows { writer.write_row(["{calibrated.placement.number}"] + row) }
+}
 
-  grids = results.scales.map(calibrated => table_of(contents, calibrated, view))
+pub fn text(contents: Contents, results: Calibration, view: View) -> Text {
+  first = results.scales.first() else panic("responses with nothing to count are refused")
+  first_grid = table_of(contents, first, view)
   var writer = writer_for(contents)
-  writer.write_row(["scale"] + grids[0].columns.map(column => column.name))
+  writer.write_row(["scale"] + first_grid.columns.map(column => column.name))
 
   // A saved bank begins with the given one's rows, as they were written.
   if contents is :bank {
     for _, entry in results.bank.entries { writer.write_row(entry.cells) }
   }
 
-  for i, calibrated in results.scales {
-    for row in grids[i].rows { writer.write_row(["{calibrated.placement.number}"] + row) }
+  write_rows(edit writer, first, first_grid)
+  for later in results.scales[1..] {
+    write_rows(edit writer, later, table_of(contents, later, view))
   }
 
   writer.take_text()

@@ -78,16 +78,17 @@ A scale gets each of these notes that applies, in this order:
    10 or more has a counted answer for it.
 
 ### The bank
-- A bank's limits are a difficulty from -20 to 20, and a sharpness from 0.1 to 20. A new question has
-  to be within them before it's rounded to four decimals.
+- A bank's limits, for a row that's read or saved, are a difficulty from -20 to 20, and a sharpness
+  from 0.1 to 20. A new question has to be within them before it's rounded to four decimals.
 - A scale's number is a positive whole number below 2^63, written without a decimal point.
 - A bank's key is compared with the key file's as an answer would be. A banked question needn't be in
   the key.
 - A header alone is an empty bank, which is the same as none.
 - `--csv bank` prints the given bank's rows first, in order, with their five cells as written, less
   any spaces around them. Other columns are dropped. The new rows follow by scale, in the key's order.
-- On a bank's scale, the new questions with 50 or more answers are drawn toward a sharpness that's
-  learned from them, and not toward a fixed one, so that a pass mark holds steady (rule 13).
+- On a bank's scale, each version's mean and spread are fitted around the banked questions. The new
+  questions with 50 or more answers are drawn toward a sharpness that's learned from them, and not
+  toward a fixed one, so that a pass mark holds steady (rule 13).
 - On a bank's scale, the report always has the versions table.
 - A banked question's move is measured with its banked sharpness, by a second fit whose numbers are
   used for nothing else.
